@@ -1,0 +1,124 @@
+// A simulated disk, which can be scratched and can lose its power.
+//
+// Damage is permanent, and a sector that can be read can also be written. Writes reach the disk in
+// the order that they're made.
+import bitset { BitSet }
+import ./geometry { Geometry, Place, sector_size }
+
+const blank_sector = [u8(0); sector_size]
+
+pub type Damage =
+  // The sector reads back as noise, with no error, until it's written again.
+  | garbled_sector(Place)
+  // In the rest, the sectors can never be read again.
+  | dead_sector(Place)
+  | scratch(Scratch)
+  | dead_surface(Int)
+  | dead_track(Int)
+
+// A scratch across one surface, which destroys `first_track` to `last_track`, inclusive.
+pub data Scratch { surface: Int, first_track: Int, last_track: Int }
+
+pub data PowerCut {}
+
+type Power = on | failing_after(Size) | off
+
+// A track takes no memory until it's first written.
+type Track { bytes: List<u8> = [], dead_slots: BitSet = BitSet() }
+
+pub type Disk { pub readonly geometry: Geometry, tracks: List<Track>, power: Power = :on }
+
+// Makes a healthy disk that's full of zeros.
+pub fn Disk.new(geometry: Geometry) -> Disk {
+  Disk { geometry, tracks: List.filled(geometry.surfaces * geometry.tracks, Track {}) }
+}
+
+// Returns a sector's bytes, or none if it's dead.
+pub fn Disk.read(self, place: Place) -> [u8]? {
+  require @geometry.has(place)
+
+  track = @tracks[@track_index(place.surface, place.track)]
+  if track.dead_slots.has(place.slot) { return none }
+  if track.bytes.is_empty() { return blank_sector[..] }
+  start = Int(place.slot) * sector_size
+  track.bytes[start..start + sector_size]
+}
+
+// Writes a whole sector. The write that a power cut interrupts leaves its sector garbled.
+pub fn Disk.write(edit self, place: Place, bytes: [u8]) fails PowerCut {
+  require @geometry.has(place), bytes.size == sector_size
+
+  match @power {
+    :on => {}
+    :off => fail PowerCut {}
+    :failing_after(writes) if writes > 0 => @power = :failing_after(writes - 1)
+    :failing_after(_) => {
+      @power = :off
+      @damage(:garbled_sector(place))
+      fail PowerCut {}
+    }
+  }
+
+  @put(place, bytes)
+}
+
+pub fn Disk.erase(edit self, place: Place) fails PowerCut { @write(place, blank_sector) }
+
+// Damages a part of the disk, which has to exist.
+pub fn Disk.damage(edit self, damage: Damage) {
+  match damage {
+    :garbled_sector(place) => @put(place, noise(place))
+    :dead_sector(place) => @destroy_sector(place)
+    :scratch(scratch) => {
+      for track in scratch.first_track..=scratch.last_track {
+        @destroy_track(scratch.surface, track)
+      }
+    }
+    :dead_surface(surface) => for track in 0..@geometry.tracks { @destroy_track(surface, track) }
+    :dead_track(track) => for surface in 0..@geometry.surfaces { @destroy_track(surface, track) }
+  }
+}
+
+// Lets this many more sectors be written, and cuts the power during the next one.
+pub fn Disk.cut_power_after(edit self, writes: Size) {
+  if @has_power() { @power = :failing_after(writes) }
+}
+
+pub fn Disk.restore_power(edit self) { @power = :on }
+
+pub fn Disk.has_power(self) -> Bool { @power is not :off }
+
+fn Disk.track_index(self, surface: Int, track: Int) -> Int { track * @geometry.surfaces + surface }
+
+fn Disk.put(edit self, place: Place, bytes: [u8]) {
+  require @geometry.has(place)
+
+  track_size = @geometry.slots * sector_size
+  edit track = @tracks[@track_index(place.surface, place.track)]
+  track.bytes.grow_to(track_size, 0)
+  start = Int(place.slot) * sector_size
+  track.bytes[start..start + sector_size].copy_from(bytes)
+}
+
+fn Disk.destroy_sector(edit self, place: Place) {
+  require @geometry.has(place)
+
+  @tracks[@track_index(place.surface, place.track)].dead_slots.add(place.slot)
+}
+
+fn Disk.destroy_track(edit self, surface: Int, track: Int) {
+  require 0 <= surface < @geometry.surfaces, 0 <= track < @geometry.tracks
+
+  slots = @geometry.slots
+  _ = @tracks[@track_index(surface, track)].dead_slots.add_range(0, slots)
+}
+
+fn noise(place: Place) -> List<u8> {
+  var bytes = List<u8>(), state = u64(place.bits())
+  for _ in 0..sector_size / 8 {
+    state = state *% 6364136223846793005 +% 1442695040888963407
+    bytes.put_le64(state)
+  }
+
+  bytes
+}
