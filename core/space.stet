@@ -1,0 +1,219 @@
+// The free sectors, and the choice of where things go. This is only kept in memory, and is worked
+// out from the tree on mounting, so there's no free-space map on the disk to lose.
+import bitset { BitSet }
+import ./copies { Copies }
+import ./disk { Disk }
+import ./geometry { Geometry, Place }
+
+const max_anchor_tracks = 16
+
+// With two, the next anchor always fits beside the current one.
+const anchor_slots = 2
+
+// Each sector belongs to one zone.
+// - `anchor` is the first slots of a few evenly spaced tracks, where mounting looks for the volume.
+// - `spare` is the last slots of every track. Only extra copies go there until `main` is full, so
+//   even on a nearly full disk there's room on many different surfaces and tracks.
+pub type Zone = anchor | main | spare
+
+// The free sectors of one zone on one surface, each as `track * slots + slot`.
+type Pool { sectors: BitSet = BitSet(), size: Size = 0 }
+
+pub type Space {
+  geometry: Geometry,
+  first_spare_slot: Int,
+  anchor_tracks: BitSet,
+  pools: List<Pool>,
+  // The free sectors outside the anchor zone. Some may be dead without having been tried yet.
+  pub readonly free: Size = 0,
+  // Sectors that were free and turned out to be dead.
+  dead: List<Place> = [],
+  // First copies and file data follow one another from here.
+  next_surface: Int = 0,
+  next_tracks: List<Int>,
+}
+
+// Every place where an anchor can be.
+pub fn anchor_places(geometry: Geometry) -> List<Place> {
+  var places = List<Place>()
+  count = min(geometry.tracks, max_anchor_tracks)
+  for step in 0..count {
+    for surface in 0..geometry.surfaces {
+      for slot in 0..min(anchor_slots, geometry.slots) {
+        places.push(Place(surface, step * geometry.tracks / count, slot))
+      }
+    }
+  }
+
+  places
+}
+
+// Starts with every sector free, and about `spare_sectors` of them in the spare zone.
+pub fn Space.new(geometry: Geometry, spare_sectors: Size) -> Space {
+  spare_slots = spare_sectors.ceil_div(geometry.surfaces * geometry.tracks)
+  var space = Space {
+    geometry,
+    first_spare_slot: max(geometry.slots - spare_slots, 0),
+    anchor_tracks: BitSet.of(anchor_places(geometry).map(place => Size(place.track))),
+    pools: [],
+    next_tracks: List.filled(geometry.surfaces, 0),
+  }
+
+  space.free_all()
+  space
+}
+
+// Frees every sector that isn't known to be dead.
+pub fn Space.free_all(edit self) {
+  @pools.clear()
+  @free = 0
+  for zone in Zone.all {
+    var pool = Pool {}
+    for track in 0..@geometry.tracks {
+      (from, to) = @slots_of(zone, track)
+      start = track * @geometry.slots
+      pool.size += pool.sectors.add_range(start + from, start + to)
+    }
+
+    @pools.grow_by(@geometry.surfaces, pool)
+    if zone is not :anchor { @free += pool.size * @geometry.surfaces }
+  }
+
+  for place in copy @dead { _ = @occupy(place) }
+}
+
+pub fn Space.zone_of(self, place: Place) -> Zone {
+  (from, to) = @slots_of(:main, place.track)
+  if place.slot < from { :anchor } else if place.slot < to { :main } else { :spare }
+}
+
+// Marks a sector as in use, and returns false if it already was.
+pub fn Space.occupy(edit self, place: Place) -> Bool {
+  zone = @zone_of(place)
+  sector = @sector_of(place)
+  edit pool = @pools[@pool_index(zone, place.surface)]
+  if not pool.sectors.remove(sector) { return false }
+  pool.size -= 1
+  if zone is not :anchor { @free -= 1 }
+  true
+}
+
+pub fn Space.release(edit self, place: Place) {
+  zone = @zone_of(place)
+  sector = @sector_of(place)
+  edit pool = @pools[@pool_index(zone, place.surface)]
+  if not pool.sectors.add(sector) { panic("a sector was released twice") }
+  pool.size += 1
+  if zone is not :anchor { @free += 1 }
+}
+
+// Takes a working sector for file data or a block's first copy. It fills a track before it moves to
+// the next surface, so files stay together and the surfaces fill evenly.
+pub fn Space.take_next(edit self, disk: Disk) -> Place? {
+  for zone in [Zone.main, :spare] {
+    for _ in 0..@geometry.surfaces {
+      surface = @next_surface
+      found = @take_on(disk, zone, surface, @next_tracks[surface], Copies())
+      if found is some(place) {
+        @next_tracks[surface] = place.track
+        if @has_free_on_track(zone, place) { return place }
+      }
+
+      @next_surface = (surface + 1) % @geometry.surfaces
+      if found is not none { return found }
+    }
+  }
+
+  none
+}
+
+// Takes a working sector for an extra copy, on a surface and a track that `copies` doesn't use.
+pub fn Space.take_apart(edit self, disk: Disk, copies: Copies) -> Place? {
+  @take_in(disk, :spare, copies) else @take_in(disk, :main, copies)
+}
+
+pub fn Space.take_anchor(edit self, disk: Disk, copies: Copies) -> Place? {
+  @take_in(disk, :anchor, copies)
+}
+
+// Tries the emptiest surface first, so that none runs out before the others.
+fn Space.take_in(edit self, disk: Disk, zone: Zone, copies: Copies) -> Place? {
+  track = copies.farthest_track(@geometry.tracks)
+  var tried: u32 = 0
+  for place in copies.all() { tried |= u32(1) << place.surface }
+
+  for _ in copies.size..@geometry.surfaces {
+    var emptiest = 0, most_free = 0
+    for surface in 0..@geometry.surfaces {
+      size = @pools[@pool_index(zone, surface)].size
+      if ((tried >> surface) & 1) == 0 and size > most_free {
+        (emptiest, most_free) = (surface, size)
+      }
+    }
+
+    if most_free == 0 { break }
+    if @take_on(disk, zone, emptiest, track, copies) is some(place) { return place }
+    tried |= u32(1) << emptiest
+  }
+
+  none
+}
+
+// Takes the first working sector from `start_track` on, wrapping around, that's off the tracks of
+// `copies`. The dead sectors that it meets are never offered again.
+fn Space.take_on(
+  edit self,
+  disk: Disk,
+  zone: Zone,
+  surface: Int,
+  start_track: Int,
+  copies: Copies,
+) -> Place? {
+  index = @pool_index(zone, surface)
+  if @pools[index].size == 0 { return none }
+
+  slots = @geometry.slots
+  start = start_track * slots
+  for (first, end) in [(start, @geometry.tracks * slots), (0, start)] {
+    var from = first
+    while @pools[index].sectors.first_from(from) is some(sector) and sector < end {
+      decreases end - from
+
+      place = Place(surface, sector / slots, sector % slots)
+      if copies.has_track(place.track) {
+        from = (sector / slots + 1) * slots
+        continue
+      }
+
+      _ = @occupy(place)
+      if disk.read(place) is not none { return place }
+      @dead.push(place)
+      from = sector + 1
+    }
+  }
+
+  none
+}
+
+fn Space.has_free_on_track(self, zone: Zone, place: Place) -> Bool {
+  (_, to) = @slots_of(zone, place.track)
+  end = place.track * @geometry.slots + to
+  @pools[@pool_index(zone, place.surface)].sectors.count_in(@sector_of(place), end) > 0
+}
+
+// The slots of a track that are in a zone, from the first up to but not including the second.
+fn Space.slots_of(self, zone: Zone, track: Int) -> (Int, Int) {
+  first_main = if @anchor_tracks.has(track) { min(anchor_slots, @geometry.slots) } else { 0 }
+  first_spare = max(first_main, @first_spare_slot)
+  match zone {
+    :anchor => (0, first_main)
+    :main => (first_main, first_spare)
+    :spare => (first_spare, @geometry.slots)
+  }
+}
+
+fn Space.pool_index(self, zone: Zone, surface: Int) -> Int {
+  Int(zone) * @geometry.surfaces + surface
+}
+
+fn Space.sector_of(self, place: Place) -> Size { place.track * @geometry.slots + place.slot }

@@ -1,0 +1,46 @@
+import ./copies { Copies }
+import ./disk { Disk }
+import ./geometry { Geometry, Place }
+
+const shape = Geometry { surfaces: 4, tracks: 32, slots: 6 }
+
+test "every working sector outside the anchor zone is given out once" {
+  var disk = Disk(shape), space = Space(shape, each(0, 100, 10_000)), taken = Set<Place>()
+  disk.damage(:dead_surface(1))
+  anchors = Set.of(anchor_places(shape))
+  while space.take_next(disk) is some(place) {
+    expect place.surface != 1 and not anchors.has(place) and not taken.has(place)
+    taken.add(place)
+  }
+
+  expect taken.size == 3 * (32 * 6 - 16 * 2) and space.free == 0
+
+  space.free_all()
+  expect space.free == taken.size
+}
+
+test "a file's sectors fill one track before they move to the next surface" {
+  disk = Disk(shape)
+  var space = Space(shape, 1)
+  expect List.filled_by(4, _ => space.take_next(disk))
+    == [Place(0, 0, 2), Place(0, 0, 3), Place(0, 0, 4), Place(1, 0, 2)]
+}
+
+test "a nearly full disk still has room for a copy on every surface" {
+  disk = Disk(shape)
+  var space = Space(shape, 20), copies = Copies()
+  while space.free > 20 { _ = space.take_next(disk) }
+  while space.take_apart(disk, copies) is some(place) { copies.add(place) }
+  expect copies.size == 4
+}
+
+test "a new anchor fits beside the old one on the smallest grid" {
+  square = Geometry { surfaces: 3, tracks: 3, slots: 4 }
+  disk = Disk(square)
+  var space = Space(square, 0)
+  for _ in 0..2 {
+    var copies = Copies()
+    while space.take_anchor(disk, copies) is some(place) { copies.add(place) }
+    expect copies.size == 3
+  }
+}
