@@ -1,0 +1,101 @@
+// The allowance for extra copies, and how it's shared among the blocks.
+import ./copies { Copies }
+import ./geometry { Place, max_surfaces }
+
+// Counts the extra copies on a volume.
+pub type Allowance { pub readonly limit: Size, pub readonly spent: Size = 0 }
+  // Extra copies never exceed their allowance.
+  claim @spent <= @limit
+
+pub fn Allowance.new(limit: Size) -> Allowance { Allowance { limit } }
+
+pub fn Allowance.left(self) -> Size { @limit - @spent }
+
+pub fn Allowance.spend(edit self, copies: Size) {
+  require copies <= @left()
+  claim @spent == old @spent + copies and @limit == old @limit
+
+  @spent += copies
+}
+
+pub fn Allowance.refund(edit self, copies: Size) {
+  require copies <= @spent
+  claim @spent == old @spent - copies and @limit == old @limit
+
+  @spent -= copies
+}
+
+// A block's part in a rebalancing. `files` is how many files are reached through it.
+pub data Share { block: Int, files: Size, copies: Copies }
+
+// Each copy is reckoned to be lost with this chance. So a block gets its third copy at about the
+// time that one with a sixteenth of its files gets its second.
+const loss_chance = 1.0 / 16.0
+
+// Gives out up to `limit` extra copies, each to the block where it saves the most files on average,
+// and returns how many. It sorts the shares by importance, and among equals the earlier comes
+// first.
+//
+// `find_place` proposes where a block's next copy goes. Once a block can't get its nth copy, no
+// less important block gets an nth either.
+pub fn share_out(edit shares: List<Share>, limit: Size, find_place: fn(Share) -> Place?) -> Size {
+  require every share in shares { share.copies.size == 1 }
+
+  // No block has fewer copies than a less important one.
+  claim every a in shares {
+    every b in shares {
+      if a.files > b.files { a.copies.size >= b.copies.size }
+    }
+  }
+
+  // Every block keeps a copy, and the extra ones are within the limit.
+  claim shares.size == old shares.size and every share in shares { share.copies.size >= 1 }
+  claim result == shares.sum(share => share.copies.size - 1) and result <= limit
+
+  shares.sort_by_int(share => -share.files)
+
+  // `waiting[n]` is the first block that has no more than n copies, or the end if no more blocks
+  // may go from n copies to n + 1.
+  var waiting = [Size(0); max_surfaces], spent = 0
+  while spent < limit {
+    invariant every j in 0..shares.size {
+      every i in 0..j {
+        shares[i].files >= shares[j].files and shares[i].copies.size >= shares[j].copies.size
+      }
+    }
+
+    invariant every n in 1..max_surfaces {
+      waiting[n] >= shares.size or every i in 0..waiting[n] { shares[i].copies.size > n }
+    }
+
+    level = best_level(shares, waiting) else break
+    at = waiting[level]
+    if find_place(shares[at]) is some(place) {
+      shares[at].copies.add(place)
+      waiting[level] += 1
+      spent += 1
+    } else {
+      waiting[level] = shares.size
+    }
+  }
+
+  spent
+}
+
+// Returns the n for which a block's step from n copies to n + 1 is worth the most.
+fn best_level(shares: [Share], waiting: [Size; max_surfaces]) -> Int? {
+  claim if result is some(n) {
+    1 <= n < max_surfaces and waiting[n] < shares.size and shares[waiting[n]].copies.size == n
+  }
+
+  var best: Int? = none, best_gain = -1.0, chance = 1.0
+  for level in 1..max_surfaces {
+    chance *= loss_chance
+    if shares.get(waiting[level]) is some(share) and share.copies.size == level {
+      gain = F64(share.files) * chance
+      if gain > best_gain { (best, best_gain) = (level, gain) }
+    }
+  }
+
+  best
+}
