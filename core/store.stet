@@ -1,0 +1,226 @@
+// Reads and writes replicated blocks, and keeps the accounts of space and of the allowance.
+//
+// A block is never changed in place. A change writes new blocks to free sectors and then a new
+// anchor, and only after that are the sectors that it released given out again.
+import ./allowance { Allowance }
+import ./anchor { Anchor, read_anchor }
+import ./block { Block, Chunk, Kind, Link, checksum_of }
+import ./copies { Copies, CopyCount }
+import ./disk { Disk }
+import ./geometry { Geometry, Place, sector_size }
+import ./problem { Problem }
+import ./replicas
+import ./space { Space, anchor_places }
+
+// What a volume has done since it was formatted or mounted. The anchor isn't among the blocks.
+pub data Activity {
+  blocks_read: Size = 0,
+  blocks_written: Size = 0,
+  // Blocks whose number of files changed.
+  blocks_recounted: Size = 0,
+  // Damaged copies that were written again, in place or somewhere else.
+  copies_repaired: Size = 0,
+}
+
+type Accounts {
+  allowance: Allowance,
+  // File data and first copies.
+  sectors: Size = 0,
+  // Blocks that can link to others, and so may have to be written again when those change.
+  parents: Size = 0,
+}
+
+// `working` is the copies that aren't on dead sectors, which are all good once they've been read.
+pub data Reading { block: Block, working: Copies }
+
+pub type Store {
+  pub disk: Disk,
+  pub activity: Activity = Activity {},
+  pub readonly anchor: Anchor,
+  space: Space,
+  accounts: Accounts,
+  // The accounts before the change in progress, and the sectors that it has taken and released.
+  committed: Accounts,
+  taken: List<Place> = [],
+  released: List<Place> = [],
+}
+
+// Starts with every sector free, so those that the anchor leads to still have to be occupied.
+pub fn Store.new(take disk: Disk, anchor: Anchor) -> Store {
+  require anchor.allowance <= disk.geometry.sectors()
+
+  accounts = Accounts { allowance: Allowance(anchor.allowance) }
+  space = Space(disk.geometry, 2 * anchor.allowance + slack(disk.geometry))
+  Store { disk, anchor, space, accounts, committed: accounts }
+}
+
+pub fn Store.geometry(self) -> Geometry { @disk.geometry }
+
+pub fn Store.allowance(self) -> Allowance { @accounts.allowance }
+
+// The sectors that new files and folders may still use. The rest are kept for the unspent
+// allowance, and so that every parent and every extra copy can be replaced in one change. That's
+// why a full volume can still remove files and rebalance.
+pub fn Store.room(self) -> Int {
+  allowance = @allowance()
+  @space.free - @accounts.parents - allowance.left() - allowance.limit - slack(@geometry())
+}
+
+// Free sectors are no use to a block if they're on the surfaces or tracks of its other copies.
+fn slack(geometry: Geometry) -> Size { 2 * geometry.surfaces * geometry.most_copies() }
+
+// Reads a block and mends its garbled copies. Returns none if it has no good copy.
+pub fn Store.read_block(edit self, link: Link) -> Reading? fails Problem {
+  @activity.blocks_read += 1
+  var sector = [u8(0); sector_size]
+  sector.copy_from(try replicas.read_any(@disk, link.copies.all(), link.checksum))
+  working = @mend(link.copies, sector)
+  block = Block.from_sector(@geometry(), sector) else fail Problem.corrupt
+  Reading { block, working }
+}
+
+// Mends the anchor's garbled copies from memory, and returns those that work.
+pub fn Store.read_anchor(edit self) -> Copies fails Problem {
+  if not @disk.has_power() { fail Problem.power_cut }
+  anchor = @anchor
+  @mend(anchor.copies, anchor.to_sector(@geometry()))
+}
+
+// Takes a sector for one more copy of a block, without charging it to the allowance.
+pub fn Store.take_place(edit self, copies: Copies, is_anchor: Bool) -> Place? {
+  place = try if is_anchor {
+    @space.take_anchor(@disk, copies)
+  } else if copies.is_empty() {
+    @space.take_next(@disk)
+  } else {
+    @space.take_apart(@disk, copies)
+  }
+
+  @taken.push(place)
+  place
+}
+
+// Adds places to `kept` until there are `wanted`, or the allowance or the disk has room for no
+// more, and charges all of the extra ones to the allowance.
+pub fn Store.take_places(
+  edit self,
+  kept: Copies,
+  wanted: CopyCount,
+  is_anchor: Bool = false,
+) -> Copies fails Problem {
+  var copies = kept
+  if copies.is_empty() {
+    copies.add(@take_place(copies, is_anchor) else fail Problem.full)
+  }
+
+  while copies.size < wanted and copies.extras() < @allowance().left() {
+    decreases wanted - copies.size
+
+    copies.add(@take_place(copies, is_anchor) else break)
+  }
+
+  @spend(copies.extras())
+  copies
+}
+
+pub fn Store.spend(edit self, copies: Size) { @accounts.allowance.spend(copies) }
+
+pub fn Store.refund(edit self, copies: Size) { @accounts.allowance.refund(copies) }
+
+// Writes a new block to places that were taken for it.
+pub fn Store.write_block(edit self, kind: Kind, amount: Size, block: Block, copies: Copies) -> Link
+    fails Problem {
+  sector = block.to_sector()
+  for place in copies.all() { @write(place, sector) }
+  @activity.blocks_written += 1
+  @accounts.count_block(kind, 1)
+  Link { kind, amount, checksum: checksum_of(sector), copies }
+}
+
+// Copies an unchanged block from `working` to those of `copies` that don't have it yet.
+pub fn Store.copy_block(edit self, working: Copies, copies: Copies) fails Problem {
+  for place in copies.all() {
+    if working.all().has(place) { continue }
+    var sector = [u8(0); sector_size]
+    sector.copy_from(@disk.read(working.all()[0]) else panic("the copy was just read"))
+    @write(place, sector)
+  }
+}
+
+// Releases a block's sectors. Its extra copies are refunded separately.
+pub fn Store.release_block(edit self, link: Link) {
+  if link.copies.is_empty() { return }
+  @released.extend(link.copies.all())
+  @accounts.count_block(link.kind, -1)
+}
+
+// Releases the places of `copies` that aren't in `kept`.
+pub fn Store.release_unkept(edit self, copies: Copies, kept: Copies) {
+  for place in copies.all() {
+    if not kept.all().has(place) { @released.push(place) }
+  }
+}
+
+pub fn Store.has_pending_change(self) -> Bool { @taken.size > 0 or @released.size > 0 }
+
+// Makes the change permanent, by writing an anchor to places that were taken for it. The first of
+// those writes is the moment at which the change happens.
+pub fn Store.commit(edit self, root: Link, copies: Copies) fails Problem {
+  has_grown = @accounts.sectors + @accounts.parents > @committed.sectors + @committed.parents
+  if has_grown and @room() + @released.size < 0 { fail Problem.full }
+
+  previous = @anchor.copies
+  anchor = Anchor { ..@anchor, generation: @anchor.generation + 1, copies, root }
+  sector = anchor.to_sector(@geometry())
+  for place in copies.all() { @write(place, sector) }
+
+  // An old anchor leads to sectors that are about to be reused, so it must never be found.
+  for place in previous.all() { @erase(place) }
+  @anchor = anchor
+  @released.extend(previous.all())
+  @settle()
+}
+
+// Keeps the change in progress, and frees what it released.
+pub fn Store.settle(edit self) {
+  for place in @released { @space.release(place) }
+  @committed = @accounts
+  @taken.clear()
+  @released.clear()
+}
+
+// Abandons the change in progress.
+pub fn Store.roll_back(edit self) {
+  for place in @taken { @space.release(place) }
+  @accounts = @committed
+  @taken.clear()
+  @released.clear()
+}
+
+// Erases the anchors of an earlier volume, or of a commit that the power cut short.
+pub fn Store.erase_other_anchors(edit self) fails Problem {
+  for place in anchor_places(@geometry()) {
+    if read_anchor(@disk, place) is not none and not @anchor.copies.all().has(place) {
+      @erase(place)
+    }
+  }
+}
+
+fn Accounts.count_block(edit self, kind: Kind, change: Int) {
+  @sectors += change
+  if kind is not :chunks { @parents += change }
+}
+
+fn Store.mend(edit self, copies: Copies, good: [u8]) -> Copies fails Problem {
+  mended = replicas.mend(edit @disk, copies, good) catch _ { fail Problem.power_cut }
+  @activity.copies_repaired += mended.rewritten
+  mended.working
+}
+
+fn Store.write(edit self, place: Place, sector: [u8]) fails Problem {
+  @disk.write(place, sector) catch _ { fail Problem.power_cut }
+}
+
+fn Store.erase(edit self, place: Place) fails Problem {
+  @disk.erase(place) catch _ { fail Problem.power_cut }
+}
