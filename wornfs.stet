@@ -3,8 +3,15 @@
 
 pub module
 
+import ./core/anchor { Anchor }
+import ./core/block { Link }
+import ./core/copies { Copies }
 import ./core/disk
+import ./core/folders { names_of }
 import ./core/geometry
+import ./core/problem
+import ./core/store { Store }
+import ./core/tree { Tree }
 
 pub const sector_size = geometry.sector_size
 
@@ -18,3 +25,55 @@ pub type Disk = disk.Disk
 pub type Damage = disk.Damage
 pub type Scratch = disk.Scratch
 pub type PowerCut = disk.PowerCut
+
+pub type Problem = problem.Problem
+pub type Entry = folders.Entry
+pub type Activity = store.Activity
+
+// A file system and the disk that it's on. A path is names with "/" between them.
+//
+// Nothing is cached, so every call reads the blocks on its path, checks each of their copies, and
+// repairs the damaged ones. That's why the calls that only read also edit the volume.
+pub type Volume { tree: Tree }
+
+// Makes an empty volume, in place of whatever is on the disk. It will never keep more than
+// `allowance` sectors of extra copies.
+pub fn Volume.format(take disk: Disk, allowance: Size) -> Volume fails Problem {
+  if allowance > disk.geometry.sectors() { fail Problem.full }
+
+  root = Link { kind: :names, amount: 0 }
+  var tree = Tree(Store(disk, Anchor { generation: 0, allowance, copies: Copies(), root }))
+  tree.store.erase_other_anchors()
+  tree.run((edit open) => folders.make_root(edit open))
+  Volume { tree }
+}
+
+// Makes a folder, inside one that exists.
+pub fn Volume.make_folder(edit self, path: Str) fails Problem {
+  names = names_of(path)
+  @tree.run((edit tree) => folders.make_folder(edit tree, names))
+}
+
+// Returns a folder's entries, in the order of their names' bytes.
+pub fn Volume.list(edit self, path: Str) -> List<Entry> fails Problem {
+  names = names_of(path)
+  @tree.run((edit tree) => folders.list(edit tree, names))
+}
+
+// Returns what a listing would say about one file or folder.
+pub fn Volume.describe(edit self, path: Str) -> Entry fails Problem {
+  names = names_of(path)
+  @tree.run((edit tree) => folders.describe(edit tree, names))
+}
+
+// Removes an empty folder.
+pub fn Volume.remove(edit self, path: Str) fails Problem {
+  names = names_of(path)
+  @tree.run((edit tree) => folders.remove(edit tree, names))
+}
+
+// The sectors that are left for new files and folders, as far as is known. A free sector is only
+// found to be dead when it's tried.
+pub fn Volume.free_sectors(self) -> Size { max(@tree.store.room(), 0) }
+
+pub fn Volume.activity(self) -> Activity { @tree.store.activity }

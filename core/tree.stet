@@ -1,0 +1,224 @@
+// The part of the tree that one call has opened. The call edits blocks in memory, and they're then
+// written from the bottom up, each once, and committed together.
+import ./block { Block, Link, first_entry }
+import ./copies { Copies }
+import ./problem { Problem }
+import ./store { Store }
+
+// The anchor is opened as a block of names whose one entry, with an empty name, is the top folder.
+pub const anchor_node = 0
+
+// An open block. It's under the entry `key` of the node `parent`, which comes earlier in the list.
+pub data Node {
+  parent: Int,
+  key: List<u8>,
+  link: Link,
+  // The copies that aren't dead. There are none if the block is lost, and then `block` is empty.
+  working: Copies,
+  block: Block,
+  is_edited: Bool = false,
+  // How many more files are under it than `link` says.
+  files_added: Int = 0,
+}
+
+pub fn Node.is_lost(self) -> Bool { @working.is_empty() and not @is_edited }
+
+pub type Tree { pub store: Store, pub nodes: List<Node> = [] }
+
+pub fn Tree.new(take store: Store) -> Tree { Tree { store } }
+
+// Does one call's work, and commits all of its edits or none. Either way, it replaces the dead
+// copies that the work came across if it can.
+pub fn Tree.run<R: Owned>(edit self, work: fn(edit Tree) -> R fails Problem) -> R fails Problem {
+  @open_anchor()
+  outcome = work(edit self) catch problem {
+    if @has_edits() { @store.roll_back() } else { @commit_repairs() }
+    fail problem
+  }
+
+  if @has_edits() { @commit() } else { @commit_repairs() }
+  outcome
+}
+
+// Opens the block under an entry, or finds it already open.
+pub fn Tree.open(edit self, parent: Int, at: Int) -> Int fails Problem {
+  key = @nodes[parent].block.key(at)
+  for id in parent + 1..@nodes.size {
+    if @nodes[id].parent == parent and @nodes[id].key == key { return id }
+  }
+
+  @open_new(parent, at)
+}
+
+// Opens a block that isn't open yet.
+pub fn Tree.open_new(edit self, parent: Int, at: Int) -> Int fails Problem {
+  id = @open_even_if_lost(parent, at)
+  if @nodes[id].is_lost() {
+    // It's left for a survey to write off, which also recovers the space under it.
+    @nodes.pop()
+    fail Problem.lost
+  }
+
+  id
+}
+
+pub fn Tree.open_even_if_lost(edit self, parent: Int, at: Int) -> Int fails Problem {
+  link = @nodes[parent].block.link(at)
+  (block, working) = match take @store.read_block(link) {
+    some(reading) => (take reading.block, reading.working)
+    none => (Block(@store.geometry()), Copies())
+  }
+
+  @nodes.push(Node { parent, key: copy @nodes[parent].block.key(at), link, working, block })
+  @nodes.size - 1
+}
+
+// Closes a node and all that were opened after it, and releases their blocks.
+pub fn Tree.discard_from(edit self, id: Int) {
+  for node in @nodes[id..] {
+    @store.release_block(node.link)
+    @store.refund(node.link.copies.extras())
+  }
+
+  @nodes.truncate(id)
+}
+
+// The next three edit a node's entries, and note the files that it gains or loses.
+pub fn Tree.insert(edit self, id: Int, key: [u8], link: Link) {
+  edit node = @nodes[id]
+  node.block.insert(key, link)
+  node.files_added += link.files()
+  node.is_edited = true
+}
+
+pub fn Tree.remove(edit self, id: Int, at: Int) -> ignorable Link {
+  edit node = @nodes[id]
+  link = node.block.link(at)
+  node.block.remove(at)
+  node.files_added -= link.files()
+  node.is_edited = true
+  link
+}
+
+pub fn Tree.relink(edit self, id: Int, at: Int, link: Link) {
+  edit node = @nodes[id]
+  if node.link.kind.is_folder {
+    node.files_added += link.files() - node.block.link(at).files()
+  }
+
+  node.block.set_link(at, link)
+  node.is_edited = true
+}
+
+fn Tree.open_anchor(edit self) fails Problem {
+  working = @store.read_anchor()
+  root = @store.anchor.root
+  var block = Block(@store.geometry())
+  block.insert("", root)
+  link = Link { kind: :names, amount: root.files(), copies: @store.anchor.copies }
+  @nodes.clear()
+  @nodes.push(Node { parent: anchor_node, key: [], link, working, block })
+}
+
+fn Tree.has_edits(self) -> Bool {
+  @store.has_pending_change() or @nodes.any(node => node.is_edited)
+}
+
+// A read is still good if there's no room to replace a dead copy. The next read tries again.
+fn Tree.commit_repairs(edit self) fails Problem {
+  @commit() catch :full {}
+}
+
+fn Tree.commit(edit self) fails Problem {
+  repaired = @store.activity.copies_repaired
+  @write_nodes() catch problem {
+    @store.roll_back()
+    @store.activity.copies_repaired = repaired
+    fail problem
+  }
+}
+
+fn Tree.write_nodes(edit self) fails Problem {
+  while @nodes.pop() is some(node) {
+    decreases @nodes.size
+
+    if not node.is_edited and node.working.size == node.link.copies.size { continue }
+    is_anchor = @nodes.is_empty()
+    if is_anchor {
+      copies = @choose_copies(node, Copies(), is_anchor)
+      @store.commit(node.block.link(first_entry), copies)
+    } else if node.is_edited {
+      @write_edited(node)
+    } else {
+      @recopy(node)
+    }
+  }
+
+  @store.settle()
+}
+
+// Returns where a node's copies go, starting from those that it can keep. It gets as many as it
+// had, if there's room.
+fn Tree.choose_copies(edit self, node: Node, kept: Copies, is_anchor: Bool = false) -> Copies
+    fails Problem {
+  @store.refund(node.link.copies.extras())
+  copies = @store.take_places(kept, node.link.copies.size, is_anchor)
+  @store.activity.copies_repaired += max(copies.size - max(node.working.size, 1), 0)
+  copies
+}
+
+// Changes where an unedited block's copies are.
+fn Tree.recopy(edit self, node: Node) fails Problem {
+  copies = @choose_copies(node, node.working)
+  @store.copy_block(node.working, copies)
+  @store.release_unkept(node.link.copies, copies)
+  @relink(node.parent, @entry_of(node), Link { ..node.link, copies })
+}
+
+fn Tree.write_edited(edit self, take node: Node) fails Problem {
+  @store.release_block(node.link)
+
+  // Above the block where a move's two paths meet, the gain and the loss have canceled out.
+  amount = node.link.amount + node.files_added
+  if node.files_added != 0 { @store.activity.blocks_recounted += 1 }
+
+  at = @entry_of(node)
+  is_folder_top = @nodes[node.parent].link.kind is :names
+  if node.block.is_empty() and not is_folder_top {
+    @store.refund(node.link.copies.extras())
+    @remove(node.parent, at)
+    return
+  }
+
+  kind = if node.block.is_empty() { :names } else { node.link.kind }
+  copies = @choose_copies(node, Copies())
+  if node.block.fits() {
+    @relink(node.parent, at, @store.write_block(kind, amount, node.block, copies))
+    return
+  }
+
+  // The block above the halves is the more important, so it gets the copies that are already paid
+  // for.
+  later = node.block.split()
+  later_key = later.key(first_entry)
+  later_files = later.count_files()
+  earlier_copies = if is_folder_top { @store.take_places(Copies(), copies.size) } else { copies }
+  earlier_link = @store.write_block(kind, amount - later_files, node.block, earlier_copies)
+  later_link =
+    @store.write_block(kind, later_files, later, @store.take_places(Copies(), copies.size))
+  if is_folder_top {
+    var top = Block(@store.geometry())
+    top.insert("", earlier_link)
+    top.insert(later_key, later_link)
+    @relink(node.parent, at, @store.write_block(:name_ranges, amount, top, copies))
+  } else {
+    // A first entry may hold names that are below its key, and so below `later_key` too.
+    @remove(node.parent, at)
+    @insert(node.parent, if at == first_entry { [] } else { node.key }, earlier_link)
+    @insert(node.parent, later_key, later_link)
+  }
+}
+
+fn Tree.entry_of(self, node: Node) -> Int {
+  @nodes[node.parent].block.find(node.key) else panic("an open block's entry stays in its parent")
+}
