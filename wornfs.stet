@@ -66,7 +66,24 @@ pub fn Volume.describe(edit self, path: Str) -> Entry fails Problem {
   @tree.run((edit tree) => folders.describe(edit tree, names))
 }
 
-// Removes an empty folder.
+// Makes a file in a folder that exists, or replaces the file that's there.
+pub fn Volume.write(edit self, path: Str, contents: [u8]) fails Problem {
+  names = names_of(path)
+  @tree.run((edit tree) => folders.write_file(edit tree, names, contents))
+}
+
+pub fn Volume.read(edit self, path: Str) -> List<u8> fails Problem {
+  @read_part(path, 0, @tree.store.geometry().sectors() * sector_size)
+}
+
+// Returns `size` bytes of a file from `offset` on, or fewer if it ends first. Damage to the file's
+// other sectors doesn't matter, so this can also save what's left of a damaged file.
+pub fn Volume.read_part(edit self, path: Str, offset: Size, size: Size) -> List<u8> fails Problem {
+  names = names_of(path)
+  @tree.run((edit tree) => folders.read_file(edit tree, names, offset, size))
+}
+
+// Removes a file, even a damaged one, or an empty folder.
 pub fn Volume.remove(edit self, path: Str) fails Problem {
   names = names_of(path)
   @tree.run((edit tree) => folders.remove(edit tree, names))

@@ -19,7 +19,7 @@ pub const chunks_per_block = (sector_size - first_entry) / chunk_size
 const chunk_size = 8
 const link_header_size = 14
 
-// A folder is a B-tree, and a file is a tree of fixed shape. A block's kind is kept in its link.
+// A folder is a B-tree, and a file is a tree of its parts. A block's kind is kept in its link.
 pub table Kind | is_folder: Bool {
   // A folder's entries, in order of their names.
   names        | true

@@ -1,6 +1,8 @@
 // Paths, and the calls that look up and change the names in folders.
 import ./block { Block, Link, first_entry, max_name_size }
 import ./copies { Copies }
+import ./files
+import ./geometry { sector_size }
 import ./problem { Problem }
 import ./tree { Tree, anchor_node }
 
@@ -81,10 +83,47 @@ pub fn remove(edit tree: Tree, names: [Str]) fails Problem {
   if names.size == 1 { fail Problem.is_root }
   spot = locate(edit tree, names)
   at = spot.at else fail Problem.missing
-  top = tree.open(spot.node, at)
-  if not tree.nodes[top].block.is_empty() { fail Problem.not_empty }
-  tree.discard_from(top)
+  if tree.nodes[spot.node].block.link(at).kind.is_folder {
+    top = tree.open_new(spot.node, at)
+    if not tree.nodes[top].block.is_empty() { fail Problem.not_empty }
+    tree.discard_from(top)
+  } else {
+    files.release(edit tree, spot.node, at)
+  }
+
   tree.remove(spot.node, at)
+}
+
+pub fn write_file(edit tree: Tree, names: [Str], contents: [u8]) fails Problem {
+  spot = locate(edit tree, names)
+  replaced = spot.at.map(at => tree.nodes[spot.node].block.link(at))
+  if replaced is some(link) and link.kind.is_folder { fail Problem.not_a_file }
+
+  // The data is written first, and mustn't take the room that the blocks above it will need.
+  if contents.size.ceil_div(sector_size) > tree.store.room() { fail Problem.full }
+
+  if spot.at is some(at) {
+    files.release(edit tree, spot.node, at)
+    tree.remove(spot.node, at)
+  }
+
+  link = files.write(edit tree.store, contents, replaced?.copies.size else 1)
+  tree.insert(spot.node, names[names.size - 1], link)
+}
+
+// Returns up to `size` bytes from `offset` on, and fewer if the file ends first.
+pub fn read_file(edit tree: Tree, names: [Str], offset: Size, size: Size) -> List<u8>
+    fails Problem {
+  spot = locate(edit tree, names)
+  at = spot.at else fail Problem.missing
+  link = tree.nodes[spot.node].block.link(at)
+  if link.kind.is_folder { fail Problem.not_a_file }
+  files.read(
+    edit tree,
+    tree.open_new(spot.node, at),
+    min(offset, link.amount),
+    min(offset + size, link.amount),
+  )
 }
 
 fn write_empty_folder(edit tree: Tree) -> Link fails Problem {

@@ -9,6 +9,7 @@ pub table Problem | message: Str {
   is_root         | "the top folder can't be removed"
   inside_itself   | "a folder can't be moved inside itself"
   lost            | "a block that's needed has no good copy left"
+  damaged_data    | "some of the file's data is damaged"
   full            | "the disk is full"
   power_cut       | "the power was cut, so the disk has to be mounted again"
   no_volume       | "no volume was found on the disk"

@@ -6,6 +6,8 @@ import ./geometry { Place }
 
 // Returns the bytes of any copy that matches the checksum.
 pub fn read_any(disk: Disk, places: [Place], checksum: u32) -> [u8]? {
+  from disk
+
   // One good copy is enough, wherever it is and whatever has become of the others.
   claim (result is not none) == any place in places { is_good(disk, place, checksum) }
 

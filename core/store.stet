@@ -161,6 +161,28 @@ pub fn Store.release_unkept(edit self, copies: Copies, kept: Copies) {
   }
 }
 
+// Writes up to a sector of file data.
+pub fn Store.write_chunk(edit self, contents: [u8]) -> Chunk fails Problem {
+  require contents.size <= sector_size
+
+  place = @take_place(Copies(), is_anchor: false) else fail Problem.full
+  var sector = [u8(0); sector_size]
+  sector[..contents.size].copy_from(contents)
+  @write(place, sector)
+  @accounts.sectors += 1
+  Chunk { place, checksum: checksum_of(sector) }
+}
+
+// Returns a sector of file data, or none if it's damaged.
+pub fn Store.read_chunk(self, chunk: Chunk) -> [u8]? {
+  replicas.read_any(@disk, [chunk.place], chunk.checksum)
+}
+
+pub fn Store.release_chunk(edit self, chunk: Chunk) {
+  @released.push(chunk.place)
+  @accounts.sectors -= 1
+}
+
 pub fn Store.has_pending_change(self) -> Bool { @taken.size > 0 or @released.size > 0 }
 
 // Makes the change permanent, by writing an anchor to places that were taken for it. The first of

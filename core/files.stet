@@ -1,0 +1,99 @@
+// A file's data, and the blocks that index it. The data has checksums, but no extra copies.
+import ./block { Block, Link, chunks_per_block, ranges_per_block }
+import ./copies { Copies, CopyCount }
+import ./geometry { sector_size }
+import ./problem { Problem }
+import ./store { Store }
+import ./tree { Tree }
+
+const bytes_per_block = chunks_per_block * sector_size
+
+// Writes a file's data and its index, and returns the link to it. Only the top block of the index
+// gets `top_copies`.
+pub fn write(edit store: Store, contents: [u8], top_copies: CopyCount) -> Link fails Problem {
+  if contents.size <= bytes_per_block { return write_chunks(edit store, contents, top_copies) }
+
+  var links = List<Link>()
+  for part in contents.chunks(bytes_per_block) { links.push(write_chunks(edit store, part, 1)) }
+
+  fan_out = ranges_per_block(store.geometry())
+  while links.size > fan_out {
+    var parents = List<Link>()
+    for group in links.chunks(fan_out) { parents.push(write_ranges(edit store, group, 1)) }
+    links = parents
+  }
+
+  write_ranges(edit store, links, top_copies)
+}
+
+// Returns the bytes of an open file from `from` up to `to`, opening only the blocks that hold them.
+pub fn read(edit tree: Tree, top: Int, from: Size, to: Size) -> List<u8> fails Problem {
+  require from <= to <= tree.nodes[top].link.amount
+
+  var contents = List<u8>()
+  contents.reserve_exact(to - from)
+
+  // Each is a node, and the position in the file of its first byte.
+  var unvisited: List<(Int, Int)> = [(top, 0)]
+  while unvisited.pop() is some((id, start)) {
+    end = start + tree.nodes[id].link.amount
+    if tree.nodes[id].link.kind is :chunks {
+      wanted = (max(from, start) - start, min(to, end) - start)
+      read_chunks(tree.store, tree.nodes[id].block, wanted.0, wanted.1, edit contents)
+      continue
+    }
+
+    var child_end = end
+    for at in reverse tree.nodes[id].block.entries() {
+      child_start = child_end - tree.nodes[id].block.link(at).amount
+      if child_start < to and from < child_end {
+        unvisited.push((tree.open_new(id, at), child_start))
+      }
+
+      child_end = child_start
+    }
+  }
+
+  contents
+}
+
+// Releases the file under an entry. What's under a lost block is left for the next survey to find.
+pub fn release(edit tree: Tree, parent: Int, at: Int) fails Problem {
+  top = tree.open_even_if_lost(parent, at)
+  var id = top
+  while id < tree.nodes.size {
+    if tree.nodes[id].link.kind is :chunks {
+      for index in 0..tree.nodes[id].block.chunk_count() {
+        tree.store.release_chunk(tree.nodes[id].block.chunk(index))
+      }
+    } else {
+      for child in tree.nodes[id].block.entries() { _ = tree.open_even_if_lost(id, child) }
+    }
+
+    id += 1
+  }
+
+  tree.discard_from(top)
+}
+
+fn write_chunks(edit store: Store, contents: [u8], copies: CopyCount) -> Link fails Problem {
+  var block = Block(store.geometry())
+  for part in contents.chunks(sector_size) { block.push_chunk(store.write_chunk(part)) }
+  store.write_block(:chunks, contents.size, block, store.take_places(Copies(), copies))
+}
+
+fn write_ranges(edit store: Store, links: [Link], copies: CopyCount) -> Link fails Problem {
+  var block = Block(store.geometry())
+  for index, link in links { block.insert([u8(index)], link) }
+  size = links.sum(link => link.amount)
+  store.write_block(:chunk_ranges, size, block, store.take_places(Copies(), copies))
+}
+
+fn read_chunks(store: Store, block: Block, from: Int, to: Int, edit out: List<u8>) fails Problem {
+  if from == to { return }
+  for index in from / sector_size..to.ceil_div(sector_size) {
+    sector = store.read_chunk(block.chunk(index)) else fail Problem.damaged_data
+    start = index * sector_size
+    out.extend(sector[max(from - start, 0)..min(to - start, sector_size)])
+  }
+}
