@@ -83,6 +83,13 @@ pub fn Volume.read_part(edit self, path: Str, offset: Size, size: Size) -> List<
   @tree.run((edit tree) => folders.read_file(edit tree, names, offset, size))
 }
 
+// Moves or renames a file or a folder. `to` is its whole new path, which mustn't be taken. Only the
+// blocks on the two paths are read, and only those below where the paths meet are recounted.
+pub fn Volume.move(edit self, from: Str, to: Str) fails Problem {
+  (from_names, to_names) = (names_of(from), names_of(to))
+  @tree.run((edit tree) => folders.move(edit tree, from_names, to_names))
+}
+
 // Removes a file, even a damaged one, or an empty folder.
 pub fn Volume.remove(edit self, path: Str) fails Problem {
   names = names_of(path)

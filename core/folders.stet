@@ -94,6 +94,19 @@ pub fn remove(edit tree: Tree, names: [Str]) fails Problem {
   tree.remove(spot.node, at)
 }
 
+// Moves only the link, which carries its own count, so nothing under it is opened.
+pub fn move(edit tree: Tree, from: [Str], to: [Str]) fails Problem {
+  source = locate(edit tree, from)
+  at = source.at else fail Problem.missing
+  if to == from { return }
+
+  target = locate(edit tree, to)
+  if to.starts_with(from) { fail Problem.inside_itself }
+  if target.at is not none { fail Problem.exists }
+  link = tree.remove(source.node, at)
+  tree.insert(target.node, to[to.size - 1], link)
+}
+
 pub fn write_file(edit tree: Tree, names: [Str], contents: [u8]) fails Problem {
   spot = locate(edit tree, names)
   replaced = spot.at.map(at => tree.nodes[spot.node].block.link(at))
