@@ -3,7 +3,7 @@
 
 pub module
 
-import ./core/anchor { Anchor }
+import ./core/anchor { Anchor, find_newest }
 import ./core/block { Link }
 import ./core/copies { Copies }
 import ./core/disk
@@ -11,6 +11,7 @@ import ./core/folders { names_of }
 import ./core/geometry
 import ./core/problem
 import ./core/store { Store }
+import ./core/survey
 import ./core/tree { Tree }
 
 pub const sector_size = geometry.sector_size
@@ -29,6 +30,8 @@ pub type PowerCut = disk.PowerCut
 pub type Problem = problem.Problem
 pub type Entry = folders.Entry
 pub type Activity = store.Activity
+pub type BlockInfo = survey.BlockInfo
+pub type Role = survey.Role
 
 // A file system and the disk that it's on. A path is names with "/" between them.
 //
@@ -46,6 +49,26 @@ pub fn Volume.format(take disk: Disk, allowance: Size) -> Volume fails Problem {
   tree.store.erase_other_anchors()
   tree.run((edit open) => folders.make_root(edit open))
   Volume { tree }
+}
+
+// Opens the volume on a disk. This reads all of the bookkeeping, and repairs what it can.
+pub fn Volume.mount(take disk: Disk) -> Volume fails Problem {
+  newest = find_newest(disk) else fail Problem.no_volume
+  if not newest.suits(disk.geometry) { fail Problem.corrupt }
+
+  // A commit that was cut short is finished before the anchor that it replaced is given up.
+  var tree = Tree(Store(disk, newest))
+  _ = tree.store.read_anchor()
+  tree.store.erase_other_anchors()
+  tree.run((edit open) => survey.open_all(edit open))
+  Volume { tree }
+}
+
+// Gives the disk back, with its power on. Every change is on it as soon as its call has returned.
+pub fn Volume.unmount(take self) -> Disk {
+  var unmounted = take @tree.store.disk
+  unmounted.restore_power()
+  unmounted
 }
 
 // Makes a folder, inside one that exists.
@@ -96,8 +119,35 @@ pub fn Volume.remove(edit self, path: Str) fails Problem {
   @tree.run((edit tree) => folders.remove(edit tree, names))
 }
 
+// Describes every bookkeeping block that can be read, after repairing it. Parents come first.
+pub fn Volume.blocks(edit self) -> List<BlockInfo> fails Problem {
+  // Repairs move blocks, so they're committed before the walk that reports the places.
+  @tree.run((edit tree) => survey.open_all(edit tree))
+  @tree.run((edit tree) => {
+    survey.open_all(edit tree)
+    survey.describe_blocks(tree)
+  })
+}
+
 // The sectors that are left for new files and folders, as far as is known. A free sector is only
 // found to be dead when it's tried.
 pub fn Volume.free_sectors(self) -> Size { max(@tree.store.room(), 0) }
+
+pub fn Volume.allowance(self) -> Size { @tree.store.allowance().limit }
+
+// How much of the allowance is in use.
+pub fn Volume.extra_copies(self) -> Size {
+  claim result <= @allowance()
+
+  @tree.store.allowance().spent
+}
+
+pub fn Volume.disk(self) -> read Disk { @tree.store.disk }
+
+// Damages the disk under the volume, which only finds out when it reads there.
+pub fn Volume.damage(edit self, damage: Damage) { @tree.store.disk.damage(damage) }
+
+// Lets this many more sectors be written, and cuts the power during the next one.
+pub fn Volume.cut_power_after(edit self, writes: Size) { @tree.store.disk.cut_power_after(writes) }
 
 pub fn Volume.activity(self) -> Activity { @tree.store.activity }

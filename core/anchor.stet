@@ -46,6 +46,13 @@ pub fn read_anchor(disk: Disk, place: Place) -> Anchor? {
   }
 }
 
+// Whether an anchor that was read from a disk could have been written to it.
+pub fn Anchor.suits(self, geometry: Geometry) -> Bool {
+  @allowance <= geometry.sectors()
+    and @root.kind.is_folder
+    and @copies.all().all(place => geometry.has(place))
+}
+
 // There's more than one generation on a disk only if the power failed during a commit.
 pub fn find_newest(disk: Disk) -> Anchor? {
   anchors = anchor_places(disk.geometry).filter_map(place => read_anchor(disk, place))

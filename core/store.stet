@@ -45,7 +45,7 @@ pub type Store {
   released: List<Place> = [],
 }
 
-// Starts with every sector free, so those that the anchor leads to still have to be occupied.
+// Starts with every sector free. On a volume that isn't new, a survey has to occupy those in use.
 pub fn Store.new(take disk: Disk, anchor: Anchor) -> Store {
   require anchor.allowance <= disk.geometry.sectors()
 
@@ -226,6 +226,40 @@ pub fn Store.erase_other_anchors(edit self) fails Problem {
       @erase(place)
     }
   }
+}
+
+// Forgets what's in use, so that a survey can occupy what it finds.
+pub fn Store.restart_accounts(edit self) fails Problem {
+  require not @has_pending_change()
+
+  @space.free_all()
+  @accounts = Accounts { allowance: Allowance(@anchor.allowance) }
+  copies = @anchor.copies
+  @occupy_copies(copies, is_anchor: true)
+}
+
+pub fn Store.occupy_block(edit self, link: Link) fails Problem {
+  if link.copies.is_empty() { return }
+  @accounts.count_block(link.kind, 1)
+  @occupy_copies(link.copies, is_anchor: false)
+}
+
+pub fn Store.occupy_chunk(edit self, chunk: Chunk) fails Problem {
+  @occupy(chunk.place, is_anchor: false)
+  @accounts.sectors += 1
+  @committed = @accounts
+}
+
+fn Store.occupy_copies(edit self, copies: Copies, is_anchor: Bool) fails Problem {
+  if copies.extras() > @allowance().left() { fail Problem.corrupt }
+  for place in copies.all() { @occupy(place, is_anchor) }
+  @spend(copies.extras())
+  @committed = @accounts
+}
+
+fn Store.occupy(edit self, place: Place, is_anchor: Bool) fails Problem {
+  is_allowed = @geometry().has(place) and (@space.zone_of(place) is :anchor) == is_anchor
+  if not (is_allowed and @space.occupy(place)) { fail Problem.corrupt }
 }
 
 fn Accounts.count_block(edit self, kind: Kind, change: Int) {

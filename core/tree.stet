@@ -110,6 +110,22 @@ pub fn Tree.relink(edit self, id: Int, at: Int, link: Link) {
   node.is_edited = true
 }
 
+// The path of the file or folder that a node is a part of.
+pub fn Tree.path_of(self, id: Int) -> Text {
+  var names = List<Str>(), at = id
+  while @nodes[at].parent != anchor_node {
+    node = @nodes[at]
+    if @nodes[node.parent].link.kind is :names {
+      names.push(node.key.utf8() else panic("mounting checks every name"))
+    }
+
+    at = node.parent
+  }
+
+  names.reverse()
+  "/" + names.join("/")
+}
+
 fn Tree.open_anchor(edit self) fails Problem {
   working = @store.read_anchor()
   root = @store.anchor.root
@@ -149,6 +165,8 @@ fn Tree.write_nodes(edit self) fails Problem {
       @store.commit(node.block.link(first_entry), copies)
     } else if node.is_edited {
       @write_edited(node)
+    } else if node.is_lost() {
+      @write_off(node)
     } else {
       @recopy(node)
     }
@@ -165,6 +183,14 @@ fn Tree.choose_copies(edit self, node: Node, kept: Copies, is_anchor: Bool = fal
   copies = @store.take_places(kept, node.link.copies.size, is_anchor)
   @store.activity.copies_repaired += max(copies.size - max(node.working.size, 1), 0)
   copies
+}
+
+// Takes a lost block's copies out of its link, so that its ancestors stop counting its files.
+fn Tree.write_off(edit self, node: Node) {
+  @store.release_block(node.link)
+  @store.refund(node.link.copies.extras())
+  amount = if node.link.kind.is_folder { 0 } else { node.link.amount }
+  @relink(node.parent, @entry_of(node), Link { kind: node.link.kind, amount })
 }
 
 // Changes where an unedited block's copies are.

@@ -4,6 +4,8 @@ pub const shape = Geometry { surfaces: 4, tracks: 32, slots: 16 }
 
 pub fn new_volume(allowance: Size) -> Volume { Volume.format(Disk(shape), allowance) }
 
+pub fn remount(edit volume: Volume) { volume = Volume.mount(volume.unmount()) }
+
 pub fn names_in(edit volume: Volume, path: Str) -> List<Text> {
   volume.list(path).map(entry => entry.name)
 }

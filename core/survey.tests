@@ -1,0 +1,71 @@
+import ./anchor { Anchor }
+import ./block { Block, Chunk, Kind, Link }
+import ./copies { Copies }
+import ./disk { Disk }
+import ./geometry { Geometry, Place }
+import ./store { Store }
+import ./tree { Tree }
+
+const shape = Geometry { surfaces: 2, tracks: 8, slots: 8 }
+
+fn Store.forge(edit self, kind: Kind, amount: Size, entries: [(Str, Link)]) -> Link {
+  var block = Block(shape)
+  for (key, link) in entries { block.insert(key, link) }
+  @write_block(kind, amount, block, @take_places(Copies(), 1))
+}
+
+fn Store.forge_file(edit self, size: Size, place: Place) -> Link {
+  var block = Block(shape)
+  block.push_chunk(Chunk { place, checksum: 0 })
+  @write_block(:chunks, size, block, @take_places(Copies(), 1))
+}
+
+type Forgery =
+  | honest
+  | wrong_count
+  | linked_twice
+  | bad_name
+  | wrong_size
+  | off_the_disk
+  | over_an_anchor
+  | name_out_of_range
+  | no_ranges
+  | file_as_range
+
+test "blocks that have good checksums but make no sense are refused" {
+  forgery = each(Forgery.all)
+  blank = Anchor {
+    generation: 0,
+    allowance: 0,
+    copies: Copies(),
+    root: Link { kind: :names, amount: 0 },
+  }
+
+  var store = Store(Disk(shape), blank)
+  place = match forgery {
+    :off_the_disk => Place(2, 0, 5)
+    :over_an_anchor => Place(1, 7, 1)
+    else => Place(1, 7, 5)
+  }
+
+  file = store.forge_file(if forgery is :wrong_size { 2000 } else { 10 }, place)
+  root = match forgery {
+    :wrong_count => store.forge(:names, 2, [("a", file)])
+    :linked_twice => store.forge(:names, 2, [("a", file), ("b", file)])
+    :bad_name => store.forge(:names, 1, [("a/b", file)])
+    :no_ranges => store.forge(:name_ranges, 0, [])
+    :file_as_range => store.forge(:name_ranges, 1, [("", file)])
+    else => {
+      low = store.forge(:names, 1, [(if forgery is :name_out_of_range { "z" } else { "a" }, file)])
+      store.forge(:name_ranges, 1, [("", low), ("m", store.forge(:names, 0, []))])
+    }
+  }
+
+  store.commit(root, store.take_places(Copies(), 1, is_anchor: true))
+  var forged = Tree(store)
+  if forgery is :honest {
+    expect forged.run((edit open) => open_all(edit open)) succeeds
+  } else {
+    expect forged.run((edit open) => open_all(edit open)) fails :corrupt
+  }
+}
