@@ -10,6 +10,7 @@ import ./core/disk
 import ./core/folders { names_of }
 import ./core/geometry
 import ./core/problem
+import ./core/rebalance { rebalance }
 import ./core/store { Store }
 import ./core/survey
 import ./core/tree { Tree }
@@ -48,6 +49,7 @@ pub fn Volume.format(take disk: Disk, allowance: Size) -> Volume fails Problem {
   var tree = Tree(Store(disk, Anchor { generation: 0, allowance, copies: Copies(), root }))
   tree.store.erase_other_anchors()
   tree.run((edit open) => folders.make_root(edit open))
+  tree.run((edit open) => rebalance(edit open))
   Volume { tree }
 }
 
@@ -118,6 +120,12 @@ pub fn Volume.remove(edit self, path: Str) fails Problem {
   names = names_of(path)
   @tree.run((edit tree) => folders.remove(edit tree, names))
 }
+
+// Spends the allowance on the blocks that the most files now depend on. Afterward no block has
+// fewer copies than a less important one. Until the next call, each block keeps the number that it
+// got and a new one gets a single copy, so call this after a batch of changes. It reads all the
+// bookkeeping.
+pub fn Volume.rebalance(edit self) fails Problem { @tree.run((edit tree) => rebalance(edit tree)) }
 
 // Describes every bookkeeping block that can be read, after repairing it. Parents come first.
 pub fn Volume.blocks(edit self) -> List<BlockInfo> fails Problem {

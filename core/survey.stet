@@ -47,7 +47,7 @@ pub fn open_all(edit tree: Tree) fails Problem {
 pub fn describe_blocks(tree: Tree) -> List<BlockInfo> {
   var blocks = List<BlockInfo>()
   for id, node in tree.nodes {
-    if node.is_lost() { continue }
+    if node.is_lost { continue }
     blocks.push(BlockInfo {
       path: tree.path_of(id),
       role: if id == anchor_node {
@@ -82,7 +82,7 @@ fn is_sound(tree: Tree, node: Node, bounds: Bounds) -> Bool {
   Link { kind, amount, .. } = node.link
   block = node.block
   if amount > tree.store.geometry().sectors() * sector_size { return false }
-  if node.is_lost() { return true }
+  if node.is_lost { return true }
   if kind is :chunks { return block.chunk_count() == amount.ceil_div(sector_size) }
   if not block.has_whole_entries() or (block.is_empty() and kind is not :names) { return false }
 

@@ -13,15 +13,23 @@ pub data Node {
   parent: Int,
   key: List<u8>,
   link: Link,
-  // The copies that aren't dead. There are none if the block is lost, and then `block` is empty.
+  // The copies that aren't dead.
   working: Copies,
   block: Block,
+  // A lost block has no good copy, and is opened as an empty one. The anchor is also in memory, so
+  // it's never lost.
+  is_lost: Bool = false,
   is_edited: Bool = false,
   // How many more files are under it than `link` says.
   files_added: Int = 0,
+  // Where a rebalancing wants its copies. The allowance has already been charged for them.
+  planned: Copies? = none,
 }
 
-pub fn Node.is_lost(self) -> Bool { @working.is_empty() and not @is_edited }
+fn Node.needs_writing(self) -> Bool {
+  had = @link.copies.size
+  @is_edited or @working.size != had or (@planned is some(planned) and planned.size != had)
+}
 
 pub type Tree { pub store: Store, pub nodes: List<Node> = [] }
 
@@ -53,7 +61,7 @@ pub fn Tree.open(edit self, parent: Int, at: Int) -> Int fails Problem {
 // Opens a block that isn't open yet.
 pub fn Tree.open_new(edit self, parent: Int, at: Int) -> Int fails Problem {
   id = @open_even_if_lost(parent, at)
-  if @nodes[id].is_lost() {
+  if @nodes[id].is_lost {
     // It's left for a survey to write off, which also recovers the space under it.
     @nodes.pop()
     fail Problem.lost
@@ -69,7 +77,8 @@ pub fn Tree.open_even_if_lost(edit self, parent: Int, at: Int) -> Int fails Prob
     none => (Block(@store.geometry()), Copies())
   }
 
-  @nodes.push(Node { parent, key: copy @nodes[parent].block.key(at), link, working, block })
+  key = copy @nodes[parent].block.key(at)
+  @nodes.push(Node { parent, key, link, working, block, is_lost: working.is_empty() })
   @nodes.size - 1
 }
 
@@ -158,14 +167,14 @@ fn Tree.write_nodes(edit self) fails Problem {
   while @nodes.pop() is some(node) {
     decreases @nodes.size
 
-    if not node.is_edited and node.working.size == node.link.copies.size { continue }
-    is_anchor = @nodes.is_empty()
-    if is_anchor {
-      copies = @choose_copies(node, Copies(), is_anchor)
+    if not node.needs_writing() {
+      if node.planned is some(planned) { @store.release_unkept(planned, node.working) }
+    } else if @nodes.is_empty() {
+      copies = @choose_copies(node, Copies(), is_anchor: true)
       @store.commit(node.block.link(first_entry), copies)
     } else if node.is_edited {
       @write_edited(node)
-    } else if node.is_lost() {
+    } else if node.is_lost {
       @write_off(node)
     } else {
       @recopy(node)
@@ -175,20 +184,28 @@ fn Tree.write_nodes(edit self) fails Problem {
   @store.settle()
 }
 
-// Returns where a node's copies go, starting from those that it can keep. It gets as many as it
-// had, if there's room.
+// Returns where a node's copies go, starting from those that it can keep. Without a plan it gets as
+// many as it had, if there's room.
 fn Tree.choose_copies(edit self, node: Node, kept: Copies, is_anchor: Bool = false) -> Copies
     fails Problem {
-  @store.refund(node.link.copies.extras())
-  copies = @store.take_places(kept, node.link.copies.size, is_anchor)
-  @store.activity.copies_repaired += max(copies.size - max(node.working.size, 1), 0)
+  copies = if node.planned is some(planned) {
+    chosen = if kept.size >= planned.size { kept.first(planned.size) } else { planned }
+    @store.release_unkept(planned, chosen)
+    chosen
+  } else {
+    @store.refund(node.link.copies.extras())
+    @store.take_places(kept, node.link.copies.size, is_anchor)
+  }
+
+  replaced = min(copies.size, node.link.copies.size) - node.working.size
+  @store.activity.copies_repaired += max(replaced, 0)
   copies
 }
 
 // Takes a lost block's copies out of its link, so that its ancestors stop counting its files.
 fn Tree.write_off(edit self, node: Node) {
   @store.release_block(node.link)
-  @store.refund(node.link.copies.extras())
+  if node.planned is none { @store.refund(node.link.copies.extras()) }
   amount = if node.link.kind.is_folder { 0 } else { node.link.amount }
   @relink(node.parent, @entry_of(node), Link { kind: node.link.kind, amount })
 }

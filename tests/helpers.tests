@@ -1,10 +1,37 @@
-import wornfs { Disk, Geometry, Volume }
+import wornfs { BlockInfo, Disk, Geometry, Volume }
 
 pub const shape = Geometry { surfaces: 4, tracks: 32, slots: 16 }
 
 pub fn new_volume(allowance: Size) -> Volume { Volume.format(Disk(shape), allowance) }
 
 pub fn remount(edit volume: Volume) { volume = Volume.mount(volume.unmount()) }
+
+// Checks the rules that always hold of the copies, and returns the blocks.
+pub fn checked_blocks(edit volume: Volume) -> List<BlockInfo> {
+  blocks = volume.blocks()
+  expect blocks.sum(block => block.places.size - 1) <= volume.allowance()
+  for block in blocks {
+    places = block.places
+    expect Set.of(places.map(place => place.surface)).size == places.size
+    expect Set.of(places.map(place => place.track)).size == places.size
+    expect volume.disk().read(places[0]) is some(bytes)
+      and places.all(place => volume.disk().read(place) == bytes)
+  }
+
+  blocks
+}
+
+pub fn expect_balanced(blocks: [BlockInfo]) {
+  ranked = blocks.sorted_by(block => (block.files, block.places.size))
+  expect ranked.map(block => block.places.size).is_sorted()
+}
+
+// Returns the top block of a file or a folder.
+pub fn block_at(edit volume: Volume, path: Str) -> BlockInfo {
+  blocks = volume.blocks()
+  copy blocks.first_where(block => block.path == path and block.role != :anchor)
+    else panic("no {path}")
+}
 
 pub fn names_in(edit volume: Volume, path: Str) -> List<Text> {
   volume.list(path).map(entry => entry.name)
