@@ -11,6 +11,7 @@ import ./core/folders { names_of }
 import ./core/geometry
 import ./core/problem
 import ./core/rebalance { rebalance }
+import ./core/scrub
 import ./core/store { Store }
 import ./core/survey
 import ./core/tree { Tree }
@@ -33,6 +34,8 @@ pub type Entry = folders.Entry
 pub type Activity = store.Activity
 pub type BlockInfo = survey.BlockInfo
 pub type Role = survey.Role
+pub type Loss = scrub.Loss
+pub type LossKind = scrub.LossKind
 
 // A file system and the disk that it's on. A path is names with "/" between them.
 //
@@ -126,6 +129,18 @@ pub fn Volume.remove(edit self, path: Str) fails Problem {
 // got and a new one gets a single copy, so call this after a batch of changes. It reads all the
 // bookkeeping.
 pub fn Volume.rebalance(edit self) fails Problem { @tree.run((edit tree) => rebalance(edit tree)) }
+
+// Reads the whole volume, repairs every block that has a good copy, and returns what can't be read,
+// in order of its path.
+pub fn Volume.scrub(edit self) -> List<Loss> fails Problem {
+  @tree.run((edit tree) => scrub.find_losses(edit tree))
+}
+
+// Gives up on the names in lost blocks, so that their folders can be listed and written again. A
+// folder that was lost altogether becomes empty. Damaged files stay until they're removed.
+pub fn Volume.forget_lost_names(edit self) fails Problem {
+  @tree.run((edit tree) => scrub.forget_lost_names(edit tree))
+}
 
 // Describes every bookkeeping block that can be read, after repairing it. Parents come first.
 pub fn Volume.blocks(edit self) -> List<BlockInfo> fails Problem {

@@ -1,0 +1,53 @@
+// Finding what damage has cost, and carrying on without it.
+import ./problem { Problem }
+import ./survey
+import ./tree { Node, Tree }
+
+pub type LossKind =
+  // Nothing in the folder can be reached.
+  | folder
+  // A range of the folder's names can't be reached. The others can, but the folder can't be listed.
+  | part_of_folder
+  // Some or all of the file can't be read.
+  | file
+
+pub data Loss { path: Text, kind: LossKind }
+
+// Reads every block and every sector of data, and returns each path that has lost something, once.
+pub fn find_losses(edit tree: Tree) -> List<Loss> fails Problem {
+  survey.open_all(edit tree)
+
+  var losses = Set<Loss>()
+  for id, node in tree.nodes {
+    if node.is_lost or has_damaged_data(tree, node) {
+      losses.add(Loss { path: tree.path_of(id), kind: loss_kind(tree, node) })
+    }
+  }
+
+  losses.keys().sorted_by(loss => loss.path[..])
+}
+
+// Replaces each lost block of a folder with an empty one.
+pub fn forget_lost_names(edit tree: Tree) fails Problem {
+  survey.open_all(edit tree)
+  for edit node in tree.nodes {
+    if node.is_lost and node.link.kind.is_folder {
+      node.is_edited = true
+      node.files_added = -node.link.amount
+    }
+  }
+}
+
+fn has_damaged_data(tree: Tree, node: Node) -> Bool {
+  if node.link.kind is not :chunks { return false }
+  for index in 0..node.block.chunk_count() {
+    if tree.store.read_chunk(node.block.chunk(index)) is none { return true }
+  }
+
+  false
+}
+
+fn loss_kind(tree: Tree, node: Node) -> LossKind {
+  if not node.link.kind.is_folder { return :file }
+  if tree.nodes[node.parent].link.kind is :names { :folder } else { :part_of_folder }
+}

@@ -1,0 +1,162 @@
+import wornfs { Damage, Loss, Place, Scratch, Volume }
+import ./helpers {
+  block_at, checked_blocks, contents_of, expect_balanced, long_name, names_in, new_volume, remount,
+}
+
+// Every block has four copies. The files under /wide are empty, so they have no data to damage.
+fn protected() -> Volume {
+  var volume = new_volume(120)
+  for path in ["/a", "/a/b", "/wide"] { volume.make_folder(path) }
+  volume.write("/a/b/f", "hello")
+  for n in 0..12 { volume.write("/wide/{long_name(n)}", "") }
+  volume.rebalance()
+  volume
+}
+
+type Harm = garbled | dead
+
+fn harm(edit volume: Volume, kind: Harm, place: Place) {
+  volume.damage(match kind {
+    :garbled => :garbled_sector(place)
+    :dead => :dead_sector(place)
+  })
+}
+
+test "one good copy of each block is enough to mount, and the rest come back" {
+  (kind, survivor) = (each(Harm.all), each(0..4))
+  var volume = protected()
+  blocks = volume.blocks()
+  for block in blocks {
+    for n, place in block.places {
+      if n != survivor { harm(edit volume, kind, place) }
+    }
+  }
+
+  remount(edit volume)
+  expect volume.activity().copies_repaired == 3 * blocks.size
+  expect volume.read("/a/b/f") == "hello".bytes and volume.scrub().is_empty()
+  expect checked_blocks(edit volume).all(block => block.places.size == 4)
+}
+
+test "a read repairs the blocks on its path, even if it finds nothing" {
+  (kind, survivor, name) = (each(Harm.all), each(0..4), each("f", "absent"))
+  var volume = protected()
+  on_path = volume.blocks().filter(block => "/a/b/{name}".starts_with(block.path))
+  for block in on_path {
+    for n, place in block.places {
+      if n != survivor { harm(edit volume, kind, place) }
+    }
+  }
+
+  if name == "f" {
+    expect volume.read("/a/b/f") == "hello".bytes
+  } else {
+    expect volume.read("/a/b/absent") fails :missing
+  }
+
+  expect volume.activity().copies_repaired == 3 * on_path.size
+
+  // Only what that read wrote is left.
+  for block in on_path { volume.damage(:dead_sector(block.places[survivor])) }
+  remount(edit volume)
+  expect volume.read("/a/b/f") == "hello".bytes
+}
+
+test "no one scratch hides a block that has two copies" {
+  damage: Damage = match each(0..3) {
+    0 => :dead_surface(each(0..4))
+    1 => :dead_track(each(0, 1, 2, 16, 17))
+    else => :scratch(Scratch { surface: each(0..4), first_track: 0, last_track: 20 })
+  }
+
+  var volume = new_volume(30)
+  volume.make_folder("/a")
+  for n in 0..12 { volume.write("/a/{long_name(n)}", "") }
+  volume.rebalance()
+  volume.damage(damage)
+  remount(edit volume)
+  expect volume.scrub().is_empty() and volume.list("/a").size == 12
+
+  volume.rebalance()
+  expect_balanced(checked_blocks(edit volume))
+}
+
+test "damaged data is reported, and the rest of its file can still be read" {
+  var volume = new_volume(8)
+  contents = contents_of(3000)
+  volume.write("/f", contents)
+  for slot in 0..16 {
+    for surface in 0..4 {
+      place = Place(surface, 0, slot)
+      if volume.disk().read(place) == contents[1024..2048] {
+        harm(edit volume, each(Harm.all), place)
+      }
+    }
+  }
+
+  expect volume.read("/f") fails :damaged_data
+  expect volume.scrub() == [Loss { path: "/f", kind: :file }]
+  expect volume.read_part("/f", 2048, 9999) == contents[2048..]
+
+  volume.write("/f", contents)
+  expect volume.read("/f") == contents and volume.scrub().is_empty()
+}
+
+test "a file whose index is lost can be removed, and a scrub recovers its space" {
+  var volume = new_volume(0)
+  free = volume.free_sectors()
+  volume.write("/f", contents_of(200_000))
+  harm(edit volume, :garbled, volume.blocks()[each(2, 3)].places[0])
+  expect volume.read("/f") fails :lost
+  if each(false, true) { expect volume.scrub() == [Loss { path: "/f", kind: :file }] }
+
+  volume.remove("/f")
+  expect volume.scrub().is_empty() and volume.free_sectors() == free
+}
+
+test "a folder that has lost some names can be used again once they're forgotten" {
+  var volume = protected()
+  part = volume.blocks().filter(block => block.path == "/wide")[2]
+  for place in part.places + block_at(edit volume, "/a").places { harm(edit volume, :dead, place) }
+  expect volume.list(each("/wide", "/a")) fails :lost
+  expect volume.read("/wide/{long_name(0)}").is_empty()
+  if each(false, true) {
+    expect volume.scrub()
+      == [Loss { path: "/a", kind: :folder }, Loss { path: "/wide", kind: :part_of_folder }]
+  }
+
+  volume.forget_lost_names()
+  remount(edit volume)
+  expect volume.list("/a").is_empty() and volume.list("/wide").size == 12 - part.files
+  expect volume.describe("/").files == 12 - part.files and volume.scrub().is_empty()
+}
+
+test "a volume whose top folder is lost can start again" {
+  var volume = protected()
+  for place in block_at(edit volume, "/").places { harm(edit volume, :garbled, place) }
+  remount(edit volume)
+  expect volume.scrub() == [Loss { path: "/", kind: :folder }]
+
+  volume.forget_lost_names()
+  volume.write("/f", "")
+  expect names_in(edit volume, "/") == ["f"]
+}
+
+test "a read succeeds even if a dead copy can't be replaced" {
+  var volume = protected()
+  places = Set.of(volume.blocks().flat_map(block => copy block.places))
+  for surface in 0..4 {
+    for track in 0..32 {
+      for slot in 0..16 {
+        place = Place(surface, track, slot)
+        if not places.has(place) or surface == 0 { volume.damage(:dead_sector(place)) }
+      }
+    }
+  }
+
+  remount(edit volume)
+  expect volume.list("/wide").size == 12
+  expect volume.make_folder("/new") fails :full
+  expect volume.rebalance() fails :full
+  expect names_in(edit volume, "/") == ["a", "wide"]
+}
