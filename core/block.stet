@@ -54,6 +54,8 @@ pub fn Block.new(geometry: Geometry) -> Block {
 }
 
 pub fn Block.from_sector(geometry: Geometry, sector: [u8]) -> Block? {
+  require sector.size == sector_size
+
   end = Int(sector.load_le16(0))
   if not first_entry <= end <= sector_size { return none }
   Block { link_size: link_size(geometry), bytes: copy sector[..end] }

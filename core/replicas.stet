@@ -2,7 +2,7 @@
 import ./block { checksum_of }
 import ./copies { Copies }
 import ./disk { Disk, PowerCut }
-import ./geometry { Place }
+import ./geometry { Place, sector_size }
 
 // Returns the bytes of any copy that matches the checksum.
 pub fn read_any(disk: Disk, places: [Place], checksum: u32) -> [u8]? {
@@ -32,6 +32,8 @@ pub data Mended { working: Copies = Copies(), rewritten: Size = 0 }
 
 // Writes `good` over each copy that differs from it. A copy on a dead sector is left out.
 pub fn mend(edit disk: Disk, copies: Copies, good: [u8]) -> Mended fails PowerCut {
+  require good.size == sector_size
+
   var mended = Mended {}
   for place in copies.all() {
     is_same = (disk.read(place) else continue) == good
