@@ -28,6 +28,7 @@ pub type Disk = disk.Disk
 pub type Damage = disk.Damage
 pub type Scratch = disk.Scratch
 pub type PowerCut = disk.PowerCut
+pub type NotAnImage = disk.NotAnImage
 
 pub type Problem = problem.Problem
 pub type Entry = folders.Entry

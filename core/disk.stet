@@ -3,9 +3,11 @@
 // Damage is permanent, and a sector that can be read can also be written. Writes reach the disk in
 // the order that they're made.
 import bitset { BitSet }
-import ./geometry { Geometry, Place, sector_size }
+import cursor
+import ./geometry { Geometry, Place, SlotCount, SurfaceCount, TrackCount, sector_size }
 
 const blank_sector = [u8(0); sector_size]
+const image_magic = "worndisk 1"
 
 pub type Damage =
   // The sector reads back as noise, with no error, until it's written again.
@@ -20,6 +22,12 @@ pub type Damage =
 pub data Scratch { surface: Int, first_track: Int, last_track: Int }
 
 pub data PowerCut {}
+
+pub data NotAnImage {}
+
+NotAnImage is Shown {
+  fn text(self) -> Text { "those bytes aren't a whole disk image" }
+}
 
 type Power = on | failing_after(Size) | off
 
@@ -87,6 +95,58 @@ pub fn Disk.cut_power_after(edit self, writes: Size) {
 pub fn Disk.restore_power(edit self) { @power = :on }
 
 pub fn Disk.has_power(self) -> Bool { @power is not :off }
+
+// Returns the disk as bytes, damage and all, so that it can be kept in a file.
+//
+//   image:  magic, surfaces (1), tracks (4), slots (1), each surface's track 0, then track 1, ...
+//   track:  number of dead slots (1), those slots (1 each), whether it's written (1), its sectors if so
+pub fn Disk.to_image(self) -> List<u8> {
+  var image = copy image_magic.bytes
+  image.push(u8(@geometry.surfaces))
+  image.put_le32(u32(@geometry.tracks))
+  image.push(u8(@geometry.slots))
+  for track in @tracks {
+    image.push(u8(track.dead_slots.count()))
+    for slot in track.dead_slots.iter() { image.push(u8(slot)) }
+    image.push(if track.bytes.is_empty() { 0 } else { 1 })
+    image.extend(track.bytes)
+  }
+
+  image
+}
+
+pub fn Disk.from_image(image: [u8]) -> Disk fails NotAnImage {
+  var input = cursor.new(image.strip_prefix(image_magic) else fail NotAnImage {})
+  disk = read_image(edit input) catch cursor.Error(_) { fail NotAnImage {} }
+  if not input.is_at_end() { fail NotAnImage {} }
+  disk
+}
+
+fn read_image(edit input: cursor.Cursor) -> Disk {
+  geometry = Geometry {
+    surfaces: SurfaceCount.of(input.u8()) else fail NotAnImage {},
+    tracks: TrackCount.of(input.le32()) else fail NotAnImage {},
+    slots: SlotCount.of(input.u8()) else fail NotAnImage {},
+  }
+
+  var tracks = List<Track>()
+  for _ in 0..geometry.surfaces * geometry.tracks {
+    var track = Track {}
+    dead_count = input.u8()
+    for slot in input.bytes(dead_count) {
+      if slot >= geometry.slots { fail NotAnImage {} }
+      track.dead_slots.add(slot)
+    }
+
+    if input.u8() != 0 {
+      track.bytes.extend(input.bytes(geometry.slots * sector_size))
+    }
+
+    tracks.push(track)
+  }
+
+  Disk { geometry, tracks }
+}
 
 fn Disk.track_index(self, surface: Int, track: Int) -> Int { track * @geometry.surfaces + surface }
 

@@ -52,3 +52,17 @@ test "a power cut tears one write, and stops the rest" {
   expect disk.read(Place(0, 0, 1)) is some(torn) and torn != sector_of(0) and torn != sector_of(1)
   expect disk.read(Place(0, 0, 2)) == sector_of(0)[..]
 }
+
+test "an image keeps a disk's contents and its damage" {
+  var disk = small_disk()
+  disk.write(Place(1, 2, 1), sector_of(7))
+  disk.damage(:dead_sector(Place(1, 2, 2)))
+  disk.damage(:dead_track(0))
+  image = disk.to_image()
+  loaded = Disk.from_image(image)
+
+  place = Place(each(0..2), each(0..4), each(0..3))
+  expect loaded.geometry == disk.geometry and loaded.read(place) == disk.read(place)
+  expect Disk.from_image(image[..image.size - 1]) fails NotAnImage {}
+  expect Disk.from_image(image + [0]) fails NotAnImage {}
+}
