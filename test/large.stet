@@ -1,0 +1,109 @@
+// Runs a large volume through every call, checks the results, and prints how long each part took.
+// Its argument is the number of files.
+import wornfs { Disk, Geometry, Volume }
+
+data Wrong { what: Text }
+
+Wrong is Shown {
+  fn text(self) -> Text { "wrong: {@what}" }
+}
+
+fn check(is_right: Bool, what: Str) {
+  if not is_right { fail Wrong { what } }
+}
+
+fn print_time(what: Str, start: MonotonicTime) {
+  Console.print("{what}: {(Clock.monotonic() - start).ms()} ms")
+}
+
+fn timed<E>(what: Str, work: fn() fails E) fails E {
+  start = Clock.monotonic()
+  work()
+  print_time(what, start)
+}
+
+// Half of the files are in one folder, and the rest are spread over 99.
+fn path_of(n: Int) -> Text { "/stock/{if n % 2 == 0 { 0 } else { 1 + n % 99 }}/item {n}" }
+
+fn many_files(files: Int) {
+  geometry = Geometry { surfaces: 8, tracks: 16 + files / 100, slots: 63 }
+  var volume = Volume.format(Disk(geometry), geometry.sectors() / 20)
+  volume.make_folder("/stock")
+  for n in 0..100 { volume.make_folder("/stock/{n}") }
+  volume.rebalance()
+
+  timed("write {files} files", () => for n in 0..files { volume.write(path_of(n), "record {n}") })
+  timed("rebalance", () => volume.rebalance())
+  timed("read them", () => {
+    for n in 0..files {
+      check(volume.read(path_of(n)) == "record {n}".bytes, "contents")
+    }
+  })
+
+  timed("list half of them", () => check(volume.list("/stock/0").size == files.ceil_div(2), "list"))
+  timed("move that half 10,000 times", () => {
+    for _ in 0..5000 {
+      volume.move("/stock/0", "/stock/1/moved")
+      volume.move("/stock/1/moved", "/stock/0")
+    }
+  })
+
+  check(
+    volume.blocks().all(block => block.role is :file or block.places.size > 1),
+    "too few copies",
+  )
+  volume.damage(:dead_surface(3))
+  start = Clock.monotonic()
+  volume = Volume.mount(volume.unmount())
+  print_time("mount, with a dead surface", start)
+  timed("rebalance", () => volume.rebalance())
+  timed("scrub", () => {
+    losses = volume.scrub()
+    check(losses.all(loss => loss.kind is :file), "a folder was lost")
+    Console.print("{losses.size} files were on that surface")
+  })
+
+  ranked = volume.blocks().sorted_by(block => (block.files, block.places.size))
+  check(ranked.map(block => block.places.size).is_sorted(), "balance")
+  check(ranked.sum(block => block.places.size - 1) == volume.allowance(), "allowance")
+  timed("remove them all", () => for n in 0..files { volume.remove(path_of(n)) })
+}
+
+fn large_file(size: Size) {
+  var volume = Volume.format(Disk(Geometry { surfaces: 16, tracks: 65_536, slots: 255 }), 1000)
+  contents = List.filled_by(size, n => u8.wrap(n % 251))
+  timed("write {size} bytes, on the largest disk", () => volume.write("/large", contents))
+  timed("read them", () => check(volume.read("/large") == contents, "contents"))
+  timed("rebalance", () => volume.rebalance())
+}
+
+fn deep_folders(depth: Int) {
+  var volume =
+    Volume.format(Disk(Geometry { surfaces: 4, tracks: 16 + depth / 50, slots: 63 }), 100)
+  volume.make_folder("/d")
+  timed("nest {depth} folders", () => {
+    for _ in 1..depth {
+      volume.make_folder("/outer")
+      volume.move("/d", "/outer/d")
+      volume.move("/outer", "/d")
+    }
+  })
+
+  path = "/d".repeat(depth) + "/f"
+  timed("write, rebalance and read at the bottom", () => {
+    volume.write(path, "deep")
+    volume.rebalance()
+    check(volume.read(path) == "deep".bytes, "contents")
+  })
+}
+
+fn main() {
+  files = match Env.args() {
+    [count] => count.to_int() else fail Wrong { what: "the number of files" }
+    else => 20_000
+  }
+
+  many_files(files)
+  large_file(files * 500)
+  deep_folders(files / 10)
+}
