@@ -48,16 +48,21 @@ pub fn share_out(edit shares: List<Share>, limit: Size, find_place: fn(Share) ->
     }
   }
 
+  // They're the same blocks, each as important as it was.
+  claim is_permutation(shares.map(ranking), (old shares).map(ranking))
+
   // Every block keeps a copy, and the extra ones are within the limit.
-  claim shares.size == old shares.size and every share in shares { share.copies.size >= 1 }
+  claim every share in shares { share.copies.size >= 1 }
   claim result == shares.sum(share => share.copies.size - 1) and result <= limit
 
   shares.sort_by_int(share => -share.files)
 
   // `waiting[n]` is the first block that has no more than n copies, or the end if no more blocks
   // may go from n copies to n + 1.
+  spec sorted = shares
   var waiting = [Size(0); max_surfaces], spent = 0
   while spent < limit {
+    invariant shares.map(ranking) == sorted.map(ranking)
     invariant every j in 0..shares.size {
       every i in 0..j {
         shares[i].files >= shares[j].files and shares[i].copies.size >= shares[j].copies.size
@@ -81,6 +86,8 @@ pub fn share_out(edit shares: List<Share>, limit: Size, find_place: fn(Share) ->
 
   spent
 }
+
+spec fn ranking(share: Share) -> (Int, Int) { (share.block, share.files) }
 
 // Returns the n for which a block's step from n copies to n + 1 is worth the most.
 fn best_level(shares: [Share], waiting: [Size; max_surfaces]) -> Int? {
