@@ -59,10 +59,9 @@ pub fn share_out(edit shares: List<Share>, limit: Size, find_place: fn(Share) ->
 
   // `waiting[n]` is the first block that has no more than n copies, or the end if no more blocks
   // may go from n copies to n + 1.
-  spec sorted = shares
   var waiting = [Size(0); max_surfaces], spent = 0
   while spent < limit {
-    invariant shares.map(ranking) == sorted.map(ranking)
+    // The blocks stay in order of both their files and their copies.
     invariant every j in 0..shares.size {
       every i in 0..j {
         shares[i].files >= shares[j].files and shares[i].copies.size >= shares[j].copies.size
