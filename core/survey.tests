@@ -69,3 +69,19 @@ test "blocks that have good checksums but make no sense are refused" {
     expect forged.run((edit open) => open_all(edit open)) fails :corrupt
   }
 }
+
+test "a volume that has more extra copies than its allowance is refused" {
+  blank = Anchor {
+    generation: 0,
+    allowance: 1,
+    copies: Copies(),
+    root: Link { kind: :names, amount: 0 },
+  }
+
+  var store = Store(Disk(shape), blank)
+  root = store.write_block(:names, 0, Block(shape), store.take_places(Copies(), 2))
+  store.commit(root, store.take_places(Copies(), 1, is_anchor: true))
+
+  var forged = Tree(Store(store.disk, Anchor { ..store.anchor, allowance: 0 }))
+  expect forged.run((edit open) => open_all(edit open)) fails :corrupt
+}
