@@ -62,12 +62,17 @@ pub fn Volume.mount(take disk: Disk) -> Volume fails Problem {
   newest = find_newest(disk) else fail Problem.no_volume
   if not newest.suits(disk.geometry) { fail Problem.corrupt }
 
-  // A commit that was cut short is finished before the anchor that it replaced is given up.
   var tree = Tree(Store(disk, newest))
+  recover(edit tree)
+  Volume { tree }
+}
+
+// Makes all of a mount's repairs.
+fn recover(edit tree: Tree) fails Problem {
+  // A commit that was cut short is finished before the anchor that it replaced is given up.
   _ = tree.store.read_anchor()
   tree.store.erase_other_anchors()
   tree.run((edit open) => survey.open_all(edit open))
-  Volume { tree }
 }
 
 // Gives the disk back, with its power on. Every change is on it as soon as its call has returned.
