@@ -44,3 +44,12 @@ test "a new anchor fits beside the old one on the smallest grid" {
     expect copies.size == 3
   }
 }
+
+test "on an empty disk, a second copy goes half of the tracks away from the first" {
+  track = 2 * each(0..16)
+  disk = Disk(shape)
+  var space = Space(shape, each(0, 20)), copies = Copies()
+  copies.add(Place(0, track, 3))
+  expect space.take_apart(disk, copies) is some(place) and place.track == (track + 16) % 32
+  expect space.take_anchor(disk, copies) is some(place) and place.track == (track + 16) % 32
+}
