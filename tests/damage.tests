@@ -160,3 +160,35 @@ test "a read succeeds even if a dead copy can't be replaced" {
   expect volume.rebalance() fails :full
   expect names_in(edit volume, "/") == ["a", "wide"]
 }
+
+test "a dead copy only counts as repaired once its replacement is committed" {
+  var volume = protected()
+  (anchor, file) = (volume.blocks()[0], block_at(edit volume, "/a/b/f"))
+  harm(edit volume, :dead, file.places[0])
+  harm(edit volume, :garbled, file.places[1])
+
+  // There's room for the new copy, but none for a new anchor, which goes in a track's first slots.
+  for surface in 0..4 {
+    for track in 0..32 by 2 {
+      for slot in 0..2 {
+        place = Place(surface, track, slot)
+        if not anchor.places.has(place) { harm(edit volume, :dead, place) }
+      }
+    }
+  }
+
+  // The garbled copy is mended in place, which needs no commit.
+  for _ in 0..2 {
+    expect volume.read("/a/b/f") == "hello".bytes and volume.activity().copies_repaired == 1
+  }
+
+  expect block_at(edit volume, "/a/b/f") == file
+}
+
+test "a replacement that a power cut interrupts doesn't count as a repair" {
+  var volume = protected()
+  harm(edit volume, :dead, block_at(edit volume, "/a/b/f").places[0])
+  volume.cut_power_after(each(0, 1, 13))
+  expect volume.read("/a/b/f") fails :power_cut
+  expect volume.activity().copies_repaired == 0
+}
