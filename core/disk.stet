@@ -35,6 +35,10 @@ type Power = on | failing_after(Size) | off
 type Track { bytes: List<u8> = [], dead_slots: BitSet = BitSet() }
 
 pub type Disk { pub readonly geometry: Geometry, tracks: List<Track>, power: Power = :on }
+  claim @tracks.size == @geometry.surfaces * @geometry.tracks
+  claim every track in @tracks {
+    track.bytes.is_empty() or track.bytes.size == @geometry.slots * sector_size
+  }
 
 // Makes a healthy disk that's full of zeros.
 pub fn Disk.new(geometry: Geometry) -> Disk {
@@ -44,6 +48,8 @@ pub fn Disk.new(geometry: Geometry) -> Disk {
 // Returns a sector's bytes, or none if it's dead.
 pub fn Disk.read(self, place: Place) -> [u8]? {
   require @geometry.has(place)
+  claim never panics
+  claim if result is some(bytes) { bytes.size == sector_size }
 
   track = @tracks[@track_index(place.surface, place.track)]
   if track.dead_slots.has(place.slot) { return none }
@@ -52,9 +58,24 @@ pub fn Disk.read(self, place: Place) -> [u8]? {
   track.bytes[start..start + sector_size]
 }
 
+// What a read would give. There's nothing at a place that's off the disk.
+pub spec fn Disk.sector(self, place: Place) -> [u8]? {
+  if @geometry.has(place) { @read(place) } else { none }
+}
+
+// The power is on, and no cut is coming.
+pub spec fn Disk.has_steady_power(self) -> Bool { @power is :on }
+
 // Writes a whole sector. The write that a power cut interrupts leaves its sector garbled.
 pub fn Disk.write(edit self, place: Place, bytes: [u8]) fails PowerCut {
   require @geometry.has(place), bytes.size == sector_size
+  claim @geometry == old @geometry
+  claim if (old self).has_steady_power() { succeeds and @has_steady_power() }
+
+  // A working sector reads back what was written, and no other changes, even in a power cut.
+  claim (@sector(place) is none) == ((old self).sector(place) is none)
+  claim if succeeds and @sector(place) is some(stored) { stored == bytes }
+  claim every other: Place { other == place or @sector(other) == (old self).sector(other) }
 
   match @power {
     :on => {}
@@ -152,6 +173,10 @@ fn Disk.track_index(self, surface: Int, track: Int) -> Int { track * @geometry.s
 
 fn Disk.put(edit self, place: Place, bytes: [u8]) {
   require @geometry.has(place)
+  claim @geometry == old @geometry and @power == old @power
+  claim (@sector(place) is none) == ((old self).sector(place) is none)
+  claim if @sector(place) is some(stored) { stored == bytes }
+  claim every other: Place { other == place or @sector(other) == (old self).sector(other) }
 
   track_size = @geometry.slots * sector_size
   edit track = @tracks[@track_index(place.surface, place.track)]

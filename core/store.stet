@@ -4,12 +4,12 @@
 // anchor, and only after that are the sectors that it released given out again.
 import ./allowance { Allowance }
 import ./anchor { Anchor, read_anchor }
-import ./block { Block, Chunk, Kind, Link, checksum_of }
+import ./block { Block, Chunk, Kind, Link, checksum_of, first_entry }
 import ./copies { Copies, CopyCount }
 import ./disk { Disk }
 import ./geometry { Geometry, Place, sector_size }
 import ./problem { Problem }
-import ./replicas
+import ./replicas { differs_only_at, is_good, is_mended }
 import ./space { Space, anchor_places }
 
 // What a volume has done since it was formatted or mounted. The anchor isn't among the blocks.
@@ -71,6 +71,34 @@ fn slack(geometry: Geometry) -> Size { 2 * geometry.surfaces * geometry.most_cop
 
 // Reads a block and mends its garbled copies. Returns none if it has no good copy.
 pub fn Store.read_block(edit self, link: Link) -> Reading? fails Problem {
+  spec was = old @disk
+  spec places = link.copies.all()
+
+  // A block is only taken for lost if none of its copies is good.
+  claim (succeeds and result is none)
+    == not any place in places { is_good(was, place, link.checksum) }
+
+  // It only fails if the power does, or if a good copy isn't a block, as on a forged disk.
+  claim if fails and was.has_steady_power() {
+    any place in places {
+      is_good(was, place, link.checksum)
+        and was.sector(place) is some(bytes)
+        and not first_entry <= bytes.load_le16(0) <= sector_size
+    }
+  }
+
+  // It returns a good copy's block, and every copy that isn't dead then has the same bytes.
+  claim if succeeds and result is some(reading) {
+    any place in places {
+      is_good(was, place, link.checksum)
+        and was.sector(place) is some(bytes)
+        and Block.from_sector(was.geometry, bytes) == reading.block
+        and is_mended(was, @disk, link.copies, reading.working, bytes)
+    }
+  }
+
+  claim differs_only_at(was, @disk, link.copies)
+
   @activity.blocks_read += 1
   var sector = [u8(0); sector_size]
   sector.copy_from(try replicas.read_any(@disk, link.copies.all(), link.checksum))

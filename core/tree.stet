@@ -3,6 +3,7 @@
 import ./block { Block, Link, first_entry }
 import ./copies { Copies }
 import ./problem { Problem }
+import ./replicas { is_good }
 import ./store { Store }
 
 // The anchor is opened as a block of names whose one entry, with an empty name, is the top folder.
@@ -71,6 +72,15 @@ pub fn Tree.open_new(edit self, parent: Int, at: Int) -> Int fails Problem {
 }
 
 pub fn Tree.open_even_if_lost(edit self, parent: Int, at: Int) -> Int fails Problem {
+  // A block that has a good copy is never given up as lost.
+  claim if succeeds {
+    @nodes.get(result) is some(node)
+      and node.link == (old @nodes)[parent].block.link(at)
+      and node.is_lost == not any place in node.link.copies.all() {
+        is_good(old @store.disk, place, node.link.checksum)
+      }
+  }
+
   link = @nodes[parent].block.link(at)
   (block, working) = match take @store.read_block(link) {
     some(reading) => (take reading.block, reading.working)
