@@ -59,6 +59,12 @@ pub fn Volume.format(take disk: Disk, allowance: Size) -> Volume fails Problem {
 
 // Opens the volume on a disk. This reads all of the bookkeeping, and repairs what it can.
 pub fn Volume.mount(take disk: Disk) -> Volume fails Problem {
+  // It goes on from the newest anchor, if that could have been written to this disk.
+  claim before recover(opened) { find_newest(old disk) == opened.store.anchor }
+  claim if find_newest(old disk) is some(found) and found.suits((old disk).geometry) {
+    recover called
+  }
+
   newest = find_newest(disk) else fail Problem.no_volume
   if not newest.suits(disk.geometry) { fail Problem.corrupt }
 

@@ -184,7 +184,29 @@ pub fn ranges_per_block(geometry: Geometry) -> Int {
 
 pub fn link_size(geometry: Geometry) -> Size { link_header_size + 4 * geometry.most_copies() }
 
+// These bytes are how this link is stored.
+pub spec fn spells_link(bytes: [u8], link: Link) -> Bool {
+  bytes.size >= link_header_size + 4 * link.copies.size
+    and bytes[0] == Int(link.kind)
+    and bytes[1] == link.copies.size
+    and bytes.load_le64(2) == link.amount
+    and bytes.load_le32(10) == link.checksum
+    and every i, place in link.copies.all() {
+      bytes.load_le32(link_header_size + 4 * i) == place.bits()
+    }
+}
+
+// Unlike `==`, this ignores what's left in the unused part of a list of copies.
+pub spec fn Link.is_same_as(self, other: Link) -> Bool {
+  @kind == other.kind
+    and @amount == other.amount
+    and @checksum == other.checksum
+    and @copies.all() == other.copies.all()
+}
+
 pub fn encode_link(link: Link, edit out: [u8]) {
+  claim spells_link(out, link)
+
   out.fill(0)
   out[0] = u8(Int(link.kind))
   out[1] = u8(link.copies.size)
@@ -194,6 +216,11 @@ pub fn encode_link(link: Link, edit out: [u8]) {
 }
 
 pub fn decode_link(bytes: [u8]) -> Link? {
+  // A link reads back with every one of its copies.
+  claim every stored: Link {
+    if spells_link(bytes, stored) { result is some(found) and found.is_same_as(stored) }
+  }
+
   var link = Link {
     kind: try Kind.all.get(try bytes.get(0)),
     amount: try Size.of(try bytes.le_i64(2)),
@@ -201,6 +228,11 @@ pub fn decode_link(bytes: [u8]) -> Link? {
   }
 
   for i in 0..try bytes.get(1) {
+    invariant link.copies.size == i
+    invariant every n, earlier in link.copies.all() {
+      bytes.le32(link_header_size + 4 * n) is some(bits) and earlier == Place.from_bits(bits)
+    }
+
     place = Place.from_bits(try bytes.le32(link_header_size + 4 * i))
     if not link.copies.try_add(place) { return none }
   }

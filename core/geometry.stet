@@ -23,7 +23,11 @@ Place is Shown {
 }
 
 // A place as it's stored in a block. Any 32 bits are a place, though it may be off the disk.
-pub fn Place.bits(self) -> u32 { (u32(@track) << 16) | (u32(@surface) << 8) | u32(@slot) }
+pub fn Place.bits(self) -> u32 {
+  claim Place.from_bits(result) == self
+
+  (u32(@track) << 16) | (u32(@surface) << 8) | u32(@slot)
+}
 
 pub fn Place.from_bits(bits: u32) -> Place {
   Place { track: u16(bits >> 16), surface: u8.wrap(bits >> 8), slot: u8.wrap(bits) }

@@ -3,7 +3,7 @@
 // A block is never changed in place. A change writes new blocks to free sectors and then a new
 // anchor, and only after that are the sectors that it released given out again.
 import ./allowance { Allowance }
-import ./anchor { Anchor, read_anchor }
+import ./anchor { Anchor, has_good_copy, read_anchor }
 import ./block { Block, Chunk, Kind, Link, checksum_of, first_entry }
 import ./copies { Copies, CopyCount }
 import ./disk { Disk }
@@ -109,6 +109,12 @@ pub fn Store.read_block(edit self, link: Link) -> Reading? fails Problem {
 
 // Mends the anchor's garbled copies from memory, and returns those that work.
 pub fn Store.read_anchor(edit self) -> Copies fails Problem {
+  claim if (old @disk).has_steady_power() { succeeds }
+  claim if succeeds {
+    result.all() == @anchor.copies.all().filter(place => (old @disk).sector(place) is not none)
+      and every place in result.all() { has_good_copy(@disk, place, @anchor) }
+  }
+
   if not @disk.has_power() { fail Problem.power_cut }
   anchor = @anchor
   @mend(anchor.copies, anchor.to_sector(@geometry()))

@@ -1,4 +1,4 @@
-import wornfs { Disk, Volume }
+import wornfs { Disk, Geometry, Volume }
 import ./helpers { contents_of, long_name, new_volume, remount, shape }
 
 test "a volume is mounted with its files and its free space" {
@@ -46,4 +46,22 @@ test "a lost folder's files stop counting, and the others are still there" {
   remount(edit volume)
   expect volume.read("/a/x") fails :lost
   expect volume.read("/z") == "/z".bytes and volume.describe("/").files == 1
+}
+
+test "any one copy of the anchor is enough to mount, whatever the disk's shape" {
+  (surfaces, tracks) = each((2, 9), (3, 17), (5, 100), (16, 16), (16, 1000))
+  var start = Volume.format(Disk(Geometry { surfaces, tracks, slots: 6 }), 2 * (surfaces - 1))
+  start.write("/f", "hello")
+  places = start.blocks()[0].places
+  expect places.size == surfaces
+
+  for survivor in places {
+    var volume = copy start
+    for place in places {
+      if place != survivor { volume.damage(:dead_sector(place)) }
+    }
+
+    remount(edit volume)
+    expect volume.read("/f") == "hello".bytes
+  }
 }
