@@ -55,6 +55,13 @@ pub fn share_out(edit shares: List<Share>, limit: Size, find_place: fn(Share) ->
   claim every share in shares { share.copies.size >= 1 }
   claim result == shares.sum(share => share.copies.size - 1) and result <= limit
 
+  // All of the limit is given out, unless every block is held back: either it has all the copies
+  // that a block can have, or one that's at least as important found no place to get past its
+  // number.
+  claim result == limit or every share in shares {
+    share.copies.size == max_surfaces or was_refused(share.files, share.copies.size)
+  }
+
   shares.sort_by_int(share => -share.files)
 
   // `waiting[n]` is the first block that has no more than n copies, or the end if no more blocks
@@ -72,9 +79,19 @@ pub fn share_out(edit shares: List<Share>, limit: Size, find_place: fn(Share) ->
       waiting[n] >= shares.size or every i in 0..waiting[n] { shares[i].copies.size > n }
     }
 
+    invariant every n in 1..max_surfaces {
+      every i in waiting[n]..shares.size { shares[i].copies.size <= n }
+    }
+
+    invariant every n in 1..max_surfaces {
+      every share in shares {
+        if waiting[n] >= shares.size and share.copies.size <= n { was_refused(share.files, n) }
+      }
+    }
+
     level = best_level(shares, waiting) else break
     at = waiting[level]
-    if find_place(shares[at]) is some(place) {
+    if ask(shares[at], find_place) is some(place) {
       shares[at].copies.add(place)
       waiting[level] += 1
       spent += 1
@@ -83,7 +100,21 @@ pub fn share_out(edit shares: List<Share>, limit: Size, find_place: fn(Share) ->
     }
   }
 
+  prove spent == limit or every i in 0..shares.size {
+    shares[i].copies.size == max_surfaces or waiting[shares[i].copies.size] >= shares.size
+  }
+
   spent
+}
+
+// Every call of `find_place` goes through here, so that a claim can speak of its answers.
+fn ask(share: Share, find_place: fn(Share) -> Place?) -> Place? { find_place(share) }
+
+// No further place was found for a block with this many copies, and at least this many files.
+spec fn was_refused(files: Int, copies: Int) -> Bool {
+  any ask(share, _) returned place {
+    place is none and share.files >= files and share.copies.size == copies
+  }
 }
 
 spec fn ranking(share: Share) -> (Int, Int) { (share.block, share.files) }
@@ -94,12 +125,18 @@ fn best_level(shares: [Share], waiting: [Size; max_surfaces]) -> Int? {
     1 <= n < max_surfaces and waiting[n] < shares.size and shares[waiting[n]].copies.size == n
   }
 
-  var best: Int? = none, best_gain = -1.0, chance = 1.0
+  claim if result is none {
+    every n in 1..max_surfaces {
+      waiting[n] >= shares.size or shares[waiting[n]].copies.size != n
+    }
+  }
+
+  var best: Int? = none, best_gain = 0.0, chance = 1.0
   for level in 1..max_surfaces {
     chance *= loss_chance
     if shares.get(waiting[level]) is some(share) and share.copies.size == level {
       gain = F64(share.files) * chance
-      if gain > best_gain { (best, best_gain) = (level, gain) }
+      if best is none or gain > best_gain { (best, best_gain) = (level, gain) }
     }
   }
 

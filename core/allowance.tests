@@ -28,6 +28,11 @@ test "a block that has no room holds back only the less important ones" {
   expect copies_for([9, 5, 1], 99, [4, 2, 4]) == [4, 2, 2]
 }
 
+test "among equally important blocks, the earlier gets a copy first" {
+  expect copies_for([5, 5, 5], 4, [4; 3]) == [3, 2, 2]
+  expect copies_for([0, 0, 0], 2, [4; 3]) == [2, 2, 1]
+}
+
 type Few = List<u16> where it.size <= 4
 
 test "no other use of the allowance loses fewer files on average" (counts: Few, limit: u8) {
