@@ -117,7 +117,7 @@ spec fn was_refused(files: Int, copies: Int) -> Bool {
   }
 }
 
-spec fn ranking(share: Share) -> (Int, Int) { (share.block, share.files) }
+pub spec fn ranking(share: Share) -> (Int, Int) { (share.block, share.files) }
 
 // Returns the n for which a block's step from n copies to n + 1 is worth the most.
 fn best_level(shares: [Share], waiting: [Size; max_surfaces]) -> Int? {

@@ -3,45 +3,180 @@
 // Every copy's sector is taken before anything is written, in order of its worth. So what's planned
 // is exactly what's committed, and if the disk runs short, it's the least useful copies that go
 // without.
-import ./allowance { Share, share_out }
+import ./allowance { Share, ranking, share_out }
 import ./copies { Copies }
 import ./geometry { Place }
 import ./problem { Problem }
 import ./survey
-import ./tree { Tree, anchor_node }
+import ./tree { Node, Tree, anchor_node }
 
 pub fn rebalance(edit tree: Tree) fails Problem {
+  claim if succeeds { plan returned _ }
+  claim before plan(_, _) { survey.open_all returned _ }
+
   survey.open_all(edit tree)
-
-  var shares = List<Share>()
-  for id, files in importance(tree) {
-    var copies = Copies()
-    if tree.nodes[id].is_lost {
-      tree.nodes[id].planned = copies
-    } else {
-      copies.add(next_place(edit tree, id, copies) else fail Problem.full)
-      shares.push(Share { block: id, files, copies })
-    }
-  }
-
-  tree.store.refund(tree.store.allowance().spent)
-  limit = tree.store.allowance().limit
-  spent = share_out(edit shares, limit, share => next_place(edit tree, share.block, share.copies))
-  tree.store.spend(spent)
-  for share in shares { tree.nodes[share.block].planned = share.copies }
+  files = importance(tree.nodes)
+  plan(edit tree, files)
 }
 
-// Each open block's files, less those under the lost blocks that are about to be written off.
-fn importance(tree: Tree) -> List<Size> {
-  var files = tree.nodes.map(node => if node.is_lost { 0 } else { node.link.files() })
-  for id in reverse 1..tree.nodes.size {
-    node = tree.nodes[id]
-    if tree.nodes[node.parent].link.kind.is_folder {
-      files[node.parent] -= node.link.files() - files[id]
+// `files` says how many files are reached through each block. That's none for a lost block, one for
+// a part of a file, and for a part of a folder, the total of the blocks that it links to. Children
+// before the node `from` aren't counted yet.
+spec fn counts_files(nodes: [Node], files: [Size], from: Int) -> Bool {
+  files.size == nodes.size and every id, node in nodes {
+    files[id]
+      == if node.is_lost {
+        0
+      } else if node.link.kind.is_folder {
+        total_under(nodes, files, id, max(from, id + 1))
+      } else {
+        1
+      }
+  }
+}
+
+// The files of those children of `parent` that are at `from` or later.
+spec fn total_under(nodes: [Node], files: [Size], parent: Int, from: Int) -> Int {
+  decreases nodes.size - from
+
+  if not 0 <= from < min(nodes.size, files.size) { return 0 }
+  total_under(nodes, files, parent, from + 1)
+    + if nodes[from].parent == parent { files[from] } else { 0 }
+}
+
+proof fn total_ignores_earlier(nodes: [Node], a: [Size], b: [Size], parent: Int, from: Int) {
+  require a.size == b.size, from >= 0, every id in from..a.size { a[id] == b[id] }
+  claim total_under(nodes, a, parent, from) == total_under(nodes, b, parent, from)
+}
+
+// The links' own counts won't do, since they include what's under blocks that were just found lost.
+fn importance(nodes: [Node]) -> List<Size> {
+  claim counts_files(nodes, result, from: 0)
+
+  var files: List<Size> =
+    nodes.map(node => if node.is_lost or node.link.kind.is_folder { 0 } else { 1 })
+  for id in reverse 1..nodes.size {
+    invariant counts_files(nodes, files, from: id)
+
+    spec before = files
+    parent = nodes[id].parent
+    if parent >= id or nodes[parent].is_lost {
+      panic("a block is opened from a parent that was read")
+    }
+
+    if nodes[parent].link.kind.is_folder { files[parent] += files[id] }
+    prove every other in 0..nodes.size {
+      total_under(nodes, files, other, max(id, other + 1))
+        == total_under(nodes, before, other, max(id, other + 1))
+    } by {
+      total_ignores_earlier(nodes, files, before, other, max(id, other + 1))
     }
   }
 
   files
+}
+
+// Sets every open block's `planned`.
+fn plan(edit tree: Tree, files: [Size]) fails Problem {
+  proved require counts_files(tree.nodes, files, from: 0)
+  claim tree.nodes.size == files.size
+
+  // Every block is to have a copy, unless it's lost.
+  claim if succeeds {
+    every node in tree.nodes {
+      node.planned is some(copies) and copies.is_empty() == node.is_lost
+    }
+  }
+
+  // No block is to have fewer copies than one that fewer files are reached through.
+  claim if succeeds {
+    every a in 0..files.size {
+      every b in 0..files.size {
+        if files[a] > files[b] { tree.nodes[a].copies_due() >= tree.nodes[b].copies_due() }
+      }
+    }
+  }
+
+  // The whole allowance is on offer.
+  claim before share_out(_, offered, _) { offered == (old tree).store.allowance().limit }
+
+  var shares = List<Share>()
+  for id in 0..files.size {
+    invariant are_shares_of(shares, tree.nodes, files, id)
+
+    if tree.nodes[id].is_lost { continue }
+    var copies = Copies()
+    copies.add(next_place(edit tree, id, copies) else fail Problem.full)
+    shares.push(Share { block: id, files: files[id], copies })
+  }
+
+  tree.store.refund(tree.store.allowance().spent)
+  limit = tree.store.allowance().limit
+  spec unsorted = shares
+  spent = share_out(edit shares, limit, share => next_place(edit tree, share.block, share.copies))
+  proof sorting_keeps_shares(unsorted, shares, tree.nodes, files)
+  tree.store.spend(spent)
+  assign(edit tree.nodes, shares)
+}
+
+// Each block before `end` that isn't lost has one share, with its count, and there are no others.
+spec fn are_shares_of(shares: [Share], nodes: [Node], files: [Size], end: Int) -> Bool {
+  end <= nodes.size
+    and end <= files.size
+    and are_distinct(shares)
+    and (every share in shares {
+      0 <= share.block < end
+        and not nodes[share.block].is_lost
+        and share.files == files[share.block]
+    })
+    and every id in 0..end {
+      nodes[id].is_lost or any share in shares { share.block == id }
+    }
+}
+
+spec fn are_distinct(shares: [Share]) -> Bool {
+  every j in 0..shares.size {
+    every i in 0..j { shares[i].block != shares[j].block }
+  }
+}
+
+proof fn sorting_keeps_shares(was: [Share], now: [Share], nodes: [Node], files: [Size]) {
+  require are_shares_of(was, nodes, files, nodes.size),
+    is_permutation(now.map(ranking), was.map(ranking))
+  claim are_shares_of(now, nodes, files, nodes.size)
+
+  permutation_distinct(now.map(ranking), was.map(ranking), pair => pair.0)
+  permutation_has_same_items(now.map(ranking), was.map(ranking))
+  permutation_has_same_items(was.map(ranking), now.map(ranking))
+  prove are_distinct(now)
+  prove every i in 0..now.size {
+    any share in was { ranking(share) == now.map(ranking)[i] }
+  }
+
+  prove every i in 0..was.size {
+    any share in now { ranking(share) == was.map(ranking)[i] }
+  }
+}
+
+// Gives each node its share's copies, or none if it has no share.
+fn assign(edit nodes: [Node], shares: [Share]) {
+  proved require are_distinct(shares)
+  claim every id, node in nodes {
+    node.planned is not none
+      and node.link == (old nodes)[id].link
+      and node.is_lost == (old nodes)[id].is_lost
+  }
+
+  claim every share in shares {
+    nodes.get(share.block) is some(node) and node.planned == share.copies
+  }
+
+  claim every id, node in nodes {
+    node.copies_due() == 0 or any share in shares { share.block == id }
+  }
+
+  for edit node in nodes { node.planned = Copies() }
+  for share in shares { nodes[share.block].planned = share.copies }
 }
 
 // A block of chunks never changes, so it keeps the copies that it has. Any other block changes if a

@@ -27,6 +27,9 @@ pub data Node {
   planned: Copies? = none,
 }
 
+// How many copies a block should have once it's committed.
+pub spec fn Node.copies_due(self) -> Int { (@planned else @link.copies).size }
+
 fn Node.needs_writing(self) -> Bool {
   had = @link.copies.size
   @is_edited or @working.size != had or (@planned is some(planned) and planned.size != had)

@@ -101,3 +101,19 @@ test "an anchor whose copies all die while the volume is mounted is written agai
   expect_balanced(checked_blocks(edit volume))
   expect volume.read("/busy/3") == "3".bytes
 }
+
+test "a folder's rank falls as soon as the files under it are found to be lost" {
+  var volume = new_volume(7)
+  for path in ["/outer", "/outer/inner", "/small"] { volume.make_folder(path) }
+  for n in 0..20 { volume.write("/outer/inner/{n}", "") }
+  for n in 0..2 { volume.write("/small/{n}", "") }
+  volume.rebalance()
+  for place in block_at(edit volume, "/outer/inner").places { volume.damage(:dead_sector(place)) }
+
+  // The second time, the lost block has already been written off.
+  for _ in 0..2 {
+    volume.rebalance()
+    expect volume.extra_copies() == 7
+    expect copies_of(edit volume, ["/", "/outer", "/small", "/small/0"]) == [3, 1, 2, 2]
+  }
+}
