@@ -112,6 +112,8 @@ pub fn Block.link(self, at: Int) -> Link {
 }
 
 pub fn Block.set_link(edit self, at: Int, link: Link) {
+  claim @checked_link(at) is some(stored) and stored.is_same_as(link)
+
   (start, end) = (@link_start(at), @next(at))
   encode_link(link, edit @bytes[start..end])
 }

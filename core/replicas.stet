@@ -27,6 +27,11 @@ pub spec fn is_good(disk: Disk, place: Place, checksum: u32) -> Bool {
   disk.geometry.has(place) and disk.read(place) is some(bytes) and checksum_of(bytes) == checksum
 }
 
+// Every copy is good, but for those on dead sectors.
+pub spec fn are_good(disk: Disk, copies: Copies, checksum: u32) -> Bool {
+  every place in copies.all() { disk.sector(place) is none or is_good(disk, place, checksum) }
+}
+
 // `working` is the copies that now hold the block, and `rewritten` is how many had to be mended.
 pub data Mended { working: Copies = Copies(), rewritten: Size = 0 }
 

@@ -9,7 +9,7 @@ import ./copies { Copies, CopyCount }
 import ./disk { Disk }
 import ./geometry { Geometry, Place, sector_size }
 import ./problem { Problem }
-import ./replicas { differs_only_at, is_good, is_mended }
+import ./replicas { are_good, differs_only_at, is_good, is_mended }
 import ./space { Space, anchor_places }
 
 // What a volume has done since it was formatted or mounted. The anchor isn't among the blocks.
@@ -164,8 +164,15 @@ pub fn Store.refund(edit self, copies: Size) { @accounts.allowance.refund(copies
 // Writes a new block to places that were taken for it.
 pub fn Store.write_block(edit self, kind: Kind, amount: Size, block: Block, copies: Copies) -> Link
     fails Problem {
+  // Every place that the link lists has a good copy, unless it's dead, and no other is written.
+  claim if succeeds {
+    result.copies == copies and are_good(@disk, copies, result.checksum)
+  }
+
+  claim differs_only_at(old @disk, @disk, copies)
+
   sector = block.to_sector()
-  for place in copies.all() { @write(place, sector) }
+  @write_copies(copies, sector)
   @activity.blocks_written += 1
   @accounts.count_block(kind, 1)
   Link { kind, amount, checksum: checksum_of(sector), copies }
@@ -222,16 +229,30 @@ pub fn Store.has_pending_change(self) -> Bool { @taken.size > 0 or @released.siz
 // Makes the change permanent, by writing an anchor to places that were taken for it. The first of
 // those writes is the moment at which the change happens.
 pub fn Store.commit(edit self, root: Link, copies: Copies) fails Problem {
+  claim if succeeds {
+    @anchor.root == root
+      and @anchor.copies == copies
+      and @anchor.generation > old @anchor.generation
+  }
+
+  claim if succeeds {
+    every place in copies.all() {
+      if @disk.sector(place) is not none and not (old @anchor).copies.all().has(place) {
+        has_good_copy(@disk, place, @anchor)
+      }
+    }
+  }
+
   has_grown = @accounts.sectors + @accounts.parents > @committed.sectors + @committed.parents
   if has_grown and @room() + @released.size < 0 { fail Problem.full }
 
   previous = @anchor.copies
   anchor = Anchor { ..@anchor, generation: @anchor.generation + 1, copies, root }
   sector = anchor.to_sector(@geometry())
-  for place in copies.all() { @write(place, sector) }
+  @write_copies(copies, sector)
 
   // An old anchor leads to sectors that are about to be reused, so it must never be found.
-  for place in previous.all() { @erase(place) }
+  @erase_copies(previous)
   @anchor = anchor
   @released.extend(previous.all())
   @settle()
@@ -305,6 +326,21 @@ fn Store.mend(edit self, copies: Copies, good: [u8]) -> Copies fails Problem {
   mended = replicas.mend(edit @disk, copies, good) catch _ { fail Problem.power_cut }
   @activity.copies_repaired += mended.rewritten
   mended.working
+}
+
+fn Store.write_copies(edit self, copies: Copies, sector: [u8]) fails Problem {
+  claim differs_only_at(old @disk, @disk, copies)
+  claim if succeeds {
+    every place in copies.all() { @disk.sector(place) is none or @disk.sector(place) == sector }
+  }
+
+  for place in copies.all() { @write(place, sector) }
+}
+
+fn Store.erase_copies(edit self, copies: Copies) fails Problem {
+  claim differs_only_at(old @disk, @disk, copies)
+
+  for place in copies.all() { @erase(place) }
 }
 
 fn Store.write(edit self, place: Place, sector: [u8]) fails Problem {

@@ -30,6 +30,10 @@ pub data Node {
 // How many copies a block should have once it's committed.
 pub spec fn Node.copies_due(self) -> Int { (@planned else @link.copies).size }
 
+spec fn Node.is_as_planned(self, copies: Copies) -> Bool {
+  @planned is none or copies.size == @copies_due()
+}
+
 fn Node.needs_writing(self) -> Bool {
   had = @link.copies.size
   @is_edited or @working.size != had or (@planned is some(planned) and planned.size != had)
@@ -123,6 +127,9 @@ pub fn Tree.remove(edit self, id: Int, at: Int) -> ignorable Link {
 }
 
 pub fn Tree.relink(edit self, id: Int, at: Int, link: Link) {
+  claim @nodes[id].block.checked_link(at) is some(stored) and stored.is_same_as(link)
+  claim @nodes[id].is_edited
+
   edit node = @nodes[id]
   if node.link.kind.is_folder {
     node.files_added += link.files() - node.block.link(at).files()
@@ -180,27 +187,56 @@ fn Tree.write_nodes(edit self) fails Problem {
   while @nodes.pop() is some(node) {
     decreases @nodes.size
 
-    if not node.needs_writing() {
-      if node.planned is some(planned) { @store.release_unkept(planned, node.working) }
-    } else if @nodes.is_empty() {
-      copies = @choose_copies(node, Copies(), is_anchor: true)
-      @store.commit(node.block.link(first_entry), copies)
-    } else if node.is_edited {
-      @write_edited(node)
-    } else if node.is_lost {
-      @write_off(node)
-    } else {
-      @recopy(node)
-    }
+    @write_node(node)
   }
 
   @store.settle()
+}
+
+// Writes a node that has just been closed, if it has to be written. The last of them is the anchor.
+fn Tree.write_node(edit self, take node: Node) fails Problem {
+  spec closed = old node
+
+  // A plan is carried out: the new link to the block, or the new anchor, has that many copies.
+  claim before Tree.relink(_, id, _, link) {
+    id == closed.parent and (closed.is_lost or closed.is_as_planned(link.copies))
+  }
+
+  claim before Store.commit(_, _, copies) { closed.is_as_planned(copies) }
+
+  // And there is a new one if the number has to change, unless the block is split or emptied.
+  claim if succeeds and not closed.is_as_planned(closed.link.copies) {
+    Tree.relink called
+      or Store.commit called
+      or (closed.is_edited and (closed.block.is_empty() or not closed.block.fits()))
+  }
+
+  if not node.needs_writing() {
+    if node.planned is some(planned) { @store.release_unkept(planned, node.working) }
+  } else if @nodes.is_empty() {
+    copies = @choose_copies(node, Copies(), is_anchor: true)
+    @store.commit(node.block.link(first_entry), copies)
+  } else if node.is_edited {
+    @write_edited(node)
+  } else if node.is_lost {
+    @write_off(node)
+  } else {
+    @recopy(node)
+  }
 }
 
 // Returns where a node's copies go, starting from those that it can keep. Without a plan it gets as
 // many as it had, if there's room.
 fn Tree.choose_copies(edit self, node: Node, kept: Copies, is_anchor: Bool = false) -> Copies
     fails Problem {
+  claim if node.planned is some(planned) { succeeds and result.size == planned.size }
+
+  // Otherwise it gives up no copy that it could keep, and gains none that it didn't have.
+  claim if succeeds and node.planned is none {
+    kept.all().is_prefix_of(result.all())
+      and 1 <= result.size <= max(max(kept.size, node.link.copies.size), 1)
+  }
+
   copies = if node.planned is some(planned) {
     chosen = if kept.size >= planned.size { kept.first(planned.size) } else { planned }
     @store.release_unkept(planned, chosen)
