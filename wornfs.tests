@@ -89,3 +89,18 @@ test "a power cut at any of a mount's repairs changes no file" {
     expect Volume.mount(worn) fails :power_cut
   }
 }
+
+type Forgery = allowance_too_large | root_is_a_file | copy_off_the_disk
+
+test "an intact anchor that couldn't have been written to the disk is refused" {
+  var forged = Volume.format(Disk(shape), 0).unmount()
+  var anchor = find_newest(forged) else panic("it was just formatted")
+  match each(Forgery.all) {
+    :allowance_too_large => anchor.allowance = shape.sectors() + 1
+    :root_is_a_file => anchor.root.kind = :chunks
+    :copy_off_the_disk => anchor.copies.add(Place(3, 8, 0))
+  }
+
+  forged.write(anchor.copies.all()[0], anchor.to_sector(shape))
+  expect Volume.mount(forged) fails :corrupt
+}

@@ -26,3 +26,10 @@ test "the newest intact anchor is found" {
   disk.write(Place(0, 2, 1), torn)
   expect find_newest(disk) == older
 }
+
+test "an anchor isn't found at a place that it doesn't list" {
+  var disk = Disk(shape)
+  anchor = put_anchor(edit disk, 7, Place(1, 3, 0))
+  disk.write(Place(0, 2, 1), Anchor { ..anchor, generation: 8 }.to_sector(shape))
+  expect find_newest(disk) == anchor
+}

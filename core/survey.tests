@@ -25,6 +25,8 @@ type Forgery =
   | wrong_count
   | linked_twice
   | bad_name
+  | name_twice
+  | larger_than_the_disk
   | wrong_size
   | off_the_disk
   | over_an_anchor
@@ -53,6 +55,9 @@ test "blocks that have good checksums but make no sense are refused" {
     :wrong_count => store.forge(:names, 2, [("a", file)])
     :linked_twice => store.forge(:names, 2, [("a", file), ("b", file)])
     :bad_name => store.forge(:names, 1, [("a/b", file)])
+    :name_twice => store.forge(:names, 1, [("a", file), ("a", store.forge(:names, 0, []))])
+    :larger_than_the_disk =>
+      store.forge(:names, 0, [("a", Link { kind: :chunks, amount: 1 << 40 })])
     :no_ranges => store.forge(:name_ranges, 0, [])
     :file_as_range => store.forge(:name_ranges, 1, [("", file)])
     else => {
@@ -84,4 +89,26 @@ test "a volume that has more extra copies than its allowance is refused" {
 
   var forged = Tree(Store(store.disk, Anchor { ..store.anchor, allowance: 0 }))
   expect forged.run((edit open) => open_all(edit open)) fails :corrupt
+}
+
+test "a survey that gives up writes nothing over the blocks that it hasn't reached" {
+  blank = Anchor {
+    generation: 0,
+    allowance: 1,
+    copies: Copies(),
+    root: Link { kind: :names, amount: 0 },
+  }
+
+  var store = Store(Disk(shape), blank), top = Block(shape)
+  top.insert("a", store.write_block(:names, 0, Block(shape), store.take_places(Copies(), 1)))
+
+  // The top folder's count is wrong, and one of its copies needs a new place.
+  root = store.write_block(:names, 9, top, store.take_places(Copies(), 2))
+  store.commit(root, store.take_places(Copies(), 1, is_anchor: true))
+  store.disk.damage(:dead_sector(root.copies.all()[0]))
+
+  var forged = Tree(store)
+  expect forged.run((edit open) => open_all(edit open)) fails :corrupt
+  is_unchanged = forged.store.disk.to_image() == store.disk.to_image()
+  expect is_unchanged
 }

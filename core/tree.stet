@@ -48,7 +48,8 @@ pub fn Tree.new(take store: Store) -> Tree { Tree { store } }
 pub fn Tree.run<R: Owned>(edit self, work: fn(edit Tree) -> R fails Problem) -> R fails Problem {
   @open_anchor()
   outcome = work(edit self) catch problem {
-    if @has_edits() { @store.roll_back() } else { @commit_repairs() }
+    // A survey that gave up doesn't know which sectors are in use, so a new copy could land on one.
+    if problem is :corrupt or @has_edits() { @store.roll_back() } else { @commit_repairs() }
     fail problem
   }
 
