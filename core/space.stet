@@ -82,6 +82,11 @@ pub fn Space.free_all(edit self) {
   for place in copy @dead { _ = @occupy(place) }
 }
 
+// The sectors that have been taken or occupied, and not released.
+pub fn Space.in_use(self) -> Size {
+  @geometry.sectors() - @pools.sum(pool => pool.size) - @dead.size
+}
+
 pub fn Space.zone_of(self, place: Place) -> Zone {
   (from, to) = @slots_of(:main, place.track)
   if place.slot < from { :anchor } else if place.slot < to { :main } else { :spare }

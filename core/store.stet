@@ -26,6 +26,8 @@ type Accounts {
   allowance: Allowance,
   // File data and first copies.
   sectors: Size = 0,
+  // The other copies that have been written, and not released.
+  extras: Size = 0,
   // Blocks that can link to others, and so may have to be written again when those change.
   parents: Size = 0,
 }
@@ -172,14 +174,17 @@ pub fn Store.write_block(edit self, kind: Kind, amount: Size, block: Block, copi
   claim differs_only_at(old @disk, @disk, copies)
 
   sector = block.to_sector()
+  @accounts.add_block(kind, copies)
   @write_copies(copies, sector)
   @activity.blocks_written += 1
-  @accounts.count_block(kind, 1)
   Link { kind, amount, checksum: checksum_of(sector), copies }
 }
 
-// Copies an unchanged block from `working` to those of `copies` that don't have it yet.
-pub fn Store.copy_block(edit self, working: Copies, copies: Copies) fails Problem {
+// Copies an unchanged block from `working` to those of `copies` that don't have it yet, and
+// releases the others that it `had`.
+pub fn Store.recopy_block(edit self, had: Copies, working: Copies, copies: Copies) fails Problem {
+  @release_unkept(had, copies)
+  @accounts.extras += copies.extras() - had.extras()
   for place in copies.all() {
     if working.all().has(place) { continue }
     var sector = [u8(0); sector_size]
@@ -192,7 +197,7 @@ pub fn Store.copy_block(edit self, working: Copies, copies: Copies) fails Proble
 pub fn Store.release_block(edit self, link: Link) {
   if link.copies.is_empty() { return }
   @released.extend(link.copies.all())
-  @accounts.count_block(link.kind, -1)
+  @accounts.remove_block(link.kind, link.copies)
 }
 
 // Releases the places of `copies` that aren't in `kept`.
@@ -247,6 +252,10 @@ pub fn Store.commit(edit self, root: Link, copies: Copies) fails Problem {
   if has_grown and @room() + @released.size < 0 { fail Problem.full }
 
   previous = @anchor.copies
+  @released.extend(previous.all())
+  @accounts.extras += copies.extras() - previous.extras()
+  @check_accounts(anchor: copies)
+
   anchor = Anchor { ..@anchor, generation: @anchor.generation + 1, copies, root }
   sector = anchor.to_sector(@geometry())
   @write_copies(copies, sector)
@@ -254,12 +263,12 @@ pub fn Store.commit(edit self, root: Link, copies: Copies) fails Problem {
   // An old anchor leads to sectors that are about to be reused, so it must never be found.
   @erase_copies(previous)
   @anchor = anchor
-  @released.extend(previous.all())
   @settle()
 }
 
 // Keeps the change in progress, and frees what it released.
 pub fn Store.settle(edit self) {
+  @check_accounts(anchor: @anchor.copies)
   for place in @released { @space.release(place) }
   @committed = @accounts
   @taken.clear()
@@ -291,12 +300,15 @@ pub fn Store.restart_accounts(edit self) fails Problem {
   @accounts = Accounts { allowance: Allowance(@anchor.allowance) }
   copies = @anchor.copies
   @occupy_copies(copies, is_anchor: true)
+  @accounts.extras = copies.extras()
+  @committed = @accounts
 }
 
 pub fn Store.occupy_block(edit self, link: Link) fails Problem {
   if link.copies.is_empty() { return }
-  @accounts.count_block(link.kind, 1)
   @occupy_copies(link.copies, is_anchor: false)
+  @accounts.add_block(link.kind, link.copies)
+  @committed = @accounts
 }
 
 pub fn Store.occupy_chunk(edit self, chunk: Chunk) fails Problem {
@@ -309,7 +321,6 @@ fn Store.occupy_copies(edit self, copies: Copies, is_anchor: Bool) fails Problem
   if copies.extras() > @allowance().left() { fail Problem.corrupt }
   for place in copies.all() { @occupy(place, is_anchor) }
   @spend(copies.extras())
-  @committed = @accounts
 }
 
 fn Store.occupy(edit self, place: Place, is_anchor: Bool) fails Problem {
@@ -317,9 +328,25 @@ fn Store.occupy(edit self, place: Place, is_anchor: Bool) fails Problem {
   if not (is_allowed and @space.occupy(place)) { fail Problem.corrupt }
 }
 
-fn Accounts.count_block(edit self, kind: Kind, change: Int) {
-  @sectors += change
-  if kind is not :chunks { @parents += change }
+// Every sector that stays in use is file data, a block's first copy, the anchor's first copy or one
+// of the extra copies that are counted. A volume has no anchor until its first commit.
+fn Store.check_accounts(self, anchor: Copies) {
+  counted = @accounts.sectors + min(anchor.size, 1) + @accounts.extras
+  if @space.in_use() - @released.size != counted {
+    panic("the accounts don't match the sectors in use")
+  }
+}
+
+fn Accounts.add_block(edit self, kind: Kind, copies: Copies) {
+  @sectors += 1
+  @extras += copies.extras()
+  if kind is not :chunks { @parents += 1 }
+}
+
+fn Accounts.remove_block(edit self, kind: Kind, copies: Copies) {
+  @sectors -= 1
+  @extras -= copies.extras()
+  if kind is not :chunks { @parents -= 1 }
 }
 
 fn Store.mend(edit self, copies: Copies, good: [u8]) -> Copies fails Problem {

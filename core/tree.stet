@@ -263,8 +263,7 @@ fn Tree.write_off(edit self, node: Node) {
 // Changes where an unedited block's copies are.
 fn Tree.recopy(edit self, node: Node) fails Problem {
   copies = @choose_copies(node, node.working)
-  @store.copy_block(node.working, copies)
-  @store.release_unkept(node.link.copies, copies)
+  @store.recopy_block(node.link.copies, node.working, copies)
   @relink(node.parent, @entry_of(node), Link { ..node.link, copies })
 }
 

@@ -192,3 +192,21 @@ test "a replacement that a power cut interrupts doesn't count as a repair" {
   expect volume.read("/a/b/f") fails :power_cut
   expect volume.activity().copies_repaired == 0
 }
+
+test "writing a lost block off gives back its copies and its sectors at once" {
+  var volume = protected()
+  (extra_copies, free) = (volume.extra_copies(), volume.free_sectors())
+  for place in block_at(edit volume, "/a/b").places { harm(edit volume, :garbled, place) }
+
+  // A read doesn't write it off, since only a survey can tell what was under it.
+  expect volume.read("/a/b/f") fails :lost
+  expect volume.extra_copies() == extra_copies and volume.describe("/").files == 13
+
+  // Two blocks and a sector of data go, and so does the room that was kept for rewriting the
+  // folder.
+  expect volume.scrub() == [Loss { path: "/a/b", kind: :folder }]
+  for _ in 0..2 {
+    expect volume.extra_copies() == extra_copies - 6 and volume.free_sectors() == free + 4
+    remount(edit volume)
+  }
+}
