@@ -43,10 +43,16 @@ pub type LossKind = scrub.LossKind
 // Nothing is cached, so every call reads the blocks on its path, checks each of their copies, and
 // repairs the damaged ones. That's why the calls that only read also edit the volume.
 pub type Volume { tree: Tree }
+  // The allowance has paid for every extra copy that was written, and for none that was released.
+  claim @tree.store.credit() == 0
+  // The allowance is fixed.
+  claim every pub method { @allowance() == (old self).allowance() }
 
 // Makes an empty volume, in place of whatever is on the disk. It will never keep more than
 // `allowance` sectors of extra copies.
 pub fn Volume.format(take disk: Disk, allowance: Size) -> Volume fails Problem {
+  claim if succeeds { result.allowance() == allowance }
+
   if allowance > disk.geometry.sectors() { fail Problem.full }
 
   root = Link { kind: :names, amount: 0 }
@@ -75,6 +81,9 @@ pub fn Volume.mount(take disk: Disk) -> Volume fails Problem {
 
 // Makes all of a mount's repairs.
 fn recover(edit tree: Tree) fails Problem {
+  proved require tree.store.credit() == 0
+  claim tree.store.credit() == 0
+
   // A commit that was cut short is finished before the anchor that it replaced is given up.
   _ = tree.store.read_anchor()
   tree.store.erase_other_anchors()
@@ -172,7 +181,7 @@ pub fn Volume.allowance(self) -> Size { @tree.store.allowance().limit }
 
 // How much of the allowance is in use.
 pub fn Volume.extra_copies(self) -> Size {
-  claim result <= @allowance()
+  claim result == @tree.store.extras() and result <= @allowance()
 
   @tree.store.allowance().spent
 }

@@ -11,6 +11,8 @@ const bytes_per_block = chunks_per_block * sector_size
 // Writes a file's data and its index, and returns the link to it. Only the top block of the index
 // gets `top_copies`.
 pub fn write(edit store: Store, contents: [u8], top_copies: CopyCount) -> Link fails Problem {
+  claim store.credit() == (old store).credit()
+
   if contents.size <= bytes_per_block { return write_chunks(edit store, contents, top_copies) }
 
   var links = List<Link>()
@@ -29,6 +31,7 @@ pub fn write(edit store: Store, contents: [u8], top_copies: CopyCount) -> Link f
 // Returns the bytes of an open file from `from` up to `to`, opening only the blocks that hold them.
 pub fn read(edit tree: Tree, top: Int, from: Size, to: Size) -> List<u8> fails Problem {
   require from <= to <= tree.nodes[top].link.amount
+  claim if (old tree).is_paid_up() { tree.is_paid_up() }
 
   var contents = List<u8>()
   contents.reserve_exact(to - from)
@@ -59,6 +62,8 @@ pub fn read(edit tree: Tree, top: Int, from: Size, to: Size) -> List<u8> fails P
 
 // Releases the file under an entry. What's under a lost block is left for the next survey to find.
 pub fn release(edit tree: Tree, parent: Int, at: Int) fails Problem {
+  claim if (old tree).is_paid_up() { tree.is_paid_up() }
+
   top = tree.open_even_if_lost(parent, at)
   var id = top
   while id < tree.nodes.size {

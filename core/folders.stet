@@ -36,6 +36,8 @@ pub fn is_name(name: Str) -> Bool {
 
 // Opens the blocks on the way to a path's last name, but not the block that the name links to.
 pub fn locate(edit tree: Tree, names: [Str]) -> Spot fails Problem {
+  claim if (old tree).is_paid_up() { tree.is_paid_up() }
+
   var spot = Spot { node: anchor_node, at: tree.nodes[anchor_node].block.find(names[0]) }
   for name in names[1..] {
     var node = open_folder(edit tree, spot)
@@ -50,16 +52,22 @@ pub fn locate(edit tree: Tree, names: [Str]) -> Spot fails Problem {
 }
 
 pub fn make_folder(edit tree: Tree, names: [Str]) fails Problem {
+  claim if (old tree).is_paid_up() { tree.is_paid_up() }
+
   spot = locate(edit tree, names)
   if spot.at is not none { fail Problem.exists }
   tree.insert(spot.node, names[names.size - 1], write_empty_folder(edit tree))
 }
 
 pub fn make_root(edit tree: Tree) fails Problem {
+  claim if (old tree).is_paid_up() { tree.is_paid_up() }
+
   tree.relink(anchor_node, first_entry, write_empty_folder(edit tree))
 }
 
 pub fn list(edit tree: Tree, names: [Str]) -> List<Entry> fails Problem {
+  claim if (old tree).is_paid_up() { tree.is_paid_up() }
+
   top = open_folder(edit tree, locate(edit tree, names))
   var entries = List<Entry>(), unvisited: List<Int> = [top]
   while unvisited.pop() is some(node) {
@@ -75,11 +83,15 @@ pub fn list(edit tree: Tree, names: [Str]) -> List<Entry> fails Problem {
 }
 
 pub fn describe(edit tree: Tree, names: [Str]) -> Entry fails Problem {
+  claim if (old tree).is_paid_up() { tree.is_paid_up() }
+
   spot = locate(edit tree, names)
   entry_at(tree.nodes[spot.node].block, spot.at else fail Problem.missing)
 }
 
 pub fn remove(edit tree: Tree, names: [Str]) fails Problem {
+  claim if (old tree).is_paid_up() { tree.is_paid_up() }
+
   if names.size == 1 { fail Problem.is_root }
   spot = locate(edit tree, names)
   at = spot.at else fail Problem.missing
@@ -96,6 +108,8 @@ pub fn remove(edit tree: Tree, names: [Str]) fails Problem {
 
 // Moves only the link, which carries its own count, so nothing under it is opened.
 pub fn move(edit tree: Tree, from: [Str], to: [Str]) fails Problem {
+  claim if (old tree).is_paid_up() { tree.is_paid_up() }
+
   source = locate(edit tree, from)
   at = source.at else fail Problem.missing
   if to == from { return }
@@ -108,6 +122,8 @@ pub fn move(edit tree: Tree, from: [Str], to: [Str]) fails Problem {
 }
 
 pub fn write_file(edit tree: Tree, names: [Str], contents: [u8]) fails Problem {
+  claim if (old tree).is_paid_up() { tree.is_paid_up() }
+
   spot = locate(edit tree, names)
   replaced = spot.at.map(at => tree.nodes[spot.node].block.link(at))
   if replaced is some(link) and link.kind.is_folder { fail Problem.not_a_file }
@@ -127,6 +143,8 @@ pub fn write_file(edit tree: Tree, names: [Str], contents: [u8]) fails Problem {
 // Returns up to `size` bytes from `offset` on, and fewer if the file ends first.
 pub fn read_file(edit tree: Tree, names: [Str], offset: Size, size: Size) -> List<u8>
     fails Problem {
+  claim if (old tree).is_paid_up() { tree.is_paid_up() }
+
   spot = locate(edit tree, names)
   at = spot.at else fail Problem.missing
   link = tree.nodes[spot.node].block.link(at)

@@ -11,6 +11,8 @@ import ./survey
 import ./tree { Node, Tree, anchor_node }
 
 pub fn rebalance(edit tree: Tree) fails Problem {
+  proved require tree.is_just_opened()
+  claim tree.is_paid_up()
   claim if succeeds { plan returned _ }
   claim before plan(_, _) { survey.open_all returned _ }
 
@@ -79,6 +81,7 @@ fn importance(nodes: [Node]) -> List<Size> {
 // Sets every open block's `planned`.
 fn plan(edit tree: Tree, files: [Size]) fails Problem {
   proved require counts_files(tree.nodes, files, from: 0)
+  claim if (old tree).is_paid_up() and (old tree).is_surveyed() { tree.is_paid_up() }
   claim tree.nodes.size == files.size
 
   // Every block is to have a copy, unless it's lost.
@@ -161,6 +164,7 @@ proof fn sorting_keeps_shares(was: [Share], now: [Share], nodes: [Node], files: 
 // Gives each node its share's copies, or none if it has no share.
 fn assign(edit nodes: [Node], shares: [Share]) {
   proved require are_distinct(shares)
+  claim nodes.sum(node => node.extras_paid()) == shares.sum(share => share.copies.extras())
   claim every id, node in nodes {
     node.planned is not none
       and node.link == (old nodes)[id].link

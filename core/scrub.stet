@@ -15,6 +15,9 @@ pub data Loss { path: Text, kind: LossKind }
 
 // Reads every block and every sector of data, and returns each path that has lost something, once.
 pub fn find_losses(edit tree: Tree) -> List<Loss> fails Problem {
+  proved require tree.is_just_opened()
+  claim tree.is_paid_up()
+
   survey.open_all(edit tree)
 
   var losses = Set<Loss>()
@@ -29,6 +32,9 @@ pub fn find_losses(edit tree: Tree) -> List<Loss> fails Problem {
 
 // Replaces each lost block of a folder with an empty one.
 pub fn forget_lost_names(edit tree: Tree) fails Problem {
+  proved require tree.is_just_opened()
+  claim tree.is_paid_up()
+
   survey.open_all(edit tree)
   for edit node in tree.nodes {
     if node.is_lost and node.link.kind.is_folder {

@@ -46,10 +46,22 @@ pub type Store {
   taken: List<Place> = [],
   released: List<Place> = [],
 }
+  // What's committed has paid for exactly the extra copies that it has, from the volume's
+  // allowance.
+  claim @committed.allowance.spent == @committed.extras
+  claim @committed.allowance.limit == @anchor.allowance
+    and @accounts.allowance.limit == @anchor.allowance
+
+// The extra copies that have been written or found, and not released.
+pub spec fn Store.extras(self) -> Int { @accounts.extras }
+
+// The extra copies that have been paid for, but not yet written.
+pub spec fn Store.credit(self) -> Int { @accounts.allowance.spent - @accounts.extras }
 
 // Starts with every sector free. On a volume that isn't new, a survey has to occupy those in use.
 pub fn Store.new(take disk: Disk, anchor: Anchor) -> Store {
   require anchor.allowance <= disk.geometry.sectors()
+  claim result.anchor == anchor and result.credit() == 0
 
   accounts = Accounts { allowance: Allowance(anchor.allowance) }
   space = Space(disk.geometry, 2 * anchor.allowance + slack(disk.geometry))
@@ -144,6 +156,11 @@ pub fn Store.take_places(
   wanted: CopyCount,
   is_anchor: Bool = false,
 ) -> Copies fails Problem {
+  claim @credit() == (old self).credit() + if succeeds { result.extras() } else { 0 }
+  claim if succeeds {
+    kept.all().is_prefix_of(result.all()) and 1 <= result.size <= max(max(kept.size, wanted), 1)
+  }
+
   var copies = kept
   if copies.is_empty() {
     copies.add(@take_place(copies, is_anchor) else fail Problem.full)
@@ -172,6 +189,7 @@ pub fn Store.write_block(edit self, kind: Kind, amount: Size, block: Block, copi
   }
 
   claim differs_only_at(old @disk, @disk, copies)
+  claim @credit() == (old self).credit() - copies.extras()
 
   sector = block.to_sector()
   @accounts.add_block(kind, copies)
@@ -234,6 +252,10 @@ pub fn Store.has_pending_change(self) -> Bool { @taken.size > 0 or @released.siz
 // Makes the change permanent, by writing an anchor to places that were taken for it. The first of
 // those writes is the moment at which the change happens.
 pub fn Store.commit(edit self, root: Link, copies: Copies) fails Problem {
+  // No change is committed with an extra copy that wasn't paid for.
+  proved require @credit() == copies.extras() - @anchor.copies.extras()
+  claim if succeeds { @credit() == 0 }
+
   claim if succeeds {
     @anchor.root == root
       and @anchor.copies == copies
@@ -268,6 +290,8 @@ pub fn Store.commit(edit self, root: Link, copies: Copies) fails Problem {
 
 // Keeps the change in progress, and frees what it released.
 pub fn Store.settle(edit self) {
+  proved require @credit() == 0
+
   @check_accounts(anchor: @anchor.copies)
   for place in @released { @space.release(place) }
   @committed = @accounts
@@ -295,6 +319,8 @@ pub fn Store.erase_other_anchors(edit self) fails Problem {
 // Forgets what's in use, so that a survey can occupy what it finds.
 pub fn Store.restart_accounts(edit self) fails Problem {
   require not @has_pending_change()
+  claim @credit() == 0
+  claim if succeeds { @extras() == @anchor.copies.extras() }
 
   @space.free_all()
   @accounts = Accounts { allowance: Allowance(@anchor.allowance) }
@@ -305,6 +331,10 @@ pub fn Store.restart_accounts(edit self) fails Problem {
 }
 
 pub fn Store.occupy_block(edit self, link: Link) fails Problem {
+  proved require @credit() == 0
+  claim @credit() == 0
+  claim if succeeds { @extras() == (old self).extras() + link.copies.extras() }
+
   if link.copies.is_empty() { return }
   @occupy_copies(link.copies, is_anchor: false)
   @accounts.add_block(link.kind, link.copies)
@@ -312,6 +342,8 @@ pub fn Store.occupy_block(edit self, link: Link) fails Problem {
 }
 
 pub fn Store.occupy_chunk(edit self, chunk: Chunk) fails Problem {
+  proved require @credit() == 0
+
   @occupy(chunk.place, is_anchor: false)
   @accounts.sectors += 1
   @committed = @accounts

@@ -18,9 +18,15 @@ data Bounds { low: List<u8> = [], high: List<u8>? = none }
 
 // Opens every block, level by level. Those that turn out to be lost are written off in the commit.
 pub fn open_all(edit tree: Tree) fails Problem {
+  proved require tree.is_just_opened()
+  claim tree.is_paid_up()
+  claim if succeeds { tree.is_surveyed() and tree.store.credit() == 0 }
+
   tree.store.restart_accounts()
   var bounds = Map<Int, Bounds>(), id = anchor_node
   while id < tree.nodes.size {
+    invariant tree.store.credit() == 0 and tree.is_paid_up() and tree.is_surveyed()
+
     own_bounds = bounds.swap_remove(id) else Bounds {}
     if id != anchor_node and not is_sound(tree, tree.nodes[id], own_bounds) { fail Problem.corrupt }
 
@@ -30,6 +36,8 @@ pub fn open_all(edit tree: Tree) fails Problem {
       }
     } else {
       for at in tree.nodes[id].block.entries() {
+        invariant tree.store.credit() == 0 and tree.is_paid_up() and tree.is_surveyed()
+
         // A sector can only be occupied once, so the walk ends even if the links form a cycle.
         tree.store.occupy_block(tree.nodes[id].block.link(at))
         child = tree.open_even_if_lost(id, at)
@@ -45,8 +53,16 @@ pub fn open_all(edit tree: Tree) fails Problem {
 
 // Describes the open blocks that aren't lost.
 pub fn describe_blocks(tree: Tree) -> List<BlockInfo> {
+  proved require tree.is_surveyed() and tree.store.credit() == 0
+
+  // The copies that the blocks on the disk list are within the allowance.
+  claim result.sum(block => block.places.size - 1) <= tree.store.anchor.allowance
+
   var blocks = List<BlockInfo>()
   for id, node in tree.nodes {
+    invariant blocks.sum(block => block.places.size - 1)
+      <= tree.nodes[..id].sum(done => done.link.copies.extras())
+
     if node.is_lost { continue }
     blocks.push(BlockInfo {
       path: tree.path_of(id),

@@ -30,6 +30,11 @@ pub data Node {
 // How many copies a block should have once it's committed.
 pub spec fn Node.copies_due(self) -> Int { (@planned else @link.copies).size }
 
+// The block's extra copies that the allowance has been charged for.
+pub fn Node.extras_paid(self) -> Size {
+  if @planned is some(planned) { planned.extras() } else { @link.copies.extras() }
+}
+
 spec fn Node.is_as_planned(self, copies: Copies) -> Bool {
   @planned is none or copies.size == @copies_due()
 }
@@ -41,11 +46,35 @@ fn Node.needs_writing(self) -> Bool {
 
 pub type Tree { pub store: Store, pub nodes: List<Node> = [] }
 
+// The allowance has been charged for just the extra copies that there will be once the nodes' plans
+// are carried out.
+pub spec fn Tree.is_paid_up(self) -> Bool { @has_credit(0) }
+
+// Only the anchor is open, as at the start of a call's work.
+pub spec fn Tree.is_just_opened(self) -> Bool {
+  @nodes.size == 1 and @nodes[anchor_node].planned is none and @is_paid_up()
+}
+
+// The extra copies that are counted are just those that the open blocks' links list.
+pub spec fn Tree.is_surveyed(self) -> Bool {
+  @store.extras() == @nodes.sum(node => node.link.copies.extras())
+}
+
+// The same as `is_paid_up`, but that this many more copies have been paid for.
+spec fn Tree.has_credit(self, credit: Int) -> Bool {
+  @store.credit() == credit + @nodes.sum(node => node.extras_paid() - node.link.copies.extras())
+    and (@nodes.is_empty() or @nodes[anchor_node].link.copies.size == @store.anchor.copies.size)
+}
+
 pub fn Tree.new(take store: Store) -> Tree { Tree { store } }
 
 // Does one call's work, and commits all of its edits or none. Either way, it replaces the dead
 // copies that the work came across if it can.
 pub fn Tree.run<R: Owned>(edit self, work: fn(edit Tree) -> R fails Problem) -> R fails Problem {
+  proved require @store.credit() == 0
+  claim @store.credit() == 0
+  claim @store.anchor.allowance == old @store.anchor.allowance
+
   @open_anchor()
   outcome = work(edit self) catch problem {
     // A survey that gave up doesn't know which sectors are in use, so a new copy could land on one.
@@ -59,6 +88,8 @@ pub fn Tree.run<R: Owned>(edit self, work: fn(edit Tree) -> R fails Problem) -> 
 
 // Opens the block under an entry, or finds it already open.
 pub fn Tree.open(edit self, parent: Int, at: Int) -> Int fails Problem {
+  claim if (old self).is_paid_up() { @is_paid_up() }
+
   key = @nodes[parent].block.key(at)
   for id in parent + 1..@nodes.size {
     if @nodes[id].parent == parent and @nodes[id].key == key { return id }
@@ -69,6 +100,8 @@ pub fn Tree.open(edit self, parent: Int, at: Int) -> Int fails Problem {
 
 // Opens a block that isn't open yet.
 pub fn Tree.open_new(edit self, parent: Int, at: Int) -> Int fails Problem {
+  claim if (old self).is_paid_up() { @is_paid_up() }
+
   id = @open_even_if_lost(parent, at)
   if @nodes[id].is_lost {
     // It's left for a survey to write off, which also recovers the space under it.
@@ -80,6 +113,8 @@ pub fn Tree.open_new(edit self, parent: Int, at: Int) -> Int fails Problem {
 }
 
 pub fn Tree.open_even_if_lost(edit self, parent: Int, at: Int) -> Int fails Problem {
+  claim if (old self).is_paid_up() { @is_paid_up() }
+
   // A block that has a good copy is never given up as lost.
   claim if succeeds {
     @nodes.get(result) is some(node)
@@ -102,9 +137,15 @@ pub fn Tree.open_even_if_lost(edit self, parent: Int, at: Int) -> Int fails Prob
 
 // Closes a node and all that were opened after it, and releases their blocks.
 pub fn Tree.discard_from(edit self, id: Int) {
-  for node in @nodes[id..] {
+  claim if (old self).is_paid_up() { @is_paid_up() }
+
+  for at, node in @nodes[id..] {
+    invariant @store.credit()
+      == (old @store).credit()
+        - @nodes[id..id + at].sum(done => done.extras_paid() - done.link.copies.extras())
+
     @store.release_block(node.link)
-    @store.refund(node.link.copies.extras())
+    @store.refund(node.extras_paid())
   }
 
   @nodes.truncate(id)
@@ -157,6 +198,8 @@ pub fn Tree.path_of(self, id: Int) -> Text {
 }
 
 fn Tree.open_anchor(edit self) fails Problem {
+  claim if succeeds and @store.credit() == 0 { @is_just_opened() }
+
   working = @store.read_anchor()
   root = @store.anchor.root
   var block = Block(@store.geometry())
@@ -172,10 +215,16 @@ fn Tree.has_edits(self) -> Bool {
 
 // A read is still good if there's no room to replace a dead copy. The next read tries again.
 fn Tree.commit_repairs(edit self) fails Problem {
+  proved require @is_paid_up()
+  claim @store.credit() == 0
+
   @commit() catch :full {}
 }
 
 fn Tree.commit(edit self) fails Problem {
+  proved require @is_paid_up()
+  claim @store.credit() == 0
+
   repaired = @store.activity.copies_repaired
   @write_nodes() catch problem {
     @store.roll_back()
@@ -185,8 +234,12 @@ fn Tree.commit(edit self) fails Problem {
 }
 
 fn Tree.write_nodes(edit self) fails Problem {
+  proved require @is_paid_up()
+  claim if succeeds { @store.credit() == 0 }
+
   while @nodes.pop() is some(node) {
     decreases @nodes.size
+    invariant @is_paid_up()
 
     @write_node(node)
   }
@@ -196,6 +249,10 @@ fn Tree.write_nodes(edit self) fails Problem {
 
 // Writes a node that has just been closed, if it has to be written. The last of them is the anchor.
 fn Tree.write_node(edit self, take node: Node) fails Problem {
+  proved require @has_credit(node.extras_paid() - node.link.copies.extras())
+  proved require not @nodes.is_empty() or node.link.copies.size == @store.anchor.copies.size
+  claim if succeeds { @is_paid_up() }
+
   spec closed = old node
 
   // A plan is carried out: the new link to the block, or the new anchor, has that many copies.
@@ -255,7 +312,7 @@ fn Tree.choose_copies(edit self, node: Node, kept: Copies, is_anchor: Bool = fal
 // Takes a lost block's copies out of its link, so that its ancestors stop counting its files.
 fn Tree.write_off(edit self, node: Node) {
   @store.release_block(node.link)
-  if node.planned is none { @store.refund(node.link.copies.extras()) }
+  @store.refund(node.extras_paid())
   amount = if node.link.kind.is_folder { 0 } else { node.link.amount }
   @relink(node.parent, @entry_of(node), Link { kind: node.link.kind, amount })
 }
@@ -277,7 +334,7 @@ fn Tree.write_edited(edit self, take node: Node) fails Problem {
   at = @entry_of(node)
   is_folder_top = @nodes[node.parent].link.kind is :names
   if node.block.is_empty() and not is_folder_top {
-    @store.refund(node.link.copies.extras())
+    @store.refund(node.extras_paid())
     @remove(node.parent, at)
     return
   }
