@@ -1,6 +1,6 @@
 // Runs calls on a volume and on a Map of paths, with damage and power cuts between them.
 import random
-import wornfs { Disk, Geometry, Problem, Volume }
+import wornfs { Disk, Geometry, Loss, Place, Problem, Scratch, Volume }
 import ./helpers { checked_blocks, contents_of, expect_balanced, long_name, remount }
 
 type Item = folder | file(List<u8>)
@@ -196,4 +196,86 @@ test "a power cut at any write leaves the old files or the new" {
   }
 
   expect outcomes.is_sorted() and outcomes.last() == true and outcomes.size > 6
+}
+
+// Unlike `wear`, this may leave a folder's or a file's block with no copy, and may hit file data.
+fn wreck(edit volume: Volume, edit rng: random.Rng, geometry: Geometry) {
+  blocks = volume.blocks()
+  places = blocks[rng.below(blocks.size)].places
+  (surface, track) = (Int(places[0].surface), Int(places[0].track))
+  match rng.below(4) {
+    0 => for place in places { volume.damage(:dead_sector(place)) }
+    1 => for place in places { volume.damage(:garbled_sector(place)) }
+    2 => volume.damage(:garbled_sector(Place(surface, track, rng.below(geometry.slots))))
+    else => volume.damage(:scratch(Scratch { surface, first_track: track, last_track: track }))
+  }
+}
+
+fn is_explained(path: Str, losses: [Loss]) -> Bool {
+  losses.any(loss => loss.path == path or is_under(path, loss.path.trim_suffix("/")))
+}
+
+// Each file has the bytes that were written, or else both the read and a scrub say that it's lost.
+fn expect_bytes_or_loss(edit volume: Volume, model: Model) {
+  var unreadable = List<Text>()
+  for path, item in model.items {
+    :file(contents) = item else continue
+    found = volume.read(path) catch :lost | :damaged_data {
+      unreadable.push(path)
+      continue
+    }
+
+    expect found == contents
+  }
+
+  losses = volume.scrub()
+  expect unreadable.all(path => is_explained(path, losses))
+  expect losses.all(loss => loss.kind is not :file or unreadable.has(loss.path))
+}
+
+// Forgets the lost names and removes the damaged files, in the volume and in the model.
+fn give_up_losses(edit volume: Volume, edit model: Model) {
+  losses = volume.scrub()
+  for path in model.items.keys() {
+    _ = volume.describe(path) catch :lost { _ = model.items.swap_remove(path) }
+  }
+
+  volume.forget_lost_names()
+  for loss in losses {
+    if loss.kind is :file {
+      volume.remove(loss.path)
+      expect model.apply(:remove(loss.path))
+    }
+  }
+}
+
+test "when damage costs blocks and data, every loss is reported and the rest is right" (seed: u32) {
+  set_time_limit(120s)
+  var rng = random.new(seed), model = Model {}
+  geometry = Geometry { surfaces: 1 + rng.below(4), tracks: 40, slots: 12 }
+  var volume = Volume.format(Disk(geometry), rng.below(10 * geometry.surfaces))
+  for step in 0..90 {
+    if rng.below(10) == 0 { wreck(edit volume, edit rng, geometry) }
+
+    call = any_call(edit rng, model)
+    match apply(edit volume, call) {
+      none => expect model.apply(call)
+      some(:lost) => expect call is not :rebalance and not volume.scrub().is_empty()
+      some(_) => expect not model.apply(call)
+    }
+
+    if call is :rebalance {
+      extra_copies = volume.extra_copies()
+      blocks = checked_blocks(edit volume)
+      expect_balanced(blocks)
+      expect extra_copies == blocks.sum(block => block.places.size - 1)
+    }
+
+    if step % 15 == 14 { expect_bytes_or_loss(edit volume, model) }
+    if step % 30 == 29 {
+      give_up_losses(edit volume, edit model)
+      if rng.below(2) == 0 { remount(edit volume) }
+      expect_agreement(edit volume, model)
+    }
+  }
 }
