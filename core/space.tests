@@ -53,3 +53,12 @@ test "on an empty disk, a second copy goes half of the tracks away from the firs
   expect space.take_apart(disk, copies) is some(place) and place.track == (track + 16) % 32
   expect space.take_anchor(disk, copies) is some(place) and place.track == (track + 16) % 32
 }
+
+test "a copy goes on a fuller surface if the emptiest only has room on a track that's used" {
+  disk = Disk(shape)
+  var space = Space(shape, 0), copies = Copies()
+  while space.take_next(disk) is not none {}
+  for place in [Place(1, 5, 0), Place(1, 5, 1), Place(2, 7, 0)] { space.release(place) }
+  copies.add(Place(0, 5, 0))
+  expect space.take_apart(disk, copies) == Place(2, 7, 0)
+}

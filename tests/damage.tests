@@ -210,3 +210,15 @@ test "writing a lost block off gives back its copies and its sectors at once" {
     remount(edit volume)
   }
 }
+
+test "the parts of a file on either side of a lost index block can be read" {
+  var volume = new_volume(0)
+  part = 127 * 1024
+  contents = contents_of(3 * part)
+  volume.write("/f", contents)
+  middle = volume.blocks().filter(block => block.path == "/f")[2]
+  harm(edit volume, :dead, middle.places[0])
+  expect volume.read_part("/f", 0, part) == contents[..part]
+  expect volume.read_part("/f", 2 * part, part) == contents[2 * part..]
+  expect volume.read_part("/f", each(part, 2 * part - 1), 1) fails :lost
+}

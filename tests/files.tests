@@ -70,3 +70,21 @@ test "a write that doesn't fit changes nothing, and a full volume can be emptied
   for name in names_in(edit volume, "/") { volume.remove(name) }
   expect volume.free_sectors() == free + 2
 }
+
+test "a file can take the very last free sector" {
+  var volume = new_volume(8)
+  volume.write("/big", contents_of((volume.free_sectors() - 100) * 1024))
+
+  // One sector is for its index.
+  volume.write("/last", contents_of((volume.free_sectors() - 1) * 1024))
+  expect volume.free_sectors() == 0
+  expect volume.write("/more", "") fails :full
+}
+
+test "replacing a file needs room for the new contents beside the old" {
+  var volume = new_volume(8)
+  volume.write("/big", contents_of((volume.free_sectors() - 100) * 1024))
+  free = volume.free_sectors()
+  expect volume.write("/big", contents_of((free + 1) * 1024)) fails :full
+  expect volume.write("/big", contents_of(free * 1024)) succeeds
+}
