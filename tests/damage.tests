@@ -161,13 +161,9 @@ test "a read succeeds even if a dead copy can't be replaced" {
   expect names_in(edit volume, "/") == ["a", "wide"]
 }
 
-test "a dead copy only counts as repaired once its replacement is committed" {
-  var volume = protected()
-  (anchor, file) = (volume.blocks()[0], block_at(edit volume, "/a/b/f"))
-  harm(edit volume, :dead, file.places[0])
-  harm(edit volume, :garbled, file.places[1])
-
-  // There's room for the new copy, but none for a new anchor, which goes in a track's first slots.
+// Anchors go in a track's first slots. After this, a change can write its blocks but can't commit.
+fn leave_no_room_for_anchors(edit volume: Volume) {
+  anchor = volume.blocks()[0]
   for surface in 0..4 {
     for track in 0..32 by 2 {
       for slot in 0..2 {
@@ -176,6 +172,24 @@ test "a dead copy only counts as repaired once its replacement is committed" {
       }
     }
   }
+}
+
+test "a rebalancing that can't commit leaves the copies and their count as they were" {
+  var volume = protected()
+  volume.write("/a/b/new", each("", "data"))
+  leave_no_room_for_anchors(edit volume)
+  (blocks, extra_copies, free) = (volume.blocks(), volume.extra_copies(), volume.free_sectors())
+  expect volume.rebalance() fails :full
+  expect volume.extra_copies() == extra_copies and volume.free_sectors() == free
+  expect volume.blocks() == blocks
+}
+
+test "a dead copy only counts as repaired once its replacement is committed" {
+  var volume = protected()
+  file = block_at(edit volume, "/a/b/f")
+  leave_no_room_for_anchors(edit volume)
+  harm(edit volume, :dead, file.places[0])
+  harm(edit volume, :garbled, file.places[1])
 
   // The garbled copy is mended in place, which needs no commit.
   for _ in 0..2 {
