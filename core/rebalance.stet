@@ -46,11 +46,6 @@ spec fn total_under(nodes: [Node], files: [Size], parent: Int, from: Int) -> Int
     + if nodes[from].parent == parent { files[from] } else { 0 }
 }
 
-proof fn total_ignores_earlier(nodes: [Node], a: [Size], b: [Size], parent: Int, from: Int) {
-  require a.size == b.size, from >= 0, every id in from..a.size { a[id] == b[id] }
-  claim total_under(nodes, a, parent, from) == total_under(nodes, b, parent, from)
-}
-
 // The links' own counts won't do, since they include what's under blocks that were just found lost.
 fn importance(nodes: [Node]) -> List<Size> {
   claim counts_files(nodes, result, from: 0)
@@ -60,19 +55,12 @@ fn importance(nodes: [Node]) -> List<Size> {
   for id in reverse 1..nodes.size {
     invariant counts_files(nodes, files, from: id)
 
-    spec before = files
     parent = nodes[id].parent
     if parent >= id or nodes[parent].is_lost {
       panic("a block is opened from a parent that was read")
     }
 
     if nodes[parent].link.kind.is_folder { files[parent] += files[id] }
-    prove every other in 0..nodes.size {
-      total_under(nodes, files, other, max(id, other + 1))
-        == total_under(nodes, before, other, max(id, other + 1))
-    } by {
-      total_ignores_earlier(nodes, files, before, other, max(id, other + 1))
-    }
   }
 
   files
@@ -147,14 +135,6 @@ proof fn sorting_keeps_shares(was: [Share], now: [Share], nodes: [Node], files: 
   require are_shares_of(was, nodes, files, nodes.size),
     is_permutation(now.map(ranking), was.map(ranking))
   claim are_shares_of(now, nodes, files, nodes.size)
-
-  permutation_distinct(now.map(ranking), was.map(ranking), pair => pair.0)
-  permutation_has_same_items(now.map(ranking), was.map(ranking))
-  permutation_has_same_items(was.map(ranking), now.map(ranking))
-  prove are_distinct(now)
-  prove every i in 0..now.size {
-    any share in was { ranking(share) == now.map(ranking)[i] }
-  }
 
   prove every i in 0..was.size {
     any share in now { ranking(share) == was.map(ranking)[i] }

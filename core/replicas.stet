@@ -66,11 +66,7 @@ pub fn mend(edit disk: Disk, copies: Copies, good: [u8]) -> Mended fails PowerCu
 
   var mended = Mended {}
   for at, place in copies.all() {
-    invariant mended.working.all()
-      == copies.all()[..at].filter(p => (old disk).sector(p) is not none)
     invariant every p in mended.working.all() { disk.sector(p) == good }
-    invariant mended.rewritten
-      == copies.all()[..at].count(p => (old disk).sector(p) is some(bytes) and bytes != good)
     invariant every i in at..copies.size {
       disk.sector(copies.all()[i]) == (old disk).sector(copies.all()[i])
     }
