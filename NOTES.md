@@ -21,11 +21,13 @@
 - Between rebalancings, a block keeps its number of copies when it's changed or repaired, if there's room on enough surfaces and tracks. A file that's replaced keeps its top block's. The halves of a block that splits get what's left of the allowance, up to that number.
 - If a rebalancing has no place for a block's nth copy, no less important block gets an nth, and some of the allowance may go unspent.
 - Of two equally important blocks, the one nearer the top gets a copy first. Blocks that no file depends on get what's left over.
-- A garbled copy is repaired in place, and a dead one somewhere else. If there's no room for that, the read still succeeds.
+- A garbled copy is repaired in place, and a dead one somewhere else. If there's no room for that, the read still succeeds, and `copies_repaired` doesn't count that copy.
 - A lost block's files stop counting, and their space is recovered, at the next `mount`, `rebalance`, `scrub`, `blocks` or `forget_lost_names`.
 - Replacing a file needs room for the new contents beside the old.
 - A move never replaces what's at its target. Moving a path to itself does nothing.
 - A name is up to 255 bytes, and is compared byte by byte. "." and ".." are refused, and a path's empty parts are ignored.
 - A folder's blocks are freed when they're empty, and aren't merged before that.
 - After `:power_cut`, the change may or may not have happened, and the volume reads and writes nothing until it's unmounted and mounted again.
+- A mount writes the missing copies of the newest anchor before it erases the older ones, and leaves no older one behind.
+- A `mount` or a `format` that fails doesn't give the disk back. A caller who kept the disk has it as it was before the call.
 - The simulated disk keeps its writes in order, its damage is permanent, and a sector that can be read can be written. Damage is found by a 32-bit checksum, so about one garbled sector in four billion would pass.

@@ -44,11 +44,27 @@ Calls fail with a `Problem`, such as `:missing`, `:full` or `:lost`. **Only book
 With a million files on eight surfaces, a write takes about 16 µs, a read 5 µs, and a mount or a rebalancing 1 to 2 s. test/large.stet prints these times.
 
 ## What's proved, and what's tested
-Proved:
-- No list of a block's copies, whether it's planned or read from the disk, has two on one surface or one track. The allocator's choices are checked against this on every call. That blocks are written where their lists say is only tested.
-- The plan that a rebalancing makes gives every block a copy, gives none fewer copies than a less important one, and has no more extra copies than the allowance. That it's given the right counts, uses all of the allowance that it can, and is carried out is only tested.
-- The search for a block's contents succeeds exactly when some copy matches the checksum, and returns such a copy. Repairing the others is only tested.
+The proofs are about calls that return or fail, and don't rule out a panic. A *good* copy is one that matches its checksum.
 
-Checked on every call: the running count of extra copies never passes the allowance. That it matches the disk is tested.
+**Extra copies never exceed their allowance.**
+- Proved: after every call, even one that fails, the allowance is what it was, and has paid for exactly the extra copies that the store counts. The store counts a block's copies as it writes and releases them. A mount, a scrub or a rebalancing starts that count again, and it's then exactly the extra copies that the anchor and the links that were read list.
+- Checked before every commit: that count matches the sectors that are in use. Checked on every mount: the links list no more than the allowance.
+- Only tested: that a walk reads every link, and that a change releases the right sectors. Copies under a lost block stay counted until the next walk.
 
-Only tested: the files' contents, the counts and which of them a move touches, mounting, and recovery from a full disk or a power cut. Those tests include random calls that are compared with a plain Map, and a power cut at each write of five sample changes.
+**Two copies of a block never share a surface or a track.**
+- Proved: no list of a block's copies, whether it's planned or read from the disk, has two that do. A new block is written to each working place in its list and nowhere else, and a link reads back with the list that it was given.
+- Checked on every call: the allocator's choices are apart.
+- Only tested: that the tracks are distant, and copying an unchanged block to a new place.
+
+**After rebalancing, no block has fewer copies than a less important one.**
+- Proved of the counts: a lost block has no files, a file's block has one, and a folder's block has the total of the blocks that were opened under it.
+- Proved of the plan: it gives a copy to each block that isn't lost, and gives none fewer than a block with a lower count. It spends the whole allowance, unless every block has 16 copies or is held back, because the allocator had no further place for a block with as many copies and at least as many files.
+- Proved of each block as it's written: if it's neither split nor emptied, its new link, or the new anchor, lists as many copies as were planned.
+- Only tested: that those steps add up to a balanced disk, that the counts stored in the links agree with the plan's, that the allocator finds the room that there is, and that each copy goes where it saves the most files.
+
+**One good copy is enough to read a block.**
+- Proved: a block is taken for lost exactly when it has no good copy. Otherwise a read returns a good copy and leaves the same bytes in every copy that isn't dead, unless the power is cut or the good copy is a forgery that isn't a block. Mending changes no other sector and no copy that's already right, even in a power cut.
+- Proved of the anchor: it reads back as it was written, and one good copy in a place where a mount looks is enough to find it, or a newer one. Its other copies are mended in the same way.
+- Only tested: that anchors are put where a mount looks, the rest of mounting, and replacing a dead copy.
+
+Also only tested: the files' contents, which counts a move touches, and recovery from a full disk or a power cut. Those tests include random calls that are compared with a plain Map, with and without damage that loses files, and a power cut at each write of five sample changes and of a mount's own repairs.
