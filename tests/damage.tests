@@ -176,7 +176,8 @@ fn leave_no_room_for_anchors(edit volume: Volume) {
 
 test "a rebalancing that can't commit leaves the copies and their count as they were" {
   var volume = protected()
-  volume.write("/a/b/new", each("", "data"))
+  contents = each("", "data")
+  for path in ["/a/b/f", "/a/b/new"] { volume.write(path, contents) }
   leave_no_room_for_anchors(edit volume)
   (blocks, extra_copies, free) = (volume.blocks(), volume.extra_copies(), volume.free_sectors())
   expect volume.rebalance() fails :full
