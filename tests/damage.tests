@@ -161,34 +161,40 @@ test "a read succeeds even if a dead copy can't be replaced" {
   expect names_in(edit volume, "/") == ["a", "wide"]
 }
 
-// Anchors go in a track's first slots. After this, a change can write its blocks but can't commit.
-fn leave_no_room_for_anchors(edit volume: Volume) {
-  anchor = volume.blocks()[0]
+// Destroys the sectors that no block is on, either among those that are kept for anchors, which are
+// the first slots of every other track, or among the rest.
+fn leave_no_room(edit volume: Volume, for_anchors: Bool) {
+  used = Set.of(volume.blocks().flat_map(block => copy block.places))
   for surface in 0..4 {
-    for track in 0..32 by 2 {
-      for slot in 0..2 {
+    for track in 0..32 {
+      for slot in 0..16 {
         place = Place(surface, track, slot)
-        if not anchor.places.has(place) { harm(edit volume, :dead, place) }
+        is_for_anchors = track % 2 == 0 and slot < 2
+        if is_for_anchors == for_anchors and not used.has(place) { harm(edit volume, :dead, place) }
       }
     }
   }
 }
 
-test "a rebalancing that can't commit leaves the copies and their count as they were" {
+test "a rebalancing that has no room leaves the copies and their count as they were" {
   var volume = protected()
   contents = each("", "data")
   for path in ["/a/b/f", "/a/b/new"] { volume.write(path, contents) }
-  leave_no_room_for_anchors(edit volume)
+  for_anchors = each(true, false)
+  leave_no_room(edit volume, for_anchors)
   (blocks, extra_copies, free) = (volume.blocks(), volume.extra_copies(), volume.free_sectors())
   expect volume.rebalance() fails :full
-  expect volume.extra_copies() == extra_copies and volume.free_sectors() == free
+  expect volume.extra_copies() == extra_copies
+
+  // Any free sector that it tried is now known to be dead.
+  expect volume.free_sectors() == if for_anchors { free } else { 0 }
   expect volume.blocks() == blocks
 }
 
 test "a dead copy only counts as repaired once its replacement is committed" {
   var volume = protected()
   file = block_at(edit volume, "/a/b/f")
-  leave_no_room_for_anchors(edit volume)
+  leave_no_room(edit volume, for_anchors: true)
   harm(edit volume, :dead, file.places[0])
   harm(edit volume, :garbled, file.places[1])
 
