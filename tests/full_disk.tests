@@ -1,7 +1,7 @@
 // A disk that stays full is where copies are hardest to keep apart.
 import random
-import wornfs { Volume }
-import ./helpers { block_at, checked_blocks, contents_of, expect_balanced, new_volume }
+import wornfs { Disk, Geometry, Volume }
+import ./helpers { block_at, checked_blocks, contents_of, expect_balanced, new_volume, remount }
 
 // Adds files of up to 20 sectors until several in a row don't fit.
 fn fill(edit volume: Volume, edit rng: random.Rng, edit paths: List<Text>) {
@@ -35,4 +35,27 @@ test "a full volume keeps its copies as files come and go" (seed: u32) {
     expect_balanced(checked_blocks(edit volume))
     expect volume.extra_copies() == 24
   }
+}
+
+// Adds files of one size to the top folder until one doesn't fit.
+fn fill_with(edit volume: Volume, sectors: Size) {
+  contents = contents_of(sectors * 1024)
+  for n in 0..volume.disk().geometry.sectors() {
+    volume.write("/{sectors}-{n}", contents) catch :full { return }
+  }
+}
+
+test "a file can be removed from a full disk that was worn before it was formatted" {
+  var disk = Disk(Geometry { surfaces: 2, tracks: 100, slots: 16 })
+  for track in 65..=85 { disk.damage(:dead_track(track)) }
+  var volume = Volume.format(disk, 8)
+  for depth in 1..=8 { volume.make_folder("/d".repeat(depth)) }
+  path = "/d".repeat(8) + "/f"
+  volume.write(path, "x")
+  volume.rebalance()
+
+  fill_with(edit volume, 20)
+  remount(edit volume)
+  fill_with(edit volume, 6)
+  expect volume.remove(path) succeeds
 }
