@@ -1,6 +1,7 @@
 // A disk that stays full is where copies are hardest to keep apart.
 import random
-import wornfs { Disk, Geometry, Volume }
+import wornfs { Disk, Geometry, Place, Scratch, Volume }
+import /core/space { anchor_places }
 import ./helpers { block_at, checked_blocks, contents_of, expect_balanced, new_volume, remount }
 
 // Adds files of up to 20 sectors until several in a row don't fit.
@@ -58,4 +59,76 @@ test "a file can be removed from a full disk that was worn before it was formatt
   remount(edit volume)
   fill_with(edit volume, 6)
   expect volume.remove(path) succeeds
+}
+
+// The disk is healthy, or has a scratch, a band of dead tracks, specks or a dead surface.
+fn secondhand_disk(edit rng: random.Rng, surfaces: Int) -> Disk {
+  geometry = Geometry { surfaces, tracks: 24 + rng.below(24), slots: 6 + rng.below(6) }
+  var disk = Disk(geometry)
+  first_track = rng.below(geometry.tracks)
+  last_track = min(first_track + rng.below(geometry.tracks / 3), geometry.tracks - 1)
+  surface = rng.below(surfaces)
+  match rng.below(6) {
+    0..=1 => disk.damage(:scratch(Scratch { surface, first_track, last_track }))
+    2 => for track in first_track..=last_track { disk.damage(:dead_track(track)) }
+    3 => for place in places_of(geometry) {
+      if rng.below(20) == 0 { disk.damage(:dead_sector(place)) }
+    }
+    4 if surfaces > 2 => disk.damage(:dead_surface(surface))
+    else => {}
+  }
+
+  disk
+}
+
+fn places_of(geometry: Geometry) -> List<Place> {
+  var places = List<Place>()
+  for surface in 0..geometry.surfaces {
+    for track in 0..geometry.tracks {
+      for slot in 0..geometry.slots { places.push(Place(surface, track, slot)) }
+    }
+  }
+
+  places
+}
+
+// Checks, from the disk itself, that the room which NOTES.md says is kept is on sectors that work.
+// Each file has to be undamaged, and small enough for one block to index.
+fn expect_working_reserve(original: Volume) {
+  var volume = copy original  // Looking at the blocks mustn't teach the original anything.
+  geometry = volume.disk().geometry
+  for_anchors = Set.of(anchor_places(geometry))
+  working = places_of(geometry).count(place => {
+    not for_anchors.has(place) and volume.disk().read(place) is not none
+  })
+
+  blocks = volume.blocks()
+  files = blocks.filter(block => block.role is :file)
+  used = blocks[1..].sum(block => block.places.size)
+    + files.sum(block => volume.describe(block.path).bytes.ceil_div(1024))
+  kept = blocks.count(block => block.role is :folder) + 2 * volume.allowance()
+  expect working - used >= kept - volume.extra_copies()
+}
+
+test "however a worn disk is filled, the room that it keeps is on sectors that work" (seed: u32) {
+  set_time_limit(120s)
+  var rng = random.new(seed), paths = List<Text>()
+  surfaces = 1 + rng.below(4)
+  var volume = Volume.format(secondhand_disk(edit rng, surfaces), rng.below(6 * surfaces))
+  for depth in 1..=8 { volume.make_folder("/d".repeat(depth)) }
+  for round in 0..6 {
+    // A mount forgets which sectors were found to be dead.
+    if rng.below(2) == 0 { remount(edit volume) }
+    sectors = [30, 12, 6, 3][rng.below(4)]
+    loop {
+      path = "/d".repeat(rng.below(2) * rng.below(9)) + "/{round}-{paths.size}"
+      volume.write(path, contents_of(sectors * 1024)) catch :full { break }
+      paths.push(path)
+      if volume.free_sectors() < 2 * sectors { expect_working_reserve(volume) }
+    }
+
+    var trial = copy volume
+    expect trial.rebalance() succeeds
+    expect volume.remove(paths.swap_remove(rng.below(paths.size))) succeeds
+  }
 }
