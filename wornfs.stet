@@ -174,7 +174,7 @@ pub fn Volume.blocks(edit self) -> List<BlockInfo> fails Problem {
 }
 
 // The sectors that are left for new files and folders, as far as is known. A free sector is only
-// found to be dead when it's tried.
+// found to be dead when it's tried, so on a worn disk this may be too high until it's nearly full.
 pub fn Volume.free_sectors(self) -> Size { max(@tree.store.room(), 0) }
 
 pub fn Volume.allowance(self) -> Size { @tree.store.allowance().limit }

@@ -28,6 +28,8 @@ pub type Space {
   pub readonly free: Size = 0,
   // Sectors that were free and turned out to be dead.
   dead: List<Place> = [],
+  // How many more sectors `take_next` may give out before it looks for dead ones again.
+  takes_until_search: Int = 0,
   // First copies and file data follow one another from here.
   next_surface: Int = 0,
   next_tracks: List<Int>,
@@ -67,6 +69,7 @@ pub fn Space.new(geometry: Geometry, spare_sectors: Size) -> Space {
 pub fn Space.free_all(edit self) {
   @pools.clear()
   @free = 0
+  @takes_until_search = 0
   for zone in Zone.all {
     var pool = Pool {}
     for track in 0..@geometry.tracks {
@@ -103,18 +106,30 @@ pub fn Space.occupy(edit self, place: Place) -> Bool {
   true
 }
 
-pub fn Space.release(edit self, place: Place) {
+// Frees a sector, unless it has died.
+pub fn Space.release(edit self, disk: Disk, place: Place) {
   zone = @zone_of(place)
   sector = @sector_of(place)
   edit pool = @pools[@pool_index(zone, place.surface)]
   if not pool.sectors.add(sector) { panic("a sector was released twice") }
   pool.size += 1
   if zone is not :anchor { @free += 1 }
+  _ = @try_sector(disk, place)
 }
 
 // Takes a working sector for file data or a block's first copy. It fills a track before it moves to
 // the next surface, so files stay together and the surfaces fill evenly.
-pub fn Space.take_next(edit self, disk: Disk) -> Place? {
+//
+// `reserve` is how many sectors the caller has to keep from files. As long as `free` is at least
+// that, so is the number of free sectors that worked when they were last tried.
+pub fn Space.take_next(edit self, disk: Disk, reserve: Size) -> Place? {
+  if @takes_until_search <= 0 {
+    // Each sector that's taken may also add one to the reserve, so three times it will last.
+    for surface in 0..@geometry.surfaces { @search_for_dead(disk, surface, 3 * reserve) }
+    @takes_until_search = reserve
+  }
+
+  @takes_until_search -= 1
   for zone in [Zone.main, :spare] {
     for _ in 0..@geometry.surfaces {
       surface = @next_surface
@@ -165,7 +180,7 @@ fn Space.take_in(edit self, disk: Disk, zone: Zone, copies: Copies) -> Place? {
 }
 
 // Takes the first working sector from `start_track` on, wrapping around, that's off the tracks of
-// `copies`. The dead sectors that it meets are never offered again.
+// `copies`.
 fn Space.take_on(
   edit self,
   disk: Disk,
@@ -190,14 +205,38 @@ fn Space.take_on(
         continue
       }
 
-      _ = @occupy(place)
-      if disk.read(place) is not none { return place }
-      @dead.push(place)
+      if @try_sector(disk, place) {
+        _ = @occupy(place)
+        return place
+      }
+
       from = sector + 1
     }
   }
 
   none
+}
+
+// Tries a surface's free sectors until `enough` of them have worked, or all have been tried.
+fn Space.search_for_dead(edit self, disk: Disk, surface: Int, enough: Size) {
+  slots = @geometry.slots
+  var working = 0
+  for zone in [Zone.spare, :main] {
+    index = @pool_index(zone, surface)
+    var from = 0
+    while working < enough and @pools[index].sectors.first_from(from) is some(sector) {
+      if @try_sector(disk, Place(surface, sector / slots, sector % slots)) { working += 1 }
+      from = sector + 1
+    }
+  }
+}
+
+// Returns whether a free sector works. If it doesn't, it's never offered or counted again.
+fn Space.try_sector(edit self, disk: Disk, place: Place) -> Bool {
+  if disk.read(place) is not none { return true }
+  _ = @occupy(place)
+  @dead.push(place)
+  false
 }
 
 fn Space.has_free_on_track(self, zone: Zone, place: Place) -> Bool {

@@ -8,7 +8,7 @@ test "every working sector outside the anchor zone is given out once" {
   var disk = Disk(shape), space = Space(shape, each(0, 100, 10_000)), taken = Set<Place>()
   disk.damage(:dead_surface(1))
   anchors = Set.of(anchor_places(shape))
-  while space.take_next(disk) is some(place) {
+  while space.take_next(disk, 0) is some(place) {
     expect place.surface != 1 and not anchors.has(place) and not taken.has(place)
     taken.add(place)
   }
@@ -22,14 +22,14 @@ test "every working sector outside the anchor zone is given out once" {
 test "a file's sectors fill one track before they move to the next surface" {
   disk = Disk(shape)
   var space = Space(shape, 1)
-  expect List.filled_by(4, _ => space.take_next(disk))
+  expect List.filled_by(4, _ => space.take_next(disk, 0))
     == [Place(0, 0, 2), Place(0, 0, 3), Place(0, 0, 4), Place(1, 0, 2)]
 }
 
 test "a nearly full disk still has room for a copy on every surface" {
   disk = Disk(shape)
   var space = Space(shape, 20), copies = Copies()
-  while space.free > 20 { _ = space.take_next(disk) }
+  while space.free > 20 { _ = space.take_next(disk, 20) }
   while space.take_apart(disk, copies) is some(place) { copies.add(place) }
   expect copies.size == 4
 }
@@ -57,8 +57,32 @@ test "on an empty disk, a second copy goes half of the tracks away from the firs
 test "a copy goes on a fuller surface if the emptiest only has room on a track that's used" {
   disk = Disk(shape)
   var space = Space(shape, 0), copies = Copies()
-  while space.take_next(disk) is not none {}
-  for place in [Place(1, 5, 0), Place(1, 5, 1), Place(2, 7, 0)] { space.release(place) }
+  while space.take_next(disk, 0) is not none {}
+  for place in [Place(1, 5, 0), Place(1, 5, 1), Place(2, 7, 0)] { space.release(disk, place) }
   copies.add(Place(0, 5, 0))
   expect space.take_apart(disk, copies) == Place(2, 7, 0)
+}
+
+test "a dead sector isn't counted as free when it's released" {
+  var disk = Disk(shape), space = Space(shape, 0)
+  place = space.take_next(disk, 0) else panic("the disk is empty")
+  free = space.free
+  disk.damage(:dead_sector(place))
+  space.release(disk, place)
+  expect space.free == free and space.in_use() == 0
+}
+
+test "sectors that die while the disk fills aren't taken for the reserve" {
+  var disk = Disk(shape), space = Space(shape, 20), taken = 0
+  while space.free > 20 {
+    // These are the last that would be given out.
+    if taken == 400 {
+      for track in 26..31 { disk.damage(:dead_track(track)) }
+    }
+
+    _ = space.take_next(disk, 20)
+    taken += 1
+  }
+
+  for _ in 0..20 { expect space.take_next(disk, 20) is not none }
 }

@@ -72,12 +72,15 @@ pub fn Store.geometry(self) -> Geometry { @disk.geometry }
 
 pub fn Store.allowance(self) -> Allowance { @accounts.allowance }
 
-// The sectors that new files and folders may still use. The rest are kept for the unspent
-// allowance, and so that every parent and every extra copy can be replaced in one change. That's
-// why a full volume can still remove files and rebalance.
-pub fn Store.room(self) -> Int {
+// The sectors that new files and folders may still use.
+pub fn Store.room(self) -> Int { @space.free - @reserve() }
+
+// The sectors that are kept for the unspent allowance, and so that every parent and every extra
+// copy can be replaced in one change. That's why a full volume can still remove files and
+// rebalance.
+fn Store.reserve(self) -> Size {
   allowance = @allowance()
-  @space.free - @accounts.parents - allowance.left() - allowance.limit - slack(@geometry())
+  @accounts.parents + allowance.left() + allowance.limit + slack(@geometry())
 }
 
 // Free sectors are no use to a block if they're on the surfaces or tracks of its other copies.
@@ -139,7 +142,7 @@ pub fn Store.take_place(edit self, copies: Copies, is_anchor: Bool) -> Place? {
   place = try if is_anchor {
     @space.take_anchor(@disk, copies)
   } else if copies.is_empty() {
-    @space.take_next(@disk)
+    @space.take_next(@disk, @reserve())
   } else {
     @space.take_apart(@disk, copies)
   }
@@ -271,7 +274,7 @@ pub fn Store.commit(edit self, root: Link, copies: Copies) fails Problem {
   }
 
   has_grown = @accounts.sectors + @accounts.parents > @committed.sectors + @committed.parents
-  if has_grown and @room() + @released.size < 0 { fail Problem.full }
+  if has_grown and @room() + @working_released() < 0 { fail Problem.full }
 
   previous = @anchor.copies
   @released.extend(previous.all())
@@ -293,7 +296,7 @@ pub fn Store.settle(edit self) {
   proved require @credit() == 0
 
   @check_accounts(anchor: @anchor.copies)
-  for place in @released { @space.release(place) }
+  for place in @released { @space.release(@disk, place) }
   @committed = @accounts
   @taken.clear()
   @released.clear()
@@ -301,7 +304,7 @@ pub fn Store.settle(edit self) {
 
 // Abandons the change in progress.
 pub fn Store.roll_back(edit self) {
-  for place in @taken { @space.release(place) }
+  for place in @taken { @space.release(@disk, place) }
   @accounts = @committed
   @taken.clear()
   @released.clear()
@@ -348,6 +351,8 @@ pub fn Store.occupy_chunk(edit self, chunk: Chunk) fails Problem {
   @accounts.sectors += 1
   @committed = @accounts
 }
+
+fn Store.working_released(self) -> Size { @released.count(place => @disk.read(place) is not none) }
 
 fn Store.occupy_copies(edit self, copies: Copies, is_anchor: Bool) fails Problem {
   if copies.extras() > @allowance().left() { fail Problem.corrupt }
