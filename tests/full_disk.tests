@@ -61,6 +61,15 @@ test "a file can be removed from a full disk that was worn before it was formatt
   expect volume.remove(path) succeeds
 }
 
+test "the top folder keeps its copies on a full disk with one of its two surfaces scratched" {
+  var disk = Disk(Geometry { surfaces: 2, tracks: 100, slots: 16 })
+  disk.damage(:scratch(Scratch { surface: 1, first_track: 50, last_track: 99 }))
+  var volume = Volume.format(disk, 16)
+  for sectors in [20, 1] { fill_with(edit volume, sectors) }
+  if each(true, false) { volume.rebalance() }
+  expect block_at(edit volume, "/").places.size == 2
+}
+
 // The disk is healthy, or has a scratch, a band of dead tracks, specks or a dead surface.
 fn secondhand_disk(edit rng: random.Rng, surfaces: Int) -> Disk {
   geometry = Geometry { surfaces, tracks: 24 + rng.below(24), slots: 6 + rng.below(6) }
