@@ -141,3 +141,62 @@ test "however a worn disk is filled, the room that it keeps is on sectors that w
     expect volume.remove(paths.swap_remove(rng.below(paths.size))) succeeds
   }
 }
+
+// Formats a far larger disk that has as many working surfaces, and no other damage.
+fn roomy_twin(disk: Disk, allowance: Size) -> Volume {
+  var twin = Disk(Geometry { ..disk.geometry, tracks: 200 })
+  places = places_of(disk.geometry)
+  for surface in 0..disk.geometry.surfaces {
+    if places.all(place => place.surface != surface or disk.read(place) is none) {
+      twin.damage(:dead_surface(surface))
+    }
+  }
+
+  Volume.format(twin, allowance)
+}
+
+// The two volumes have had the same changes, so they have the same blocks in the same order.
+fn expect_folders_as_safe(edit volume: Volume, edit twin: Volume) {
+  roomy = twin.blocks()
+  for n, block in volume.blocks() {
+    if block.role is not :file and block.files > 1 {
+      expect block.places.size >= roomy[n].places.size
+    }
+  }
+}
+
+test "a full disk's folders have as many copies as they would on a roomy one" (seed: u32) {
+  set_time_limit(120s)
+  var rng = random.new(seed), paths = List<Text>()
+  disk = secondhand_disk(edit rng, 2 + rng.below(3))
+  allowance = 4 + rng.below(disk.geometry.sectors() / 16)
+  var twin = roomy_twin(disk, allowance), volume = Volume.format(disk, allowance)
+  for n in 0..5 {
+    volume.make_folder("/{n}")
+    twin.make_folder("/{n}")
+  }
+
+  for _ in 0..3 {
+    for sectors in [rng.below(30), 1] {
+      loop {
+        path = "/{rng.below(5)}/{rng.below(1 << 40)}"
+        contents = contents_of(rng.below(sectors * 1024 + 1))
+        volume.write(path, contents) catch :full { break }
+        twin.write(path, contents)
+        paths.push(path)
+      }
+    }
+
+    expect_folders_as_safe(edit volume, edit twin)
+    if rng.below(2) == 0 { remount(edit volume) }
+    volume.rebalance()
+    twin.rebalance()
+    expect_folders_as_safe(edit volume, edit twin)
+
+    for _ in 0..paths.size / 4 {
+      path = paths.swap_remove(rng.below(paths.size))
+      volume.remove(path)
+      twin.remove(path)
+    }
+  }
+}
