@@ -17,6 +17,7 @@
 ## Other rules
 - The allowance is in sectors, and is fixed on formatting. A block's first copy is free, and the anchor's others count like any block's.
 - An allowance of n keeps 2n sectors from files: n for the copies, and n for their replacements while a change is written. One sector for each block that links to others and a little slack are kept too, so a full volume can still remove files and rebalance. Those sectors are tried as the volume fills, and dead ones don't count. Only damage to a volume that's already nearly full can take that room.
+- The room that's kept is spread over all the surfaces that have any, so filling a disk doesn't cost its folders their copies.
 - Two sectors on each surface of up to 16 tracks are only for anchors.
 - Between rebalancings, a block keeps its number of copies when it's changed or repaired, if there's room on enough surfaces and tracks. A file that's replaced keeps its top block's. The halves of a block that splits get what's left of the allowance, up to that number.
 - If a rebalancing has no place for a block's nth copy, no less important block gets an nth, and some of the allowance may go unspent.

@@ -12,8 +12,8 @@ const anchor_slots = 2
 
 // Each sector belongs to one zone.
 // - `anchor` is the first slots of a few evenly spaced tracks, where mounting looks for the volume.
-// - `spare` is the last slots of every track. Only extra copies go there until `main` is full, so
-//   even on a nearly full disk there's room on many different surfaces and tracks.
+// - `spare` is the last slots of every track. Only extra copies go there until the disk is nearly
+//   full, so even then there's room on many different surfaces and tracks.
 pub type Zone = anchor | main | spare
 
 // The free sectors of one zone on one surface, each as `track * slots + slot`.
@@ -117,8 +117,7 @@ pub fn Space.release(edit self, disk: Disk, place: Place) {
   _ = @try_sector(disk, place)
 }
 
-// Takes a working sector for file data or a block's first copy. It fills a track before it moves to
-// the next surface, so files stay together and the surfaces fill evenly.
+// Takes a working sector for file data or a block's first copy.
 //
 // `reserve` is how many sectors the caller has to keep from files. As long as `free` is at least
 // that, so is the number of free sectors that worked when they were last tried.
@@ -130,21 +129,7 @@ pub fn Space.take_next(edit self, disk: Disk, reserve: Size) -> Place? {
   }
 
   @takes_until_search -= 1
-  for zone in [Zone.main, :spare] {
-    for _ in 0..@geometry.surfaces {
-      surface = @next_surface
-      found = @take_on(disk, zone, surface, @next_tracks[surface], Copies())
-      if found is some(place) {
-        @next_tracks[surface] = place.track
-        if @has_free_on_track(zone, place) { return place }
-      }
-
-      @next_surface = (surface + 1) % @geometry.surfaces
-      if found is not none { return found }
-    }
-  }
-
-  none
+  @take_in_turn(disk, reserve) else @take_on_emptiest(disk)
 }
 
 // Takes a working sector for an extra copy, on a surface and a track that `copies` doesn't use.
@@ -154,6 +139,54 @@ pub fn Space.take_apart(edit self, disk: Disk, copies: Copies) -> Place? {
 
 pub fn Space.take_anchor(edit self, disk: Disk, copies: Copies) -> Place? {
   @take_in(disk, :anchor, copies)
+}
+
+// Fills a track of the main zone before it moves to the next surface, so files stay together. It
+// leaves each surface its part of the reserve, since copies need room on several.
+fn Space.take_in_turn(edit self, disk: Disk, reserve: Size) -> Place? {
+  var with_room = 0
+  for surface in 0..@geometry.surfaces {
+    if @free_on(surface) > 0 { with_room += 1 }
+  }
+
+  for _ in 0..@geometry.surfaces {
+    surface = @next_surface
+    found = if @free_on(surface) * with_room > reserve {
+      @take_onward(disk, :main, surface)
+    } else {
+      none
+    }
+
+    if found is some(place) and @has_free_on_track(:main, place) { return place }
+
+    @next_surface = (surface + 1) % @geometry.surfaces
+    if found is not none { return found }
+  }
+
+  none
+}
+
+// The last of the room is taken evenly, so that no surface runs out before the others.
+fn Space.take_on_emptiest(edit self, disk: Disk) -> Place? {
+  // A surface that gives nothing has turned out to have no free sectors.
+  while @free > 0 {
+    var emptiest = 0
+    for surface in 1..@geometry.surfaces {
+      if @free_on(surface) > @free_on(emptiest) { emptiest = surface }
+    }
+
+    for zone in [Zone.main, :spare] {
+      if @take_onward(disk, zone, emptiest) is some(place) { return place }
+    }
+  }
+
+  none
+}
+
+fn Space.take_onward(edit self, disk: Disk, zone: Zone, surface: Int) -> Place? {
+  place = try @take_on(disk, zone, surface, @next_tracks[surface], Copies())
+  @next_tracks[surface] = place.track
+  place
 }
 
 // Tries the emptiest surface first, so that none runs out before the others.
@@ -237,6 +270,10 @@ fn Space.try_sector(edit self, disk: Disk, place: Place) -> Bool {
   _ = @occupy(place)
   @dead.push(place)
   false
+}
+
+fn Space.free_on(self, surface: Int) -> Int {
+  @pools[@pool_index(:main, surface)].size + @pools[@pool_index(:spare, surface)].size
 }
 
 fn Space.has_free_on_track(self, zone: Zone, place: Place) -> Bool {
