@@ -70,6 +70,23 @@ test "the top folder keeps its copies on a full disk with one of its two surface
   expect block_at(edit volume, "/").places.size == 2
 }
 
+test "a full disk keeps its busy folders' copies, however they alternate with empty ones" {
+  (surfaces, every_nth) = (each(2, 3), each(2, 3))
+  var volume = Volume.format(Disk(Geometry { surfaces, tracks: 60, slots: 10 }), 50)
+  for n in 0..120 {
+    folder = "/{n.zero_pad(3)}"
+    volume.make_folder(folder)
+    if n % every_nth == 0 {
+      for name in ["a", "b"] { volume.write("{folder}/{name}", "") }
+    }
+  }
+
+  volume.rebalance()
+  for sectors in [50, 1] { fill_with(edit volume, sectors) }
+  volume.rebalance()
+  expect volume.extra_copies() == 50
+}
+
 // The disk is healthy, or has a scratch, a band of dead tracks, specks or a dead surface.
 fn secondhand_disk(edit rng: random.Rng, surfaces: Int) -> Disk {
   geometry = Geometry { surfaces, tracks: 24 + rng.below(24), slots: 6 + rng.below(6) }
