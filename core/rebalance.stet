@@ -91,13 +91,14 @@ fn plan(edit tree: Tree, files: [Size]) fails Problem {
   // The whole allowance is on offer.
   claim before share_out(_, offered, _) { offered == (old tree).store.allowance().limit }
 
+  firsts = first_places(edit tree, files)
   var shares = List<Share>()
   for id in 0..files.size {
     invariant are_shares_of(shares, tree.nodes, files, id)
 
     if tree.nodes[id].is_lost { continue }
     var copies = Copies()
-    copies.add(next_place(edit tree, id, copies) else fail Problem.full)
+    copies.add(firsts[id] else fail Problem.full)
     shares.push(Share { block: id, files: files[id], copies })
   }
 
@@ -161,6 +162,19 @@ fn assign(edit nodes: [Node], shares: [Share]) {
 
   for edit node in nodes { node.planned = Copies() }
   for share in shares { nodes[share.block].planned = share.copies }
+}
+
+// Returns a place for the first copy of each block that isn't lost, if there's room. On a full disk
+// the surfaces take turns, so going by importance spreads the blocks that will get extra copies
+// over them all. If those shared a surface, the other surfaces might not have room for the copies.
+fn first_places(edit tree: Tree, files: [Size]) -> List<Place?> {
+  var ranked = List.filled_by(files.size, id => id), places = List<Place?>.filled(files.size, none)
+  ranked.sort_by_int(id => -files[id])
+  for id in ranked {
+    if not tree.nodes[id].is_lost { places[id] = next_place(edit tree, id, Copies()) }
+  }
+
+  places
 }
 
 // A block of chunks never changes, so it keeps the copies that it has. Any other block changes if a
