@@ -87,6 +87,33 @@ test "a full disk keeps its busy folders' copies, however they alternate with em
   expect volume.extra_copies() == 50
 }
 
+// Replaces a file with the largest contents that the volume accepts.
+fn replace_with_largest(edit volume: Volume, path: Str) {
+  contents = contents_of(volume.free_sectors() * 1024)
+  var low = 0, high = volume.free_sectors()
+  while low < high {
+    var trial = copy volume
+    middle = (low + high).ceil_div(2)
+    trial.write(path, contents[..middle * 1024]) catch :full {
+      high = middle - 1
+      continue
+    }
+
+    low = middle
+  }
+
+  volume.write(path, contents[..low * 1024])
+}
+
+test "replacing a large file with one that only just fits leaves the top folder its copies" {
+  var volume = Volume.format(Disk(Geometry { surfaces: 2, tracks: 100, slots: 24 }), 4)
+  volume.make_folder("/a")
+  volume.write("/a/big", contents_of(2500 * 1024))
+  volume.rebalance()
+  replace_with_largest(edit volume, "/a/big")
+  expect block_at(edit volume, "/").places.size == 2
+}
+
 // The disk is healthy, or has a scratch, a band of dead tracks, specks or a dead surface.
 fn secondhand_disk(edit rng: random.Rng, surfaces: Int) -> Disk {
   geometry = Geometry { surfaces, tracks: 24 + rng.below(24), slots: 6 + rng.below(6) }
