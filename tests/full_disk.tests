@@ -115,8 +115,8 @@ test "replacing a large file with one that only just fits leaves the top folder 
 }
 
 // The disk is healthy, or has a scratch, a band of dead tracks, specks or a dead surface.
-fn secondhand_disk(edit rng: random.Rng, surfaces: Int) -> Disk {
-  geometry = Geometry { surfaces, tracks: 24 + rng.below(24), slots: 6 + rng.below(6) }
+fn secondhand_disk(edit rng: random.Rng, surfaces: Int, most_slots: Int = 11) -> Disk {
+  geometry = Geometry { surfaces, tracks: 24 + rng.below(24), slots: most_slots - 5 + rng.below(6) }
   var disk = Disk(geometry)
   first_track = rng.below(geometry.tracks)
   last_track = min(first_track + rng.below(geometry.tracks / 3), geometry.tracks - 1)
@@ -146,7 +146,7 @@ fn places_of(geometry: Geometry) -> List<Place> {
 }
 
 // Checks, from the disk itself, that the room which NOTES.md says is kept is on sectors that work.
-// Each file has to be undamaged, and small enough for one block to index.
+// No file may be damaged.
 fn expect_working_reserve(original: Volume) {
   var volume = copy original  // Looking at the blocks mustn't teach the original anything.
   geometry = volume.disk().geometry
@@ -156,9 +156,9 @@ fn expect_working_reserve(original: Volume) {
   })
 
   blocks = volume.blocks()
-  files = blocks.filter(block => block.role is :file)
+  files = Set.of(blocks.filter(block => block.role is :file).map(block => block.path)).keys()
   used = blocks[1..].sum(block => block.places.size)
-    + files.sum(block => volume.describe(block.path).bytes.ceil_div(1024))
+    + files.sum(path => volume.describe(path).bytes.ceil_div(1024))
   kept = blocks.count(block => block.role is :folder) + 2 * volume.allowance()
   expect working - used >= kept - volume.extra_copies()
 }
@@ -243,4 +243,32 @@ test "a full disk's folders have as many copies as they would on a roomy one" (s
       twin.remove(path)
     }
   }
+}
+
+// Destroys the sectors of file data on one surface.
+fn destroy_data(edit volume: Volume, surface: Int) {
+  bookkeeping = Set.of(volume.blocks().flat_map(block => copy block.places))
+  for place in places_of(volume.disk().geometry) {
+    is_written = volume.disk().read(place) is some(bytes) and bytes.load_le64(1016) != 0
+    if place.surface == surface and is_written and not bookkeeping.has(place) {
+      volume.damage(:dead_sector(place))
+    }
+  }
+}
+
+test "a replacement that's accepted costs no copies, and none of the room that's kept" (seed: u32) {
+  set_time_limit(120s)
+  var rng = random.new(seed)
+  surfaces = 2 + rng.below(2)
+  disk = secondhand_disk(edit rng, surfaces, most_slots: 60)
+  var volume = Volume.format(disk, 2 * surfaces + rng.below(4))
+  volume.write("/big", contents_of(volume.free_sectors() * (50 + rng.below(10)) / 100 * 1024))
+  volume.rebalance()
+  if rng.below(2) == 0 { destroy_data(edit volume, rng.below(surfaces)) }
+
+  top_copies = block_at(edit volume, "/").places.size
+  if rng.below(2) == 0 { remount(edit volume) }
+  replace_with_largest(edit volume, "/big")
+  expect_working_reserve(volume)
+  expect block_at(edit volume, "/").places.size == top_copies
 }
