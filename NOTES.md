@@ -24,7 +24,7 @@
 - Of two equally important blocks, the one nearer the top gets a copy first. Blocks that no file depends on get what's left over.
 - A garbled copy is repaired in place, and a dead one somewhere else. If there's no room for that, the read still succeeds, and `copies_repaired` doesn't count that copy.
 - A lost block's files stop counting, and their space is recovered, at the next `mount`, `rebalance`, `scrub`, `blocks` or `forget_lost_names`.
-- Replacing a file needs room for the new contents beside the old.
+- Replacing a file needs room for the new contents, and their index, beside the old.
 - A move never replaces what's at its target. Moving a path to itself does nothing.
 - A name is up to 255 bytes, and is compared byte by byte. "." and ".." are refused, and a path's empty parts are ignored.
 - A folder's blocks are freed when they're empty, and aren't merged before that.

@@ -9,7 +9,7 @@ import ./tree { Tree }
 const bytes_per_block = chunks_per_block * sector_size
 
 // Writes a file's data and its index, and returns the link to it. Only the top block of the index
-// gets `top_copies`.
+// gets `top_copies`, and only that block may use the reserve, which the folders above it will need.
 pub fn write(edit store: Store, contents: [u8], top_copies: CopyCount) -> Link fails Problem {
   claim store.credit() == (old store).credit()
 
@@ -83,11 +83,16 @@ pub fn release(edit tree: Tree, parent: Int, at: Int) fails Problem {
 
 fn write_chunks(edit store: Store, contents: [u8], copies: CopyCount) -> Link fails Problem {
   var block = Block(store.geometry())
-  for part in contents.chunks(sector_size) { block.push_chunk(store.write_chunk(part)) }
+  for part in contents.chunks(sector_size) {
+    block.push_chunk(store.write_chunk(part))
+    store.check_room()
+  }
+
   store.write_block(:chunks, contents.size, block, store.take_places(Copies(), copies))
 }
 
 fn write_ranges(edit store: Store, links: [Link], copies: CopyCount) -> Link fails Problem {
+  store.check_room()
   var block = Block(store.geometry())
   for index, link in links { block.insert([u8(index)], link) }
   size = links.sum(link => link.amount)

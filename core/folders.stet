@@ -128,7 +128,7 @@ pub fn write_file(edit tree: Tree, names: [Str], contents: [u8]) fails Problem {
   replaced = spot.at.map(at => tree.nodes[spot.node].block.link(at))
   if replaced is some(link) and link.kind.is_folder { fail Problem.not_a_file }
 
-  // The data is written first, and mustn't take the room that the blocks above it will need.
+  // What plainly can't fit is refused before any of it is written.
   if contents.size.ceil_div(sector_size) > tree.store.room() { fail Problem.full }
 
   if spot.at is some(at) {

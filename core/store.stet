@@ -73,14 +73,18 @@ pub fn Store.geometry(self) -> Geometry { @disk.geometry }
 pub fn Store.allowance(self) -> Allowance { @accounts.allowance }
 
 // The sectors that new files and folders may still use.
-pub fn Store.room(self) -> Int { @space.free - @reserve() }
+pub fn Store.room(self) -> Int { @space.free - @accounts.reserve(@geometry()) }
+
+// Fails if what the change has written so far has cut into the reserve that it began with.
+pub fn Store.check_room(self) fails Problem {
+  if @space.free < @committed.reserve(@geometry()) { fail Problem.full }
+}
 
 // The sectors that are kept for the unspent allowance, and so that every parent and every extra
 // copy can be replaced in one change. That's why a full volume can still remove files and
 // rebalance.
-fn Store.reserve(self) -> Size {
-  allowance = @allowance()
-  @accounts.parents + allowance.left() + allowance.limit + slack(@geometry())
+fn Accounts.reserve(self, geometry: Geometry) -> Size {
+  @parents + @allowance.left() + @allowance.limit + slack(geometry)
 }
 
 // Free sectors are no use to a block if they're on the surfaces or tracks of its other copies.
@@ -142,7 +146,7 @@ pub fn Store.take_place(edit self, copies: Copies, is_anchor: Bool) -> Place? {
   place = try if is_anchor {
     @space.take_anchor(@disk, copies)
   } else if copies.is_empty() {
-    @space.take_next(@disk, @reserve())
+    @space.take_next(@disk, @accounts.reserve(@geometry()))
   } else {
     @space.take_apart(@disk, copies)
   }
