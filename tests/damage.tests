@@ -243,3 +243,10 @@ test "the parts of a file on either side of a lost index block can be read" {
   expect volume.read_part("/f", 2 * part, part) == contents[2 * part..]
   expect volume.read_part("/f", each(part, 2 * part - 1), 1) fails :lost
 }
+
+test "giving up on a lost folder doesn't count as repairing it" {
+  var volume = protected()
+  for place in block_at(edit volume, "/a").places { harm(edit volume, :dead, place) }
+  volume.forget_lost_names()
+  expect volume.activity().copies_repaired == 0
+}
