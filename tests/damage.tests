@@ -1,3 +1,4 @@
+import random
 import wornfs { Damage, Loss, Place, Scratch, Volume }
 import ./helpers {
   block_at, checked_blocks, contents_of, expect_balanced, long_name, names_in, new_volume, remount,
@@ -249,4 +250,24 @@ test "giving up on a lost folder doesn't count as repairing it" {
   for place in block_at(edit volume, "/a").places { harm(edit volume, :dead, place) }
   volume.forget_lost_names()
   expect volume.activity().copies_repaired == 0
+}
+
+test "every walk counts as repaired just the damaged copies of the blocks it saved" (seed: u32) {
+  var volume = protected(), rng = random.new(seed), damaged = 0
+  lost = ["/", "/a", "/a/b", "/a/b/f", "/nothing"][rng.below(5)]
+  for block in volume.blocks() {
+    is_gone = block.role is not :anchor and block.path.starts_with(lost)
+    count = if is_gone { 4 } else { rng.below(4) }
+    for place in block.places[..count] { harm(edit volume, Harm.all[rng.below(2)], place) }
+    if not is_gone { damaged += count }
+  }
+
+  match rng.below(4) {
+    0 => remount(edit volume)
+    1 => _ = volume.scrub()
+    2 => volume.rebalance()
+    else => volume.forget_lost_names()
+  }
+
+  expect volume.activity().copies_repaired == damaged
 }
