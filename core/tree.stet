@@ -305,7 +305,7 @@ fn Tree.choose_copies(edit self, node: Node, kept: Copies, is_anchor: Bool = fal
   }
 
   replaced = min(copies.size, node.link.copies.size) - node.working.size
-  @store.activity.copies_repaired += max(replaced, 0)
+  if not node.is_lost { @store.activity.copies_repaired += max(replaced, 0) }
   copies
 }
 
