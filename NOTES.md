@@ -4,6 +4,8 @@
 - **Is a "track" one ring of one surface, or that ring on every surface?** Copies on different surfaces could never share the first, so it's taken as the second (a cylinder). A block therefore has at most `min(surfaces, tracks)` copies.
 - **Does a move have to leave the common ancestors unwritten, or only uncounted?** Only uncounted, here. Each block holds its children's checksums, so the blocks above a change are written again, with the counts that they had.
 - **When does rebalancing happen?** When the caller asks, and once on formatting. It reads all of the bookkeeping, which is too much for every write.
+- **Should a call fail if it can't keep a block's copies?** Here it succeeds with fewer, and only `blocks` and `extra_copies` show it. Failing would warn the caller, but a volume with a dead surface couldn't then be written to.
+- **Should some of the allowance be held back for blocks that split?** Here a rebalancing spends it all. So one more file in a well-copied folder can leave its names in blocks with one copy, until the next rebalancing.
 
 ## Rules that must always hold
 1. The extra copies never take more sectors than the allowance.
@@ -16,14 +18,15 @@
 
 ## Other rules
 - The allowance is in sectors, and is fixed on formatting. A block's first copy is free, and the anchor's others count like any block's.
-- An allowance of n keeps 2n sectors from files: n for the copies, and n for their replacements while a change is written. One sector for each block that links to others and a little slack are kept too, so a full volume can still remove files and rebalance. Those sectors are tried as the volume fills, and dead ones don't count. Only damage to a volume that's already nearly full can take that room.
-- The room that's kept is spread over all the surfaces that have any, so filling a disk doesn't cost its folders their copies.
+- An allowance of n keeps 2n sectors from files: n for the copies, and n for their replacements while a change is written. One sector for each block that links to others and a little slack are kept too, so a full volume can still remove files and rebalance. Those sectors are tried as the volume fills, and dead ones don't count. Later damage can still take that room, if it leaves too few free sectors or comes when the volume is nearly full.
+- The room that's kept is spread over all the surfaces that have any, so filling a disk doesn't cost its folders their copies, unless it has about as few tracks as surfaces. On a nearly full disk, copies may be on neighboring tracks, and files' index blocks may go without some.
 - Two sectors on each surface of up to 16 tracks are only for anchors.
 - Between rebalancings, a block keeps its number of copies when it's changed or repaired, if there's room on enough surfaces and tracks. A file that's replaced keeps its top block's. The halves of a block that splits get what's left of the allowance, up to that number.
 - If a rebalancing has no place for a block's nth copy, no less important block gets an nth, and some of the allowance may go unspent.
 - Of two equally important blocks, the one nearer the top gets a copy first. Blocks that no file depends on get what's left over.
 - A garbled copy is repaired in place, and a dead one somewhere else. If there's no room for that, the read still succeeds, and `copies_repaired` doesn't count that copy.
 - A lost block's files stop counting, and their space is recovered, at the next `mount`, `rebalance`, `scrub`, `blocks` or `forget_lost_names`.
+- Until a folder's lost names are forgotten, a name that sorts beside them may also give `:lost` once it's been removed.
 - Replacing a file needs room for the new contents, and their index, beside the old.
 - A move never replaces what's at its target. Moving a path to itself does nothing.
 - A name is up to 255 bytes, and is compared byte by byte. "." and ".." are refused, and a path's empty parts are ignored.

@@ -60,7 +60,8 @@ The proofs are about calls that return or fail, and don't rule out a panic. A *g
 - Proved of the counts: a lost block has no files, a file's block has one, and a folder's block has the total of the blocks that were opened under it.
 - Proved of the plan: it gives a copy to each block that isn't lost, and gives none fewer than a block with a lower count. It spends the whole allowance, unless every block has 16 copies or is held back, because the allocator had no further place for a block with as many copies and at least as many files.
 - Proved of each block as it's written: if it's neither split nor emptied, its new link, or the new anchor, lists as many copies as were planned.
-- Only tested: that those steps add up to a balanced disk, that the counts stored in the links agree with the plan's, that the allocator finds the room that there is, and that each copy goes where it saves the most files.
+- Only tested: that those steps add up to a balanced disk, that the counts stored in the links agree with the plan's, and that each copy goes where it saves the most files.
+- Also only tested: that there's room for the copies, and that the allocator finds it. The proofs would allow one copy of every block. The tests fill worn disks, and compare their folders' copies with a roomy disk's.
 
 **One good copy is enough to read a block.**
 - Proved: a block is taken for lost exactly when it has no good copy. Otherwise a read returns a good copy and leaves the same bytes in every copy that isn't dead, unless the power is cut or the good copy is a forgery that isn't a block. Mending changes no other sector and no copy that's already right, even in a power cut.
