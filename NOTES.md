@@ -1,12 +1,5 @@
 # Notes
 
-## Open questions
-- **Is a "track" one ring of one surface, or that ring on every surface?** Copies on different surfaces could never share the first, so it's taken as the second (a cylinder). A block therefore has at most `min(surfaces, tracks)` copies.
-- **Does a move have to leave the common ancestors unwritten, or only uncounted?** Only uncounted, here. Each block holds its children's checksums, so the blocks above a change are written again, with the counts that they had.
-- **When does rebalancing happen?** When the caller asks, and once on formatting. It reads all of the bookkeeping, which is too much for every write.
-- **Should a call fail if it can't keep a block's copies?** Here it succeeds with fewer, and only `blocks` and `extra_copies` show it. Failing would warn the caller, but a volume with a dead surface couldn't then be written to.
-- **Should some of the allowance be held back for blocks that split?** Here a rebalancing spends it all. So one more file in a well-copied folder can leave its names in blocks with one copy, until the next rebalancing.
-
 ## Rules that must always hold
 1. The extra copies never take more sectors than the allowance.
 2. Two copies of a block never share a surface or a track.
@@ -17,6 +10,10 @@
 7. A change happens completely or not at all, even if the disk is full or the power fails.
 
 ## Other rules
+- A track is the same ring on every surface, so a block has at most `min(surfaces, tracks)` copies.
+- A move leaves the common ancestors uncounted, and may write them again, since each block holds its children's checksums.
+- Rebalancing happens on formatting and when the caller asks, and holds none of the allowance back.
+- A call that has no room for all of a block's copies succeeds with fewer.
 - The allowance is in sectors, and is fixed on formatting. A block's first copy is free, and the anchor's others count like any block's.
 - An allowance of n keeps 2n sectors from files: n for the copies, and n for their replacements while a change is written. One sector for each block that links to others and a little slack are kept too, so a full volume can still remove files and rebalance. Those sectors are tried as the volume fills, and dead ones don't count. Later damage can still take that room, if it leaves too few free sectors or comes when the volume is nearly full.
 - The room that's kept is spread over all the surfaces that have any, so filling a disk doesn't cost its folders their copies, unless it has about as few tracks as surfaces. On a nearly full disk, copies may be on neighboring tracks, and files' index blocks may go without some.

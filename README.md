@@ -35,6 +35,10 @@ fn main() {
 
 Calls fail with a `Problem`, such as `:missing`, `:full` or `:lost`. **Only bookkeeping is copied.** A scratch through a file's own data loses that data, and reading it fails with `:damaged_data`.
 
+- **A call can succeed with fewer copies** than a block had, if there's no room for them all. Only `blocks` and `extra_copies` show it.
+- **On a full disk with few tracks, copies may be lost or close together.** Filling a disk that has about as few tracks as surfaces can cost even the top folder a copy.
+- **A `mount` or a `format` that fails doesn't give the disk back.** Keep a copy of the disk, or its image, if you may want to try again.
+
 ## How it works
 - An *anchor* leads to the top folder, a folder is a B-tree of names, and a file has an index of its sectors. A link to a block holds its count of files, its checksum and the places of its copies.
 - A change writes new blocks and then a new anchor, so it happens completely or not at all.
