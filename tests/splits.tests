@@ -1,0 +1,123 @@
+// The copies of a block that splits when the allowance can't pay for both halves.
+import wornfs { BlockInfo, Disk, Geometry, Volume }
+import ./helpers { checked_blocks, contents_of, expect_balanced, remount }
+
+fn shelf(n: Int) -> Text { "/shelf-{n.zero_pad(2)}" }
+
+fn item(n: Int) -> Text { "{shelf(n / 40)}/item-{(n % 40).zero_pad(2)}" }
+
+// The top folder has `count` shelves of 40 files. It outgrows one block at the 27th.
+fn shelves(count: Int, allowance: Size) -> Volume {
+  var volume = Volume.format(Disk(Geometry { surfaces: 4, tracks: 200, slots: 16 }), allowance)
+  for n in 0..40 * count {
+    if n % 40 == 0 { volume.make_folder(shelf(n / 40)) }
+    volume.write(item(n), contents_of(120, n))
+  }
+
+  volume
+}
+
+fn balanced_shelves(count: Int, allowance: Size) -> Volume {
+  var volume = shelves(count, allowance)
+  volume.rebalance()
+  volume
+}
+
+// The anchor, the top folder's top block, and then the blocks under that which hold its names.
+fn top_blocks(edit volume: Volume) -> List<BlockInfo> {
+  volume.blocks().filter(block => block.path == "/")
+}
+
+fn top_copies(edit volume: Volume) -> List<Int> {
+  top_blocks(edit volume).map(block => block.places.size)
+}
+
+fn top_files(edit volume: Volume) -> List<Int> {
+  top_blocks(edit volume).map(block => Int(block.files))
+}
+
+fn expect_items(edit volume: Volume, count: Int) {
+  for n in 0..count { expect volume.read(item(n)) == contents_of(120, n) }
+}
+
+test "after the top folder splits, no one sector of it hides a file" {
+  set_time_limit(120s)
+  var volume = balanced_shelves(26, allowance: 32)
+  expect top_copies(edit volume) == [3, 3]
+
+  volume.make_folder(shelf(26))
+  expect volume.extra_copies() == 32
+  expect top_files(edit volume) == [1040, 1040, 560, 480]
+  expect top_copies(edit volume) == [2, 2, 2, 2]
+  for place in top_blocks(edit volume).flat_map(block => copy block.places) {
+    var worn = copy volume
+    worn.damage(:dead_sector(place))
+    remount(edit worn)
+    expect_items(edit worn, 1040)
+  }
+}
+
+test "the halves of a lower block share its copies" {
+  var volume = balanced_shelves(40, allowance: 32)
+  expect top_copies(edit volume) == [3, 3, 2, 3] and top_files(edit volume)[3] == 1040
+  volume.make_folder(shelf(40))
+  expect top_copies(edit volume) == [3, 3, 2, 2, 2]
+}
+
+test "a block above gives up only a copy that's worth more to a half" {
+  (allowance, before, after): (Size, [Int; 2], [Int; 4]) =
+    each((3, [3, 2], [2, 2, 2, 1]), (2, [2, 2], [2, 2, 1, 1]))
+  var volume = balanced_shelves(26, allowance)
+  expect top_copies(edit volume) == before
+  volume.make_folder(shelf(26))
+  expect top_copies(edit volume) == after
+}
+
+test "a split that the allowance can pay for takes no block's copies" {
+  var volume = shelves(26, allowance: 500)
+  expect top_copies(edit volume) == [4, 4]
+  volume.make_folder(shelf(26))
+  expect top_copies(edit volume) == [4, 4, 4, 4] and volume.extra_copies() == 12
+}
+
+test "a move that splits a block shares its copies without reading or recounting more" {
+  var volume = balanced_shelves(26, allowance: 32)
+  before = volume.activity()
+  volume.move(item(0), shelf(26))
+  after = volume.activity()
+  expect after.blocks_read - before.blocks_read == 3
+  expect after.blocks_recounted - before.blocks_recounted == 2
+  expect top_files(edit volume) == [1040, 1040, 559, 481]
+  expect top_copies(edit volume) == [2, 2, 2, 2]
+}
+
+test "a power cut at any write of a split leaves the old copies or the new" {
+  set_time_limit(120s)
+  start = balanced_shelves(26, allowance: 32)
+  var outcomes = List<Bool>()
+  loop {
+    var volume = copy start
+    volume.cut_power_after(outcomes.size)
+    volume.make_folder(shelf(26)) catch :power_cut {
+      remount(edit volume)
+      has_happened = volume.list("/").size == 27
+      expected: List<Int> = if has_happened { [2, 2, 2, 2] } else { [3, 3] }
+      expect top_copies(edit volume) == expected
+      expect_items(edit volume, 1040)
+      outcomes.push(has_happened)
+      continue
+    }
+
+    break
+  }
+
+  expect outcomes.is_sorted() and outcomes.first() == false and outcomes.last() == true
+}
+
+test "a volume can be rebalanced after a split" {
+  var volume = balanced_shelves(26, allowance: 32)
+  volume.make_folder(shelf(26))
+  volume.rebalance()
+  expect_balanced(checked_blocks(edit volume))
+  expect volume.extra_copies() == 32
+}
