@@ -8,6 +8,7 @@
 5. Each block's count is the number of files that are reached through it, and a move recounts only the ancestors that gain or lose files.
 6. I get back the bytes that I wrote, or I'm told that they're lost. I never get other bytes.
 7. A change happens completely or not at all, even if the disk is full or the power fails.
+8. When a block splits, neither half goes without a copy that would save more files than one kept by the other half or a block above it, if there's room for it and the block had that many.
 
 ## Other rules
 - A track is the same ring on every surface, so a block has at most `min(surfaces, tracks)` copies.
@@ -18,7 +19,10 @@
 - An allowance of n keeps 2n sectors from files: n for the copies, and n for their replacements while a change is written. One sector for each block that links to others and a little slack are kept too, so a full volume can still remove files and rebalance. Those sectors are tried as the volume fills, and dead ones don't count. Later damage can still take that room, if it leaves too few free sectors or comes when the volume is nearly full.
 - The room that's kept is spread over all the surfaces that have any, so filling a disk doesn't cost its folders their copies, unless it has about as few tracks as surfaces. On a nearly full disk, copies may be on neighboring tracks, and files' index blocks may go without some.
 - Two sectors on each surface of up to 16 tracks are only for anchors.
-- Between rebalancings, a block keeps its number of copies when it's changed or repaired, if there's room on enough surfaces and tracks. A file that's replaced keeps its top block's. The halves of a block that splits get what's left of the allowance, up to that number.
+- Between rebalancings, a block keeps its number of copies when it's changed or repaired, if there's room on enough surfaces and tracks. A file that's replaced keeps its top block's. The exception is a block that splits, and those above it.
+- The halves of a block that splits get as many copies as it had, if what's left of the allowance can pay. That includes the copies of blocks that the same move empties. Otherwise the halves, and the blocks above them up to the anchor, share what they have by each copy's worth, reckoned as in a rebalancing by the counts after the change. None gets more than it had, and no other block's copies change.
+- In a tie, a block above keeps its copy, and the earlier half comes before the later. If one change splits several blocks, the lowest is settled first.
+- A copy that the anchor gives up, to a split or in a rebalancing, lowers `free_sectors` by one. On a full volume it comes out of the slack, and the change isn't refused for it.
 - If a rebalancing has no place for a block's nth copy, no less important block gets an nth, and some of the allowance may go unspent.
 - Of two equally important blocks, the one nearer the top gets a copy first. Blocks that no file depends on get what's left over.
 - A garbled copy is repaired in place, and a dead one somewhere else. If there's no room for that, the read still succeeds, and `copies_repaired` doesn't count that copy.

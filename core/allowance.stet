@@ -1,5 +1,5 @@
 // The allowance for extra copies, and how it's shared among the blocks.
-import ./copies { Copies }
+import ./copies { Copies, CopyCount }
 import ./geometry { Place, max_surfaces }
 
 // Counts the extra copies on a volume.
@@ -142,3 +142,36 @@ fn best_level(shares: [Share], waiting: [Size; max_surfaces]) -> Int? {
 
   best
 }
+
+// A block's part in a split. It asks for up to `most` copies.
+pub data Bid { files: Size, most: CopyCount, copies: Copies = Copies() }
+
+// The next copy of the bid at a position, and the files that it would save on average.
+data Offer { at: Int, gain: F64 }
+
+// Gives out up to `limit` extra copies, each to the bid where it saves the most files on average,
+// and among equals to the earlier. Unlike in a rebalancing, a block that can't have another copy
+// holds back no other. `find_place` proposes where the next copy of the bid at a position goes.
+pub fn settle_bids(edit bids: [Bid], limit: Size, find_place: fn(Int, Copies) -> Place?) {
+  require every bid in bids { bid.copies.size == 1 }
+
+  // No block gets more copies than it asked for, and the extra ones are within the limit.
+  claim every at, bid in bids { 1 <= bid.copies.size <= max((old bids)[at].most, 1) }
+  claim bids.sum(bid => bid.copies.extras()) <= limit
+
+  var offers = Heap<Offer>(), spent = 0
+  for at, bid in bids {
+    offers.push(Offer { at, gain: F64(bid.files) * loss_chance }, is_better)
+  }
+
+  while spent < limit and offers.pop(is_better) is some(offer) {
+    edit bid = bids[offer.at]
+    if bid.copies.size < bid.most and find_place(offer.at, bid.copies) is some(place) {
+      bid.copies.add(place)
+      spent += 1
+      offers.push(Offer { at: offer.at, gain: offer.gain * loss_chance }, is_better)
+    }
+  }
+}
+
+fn is_better(a: Offer, b: Offer) -> Bool { a.gain > b.gain or (a.gain == b.gain and a.at < b.at) }

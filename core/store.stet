@@ -278,7 +278,7 @@ pub fn Store.commit(edit self, root: Link, copies: Copies) fails Problem {
   }
 
   has_grown = @accounts.sectors + @accounts.parents > @committed.sectors + @committed.parents
-  if has_grown and @room() + @working_released() < 0 { fail Problem.full }
+  if has_grown and @room_after(anchor: copies) < 0 { fail Problem.full }
 
   previous = @anchor.copies
   @released.extend(previous.all())
@@ -356,7 +356,16 @@ pub fn Store.occupy_chunk(edit self, chunk: Chunk) fails Problem {
   @committed = @accounts
 }
 
-fn Store.working_released(self) -> Size { @released.count(place => @disk.read(place) is not none) }
+// The room that the change in progress leaves. A copy that the anchor gives up to a split moves out
+// of the anchor's zone, and the slack covers that, so that it's no reason to refuse the change.
+fn Store.room_after(self, anchor: Copies) -> Int {
+  given_up = max(@count_working(@anchor.copies.all()) - anchor.size, 0)
+  @room() + @count_working(@released) + given_up
+}
+
+fn Store.count_working(self, places: [Place]) -> Size {
+  places.count(place => @disk.read(place) is not none)
+}
 
 fn Store.occupy_copies(edit self, copies: Copies, is_anchor: Bool) fails Problem {
   if copies.extras() > @allowance().left() { fail Problem.corrupt }

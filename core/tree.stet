@@ -1,9 +1,10 @@
 // The part of the tree that one call has opened. The call edits blocks in memory, and they're then
 // written from the bottom up, each once, and committed together.
 import ./block { Block, Link, first_entry }
-import ./copies { Copies }
+import ./copies { Copies, CopyCount }
 import ./problem { Problem }
 import ./replicas { is_good }
+import ./splits { Halves }
 import ./store { Store }
 
 // The anchor is opened as a block of names whose one entry, with an empty name, is the top folder.
@@ -23,7 +24,8 @@ pub data Node {
   is_edited: Bool = false,
   // How many more files are under it than `link` says.
   files_added: Int = 0,
-  // Where a rebalancing wants its copies. The allowance has already been charged for them.
+  // Where a rebalancing or a split wants its copies. The allowance has already been charged for
+  // them.
   planned: Copies? = none,
 }
 
@@ -181,6 +183,19 @@ pub fn Tree.relink(edit self, id: Int, at: Int, link: Link) {
   node.is_edited = true
 }
 
+// Plans no more copies for a node than have been paid for, and refunds the rest.
+pub fn Tree.cut_down(edit self, id: Int, copies: Copies) {
+  require copies.extras() <= @nodes[id].extras_paid()
+  claim if (old self).is_paid_up() { @is_paid_up() }
+
+  edit node = @nodes[id]
+  if node.planned is some(planned) { @store.release_unkept(planned, copies) }
+  @store.refund(node.extras_paid() - copies.extras())
+  node.planned = copies
+}
+
+pub fn Tree.is_folder_top(self, node: Node) -> Bool { @nodes[node.parent].link.kind is :names }
+
 // The path of the file or folder that a node is a part of.
 pub fn Tree.path_of(self, id: Int) -> Text {
   var names = List<Str>(), at = id
@@ -237,18 +252,19 @@ fn Tree.write_nodes(edit self) fails Problem {
   proved require @is_paid_up()
   claim if succeeds { @store.credit() == 0 }
 
-  while @nodes.pop() is some(node) {
+  while not @nodes.is_empty() {
     decreases @nodes.size
     invariant @is_paid_up()
 
-    @write_node(node)
+    halves = splits.plan(edit self)
+    @write_node(@nodes.remove(@nodes.size - 1), halves)
   }
 
   @store.settle()
 }
 
 // Writes a node that has just been closed, if it has to be written. The last of them is the anchor.
-fn Tree.write_node(edit self, take node: Node) fails Problem {
+fn Tree.write_node(edit self, take node: Node, halves: Halves) fails Problem {
   proved require @has_credit(node.extras_paid() - node.link.copies.extras())
   proved require not @nodes.is_empty() or node.link.copies.size == @store.anchor.copies.size
   claim if succeeds { @is_paid_up() }
@@ -275,7 +291,7 @@ fn Tree.write_node(edit self, take node: Node) fails Problem {
     copies = @choose_copies(node, Copies(), is_anchor: true)
     @store.commit(node.block.link(first_entry), copies)
   } else if node.is_edited {
-    @write_edited(node)
+    @write_edited(node, halves)
   } else if node.is_lost {
     @write_off(node)
   } else {
@@ -324,7 +340,7 @@ fn Tree.recopy(edit self, node: Node) fails Problem {
   @relink(node.parent, @entry_of(node), Link { ..node.link, copies })
 }
 
-fn Tree.write_edited(edit self, take node: Node) fails Problem {
+fn Tree.write_edited(edit self, take node: Node, halves: Halves) fails Problem {
   @store.release_block(node.link)
 
   // Above the block where a move's two paths meet, the gain and the loss have canceled out.
@@ -332,7 +348,7 @@ fn Tree.write_edited(edit self, take node: Node) fails Problem {
   if node.files_added != 0 { @store.activity.blocks_recounted += 1 }
 
   at = @entry_of(node)
-  is_folder_top = @nodes[node.parent].link.kind is :names
+  is_folder_top = @is_folder_top(node)
   if node.block.is_empty() and not is_folder_top {
     @store.refund(node.extras_paid())
     @remove(node.parent, at)
@@ -351,10 +367,9 @@ fn Tree.write_edited(edit self, take node: Node) fails Problem {
   later = node.block.split()
   later_key = later.key(first_entry)
   later_files = later.count_files()
-  earlier_copies = if is_folder_top { @store.take_places(Copies(), copies.size) } else { copies }
+  earlier_copies = if is_folder_top { @place_half(halves.earlier, copies.size) } else { copies }
   earlier_link = @store.write_block(kind, amount - later_files, node.block, earlier_copies)
-  later_link =
-    @store.write_block(kind, later_files, later, @store.take_places(Copies(), copies.size))
+  later_link = @store.write_block(kind, later_files, later, @place_half(halves.later, copies.size))
   if is_folder_top {
     var top = Block(@store.geometry())
     top.insert("", earlier_link)
@@ -366,6 +381,13 @@ fn Tree.write_edited(edit self, take node: Node) fails Problem {
     @insert(node.parent, if at == first_entry { [] } else { node.key }, earlier_link)
     @insert(node.parent, later_key, later_link)
   }
+}
+
+// Returns where the copies of a new half go, and charges them to the allowance.
+fn Tree.place_half(edit self, planned: Copies?, wanted: CopyCount) -> Copies fails Problem {
+  copies = planned else return @store.take_places(Copies(), wanted)
+  @store.spend(copies.extras())
+  copies
 }
 
 fn Tree.entry_of(self, node: Node) -> Int {

@@ -68,6 +68,10 @@ test "a write that doesn't fit changes nothing, and a full volume can be emptied
 
   expect volume.free_sectors() < 10
   for name in names_in(edit volume, "/") { volume.remove(name) }
+
+  // The anchor gave two copies to the halves of splits, and those need room outside its own zone.
+  expect volume.blocks()[0].places.size == 2 and volume.free_sectors() == free
+  volume.rebalance()
   expect volume.free_sectors() == free + 2
 }
 

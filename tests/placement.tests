@@ -7,25 +7,27 @@ fn top_folder_copies(edit volume: Volume) -> List<Int> {
   checked_blocks(edit volume).filter(block => block.role is :folder).map(block => block.places.size)
 }
 
-test "the halves of a block that splits get its number of copies, while the allowance lasts" {
+test "the halves of a block that splits get what's left of the allowance, and then share" {
   // The anchor and the folder's top block take six sectors, and `left` are left.
-  (left, expected): (Size, [Int; 4]) = each(
-    (0, [4, 1, 1, 1]),
-    (2, [4, 3, 1, 1]),
-    (3, [4, 4, 1, 1]),
-    (5, [4, 4, 3, 1]),
-    (6, [4, 4, 4, 1]),
-    (7, [4, 4, 4, 2]),
-    (50, [4, 4, 4, 4]),
+  (left, first, second): (Size, [Int; 3], [Int; 4]) = each(
+    (0, [3, 2, 2], [2, 2, 2, 2]),
+    (2, [3, 3, 3], [3, 3, 2, 2]),
+    (3, [3, 3, 3], [3, 3, 3, 2]),
+    (5, [4, 4, 3], [3, 4, 3, 3]),
+    (6, [4, 4, 4], [3, 4, 3, 3]),
+    (7, [4, 4, 4], [4, 4, 3, 3]),
+    (8, [4, 4, 4], [4, 4, 4, 3]),
+    (9, [4, 4, 4], [4, 4, 4, 4]),
+    (50, [4, 4, 4], [4, 4, 4, 4]),
   )
 
   var volume = new_volume(6 + left)
   for n in 0..5 { volume.write(long_name(n), "") }
-  expect top_folder_copies(edit volume) == expected[..3]
+  expect top_folder_copies(edit volume) == first
 
   // This time the block that splits isn't the folder's top one.
   for n in 5..8 { volume.write(long_name(n), "") }
-  expect top_folder_copies(edit volume) == expected
+  expect top_folder_copies(edit volume) == second
 }
 
 test "the halves of a block that splits get no more copies than it had" {

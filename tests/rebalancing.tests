@@ -42,12 +42,12 @@ test "a new volume's top blocks have copies from the start" {
   expect volume.blocks().map(block => block.places.size) == [4, 4]
 }
 
-test "a file that's replaced keeps its copies, and so does the top of a folder that splits" {
+test "a file that's replaced keeps its copies, even as its folder splits and shares its own" {
   var volume = depot(30)
   before = copies_of(edit volume, ["/busy", "/busy/3"])
   volume.write("/busy/3", "new")
   for n in 0..30 { volume.write("/busy/{long_name(n)}", "") }
-  expect before == [3, 2] and copies_of(edit volume, ["/busy", "/busy/3"]) == before
+  expect before == [3, 2] and copies_of(edit volume, ["/busy", "/busy/3"]) == [2, 2]
   _ = checked_blocks(edit volume)
 }
 

@@ -68,6 +68,11 @@ fn add_parts(
 
 // Returns the block that a part was, or was half of. A new folder, or a new top, has none.
 fn origin_of(part: Part, before: [Part]) -> Int? {
+  // Only a folder's top block stays when it's emptied.
+  if part.first_name.is_empty() {
+    return before.find_where(old_part => old_part.path == part.path)
+  }
+
   before.find_last_where(old_part => {
     old_part.path == part.path
       and old_part.height == part.height

@@ -1,6 +1,6 @@
 // The copies of a block that splits when the allowance can't pay for both halves.
 import wornfs { BlockInfo, Disk, Geometry, Volume }
-import ./helpers { checked_blocks, contents_of, expect_balanced, remount }
+import ./helpers { checked_blocks, contents_of, expect_balanced, long_name, new_volume, remount }
 
 fn shelf(n: Int) -> Text { "/shelf-{n.zero_pad(2)}" }
 
@@ -120,4 +120,41 @@ test "a volume can be rebalanced after a split" {
   volume.rebalance()
   expect_balanced(checked_blocks(edit volume))
   expect volume.extra_copies() == 32
+}
+
+// The anchor and the top folder have the whole allowance, and one more long name will split it.
+fn about_to_split() -> Volume {
+  var volume = new_volume(6)
+  for n in 0..4 { volume.write(long_name(n), "") }
+  expect top_copies(edit volume) == [4, 4]
+  volume
+}
+
+// Takes all but this many of the free sectors, with two files.
+fn leave_free(edit volume: Volume, sectors: Size) {
+  volume.write("/a", contents_of((volume.free_sectors() - 100) * 1024))
+  volume.write("/b", contents_of((volume.free_sectors() - 1 - sectors) * 1024))
+  expect volume.free_sectors() == sectors
+}
+
+// The new folder and the two halves each take a sector, and have another kept for them.
+const room_for_split = 6
+
+test "a split that takes copies from the anchor needs no more room than one that doesn't" {
+  var volume = about_to_split()
+  leave_free(edit volume, room_for_split)
+  expect volume.make_folder(long_name(4)) succeeds
+  expect top_copies(edit volume) == [3, 3, 2, 2]
+  expect volume.rebalance() succeeds
+  expect volume.remove("/b") succeeds
+}
+
+test "a split that's refused leaves every copy where it was" {
+  var volume = about_to_split()
+  leave_free(edit volume, room_for_split - 1)
+  before = volume.blocks()
+  expect volume.make_folder(long_name(4)) fails :full
+  expect volume.extra_copies() == 6 and volume.free_sectors() == room_for_split - 1
+  if each(true, false) { remount(edit volume) }
+  expect checked_blocks(edit volume) == before
 }
