@@ -2,7 +2,9 @@
 import random
 import wornfs { Disk, Geometry, Place, Scratch, Volume }
 import /core/space { anchor_places }
-import ./helpers { block_at, checked_blocks, contents_of, expect_balanced, new_volume, remount }
+import ./helpers {
+  block_at, checked_blocks, contents_of, expect_balanced, new_volume, places_of, remount,
+}
 
 // Adds files of up to 20 sectors until several in a row don't fit.
 fn fill(edit volume: Volume, edit rng: random.Rng, edit paths: List<Text>) {
@@ -132,17 +134,6 @@ fn secondhand_disk(edit rng: random.Rng, surfaces: Int, most_slots: Int = 11) ->
   }
 
   disk
-}
-
-fn places_of(geometry: Geometry) -> List<Place> {
-  var places = List<Place>()
-  for surface in 0..geometry.surfaces {
-    for track in 0..geometry.tracks {
-      for slot in 0..geometry.slots { places.push(Place(surface, track, slot)) }
-    }
-  }
-
-  places
 }
 
 // Checks, from the disk itself, that the room which NOTES.md says is kept is on sectors that work.

@@ -1,4 +1,4 @@
-import wornfs { BlockInfo, Disk, Geometry, Volume }
+import wornfs { BlockInfo, Disk, Geometry, Place, Volume }
 
 pub const shape = Geometry { surfaces: 4, tracks: 32, slots: 16 }
 
@@ -35,6 +35,17 @@ pub fn block_at(edit volume: Volume, path: Str) -> BlockInfo {
 
 pub fn names_in(edit volume: Volume, path: Str) -> List<Text> {
   volume.list(path).map(entry => entry.name)
+}
+
+pub fn places_of(geometry: Geometry) -> List<Place> {
+  var places = List<Place>()
+  for surface in 0..geometry.surfaces {
+    for track in 0..geometry.tracks {
+      for slot in 0..geometry.slots { places.push(Place(surface, track, slot)) }
+    }
+  }
+
+  places
 }
 
 // No two sectors of these contents are alike, so one in the wrong order shows.

@@ -1,6 +1,9 @@
 // The copies of a block that splits when the allowance can't pay for both halves.
 import wornfs { BlockInfo, Disk, Geometry, Volume }
-import ./helpers { checked_blocks, contents_of, expect_balanced, long_name, new_volume, remount }
+import /core/space { anchor_places }
+import ./helpers {
+  checked_blocks, contents_of, expect_balanced, long_name, new_volume, places_of, remount, shape,
+}
 
 fn shelf(n: Int) -> Text { "/shelf-{n.zero_pad(2)}" }
 
@@ -157,4 +160,60 @@ test "a split that's refused leaves every copy where it was" {
   expect volume.extra_copies() == 6 and volume.free_sectors() == room_for_split - 1
   if each(true, false) { remount(edit volume) }
   expect checked_blocks(edit volume) == before
+}
+
+test "a block above keeps a copy that would be worth just as much to a half" {
+  // With 16 files in all, the anchor's third copy ties with the second of a half that has one.
+  (files, expected): (Int, [Int; 4]) = each((15, [2, 2, 2, 2]), (16, [3, 2, 2, 1]))
+  var volume = new_volume(4)
+  for n in 0..4 { volume.make_folder(long_name(n)) }
+  for n in 1..files { volume.write("{long_name(0)}/{n}", "") }
+  expect top_copies(edit volume) == [3, 3]
+
+  volume.write(long_name(4), "")
+  expect top_files(edit volume) == [files, files, files - 1, 1]
+  expect top_copies(edit volume) == expected
+}
+
+fn folder_copies(edit volume: Volume, path: Str) -> List<Int> {
+  checked_blocks(edit volume).filter(block => block.path == path).map(block => block.places.size)
+}
+
+test "the copies of a block that a move empties go to the halves of one that it splits" {
+  var volume = Volume.format(Disk(Geometry { ..shape, surfaces: 2 }), 6)
+  for folder in ["/from", "/to"] { volume.make_folder(folder) }
+  for n in 0..5 { volume.make_folder("/from/{long_name(n)}") }
+  volume.remove("/from/{long_name(3)}")
+  for n in 0..4 { volume.make_folder("/to/{long_name(n)}") }
+  for path in ["/from/{long_name(0)}", "/from/{long_name(4)}", "/to/{long_name(0)}"] {
+    for n in 0..2 { volume.write("{path}/{n}", "") }
+  }
+
+  volume.rebalance()
+  expect folder_copies(edit volume, "/from") == [2, 2, 2]
+    and folder_copies(edit volume, "/to") == [2]
+
+  volume.move("/from/{long_name(4)}", "/to/{long_name(4)}")
+  expect folder_copies(edit volume, "/from") == [2, 2]
+  expect folder_copies(edit volume, "/to") == [2, 2, 1]
+  expect top_copies(edit volume) == [2, 2]
+}
+
+// Destroys the surfaces from `first` on, but for the sectors that are only for anchors.
+fn leave_only_anchors(edit volume: Volume, first: Int) {
+  for_anchors = Set.of(anchor_places(shape))
+  for place in places_of(shape) {
+    if place.surface >= first and not for_anchors.has(place) { volume.damage(:dead_sector(place)) }
+  }
+}
+
+test "a block above gives up no copy that the halves have no room for" {
+  // The top folder's dead copies can't be replaced, so their part of the allowance is free.
+  (surfaces, expected): (Int, [Int; 4]) =
+    each((1, [4, 1, 1, 1]), (2, [4, 2, 2, 2]), (3, [3, 3, 2, 2]))
+  var volume = about_to_split()
+  leave_only_anchors(edit volume, first: surfaces)
+  volume.make_folder(long_name(4))
+  expect volume.extra_copies() == expected.sum() - 4
+  expect top_copies(edit volume) == expected
 }
