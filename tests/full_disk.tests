@@ -263,3 +263,37 @@ test "a replacement that's accepted costs no copies, and none of the room that's
   expect_working_reserve(volume)
   expect block_at(edit volume, "/").places.size == top_copies
 }
+
+test "a replacement with one index block is refused if dead sectors leave it no room" {
+  var volume = Volume.format(Disk(Geometry { surfaces: 2, tracks: 20, slots: 8 }), 4)
+  volume.write("/big", contents_of(81_920))
+  volume.rebalance()
+  volume.damage(:scratch(Scratch { surface: 0, first_track: 10, last_track: 19 }))
+
+  expect volume.write("/big", contents_of(109_568, seed: 1)) fails :full
+  expect block_at(edit volume, "/").places.size == 2
+  expect volume.read("/big") == contents_of(81_920)
+}
+
+// Such a file has one index block, so the room is only checked as its data is written.
+test "a small replacement takes none of the room that's kept, after unseen damage" (seed: u32) {
+  set_time_limit(120s)
+  var rng = random.new(seed)
+  geometry = Geometry { surfaces: 2, tracks: 20 + rng.below(5), slots: 5 + rng.below(3) }
+  var volume = Volume.format(Disk(geometry), 2 + rng.below(6))
+  volume.write("/big", contents_of(volume.free_sectors() / 3 * 1024))
+  volume.rebalance()
+
+  // Only free sectors die, so the volume hasn't noticed, and there's still room for the reserve.
+  blank = places_of(geometry).filter(place => {
+    volume.disk().read(place) is some(bytes) and bytes.all(byte => byte == 0)
+  })
+
+  for place in blank {
+    if place.slot >= 2 and rng.below(4) == 0 { volume.damage(:dead_sector(place)) }
+  }
+
+  replace_with_largest(edit volume, "/big")
+  expect_working_reserve(volume)
+  expect block_at(edit volume, "/").places.size == 2
+}
