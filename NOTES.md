@@ -9,6 +9,7 @@
 6. I get back the bytes that I wrote, or I'm told that they're lost. I never get other bytes.
 7. A change happens completely or not at all, even if the disk is full or the power fails.
 8. When a block splits, neither half goes without a copy that would save more files than one kept by the other half or a block above it, if there's room for it and the block had that many.
+9. A change that's refused costs no block a working copy.
 
 ## Other rules
 - A track is the same ring on every surface, so a block has at most `min(surfaces, tracks)` copies.
@@ -26,6 +27,7 @@
 - If a rebalancing has no place for a block's nth copy, no less important block gets an nth, and some of the allowance may go unspent.
 - Of two equally important blocks, the one nearer the top gets a copy first. Blocks that no file depends on get what's left over.
 - A garbled copy is repaired in place, and a dead one somewhere else. If there's no room for that, the read still succeeds, and `copies_repaired` doesn't count that copy.
+- A call that fails still replaces the dead copies that it came across, unless a block above them would then have fewer working copies.
 - A lost block's files stop counting, and their space is recovered, at the next `mount`, `rebalance`, `scrub`, `blocks` or `forget_lost_names`.
 - Until a folder's lost names are forgotten, a name that sorts beside them may also give `:lost` once it's been removed.
 - Replacing a file needs room for the new contents, and their index, beside the old.

@@ -46,7 +46,12 @@ fn Node.needs_writing(self) -> Bool {
   @is_edited or @working.size != had or (@planned is some(planned) and planned.size != had)
 }
 
-pub type Tree { pub store: Store, pub nodes: List<Node> = [] }
+pub type Tree {
+  pub store: Store,
+  pub nodes: List<Node> = [],
+  // The call's work has failed, so all that's left to write is its repairs.
+  is_refused: Bool = false,
+}
 
 // The allowance has been charged for just the extra copies that there will be once the nodes' plans
 // are carried out.
@@ -71,14 +76,18 @@ spec fn Tree.has_credit(self, credit: Int) -> Bool {
 pub fn Tree.new(take store: Store) -> Tree { Tree { store } }
 
 // Does one call's work, and commits all of its edits or none. Either way, it replaces the dead
-// copies that the work came across if it can.
+// copies that the work came across if it can, but if the work fails, not at the cost of a working
+// one.
 pub fn Tree.run<R: Owned>(edit self, work: fn(edit Tree) -> R fails Problem) -> R fails Problem {
   proved require @store.credit() == 0
   claim @store.credit() == 0
   claim @store.anchor.allowance == old @store.anchor.allowance
 
   @open_anchor()
+  @is_refused = false
   outcome = work(edit self) catch problem {
+    @is_refused = true
+
     // A survey that gave up doesn't know which sectors are in use, so a new copy could land on one.
     if problem is :corrupt or @has_edits() { @store.roll_back() } else { @commit_repairs() }
     fail problem
@@ -317,7 +326,9 @@ fn Tree.choose_copies(edit self, node: Node, kept: Copies, is_anchor: Bool = fal
     chosen
   } else {
     @store.refund(node.link.copies.extras())
-    @store.take_places(kept, node.link.copies.size, is_anchor)
+    found = @store.take_places(kept, node.link.copies.size, is_anchor)
+    if @is_refused and found.size < node.working.size { fail Problem.full }
+    found
   }
 
   replaced = min(copies.size, node.link.copies.size) - node.working.size
