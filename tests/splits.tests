@@ -199,6 +199,36 @@ test "the copies of a block that a move empties go to the halves of one that it 
   expect top_copies(edit volume) == [2, 2]
 }
 
+test "a move that empties blocks at two levels gives a split the copies of both" {
+  var volume = Volume.format(Disk(Geometry { ..shape, surfaces: 2 }), 14)
+  for folder in ["/from", "/to"] { volume.make_folder(folder) }
+  for n in 0..20 { volume.write("/from/{long_name(n)}", "") }
+  for n in 1..19 { volume.remove("/from/{long_name(n)}") }
+  for n in 0..4 { volume.write("/to/{long_name(n)}", "") }
+  volume.rebalance()
+  expect folder_copies(edit volume, "/from") == [2, 2, 2, 2, 2] and volume.extra_copies() == 14
+
+  volume.move("/from/{long_name(19)}", "/to/{long_name(19)}")
+  expect folder_copies(edit volume, "/from") == [2, 2, 2]
+  expect folder_copies(edit volume, "/to") == [2, 2, 2]
+}
+
+test "in a split, the blocks above both ends of a move count its files once" {
+  var volume = new_volume(7)
+  volume.make_folder("/to")
+  for n in 0..4 { volume.make_folder("/to/{long_name(n)}") }
+  for n in 0..17 { volume.write("/to/{long_name(0)}/{n}", "") }
+  volume.rebalance()
+  for n in 14..17 { volume.remove("/to/{long_name(0)}/{n}") }
+  volume.make_folder("/from")
+  volume.write("/from/f", "")
+  expect top_copies(edit volume) == [3, 3] and folder_copies(edit volume, "/to") == [3]
+
+  // With 16 files and not 15, the top folder's third copy would tie with the later half's second.
+  volume.move("/from/f", "/to/{long_name(4)}")
+  expect top_copies(edit volume) == [3, 2] and folder_copies(edit volume, "/to") == [2, 2, 2]
+}
+
 // Destroys the surfaces from `first` on, but for the sectors that are only for anchors.
 fn leave_only_anchors(edit volume: Volume, first: Int) {
   for_anchors = Set.of(anchor_places(shape))
