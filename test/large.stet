@@ -77,9 +77,9 @@ fn large_file(size: Size) {
   timed("rebalance", () => volume.rebalance())
 }
 
-fn deep_folders(depth: Int) {
+fn deep_folders(depth: Int, allowance: Size) {
   var volume =
-    Volume.format(Disk(Geometry { surfaces: 4, tracks: 16 + depth / 50, slots: 63 }), 100)
+    Volume.format(Disk(Geometry { surfaces: 4, tracks: 16 + depth / 50, slots: 63 }), allowance)
   volume.make_folder("/d")
   timed("nest {depth} folders", () => {
     for _ in 1..depth {
@@ -95,6 +95,11 @@ fn deep_folders(depth: Int) {
     volume.rebalance()
     check(volume.read(path) == "deep".bytes, "contents")
   })
+
+  timed("split the bottom folder, with an allowance of {allowance}", () => {
+    for n in 0..4 { volume.write("{path}{n}{"x".repeat(250)}", "") }
+    check(volume.extra_copies() == allowance, "allowance")
+  })
 }
 
 fn main() {
@@ -105,5 +110,5 @@ fn main() {
 
   many_files(files)
   large_file(files * 500)
-  deep_folders(files / 10)
+  for allowance in [100, files / 10 + 10] { deep_folders(files / 10, allowance) }
 }
