@@ -22,7 +22,7 @@
 - Two sectors on each surface of up to 16 tracks are only for anchors.
 - Between rebalancings, a block keeps its number of copies when it's changed or repaired, if there's room on enough surfaces and tracks. A file that's replaced keeps its top block's. The exception is a block that splits, and those above it.
 - The halves of a block that splits get as many copies as it had, if what's left of the allowance can pay. That includes the copies of blocks that the same move empties. Otherwise the halves, and the blocks above them up to the anchor, share what they have by each copy's worth, reckoned as in a rebalancing by the counts after the change. None gets more than it had, and no other block's copies change.
-- In a tie, a block above keeps its copy, and the earlier half comes before the later. If one change splits several blocks, the lowest is settled first.
+- In a tie, a block above keeps its copy, and the earlier half comes before the later. If one change splits several blocks, the lowest is settled first, against the blocks above it as they are before their own splits.
 - A copy that the anchor gives up, to a split or in a rebalancing, lowers `free_sectors` by one. On a full volume it comes out of the slack, and the change isn't refused for it.
 - If a rebalancing has no place for a block's nth copy, no less important block gets an nth, and some of the allowance may go unspent.
 - Of two equally important blocks, the one nearer the top gets a copy first. Blocks that no file depends on get what's left over.

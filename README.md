@@ -44,6 +44,7 @@ Calls fail with a `Problem`, such as `:missing`, `:full` or `:lost`. **Only book
 - A change writes new blocks and then a new anchor, so it happens completely or not at all.
 - A move carries its count in its link. Only the ancestors below where its two paths meet are recounted.
 - Each extra copy goes where it saves the most files on average, if one copy in 16 is lost. So a block gets its third copy when one with a sixteenth of its files gets its second. An allowance of twice the number of folder blocks, which hold 10 to 30 names each, is a good start.
+- The halves of a block that splits get as many copies as it had. If the allowance can't pay for that, they take copies from each other and from the blocks above them, wherever a copy would save more files.
 
 With a million files on eight surfaces, a write takes about 16 µs, a read 5 µs, and a mount or a rebalancing 1 to 2 s. test/large.stet prints these times.
 
@@ -67,9 +68,13 @@ The proofs are about calls that return or fail, and don't rule out a panic. A *g
 - Only tested: that those steps add up to a balanced disk, that the counts stored in the links agree with the plan's, and that each copy goes where it saves the most files.
 - Also only tested: that there's room for the copies, and that the allocator finds it. The proofs would allow one copy of every block. The tests fill worn disks, and compare their folders' copies with a roomy disk's.
 
+**When a block splits, neither half goes without a copy that would save more files than one kept by the other half or a block above it,** if there's room and the block had that many. Several splits in one change are settled from the lowest up.
+- Proved: the sharing gives no block more copies than it asks for, and no more in all than it's given to share. The allowance's proofs, above, cover splits too.
+- Only tested: the rule itself, and that the other blocks keep their copies. The tests draw changes that split blocks at every level, and compare the folders' blocks before and after.
+
 **One good copy is enough to read a block.**
 - Proved: a block is taken for lost exactly when it has no good copy. Otherwise a read returns a good copy and leaves the same bytes in every copy that isn't dead, unless the power is cut or the good copy is a forgery that isn't a block. Mending changes no other sector and no copy that's already right, even in a power cut.
 - Proved of the anchor: it reads back as it was written, and one good copy in a place where a mount looks is enough to find it, or a newer one. Its other copies are mended in the same way.
 - Only tested: that anchors are put where a mount looks, the rest of mounting, and replacing a dead copy.
 
-Also only tested: the files' contents, which counts a move touches, and recovery from a full disk or a power cut. Those tests include random calls that are compared with a plain Map, with and without damage that loses files, and a power cut at each write of five sample changes and of a mount's own repairs.
+Also only tested: the files' contents, which counts a move touches, that a refused change costs no block a working copy, and recovery from a full disk or a power cut. Those tests include random calls that are compared with a plain Map, with and without damage that loses files, and a power cut at each write of six sample changes and of a mount's own repairs.

@@ -146,9 +146,9 @@ pub fn Volume.remove(edit self, path: Str) fails Problem {
 }
 
 // Spends the allowance on the blocks that the most files now depend on. Afterward no block has
-// fewer copies than a less important one. Until the next call, each block keeps the number that it
-// got and a new one gets a single copy, so call this after a batch of changes. It reads all the
-// bookkeeping.
+// fewer copies than a less important one. Until the next call, a new file or folder gets a single
+// copy and only a split moves any between blocks, so call this after a batch of changes. It reads
+// all the bookkeeping.
 pub fn Volume.rebalance(edit self) fails Problem { @tree.run((edit tree) => rebalance(edit tree)) }
 
 // Reads the whole volume, repairs every block that has a good copy, and returns what can't be read,
