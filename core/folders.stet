@@ -68,6 +68,7 @@ pub fn make_root(edit tree: Tree) fails Problem {
 pub fn list(edit tree: Tree, names: [Str]) -> List<Entry> fails Problem {
   claim if (old tree).is_paid_up() { tree.is_paid_up() }
 
+  tree.spare_copies()
   top = open_folder(edit tree, locate(edit tree, names))
   var entries = List<Entry>(), unvisited: List<Int> = [top]
   while unvisited.pop() is some(node) {
@@ -85,6 +86,7 @@ pub fn list(edit tree: Tree, names: [Str]) -> List<Entry> fails Problem {
 pub fn describe(edit tree: Tree, names: [Str]) -> Entry fails Problem {
   claim if (old tree).is_paid_up() { tree.is_paid_up() }
 
+  tree.spare_copies()
   spot = locate(edit tree, names)
   entry_at(tree.nodes[spot.node].block, spot.at else fail Problem.missing)
 }
@@ -145,6 +147,7 @@ pub fn read_file(edit tree: Tree, names: [Str], offset: Size, size: Size) -> Lis
     fails Problem {
   claim if (old tree).is_paid_up() { tree.is_paid_up() }
 
+  tree.spare_copies()
   spot = locate(edit tree, names)
   at = spot.at else fail Problem.missing
   link = tree.nodes[spot.node].block.link(at)

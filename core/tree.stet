@@ -49,8 +49,9 @@ fn Node.needs_writing(self) -> Bool {
 pub type Tree {
   pub store: Store,
   pub nodes: List<Node> = [],
-  // The call's work has failed, so all that's left to write is its repairs.
-  is_refused: Bool = false,
+  // The call has nothing to write but its repairs, and gives those up if they'd cost a working
+  // copy.
+  spares_copies: Bool = false,
 }
 
 // The allowance has been charged for just the extra copies that there will be once the nodes' plans
@@ -84,9 +85,9 @@ pub fn Tree.run<R: Owned>(edit self, work: fn(edit Tree) -> R fails Problem) -> 
   claim @store.anchor.allowance == old @store.anchor.allowance
 
   @open_anchor()
-  @is_refused = false
+  @spares_copies = false
   outcome = work(edit self) catch problem {
-    @is_refused = true
+    @spare_copies()
 
     // A survey that gave up doesn't know which sectors are in use, so a new copy could land on one.
     if problem is :corrupt or @has_edits() { @store.roll_back() } else { @commit_repairs() }
@@ -96,6 +97,9 @@ pub fn Tree.run<R: Owned>(edit self, work: fn(edit Tree) -> R fails Problem) -> 
   if @has_edits() { @commit() } else { @commit_repairs() }
   outcome
 }
+
+// Says that the call will edit nothing, and that its repairs aren't worth a working copy.
+pub fn Tree.spare_copies(edit self) { @spares_copies = true }
 
 // Opens the block under an entry, or finds it already open.
 pub fn Tree.open(edit self, parent: Int, at: Int) -> Int fails Problem {
@@ -327,7 +331,7 @@ fn Tree.choose_copies(edit self, node: Node, kept: Copies, is_anchor: Bool = fal
   } else {
     @store.refund(node.link.copies.extras())
     found = @store.take_places(kept, node.link.copies.size, is_anchor)
-    if @is_refused and found.size < node.working.size { fail Problem.full }
+    if @spares_copies and found.size < node.working.size { fail Problem.full }
     found
   }
 
