@@ -132,6 +132,18 @@ pub fn Volume.read_part(edit self, path: Str, offset: Size, size: Size) -> List<
   @tree.run((edit tree) => folders.read_file(edit tree, names, offset, size))
 }
 
+// Marks a file as one whose contents should be kept twice.
+pub fn Volume.guard(edit self, path: Str) fails Problem {
+  names = names_of(path)
+  @tree.run((edit tree) => folders.set_guarded(edit tree, names, true))
+}
+
+// Takes a file's mark off.
+pub fn Volume.unguard(edit self, path: Str) fails Problem {
+  names = names_of(path)
+  @tree.run((edit tree) => folders.set_guarded(edit tree, names, false))
+}
+
 // Moves or renames a file or a folder. `to` is its whole new path, which mustn't be taken. Only the
 // blocks on the two paths are read, and only those below where the paths meet are recounted.
 pub fn Volume.move(edit self, from: Str, to: Str) fails Problem {

@@ -4,7 +4,7 @@
 //   block:  end of the contents (2), entries or chunks, zeros to the end of the sector
 //   entry:  size of the key (1), key, link
 //   link:   kind (1), number of copies (1), amount (8), checksum (4), places (4 each)
-//   chunk:  place (4), checksum (4)
+//   chunk:  place (4), checksum (4), and in a guarded file, its twin's place or its own again (4)
 //
 // Numbers are little-endian. A link always has room for as many places as the disk allows, so
 // adding a copy never makes its parent outgrow its sector.
@@ -14,22 +14,42 @@ import ./geometry { Geometry, Place, sector_size }
 
 pub const max_name_size = 255
 pub const first_entry = 2
-pub const chunks_per_block = (sector_size - first_entry) / chunk_size
 
-const chunk_size = 8
 const link_header_size = 14
 
-// A folder is a B-tree, and a file is a tree of its parts. A block's kind is kept in its link.
-pub table Kind | is_folder: Bool {
+// A folder is a B-tree, and a file is a tree of its parts. A block's kind is kept in its link, as
+// its position here.
+pub table Kind   | is_folder: Bool | has_chunks: Bool | is_guarded: Bool {
   // A folder's entries, in order of their names.
-  names        | true
+  names          | true            | false            | false
   // Links to more of the same folder. Each key is the lowest name that belongs under its link,
   // except that the first link takes every name below the second key.
-  name_ranges  | true
+  name_ranges    | true            | false            | false
   // The places and checksums of a file's data.
-  chunks       | false
+  chunks         | false           | true             | false
   // Links to more of the same file, in order.
-  chunk_ranges | false
+  chunk_ranges   | false           | false            | false
+  // The same two for a guarded file. Its chunks always have room for a twin, so that a rebalancing
+  // can give or take its second copy without changing the shape of its index.
+  guarded_chunks | false           | true             | true
+  guarded_ranges | false           | false            | true
+}
+
+pub fn Kind.of_chunks(is_guarded: Bool) -> Kind {
+  if is_guarded { :guarded_chunks } else { :chunks }
+}
+
+pub fn Kind.of_ranges(is_guarded: Bool) -> Kind {
+  if is_guarded { :guarded_ranges } else { :chunk_ranges }
+}
+
+// How many bytes of a file one block of chunks can index.
+pub fn Kind.bytes_per_block(self) -> Size {
+  (sector_size - first_entry) / @chunk_size() * sector_size
+}
+
+fn Kind.chunk_size(self) -> Size {
+  if @is_guarded { 12 } else { 8 }
 }
 
 // How a block is reached. `amount` is the number of files under a folder's block, or of bytes under
@@ -167,16 +187,17 @@ pub fn Block.split(edit self) -> Block {
 // The number of files under the entries of a folder's block.
 pub fn Block.count_files(self) -> Size { @entries().sum(at => @link(at).files()) }
 
-pub fn Block.chunk_count(self) -> Size { (@end() - first_entry) / chunk_size }
+pub fn Block.chunk_count(self, kind: Kind) -> Size { (@end() - first_entry) / kind.chunk_size() }
 
-pub fn Block.chunk(self, index: Int) -> Chunk {
-  at = first_entry + index * chunk_size
+pub fn Block.chunk(self, kind: Kind, index: Int) -> Chunk {
+  at = first_entry + index * kind.chunk_size()
   Chunk { place: Place.from_bits(@bytes.load_le32(at)), checksum: @bytes.load_le32(at + 4) }
 }
 
-pub fn Block.push_chunk(edit self, chunk: Chunk) {
+pub fn Block.push_chunk(edit self, kind: Kind, chunk: Chunk) {
   @bytes.put_le32(chunk.place.bits())
   @bytes.put_le32(chunk.checksum)
+  if kind.is_guarded { @bytes.put_le32(chunk.place.bits()) }
 }
 
 // How many links fit in a block of chunk ranges, whose keys are one byte each.

@@ -1,12 +1,12 @@
-// A file's data, and the blocks that index it. The data has checksums, but no extra copies.
-import ./block { Block, Link, chunks_per_block, ranges_per_block }
+// A file's data, and the blocks that index it. guards.stet writes the index of a guarded file.
+import ./block { Block, Kind, Link, ranges_per_block }
 import ./copies { Copies, CopyCount }
-import ./geometry { sector_size }
+import ./geometry { Geometry, sector_size }
 import ./problem { Problem }
 import ./store { Store }
-import ./tree { Tree }
+import ./tree { Node, Tree }
 
-const bytes_per_block = chunks_per_block * sector_size
+const bytes_per_block = Kind.chunks.bytes_per_block()
 
 // Writes a file's data and its index, and returns the link to it. Only the top block of the index
 // gets `top_copies`, and only that block may use the reserve, which the folders above it will need.
@@ -40,9 +40,9 @@ pub fn read(edit tree: Tree, top: Int, from: Size, to: Size) -> List<u8> fails P
   var unvisited: List<(Int, Int)> = [(top, 0)]
   while unvisited.pop() is some((id, start)) {
     end = start + tree.nodes[id].link.amount
-    if tree.nodes[id].link.kind is :chunks {
+    if tree.nodes[id].link.kind.has_chunks {
       wanted = (max(from, start) - start, min(to, end) - start)
-      read_chunks(tree.store, tree.nodes[id].block, wanted.0, wanted.1, edit contents)
+      read_chunks(tree.store, tree.nodes[id], wanted.0, wanted.1, edit contents)
       continue
     }
 
@@ -67,9 +67,9 @@ pub fn release(edit tree: Tree, parent: Int, at: Int) fails Problem {
   top = tree.open_even_if_lost(parent, at)
   var id = top
   while id < tree.nodes.size {
-    if tree.nodes[id].link.kind is :chunks {
-      for index in 0..tree.nodes[id].block.chunk_count() {
-        tree.store.release_chunk(tree.nodes[id].block.chunk(index))
+    if tree.nodes[id].link.kind.has_chunks {
+      for index in 0..tree.nodes[id].chunk_count() {
+        tree.store.release_chunk(tree.nodes[id].chunk(index))
       }
     } else {
       for child in tree.nodes[id].block.entries() { _ = tree.open_even_if_lost(id, child) }
@@ -81,10 +81,16 @@ pub fn release(edit tree: Tree, parent: Int, at: Int) fails Problem {
   tree.discard_from(top)
 }
 
+pub fn block_of_ranges(geometry: Geometry, links: [Link]) -> Block {
+  var block = Block(geometry)
+  for index, link in links { block.insert([u8(index)], link) }
+  block
+}
+
 fn write_chunks(edit store: Store, contents: [u8], copies: CopyCount) -> Link fails Problem {
   var block = Block(store.geometry())
   for part in contents.chunks(sector_size) {
-    block.push_chunk(store.write_chunk(part))
+    block.push_chunk(:chunks, store.write_chunk(part))
     store.check_room()
   }
 
@@ -93,16 +99,15 @@ fn write_chunks(edit store: Store, contents: [u8], copies: CopyCount) -> Link fa
 
 fn write_ranges(edit store: Store, links: [Link], copies: CopyCount) -> Link fails Problem {
   store.check_room()
-  var block = Block(store.geometry())
-  for index, link in links { block.insert([u8(index)], link) }
+  block = block_of_ranges(store.geometry(), links)
   size = links.sum(link => link.amount)
   store.write_block(:chunk_ranges, size, block, store.take_places(Copies(), copies))
 }
 
-fn read_chunks(store: Store, block: Block, from: Int, to: Int, edit out: List<u8>) fails Problem {
+fn read_chunks(store: Store, node: Node, from: Int, to: Int, edit out: List<u8>) fails Problem {
   if from == to { return }
   for index in from / sector_size..to.ceil_div(sector_size) {
-    sector = store.read_chunk(block.chunk(index)) else fail Problem.damaged_data
+    sector = store.read_chunk(node.chunk(index)) else fail Problem.damaged_data
     start = index * sector_size
     out.extend(sector[max(from - start, 0)..min(to - start, sector_size)])
   }

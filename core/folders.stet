@@ -3,6 +3,7 @@ import ./block { Block, Link, first_entry, max_name_size }
 import ./copies { Copies }
 import ./files
 import ./geometry { sector_size }
+import ./guards
 import ./problem { Problem }
 import ./tree { Tree, anchor_node }
 
@@ -13,6 +14,8 @@ pub data Entry {
   files: Size,
   // A file's size. It's 0 for a folder.
   bytes: Size,
+  // Whether it's a file whose contents should be kept twice. That doesn't say that they are.
+  is_guarded: Bool = false,
 }
 
 // Where a name is or would go: its block of names, and its offset there if it exists.
@@ -138,7 +141,13 @@ pub fn write_file(edit tree: Tree, names: [Str], contents: [u8]) fails Problem {
     tree.remove(spot.node, at)
   }
 
-  link = files.write(edit tree.store, contents, replaced?.copies.size else 1)
+  top_copies = replaced?.copies.size else 1
+  link = if replaced is some(was) and was.kind.is_guarded {
+    guards.write(edit tree, contents, top_copies)
+  } else {
+    files.write(edit tree.store, contents, top_copies)
+  }
+
   tree.insert(spot.node, names[names.size - 1], link)
 }
 
@@ -148,16 +157,28 @@ pub fn read_file(edit tree: Tree, names: [Str], offset: Size, size: Size) -> Lis
   claim if (old tree).is_paid_up() { tree.is_paid_up() }
 
   tree.spare_copies()
+  (parent, at) = locate_file(edit tree, names)
+  end = tree.nodes[parent].block.link(at).amount
+  files.read(edit tree, tree.open_new(parent, at), min(offset, end), min(offset + size, end))
+}
+
+pub fn set_guarded(edit tree: Tree, names: [Str], is_guarded: Bool) fails Problem {
+  claim if (old tree).is_paid_up() { tree.is_paid_up() }
+
+  (parent, at) = locate_file(edit tree, names)
+  if tree.nodes[parent].block.link(at).kind.is_guarded == is_guarded {
+    tree.spare_copies()
+  } else {
+    tree.relink(parent, at, guards.reindex(edit tree, parent, at, is_guarded))
+  }
+}
+
+// Returns the block of names that a file is in, and its offset there.
+fn locate_file(edit tree: Tree, names: [Str]) -> (Int, Int) fails Problem {
   spot = locate(edit tree, names)
   at = spot.at else fail Problem.missing
-  link = tree.nodes[spot.node].block.link(at)
-  if link.kind.is_folder { fail Problem.not_a_file }
-  files.read(
-    edit tree,
-    tree.open_new(spot.node, at),
-    min(offset, link.amount),
-    min(offset + size, link.amount),
-  )
+  if tree.nodes[spot.node].block.link(at).kind.is_folder { fail Problem.not_a_file }
+  (spot.node, at)
 }
 
 fn write_empty_folder(edit tree: Tree) -> Link fails Problem {
@@ -178,5 +199,6 @@ fn entry_at(block: Block, at: Int) -> Entry {
     is_folder: link.kind.is_folder,
     files: link.files(),
     bytes: if link.kind.is_folder { 0 } else { link.amount },
+    is_guarded: link.kind.is_guarded,
   }
 }

@@ -45,9 +45,8 @@ pub fn forget_lost_names(edit tree: Tree) fails Problem {
 }
 
 fn has_damaged_data(tree: Tree, node: Node) -> Bool {
-  if node.link.kind is not :chunks { return false }
-  for index in 0..node.block.chunk_count() {
-    if tree.store.read_chunk(node.block.chunk(index)) is none { return true }
+  for index in 0..node.chunk_count() {
+    if tree.store.read_chunk(node.chunk(index)) is none { return true }
   }
 
   false

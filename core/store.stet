@@ -28,7 +28,8 @@ type Accounts {
   sectors: Size = 0,
   // The other copies that have been written, and not released.
   extras: Size = 0,
-  // Blocks that can link to others, and so may have to be written again when those change.
+  // Blocks that may have to be written again when something under them changes. That's all but the
+  // blocks of chunks of files that aren't guarded.
   parents: Size = 0,
 }
 
@@ -75,14 +76,15 @@ pub fn Store.allowance(self) -> Allowance { @accounts.allowance }
 // The sectors that new files and folders may still use.
 pub fn Store.room(self) -> Int { @space.free - @accounts.reserve(@geometry()) }
 
-// Fails if what the change has written so far has cut into the reserve that it began with.
-pub fn Store.check_room(self) fails Problem {
-  if @space.free < @committed.reserve(@geometry()) { fail Problem.full }
+// Fails if what the change has written so far, and `more` sectors, cut into the reserve that it
+// began with.
+pub fn Store.check_room(self, more: Size = 0) fails Problem {
+  if @space.free - more < @committed.reserve(@geometry()) { fail Problem.full }
 }
 
 // The sectors that are kept for the unspent allowance, and so that every parent and every extra
-// copy can be replaced in one change. That's why a full volume can still remove files and
-// rebalance.
+// copy can be replaced in one change. That's why a full volume can still unguard, remove
+// and rebalance.
 fn Accounts.reserve(self, geometry: Geometry) -> Size {
   @parents + @allowance.left() + @allowance.limit + slack(geometry)
 }
@@ -168,18 +170,29 @@ pub fn Store.take_places(
     kept.all().is_prefix_of(result.all()) and 1 <= result.size <= max(max(kept.size, wanted), 1)
   }
 
+  copies = @find_places(kept, min(wanted, @allowance().left() + 1), is_anchor)
+  @spend(copies.extras())
+  copies
+}
+
+// The same, but the allowance is neither a limit nor charged.
+pub fn Store.find_places(
+  edit self,
+  kept: Copies,
+  wanted: CopyCount,
+  is_anchor: Bool = false,
+) -> Copies fails Problem {
   var copies = kept
   if copies.is_empty() {
     copies.add(@take_place(copies, is_anchor) else fail Problem.full)
   }
 
-  while copies.size < wanted and copies.extras() < @allowance().left() {
+  while copies.size < wanted {
     decreases wanted - copies.size
 
     copies.add(@take_place(copies, is_anchor) else break)
   }
 
-  @spend(copies.extras())
   copies
 }
 

@@ -30,9 +30,9 @@ pub fn open_all(edit tree: Tree) fails Problem {
     own_bounds = bounds.swap_remove(id) else Bounds {}
     if id != anchor_node and not is_sound(tree, tree.nodes[id], own_bounds) { fail Problem.corrupt }
 
-    if tree.nodes[id].link.kind is :chunks {
-      for index in 0..tree.nodes[id].block.chunk_count() {
-        tree.store.occupy_chunk(tree.nodes[id].block.chunk(index))
+    if tree.nodes[id].link.kind.has_chunks {
+      for index in 0..tree.nodes[id].chunk_count() {
+        tree.store.occupy_chunk(tree.nodes[id].chunk(index))
       }
     } else {
       for at in tree.nodes[id].block.entries() {
@@ -99,7 +99,7 @@ fn is_sound(tree: Tree, node: Node, bounds: Bounds) -> Bool {
   block = node.block
   if amount > tree.store.geometry().sectors() * sector_size { return false }
   if node.is_lost { return true }
-  if kind is :chunks { return block.chunk_count() == amount.ceil_div(sector_size) }
+  if kind.has_chunks { return node.chunk_count() == amount.ceil_div(sector_size) }
   if not block.has_whole_entries() or (block.is_empty() and kind is not :names) { return false }
 
   var total = 0, previous: [u8]? = none
@@ -113,7 +113,8 @@ fn is_sound(tree: Tree, node: Node, bounds: Bounds) -> Bool {
       :names => key.utf8() is some(name) and is_name(name) and bounds.has(key)
       :name_ranges =>
         link.kind.is_folder and (at == first_entry or (bounds.has(key) and key != bounds.low))
-      :chunks | :chunk_ranges => not link.kind.is_folder
+      :chunks | :chunk_ranges | :guarded_chunks | :guarded_ranges =>
+        not link.kind.is_folder and link.kind.is_guarded == kind.is_guarded
     }
 
     if not is_in_place { return false }

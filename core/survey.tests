@@ -16,7 +16,7 @@ fn Store.forge(edit self, kind: Kind, amount: Size, entries: [(Str, Link)]) -> L
 
 fn Store.forge_file(edit self, size: Size, place: Place) -> Link {
   var block = Block(shape)
-  block.push_chunk(Chunk { place, checksum: 0 })
+  block.push_chunk(:chunks, Chunk { place, checksum: 0 })
   @write_block(:chunks, size, block, @take_places(Copies(), 1))
 }
 
@@ -33,6 +33,7 @@ type Forgery =
   | name_out_of_range
   | no_ranges
   | file_as_range
+  | half_guarded
 
 test "blocks that have good checksums but make no sense are refused" {
   forgery = each(Forgery.all)
@@ -60,6 +61,7 @@ test "blocks that have good checksums but make no sense are refused" {
       store.forge(:names, 0, [("a", Link { kind: :chunks, amount: 1 << 40 })])
     :no_ranges => store.forge(:name_ranges, 0, [])
     :file_as_range => store.forge(:name_ranges, 1, [("", file)])
+    :half_guarded => store.forge(:names, 1, [("a", store.forge(:guarded_ranges, 10, [("", file)]))])
     else => {
       low = store.forge(:names, 1, [(if forgery is :name_out_of_range { "z" } else { "a" }, file)])
       store.forge(:name_ranges, 1, [("", low), ("m", store.forge(:names, 0, []))])

@@ -1,6 +1,6 @@
 // The part of the tree that one call has opened. The call edits blocks in memory, and they're then
 // written from the bottom up, each once, and committed together.
-import ./block { Block, Link, first_entry }
+import ./block { Block, Chunk, Link, first_entry }
 import ./copies { Copies, CopyCount }
 import ./problem { Problem }
 import ./replicas { is_good }
@@ -36,6 +36,13 @@ pub spec fn Node.copies_due(self) -> Int { (@planned else @link.copies).size }
 pub fn Node.extras_paid(self) -> Size {
   if @planned is some(planned) { planned.extras() } else { @link.copies.extras() }
 }
+
+// How many sectors of data the block itself lists.
+pub fn Node.chunk_count(self) -> Size {
+  if @link.kind.has_chunks { @block.chunk_count(@link.kind) } else { 0 }
+}
+
+pub fn Node.chunk(self, index: Int) -> Chunk { @block.chunk(@link.kind, index) }
 
 spec fn Node.is_as_planned(self, copies: Copies) -> Bool {
   @planned is none or copies.size == @copies_due()
@@ -205,6 +212,14 @@ pub fn Tree.cut_down(edit self, id: Int, copies: Copies) {
   if node.planned is some(planned) { @store.release_unkept(planned, copies) }
   @store.refund(node.extras_paid() - copies.extras())
   node.planned = copies
+}
+
+// Takes new places for a block that's sure to be written, before something less important takes
+// the room. It gets as many as it has, if there's room.
+pub fn Tree.hold_places(edit self, id: Int) fails Problem {
+  claim if (old self).is_paid_up() { @is_paid_up() }
+
+  @cut_down(id, @store.find_places(Copies(), @nodes[id].link.copies.size))
 }
 
 pub fn Tree.is_folder_top(self, node: Node) -> Bool { @nodes[node.parent].link.kind is :names }
