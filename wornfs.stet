@@ -132,13 +132,15 @@ pub fn Volume.read_part(edit self, path: Str, offset: Size, size: Size) -> List<
   @tree.run((edit tree) => folders.read_file(edit tree, names, offset, size))
 }
 
-// Marks a file as one whose contents should be kept twice.
+// Marks a file as one whose contents should be kept twice. It gets that second copy at once if
+// there's room and what's left of the allowance can pay, and otherwise the call succeeds without
+// it.
 pub fn Volume.guard(edit self, path: Str) fails Problem {
   names = names_of(path)
   @tree.run((edit tree) => folders.set_guarded(edit tree, names, true))
 }
 
-// Takes a file's mark off.
+// Takes a file's mark off, and gives its data's second copies back to the allowance.
 pub fn Volume.unguard(edit self, path: Str) fails Problem {
   names = names_of(path)
   @tree.run((edit tree) => folders.set_guarded(edit tree, names, false))
@@ -193,7 +195,7 @@ pub fn Volume.allowance(self) -> Size { @tree.store.allowance().limit }
 
 // How much of the allowance is in use.
 pub fn Volume.extra_copies(self) -> Size {
-  claim result == @tree.store.extras() and result <= @allowance()
+  claim result == @tree.store.extras() + @tree.store.twins() and result <= @allowance()
 
   @tree.store.allowance().spent
 }

@@ -61,8 +61,8 @@ pub fn Link.files(self) -> Size {
   if @copies.is_empty() { 0 } else if @kind.is_folder { @amount } else { 1 }
 }
 
-// One sector of a file's data.
-pub data Chunk { place: Place, checksum: u32 }
+// One sector of a file's data. In a guarded file it may have a second copy, which is its twin.
+pub data Chunk { copies: Copies, checksum: u32 } where 1 <= copies.size <= 2
 
 pub fn checksum_of(sector: [u8]) -> u32 { crc.crc32c(0, sector) }
 
@@ -189,15 +189,34 @@ pub fn Block.count_files(self) -> Size { @entries().sum(at => @link(at).files())
 
 pub fn Block.chunk_count(self, kind: Kind) -> Size { (@end() - first_entry) / kind.chunk_size() }
 
-pub fn Block.chunk(self, kind: Kind, index: Int) -> Chunk {
+// Returns none if a twin shares a surface or a track, which only happens on a forged disk.
+pub fn Block.checked_chunk(self, kind: Kind, index: Int) -> Chunk? {
   at = first_entry + index * kind.chunk_size()
-  Chunk { place: Place.from_bits(@bytes.load_le32(at)), checksum: @bytes.load_le32(at + 4) }
+  place = Place.from_bits(@bytes.load_le32(at))
+  twin = if kind.is_guarded { Place.from_bits(@bytes.load_le32(at + 8)) } else { place }
+  var copies = Copies.of(place)
+  if twin != place and not copies.try_add(twin) { return none }
+  Chunk { copies, checksum: @bytes.load_le32(at + 4) }
+}
+
+pub fn Block.set_chunk(edit self, kind: Kind, index: Int, chunk: Chunk) {
+  require kind.is_guarded or chunk.copies.size == 1
+
+  // A chunk reads back with each of its copies.
+  claim @checked_chunk(kind, index) is some(stored)
+    and stored.checksum == chunk.checksum
+    and stored.copies.all() == chunk.copies.all()
+
+  at = first_entry + index * kind.chunk_size()
+  places = chunk.copies.all()
+  @bytes.store_le32(at, places[0].bits())
+  @bytes.store_le32(at + 4, chunk.checksum)
+  if kind.is_guarded { @bytes.store_le32(at + 8, places[places.size - 1].bits()) }
 }
 
 pub fn Block.push_chunk(edit self, kind: Kind, chunk: Chunk) {
-  @bytes.put_le32(chunk.place.bits())
-  @bytes.put_le32(chunk.checksum)
-  if kind.is_guarded { @bytes.put_le32(chunk.place.bits()) }
+  @bytes.grow_by(kind.chunk_size(), 0)
+  @set_chunk(kind, @chunk_count(kind) - 1, chunk)
 }
 
 // How many links fit in a block of chunk ranges, whose keys are one byte each.

@@ -49,3 +49,10 @@ test "a link whose copies share a track isn't read" {
   bytes.store_le32(link_header_size + 4, Place(1, 15, 0).bits())
   expect decode_link(bytes) is none
 }
+
+test "a chunk whose twin shares its surface or its track isn't read" {
+  var block = Block(widest)
+  block.push_chunk(:guarded_chunks, Chunk { copies: Copies.of(Place(1, 2, 3)), checksum: 7 })
+  block.bytes.store_le32(first_entry + 8, each(Place(1, 9, 3), Place(0, 2, 3)).bits())
+  expect block.checked_chunk(:guarded_chunks, 0) is none
+}

@@ -1,5 +1,5 @@
-// Where the copies of one block are. Every list of copies in the package has this type, so its
-// claim covers those that are planned, written or read back.
+// Where the copies of one block, or of one sector of data, are. Every list of copies in the package
+// has this type, so its claim covers those that are planned, written or read back.
 import ./geometry { Place, max_surfaces }
 
 const nowhere = Place { surface: 0, track: 0, slot: 0 }
@@ -10,7 +10,7 @@ pub type Copies {
   pub readonly size: CopyCount = 0,
   places: [Place; max_surfaces] = [nowhere; max_surfaces],
 }
-  // Two copies of a block never share a surface or a track.
+  // Two copies never share a surface or a track.
   claim every i in 0..@size {
     every j in 0..i {
       @places[i].surface != @places[j].surface and @places[i].track != @places[j].track
@@ -18,6 +18,12 @@ pub type Copies {
   }
 
 pub fn Copies.new() -> Copies { Copies {} }
+
+pub fn Copies.of(place: Place) -> Copies {
+  var copies = Copies()
+  copies.add(place)
+  copies
+}
 
 pub fn Copies.all(self) -> [Place] { @places[..@size] }
 

@@ -1,7 +1,7 @@
 // Guarding a file, unguarding it and replacing a guarded one, each of which writes a new index.
 //
 // Unlike in files.stet, the whole index is laid out, and its places are taken, before any of it is
-// written.
+// written. That's how a second copy is given whole or not at all.
 import ./block { Block, Chunk, Kind, Link, ranges_per_block }
 import ./copies { Copies, CopyCount }
 import ./files { block_of_ranges }
@@ -39,7 +39,8 @@ pub fn write(edit tree: Tree, contents: [u8], top_copies: CopyCount) -> Link fai
 pub fn reindex(edit tree: Tree, parent: Int, at: Int, is_guarded: Bool) -> Link fails Problem {
   claim if (old tree).is_paid_up() { tree.is_paid_up() }
 
-  index = release_index(edit tree, parent, at)
+  var index = release_index(edit tree, parent, at)
+  for edit chunk in index.chunks { chunk = tree.store.drop_twin(chunk) }
   write_index(edit tree, index, is_guarded)
 }
 
@@ -80,7 +81,7 @@ fn Index.add(edit self, next: Stretch) {
   }
 }
 
-fn write_index(edit tree: Tree, index: Index, is_guarded: Bool) -> Link fails Problem {
+fn write_index(edit tree: Tree, take index: Index, is_guarded: Bool) -> Link fails Problem {
   claim if (old tree).is_paid_up() { tree.is_paid_up() }
 
   leaves = cut_to_blocks(index.stretches, Kind.of_chunks(is_guarded))
@@ -95,7 +96,31 @@ fn write_index(edit tree: Tree, index: Index, is_guarded: Bool) -> Link fails Pr
     places.push(tree.store.find_places(Copies(), index.copy_counts.get(n) else 1))
   }
 
+  if is_guarded { give_second_copy(edit tree.store, edit index, edit places) }
   write_blocks(edit tree.store, leaves, index.chunks, places, is_guarded)
+}
+
+// Gives each sector of data a twin, and each block that has one place a second, or else does
+// nothing. The allowance hasn't been charged for any of the blocks' places yet.
+fn give_second_copy(edit store: Store, edit index: Index, edit places: [Copies]) fails Problem {
+  claim store.credit() == (old store).credit()
+
+  blocks_cost = places.sum(copies => max(copies.extras(), 1))
+  if blocks_cost + index.chunks.size > store.allowance().left() { return }
+  if index.stretches.any(stretch => stretch.is_lost) { return }
+  if index.chunks.any(chunk => store.read_chunk(chunk) is none) { return }
+
+  singles = index.chunks.map(chunk => chunk.copies.all()[0])
+    + places.filter(copies => copies.size == 1).map(copies => copies.all()[0])
+  seconds = store.take_seconds(singles) else return
+  for n, edit chunk in index.chunks { chunk = store.add_twin(chunk, seconds[n]) }
+
+  var next = index.chunks.size
+  for edit copies in places {
+    if copies.size > 1 { continue }
+    copies.add(seconds[next])
+    next += 1
+  }
 }
 
 // Returns a stretch for each link at the bottom of an index.

@@ -88,8 +88,10 @@ fn plan(edit tree: Tree, files: [Size]) fails Problem {
     }
   }
 
-  // The whole allowance is on offer.
-  claim before share_out(_, offered, _) { offered == (old tree).store.allowance().limit }
+  // The whole allowance is on offer, but for what data has.
+  claim before share_out(_, offered, _) {
+    offered == (old tree).store.allowance().limit - (old tree).store.twins()
+  }
 
   firsts = first_places(edit tree, files)
   var shares = List<Share>()
@@ -102,8 +104,8 @@ fn plan(edit tree: Tree, files: [Size]) fails Problem {
     shares.push(Share { block: id, files: files[id], copies })
   }
 
-  tree.store.refund(tree.store.allowance().spent)
-  limit = tree.store.allowance().limit
+  tree.store.refund(tree.store.allowance().spent - tree.store.twins())
+  limit = tree.store.allowance().left()
   spec unsorted = shares
   spent = share_out(edit shares, limit, share => next_place(edit tree, share.block, share.copies))
   proof sorting_keeps_shares(unsorted, shares, tree.nodes, files)

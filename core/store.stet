@@ -26,8 +26,9 @@ type Accounts {
   allowance: Allowance,
   // File data and first copies.
   sectors: Size = 0,
-  // The other copies that have been written, and not released.
+  // The other copies that have been written, and not released, of blocks and of data.
   extras: Size = 0,
+  twins: Size = 0,
   // Blocks that may have to be written again when something under them changes. That's all but the
   // blocks of chunks of files that aren't guarded.
   parents: Size = 0,
@@ -49,15 +50,20 @@ pub type Store {
 }
   // What's committed has paid for exactly the extra copies that it has, from the volume's
   // allowance.
-  claim @committed.allowance.spent == @committed.extras
+  claim @committed.allowance.spent == @committed.extras + @committed.twins
   claim @committed.allowance.limit == @anchor.allowance
     and @accounts.allowance.limit == @anchor.allowance
 
-// The extra copies that have been written or found, and not released.
+// The blocks' extra copies that have been written or found, and not released.
 pub spec fn Store.extras(self) -> Int { @accounts.extras }
 
+// The same for data.
+pub fn Store.twins(self) -> Size { @accounts.twins }
+
 // The extra copies that have been paid for, but not yet written.
-pub spec fn Store.credit(self) -> Int { @accounts.allowance.spent - @accounts.extras }
+pub spec fn Store.credit(self) -> Int {
+  @accounts.allowance.spent - @accounts.extras - @accounts.twins
+}
 
 // Starts with every sector free. On a volume that isn't new, a survey has to occupy those in use.
 pub fn Store.new(take disk: Disk, anchor: Anchor) -> Store {
@@ -196,6 +202,20 @@ pub fn Store.find_places(
   copies
 }
 
+// Takes a place for a second copy of each of `singles`, without charging the allowance. If there's
+// no room for one of them, it takes none.
+pub fn Store.take_seconds(edit self, singles: [Place]) -> List<Place>? {
+  start = @taken.size
+  for place in singles {
+    if @take_place(Copies.of(place), is_anchor: @space.zone_of(place) is :anchor) is none {
+      for unused in @taken.split_off(start) { @space.release(@disk, unused) }
+      return none
+    }
+  }
+
+  copy @taken[start..]
+}
+
 pub fn Store.spend(edit self, copies: Size) { @accounts.allowance.spend(copies) }
 
 pub fn Store.refund(edit self, copies: Size) { @accounts.allowance.refund(copies) }
@@ -254,17 +274,51 @@ pub fn Store.write_chunk(edit self, contents: [u8]) -> Chunk fails Problem {
   sector[..contents.size].copy_from(contents)
   @write(place, sector)
   @accounts.sectors += 1
-  Chunk { place, checksum: checksum_of(sector) }
+  Chunk { copies: Copies.of(place), checksum: checksum_of(sector) }
 }
 
-// Returns a sector of file data, or none if it's damaged.
+// Returns a sector of file data, or none if it has no good copy.
 pub fn Store.read_chunk(self, chunk: Chunk) -> [u8]? {
-  replicas.read_any(@disk, [chunk.place], chunk.checksum)
+  replicas.read_any(@disk, chunk.copies.all(), chunk.checksum)
 }
 
+// Gives a sector of data a twin, at a place that was taken for it, and charges the allowance.
+pub fn Store.add_twin(edit self, chunk: Chunk, place: Place) -> Chunk fails Problem {
+  require chunk.copies.size == 1
+  claim @credit() == (old self).credit()
+
+  var sector = [u8(0); sector_size], copies = chunk.copies
+  sector.copy_from(@read_chunk(chunk) else panic("only a good copy is given a twin"))
+  copies.add(place)
+  @write(place, sector)
+  @spend(1)
+  @accounts.twins += 1
+  Chunk { ..chunk, copies }
+}
+
+// Releases and refunds one of a sector's copies, if it has two.
+pub fn Store.drop_twin(edit self, chunk: Chunk) -> Chunk {
+  claim @credit() == (old self).credit()
+  claim result.copies.size == 1 and @twins() == (old self).twins() - chunk.copies.extras()
+
+  // Whatever could be read before still can.
+  claim @read_chunk(result) == (old self).read_chunk(chunk)
+
+  [first, twin] = chunk.copies.all() else return chunk
+  is_first_good = replicas.read_any(@disk, [first], chunk.checksum) is not none
+  (kept, dropped) = if is_first_good { (first, twin) } else { (twin, first) }
+  @released.push(dropped)
+  @refund(1)
+  @accounts.twins -= 1
+  Chunk { ..chunk, copies: Copies.of(kept) }
+}
+
+// Releases a sector of data, and refunds its twin.
 pub fn Store.release_chunk(edit self, chunk: Chunk) {
-  @released.push(chunk.place)
+  @released.extend(chunk.copies.all())
+  @refund(chunk.copies.extras())
   @accounts.sectors -= 1
+  @accounts.twins -= chunk.copies.extras()
 }
 
 pub fn Store.has_pending_change(self) -> Bool { @taken.size > 0 or @released.size > 0 }
@@ -364,8 +418,9 @@ pub fn Store.occupy_block(edit self, link: Link) fails Problem {
 pub fn Store.occupy_chunk(edit self, chunk: Chunk) fails Problem {
   proved require @credit() == 0
 
-  @occupy(chunk.place, is_anchor: false)
+  @occupy_copies(chunk.copies, is_anchor: false)
   @accounts.sectors += 1
+  @accounts.twins += chunk.copies.extras()
   @committed = @accounts
 }
 
@@ -394,7 +449,7 @@ fn Store.occupy(edit self, place: Place, is_anchor: Bool) fails Problem {
 // Every sector that stays in use is file data, a block's first copy, the anchor's first copy or one
 // of the extra copies that are counted. A volume has no anchor until its first commit.
 fn Store.check_accounts(self, anchor: Copies) {
-  counted = @accounts.sectors + min(anchor.size, 1) + @accounts.extras
+  counted = @accounts.sectors + min(anchor.size, 1) + @accounts.extras + @accounts.twins
   if @space.in_use() - @released.size != counted {
     panic("the accounts don't match the sectors in use")
   }

@@ -32,7 +32,8 @@ pub fn open_all(edit tree: Tree) fails Problem {
 
     if tree.nodes[id].link.kind.has_chunks {
       for index in 0..tree.nodes[id].chunk_count() {
-        tree.store.occupy_chunk(tree.nodes[id].chunk(index))
+        chunk = tree.nodes[id].block.checked_chunk(tree.nodes[id].link.kind, index)
+        tree.store.occupy_chunk(chunk else fail Problem.corrupt)
       }
     } else {
       for at in tree.nodes[id].block.entries() {

@@ -16,7 +16,7 @@ fn Store.forge(edit self, kind: Kind, amount: Size, entries: [(Str, Link)]) -> L
 
 fn Store.forge_file(edit self, size: Size, place: Place) -> Link {
   var block = Block(shape)
-  block.push_chunk(:chunks, Chunk { place, checksum: 0 })
+  block.push_chunk(:chunks, Chunk { copies: Copies.of(place), checksum: 0 })
   @write_block(:chunks, size, block, @take_places(Copies(), 1))
 }
 

@@ -42,7 +42,9 @@ pub fn Node.chunk_count(self) -> Size {
   if @link.kind.has_chunks { @block.chunk_count(@link.kind) } else { 0 }
 }
 
-pub fn Node.chunk(self, index: Int) -> Chunk { @block.chunk(@link.kind, index) }
+pub fn Node.chunk(self, index: Int) -> Chunk {
+  @block.checked_chunk(@link.kind, index) else panic("mounting checks every chunk")
+}
 
 spec fn Node.is_as_planned(self, copies: Copies) -> Bool {
   @planned is none or copies.size == @copies_due()

@@ -1,4 +1,8 @@
 import wornfs { BlockInfo, Disk, Geometry, Place, Volume }
+import /core/anchor { find_newest }
+import /core/block { Block, Link }
+import /core/replicas { read_any }
+import /core/space { anchor_places }
 
 pub const shape = Geometry { surfaces: 4, tracks: 32, slots: 16 }
 
@@ -31,6 +35,66 @@ pub fn block_at(edit volume: Volume, path: Str) -> BlockInfo {
   blocks = volume.blocks()
   copy blocks.first_where(block => block.path == path and block.role != :anchor)
     else panic("no {path}")
+}
+
+// A block or a sector of data, as the disk lists it, and those of its copies that are good.
+pub data Stored { path: Text, is_data: Bool = false, places: List<Place>, good: List<Place> }
+
+// Reads all that can be reached from the anchor, which comes first and has an empty path, as the
+// top folder does. Unlike a volume's own calls, this repairs nothing.
+pub fn stored_on(disk: Disk) -> List<Stored> {
+  anchor = find_newest(disk) else panic("it has a volume")
+  places = copy anchor.copies.all()
+  good = places.filter(place => disk.read(place) == anchor.to_sector(disk.geometry)[..])
+  var found: List<Stored> = [Stored { path: "", places, good }]
+  add_stored(disk, anchor.root, "", edit found)
+  found
+}
+
+fn add_stored(disk: Disk, link: Link, path: Str, edit found: List<Stored>) {
+  found.push(stored_at(disk, path, link.copies.all(), link.checksum))
+  sector = read_any(disk, link.copies.all(), link.checksum) else return
+  block = Block.from_sector(disk.geometry, sector) else panic("it's a good copy")
+  if link.kind.has_chunks {
+    for index in 0..block.chunk_count(link.kind) {
+      chunk = block.checked_chunk(link.kind, index) else panic("its copies are apart")
+      found.push(Stored {
+        ..stored_at(disk, path, chunk.copies.all(), chunk.checksum),
+        is_data: true,
+      })
+    }
+  } else {
+    for at in block.entries() {
+      name = if link.kind is :names { "/{block.key(at).utf8_lossy()}" } else { "" }
+      add_stored(disk, block.link(at), "{path}{name}", edit found)
+    }
+  }
+}
+
+fn stored_at(disk: Disk, path: Str, places: [Place], checksum: u32) -> Stored {
+  good = places.filter(place => read_any(disk, [place], checksum) is not none)
+  Stored { path, places, good }
+}
+
+// The places of each sector of a file's data.
+pub fn data_places(volume: Volume, path: Str) -> List<List<Place>> {
+  stored_on(volume.disk())
+    .filter(item => item.is_data and item.path == path)
+    .map(item => item.places)
+}
+
+// How many sectors of a file's data have a second copy.
+pub fn twins_of(volume: Volume, path: Str) -> Size {
+  data_places(volume, path).count(places => places.size == 2)
+}
+
+// Destroys the free sectors of a surface but for the last few, and those that are kept for anchors.
+pub fn leave_free(edit volume: Volume, surface: Int, sectors: Size) {
+  geometry = volume.disk().geometry
+  used = stored_on(volume.disk()).flat_map(item => copy item.places)
+  spared = Set.of(used + anchor_places(geometry))
+  free = places_of(geometry).filter(place => place.surface == surface and not spared.has(place))
+  for place in free[..free.size - sectors] { volume.damage(:dead_sector(place)) }
 }
 
 pub fn names_in(edit volume: Volume, path: Str) -> List<Text> {

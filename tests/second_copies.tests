@@ -1,0 +1,113 @@
+// The second copy that a file gets when it's guarded or replaced, and gives back when it's
+// unguarded.
+import wornfs { Damage, Disk, Geometry, Volume }
+import ./helpers {
+  block_at, contents_of, data_places, leave_free, long_name, new_volume, remount, stored_on,
+  twins_of,
+}
+
+// The anchor and the top folder take six sectors of the allowance, and `left` are left.
+fn with_file(left: Size, bytes: Size) -> Volume {
+  var volume = new_volume(6 + left)
+  volume.write("/f", contents_of(bytes))
+  volume
+}
+
+test "a file gets its whole second copy if the allowance can pay, and otherwise none of it" {
+  (bytes, sectors, blocks) = each((0, 0, 1), (1, 1, 1), (10_000, 10, 1), (200_000, 196, 4))
+  cost = sectors + blocks
+  left = cost + each(-1, 0, 5)
+  var volume = with_file(left, bytes)
+  volume.guard("/f")
+  for _ in 0..2 {
+    expect volume.extra_copies() == 6 + if left >= cost { cost } else { 0 }
+    expect stored_on(volume.disk())[2..].all(item => {
+      item.good.size == if left >= cost { 2 } else { 1 }
+    })
+
+    remount(edit volume)
+  }
+
+  expect volume.blocks().size == 2 + blocks
+}
+
+test "a file with a second copy reads back after any one surface or track dies" {
+  var volume = with_file(200, 200_000)
+  volume.guard("/f")
+  volume.damage(each(Damage.dead_surface(each(0..4)), :dead_track(each(0..32))))
+  remount(edit volume)
+  expect volume.read("/f") == contents_of(200_000)
+}
+
+test "a replacement counts what the old contents give back" {
+  var volume = with_file(11, 10_000)
+  volume.guard("/f")
+  for (bytes, twins) in [(10_240, 10), (10_241, 0), (1, 1), (10_000, 10)] {
+    volume.write("/f", contents_of(bytes, seed: bytes))
+    expect twins_of(volume, "/f") == twins and volume.extra_copies() == 7 + twins
+    expect volume.read("/f") == contents_of(bytes, seed: bytes)
+  }
+}
+
+test "a move keeps the second copy, and removal gives it all back" {
+  var volume = new_volume(17)
+  free = volume.free_sectors()
+  volume.write("/f", contents_of(10_000))
+  volume.guard("/f")
+  places = data_places(volume, "/f")
+  volume.move("/f", "/g")
+  expect data_places(volume, "/g") == places and volume.extra_copies() == 17
+
+  volume.remove("/g")
+  expect volume.extra_copies() == 6 and volume.free_sectors() == free
+}
+
+test "repeating a guard gives no second copy, even if it could now be paid for" {
+  var volume = with_file(11, 10_000)
+  volume.write("/g", "g")
+  for path in ["/g", "/f"] { volume.guard(path) }
+  volume.remove("/g")
+  volume.guard("/f")
+  expect volume.extra_copies() == 6
+}
+
+test "a file with a damaged sector is marked, but gets no second copy" {
+  var volume = with_file(20, 10_000)
+  place = data_places(volume, "/f")[each(0, 9)][0]
+  volume.damage(each(Damage.dead_sector(place), :garbled_sector(place)))
+  volume.guard("/f")
+  expect volume.describe("/f").is_guarded and volume.extra_copies() == 6
+}
+
+test "unguarding keeps a good copy of each sector, and the index keeps its copies" {
+  var volume = with_file(11, 10_000)
+  volume.guard("/f")
+  for places in data_places(volume, "/f")[..2] {
+    place = places[each(0, 1)]
+    volume.damage(each(Damage.dead_sector(place), :garbled_sector(place)))
+  }
+
+  volume.unguard("/f")
+  expect volume.extra_copies() == 7 and block_at(edit volume, "/f").places.size == 2
+  expect volume.read("/f") == contents_of(10_000)
+}
+
+test "a split takes no copies from data" {
+  var volume = with_file(11, 10_000)
+  volume.guard("/f")
+  for n in 0..30 { volume.write(long_name(n), "") }
+  expect twins_of(volume, "/f") == 10 and volume.extra_copies() == 17
+}
+
+test "a second copy is given whole or not at all, and leaves the top folder room for its own" {
+  var volume = Volume.format(Disk(Geometry { surfaces: 2, tracks: 40, slots: 16 }), 20)
+  volume.write("/f", contents_of(10_000))
+  expect data_places(volume, "/f").all(places => places[0].surface == 0)
+
+  // The file needs 11 sectors on the other surface, and the top folder needs one.
+  room = each(1, 10, 11, 12)
+  leave_free(edit volume, 1, room)
+  volume.guard("/f")
+  expect block_at(edit volume, "/").places.size == 2
+  expect volume.extra_copies() == if room == 12 { 13 } else { 2 }
+}
