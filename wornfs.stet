@@ -165,8 +165,8 @@ pub fn Volume.remove(edit self, path: Str) fails Problem {
 // all the bookkeeping.
 pub fn Volume.rebalance(edit self) fails Problem { @tree.run((edit tree) => rebalance(edit tree)) }
 
-// Reads the whole volume, repairs every block that has a good copy, and returns what can't be read,
-// in order of its path.
+// Reads the whole volume, repairs every block and every sector of data that has a good copy, and
+// returns what can't be read, in order of its path.
 pub fn Volume.scrub(edit self) -> List<Loss> fails Problem {
   @tree.run((edit tree) => scrub.find_losses(edit tree))
 }

@@ -4,7 +4,8 @@ import ./copies { Copies, CopyCount }
 import ./geometry { Geometry, sector_size }
 import ./problem { Problem }
 import ./store { Store }
-import ./tree { Node, Tree }
+import ./tree { Tree }
+import ./twins { Sector }
 
 const bytes_per_block = Kind.chunks.bytes_per_block()
 
@@ -42,7 +43,7 @@ pub fn read(edit tree: Tree, top: Int, from: Size, to: Size) -> List<u8> fails P
     end = start + tree.nodes[id].link.amount
     if tree.nodes[id].link.kind.has_chunks {
       wanted = (max(from, start) - start, min(to, end) - start)
-      read_chunks(tree.store, tree.nodes[id], wanted.0, wanted.1, edit contents)
+      read_chunks(edit tree, id, wanted.0, wanted.1, edit contents)
       continue
     }
 
@@ -104,10 +105,14 @@ fn write_ranges(edit store: Store, links: [Link], copies: CopyCount) -> Link fai
   store.write_block(:chunk_ranges, size, block, store.take_places(Copies(), copies))
 }
 
-fn read_chunks(store: Store, node: Node, from: Int, to: Int, edit out: List<u8>) fails Problem {
+fn read_chunks(edit tree: Tree, node: Int, from: Int, to: Int, edit out: List<u8>) fails Problem {
+  claim if (old tree).is_paid_up() { tree.is_paid_up() }
+
   if from == to { return }
   for index in from / sector_size..to.ceil_div(sector_size) {
-    sector = store.read_chunk(node.chunk(index)) else fail Problem.damaged_data
+    chunk = tree.nodes[node].chunk(index)
+    if chunk.copies.size > 1 { _ = twins.check(edit tree, Sector { node, index }) }
+    sector = tree.store.read_chunk(chunk) else fail Problem.damaged_data
     start = index * sector_size
     out.extend(sector[max(from - start, 0)..min(to - start, sector_size)])
   }

@@ -2,6 +2,7 @@
 import ./problem { Problem }
 import ./survey
 import ./tree { Node, Tree }
+import ./twins { Sector }
 
 pub type LossKind =
   // Nothing in the folder can be reached.
@@ -21,9 +22,9 @@ pub fn find_losses(edit tree: Tree) -> List<Loss> fails Problem {
   survey.open_all(edit tree)
 
   var losses = Set<Loss>()
-  for id, node in tree.nodes {
-    if node.is_lost or has_damaged_data(tree, node) {
-      losses.add(Loss { path: tree.path_of(id), kind: loss_kind(tree, node) })
+  for id in 0..tree.nodes.size {
+    if tree.nodes[id].is_lost or check_data(edit tree, id) == 0 {
+      losses.add(Loss { path: tree.path_of(id), kind: loss_kind(tree, tree.nodes[id]) })
     }
   }
 
@@ -44,12 +45,17 @@ pub fn forget_lost_names(edit tree: Tree) fails Problem {
   }
 }
 
-fn has_damaged_data(tree: Tree, node: Node) -> Bool {
-  for index in 0..node.chunk_count() {
-    if tree.store.read_chunk(node.chunk(index)) is none { return true }
+// Checks all the data that a block lists, and returns the fewest good copies that any sector has.
+// That's two if it lists none.
+fn check_data(edit tree: Tree, node: Int) -> Size fails Problem {
+  claim if (old tree).is_paid_up() { tree.is_paid_up() }
+
+  var fewest: Size = 2
+  for index in 0..tree.nodes[node].chunk_count() {
+    fewest = min(fewest, twins.check(edit tree, Sector { node, index }))
   }
 
-  false
+  fewest
 }
 
 fn loss_kind(tree: Tree, node: Node) -> LossKind {

@@ -47,6 +47,8 @@ pub type Store {
   committed: Accounts,
   taken: List<Place> = [],
   released: List<Place> = [],
+  // The dead copies that it has replaced, which only count as repaired once it's committed.
+  replaced: Size = 0,
 }
   // What's committed has paid for exactly the extra copies that it has, from the volume's
   // allowance.
@@ -282,6 +284,16 @@ pub fn Store.read_chunk(self, chunk: Chunk) -> [u8]? {
   replicas.read_any(@disk, chunk.copies.all(), chunk.checksum)
 }
 
+// Mends a sector of data's garbled copy from its good one, and returns how many are then good.
+pub fn Store.mend_chunk(edit self, chunk: Chunk) -> Size fails Problem {
+  good = @read_chunk(chunk) else return 0
+  if chunk.copies.size == 1 { return 1 }
+
+  var sector = [u8(0); sector_size]
+  sector.copy_from(good)
+  @mend(chunk.copies, sector).size
+}
+
 // Gives a sector of data a twin, at a place that was taken for it, and charges the allowance.
 pub fn Store.add_twin(edit self, chunk: Chunk, place: Place) -> Chunk fails Problem {
   require chunk.copies.size == 1
@@ -320,6 +332,8 @@ pub fn Store.release_chunk(edit self, chunk: Chunk) {
   @accounts.sectors -= 1
   @accounts.twins -= chunk.copies.extras()
 }
+
+pub fn Store.note_replaced(edit self, copies: Size) { @replaced += copies }
 
 pub fn Store.has_pending_change(self) -> Bool { @taken.size > 0 or @released.size > 0 }
 
@@ -369,8 +383,10 @@ pub fn Store.settle(edit self) {
   @check_accounts(anchor: @anchor.copies)
   for place in @released { @space.release(@disk, place) }
   @committed = @accounts
+  @activity.copies_repaired += @replaced
   @taken.clear()
   @released.clear()
+  @replaced = 0
 }
 
 // Abandons the change in progress.
@@ -379,6 +395,7 @@ pub fn Store.roll_back(edit self) {
   @accounts = @committed
   @taken.clear()
   @released.clear()
+  @replaced = 0
 }
 
 // Erases the anchors of an earlier volume, or of a commit that the power cut short.

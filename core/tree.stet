@@ -6,6 +6,7 @@ import ./problem { Problem }
 import ./replicas { is_good }
 import ./splits { Halves }
 import ./store { Store }
+import ./twins { Sector }
 
 // The anchor is opened as a block of names whose one entry, with an empty name, is the top folder.
 pub const anchor_node = 0
@@ -50,7 +51,7 @@ spec fn Node.is_as_planned(self, copies: Copies) -> Bool {
   @planned is none or copies.size == @copies_due()
 }
 
-fn Node.needs_writing(self) -> Bool {
+pub fn Node.needs_writing(self) -> Bool {
   had = @link.copies.size
   @is_edited or @working.size != had or (@planned is some(planned) and planned.size != had)
 }
@@ -58,6 +59,8 @@ fn Node.needs_writing(self) -> Bool {
 pub type Tree {
   pub store: Store,
   pub nodes: List<Node> = [],
+  // The data that the call found with one good copy and one dead one.
+  pub half_dead: List<Sector> = [],
   // The call has nothing to write but its repairs, and gives those up if they'd cost a working
   // copy.
   spares_copies: Bool = false,
@@ -94,6 +97,7 @@ pub fn Tree.run<R: Owned>(edit self, work: fn(edit Tree) -> R fails Problem) -> 
   claim @store.anchor.allowance == old @store.anchor.allowance
 
   @open_anchor()
+  @half_dead.clear()
   @spares_copies = false
   outcome = work(edit self) catch problem {
     @spare_copies()
@@ -205,6 +209,12 @@ pub fn Tree.relink(edit self, id: Int, at: Int, link: Link) {
   node.is_edited = true
 }
 
+pub fn Tree.set_chunk(edit self, id: Int, index: Int, chunk: Chunk) {
+  edit node = @nodes[id]
+  node.block.set_chunk(node.link.kind, index, chunk)
+  node.is_edited = true
+}
+
 // Plans no more copies for a node than have been paid for, and refunds the rest.
 pub fn Tree.cut_down(edit self, id: Int, copies: Copies) {
   require copies.extras() <= @nodes[id].extras_paid()
@@ -217,11 +227,13 @@ pub fn Tree.cut_down(edit self, id: Int, copies: Copies) {
 }
 
 // Takes new places for a block that's sure to be written, before something less important takes
-// the room. It gets as many as it has, if there's room.
-pub fn Tree.hold_places(edit self, id: Int) fails Problem {
+// the room. Beside those that it has `kept`, it gets as many as it had, if there's room.
+pub fn Tree.hold_places(edit self, id: Int, kept: Copies = Copies()) fails Problem {
   claim if (old self).is_paid_up() { @is_paid_up() }
 
-  @cut_down(id, @store.find_places(Copies(), @nodes[id].link.copies.size))
+  found = @store.find_places(kept, @nodes[id].link.copies.size)
+  @check_spared(@nodes[id], found)
+  @cut_down(id, found)
 }
 
 pub fn Tree.is_folder_top(self, node: Node) -> Bool { @nodes[node.parent].link.kind is :names }
@@ -270,10 +282,8 @@ fn Tree.commit(edit self) fails Problem {
   proved require @is_paid_up()
   claim @store.credit() == 0
 
-  repaired = @store.activity.copies_repaired
   @write_nodes() catch problem {
     @store.roll_back()
-    @store.activity.copies_repaired = repaired
     fail problem
   }
 }
@@ -282,6 +292,7 @@ fn Tree.write_nodes(edit self) fails Problem {
   proved require @is_paid_up()
   claim if succeeds { @store.credit() == 0 }
 
+  twins.replace_dead(edit self)
   while not @nodes.is_empty() {
     decreases @nodes.size
     invariant @is_paid_up()
@@ -348,13 +359,18 @@ fn Tree.choose_copies(edit self, node: Node, kept: Copies, is_anchor: Bool = fal
   } else {
     @store.refund(node.link.copies.extras())
     found = @store.take_places(kept, node.link.copies.size, is_anchor)
-    if @spares_copies and found.size < node.working.size { fail Problem.full }
+    @check_spared(node, found)
     found
   }
 
   replaced = min(copies.size, node.link.copies.size) - node.working.size
-  if not node.is_lost { @store.activity.copies_repaired += max(replaced, 0) }
+  if not node.is_lost { @store.note_replaced(max(replaced, 0)) }
   copies
+}
+
+// Gives up the call's repairs if they'd cost a block a working copy, and aren't worth one.
+fn Tree.check_spared(self, node: Node, found: Copies) fails Problem {
+  if @spares_copies and found.size < node.working.size { fail Problem.full }
 }
 
 // Takes a lost block's copies out of its link, so that its ancestors stop counting its files.

@@ -271,3 +271,9 @@ test "every walk counts as repaired just the damaged copies of the blocks it sav
 
   expect volume.activity().copies_repaired == damaged
 }
+
+test "a scrub reports no loss if the anchor's copies die while the volume is mounted" {
+  var volume = protected()
+  for place in volume.blocks()[0].places { harm(edit volume, :dead, place) }
+  expect volume.scrub().is_empty()
+}
