@@ -171,6 +171,15 @@ pub fn Volume.scrub(edit self) -> List<Loss> fails Problem {
   @tree.run((edit tree) => scrub.find_losses(edit tree))
 }
 
+// Repairs as a scrub does, and returns the paths of the guarded files that aren't safe yet, in
+// order. Any other guarded file that still has its name survives the death of any one surface or
+// track.
+pub fn Volume.exposed(edit self) -> List<Text> fails Problem {
+  // Repairs may gain or cost copies, so they're committed before the walk that counts those.
+  _ = @scrub()
+  @tree.run((edit tree) => scrub.find_exposed(edit tree))
+}
+
 // Gives up on the names in lost blocks, so that their folders can be listed and written again. A
 // folder that was lost altogether becomes empty. Damaged files stay until they're removed.
 pub fn Volume.forget_lost_names(edit self) fails Problem {

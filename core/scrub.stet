@@ -31,6 +31,28 @@ pub fn find_losses(edit tree: Tree) -> List<Loss> fails Problem {
   losses.keys().sorted_by(loss => loss.path[..])
 }
 
+// Returns the guarded files that depend on a block or a sector with fewer than two good copies, in
+// order of their paths.
+pub fn find_exposed(edit tree: Tree) -> List<Text> fails Problem {
+  proved require tree.is_just_opened()
+  claim tree.is_paid_up()
+
+  // A repair that cost a copy would make the answer wrong.
+  tree.spare_copies()
+  survey.open_all(edit tree)
+
+  // A block is weak if it, or one above it, has fewer than two good copies.
+  var is_weak = tree.nodes.map(node => node.working.size < 2), paths = Set<Text>()
+  for id in 1..tree.nodes.size {
+    if is_weak[tree.nodes[id].parent] { is_weak[id] = true }
+    if tree.nodes[id].link.kind.is_guarded and (is_weak[id] or check_data(edit tree, id) < 2) {
+      paths.add(tree.path_of(id))
+    }
+  }
+
+  paths.keys().sorted()
+}
+
 // Replaces each lost block of a folder with an empty one.
 pub fn forget_lost_names(edit tree: Tree) fails Problem {
   proved require tree.is_just_opened()
