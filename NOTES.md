@@ -51,5 +51,5 @@
 - A file with a sector that has no good copy, or with a lost index block, can be guarded and unguarded, but is given no second copy. It keeps one that it has until the next rebalancing.
 - Unguarding gives the data's second copies back at once, and the index keeps its own.
 - An index block lists 85 sectors of a guarded file, and 127 of any other. So guarding and unguarding write the index again, and guarding may fail with `:full`. The new blocks take over the old ones' numbers of copies, the top block first, and any further block starts with one.
-- A read checks both copies of the sectors that it reads, and a scrub or a rebalancing checks them all. They repair and count damaged copies as for blocks, so a dead copy that there's no room to replace goes back to the allowance. Blocks have the first call on that room. Mounting reads no data.
+- A read checks both copies of the sectors that it reads, a scrub checks them all, and a rebalancing those of each file that it can pay for. They repair and count damaged copies as for blocks, so a dead copy that there's no room to replace goes back to the allowance. Blocks have the first call on that room. Mounting reads no data.
 - A guarded file is *exposed* unless each sector of its data, each of its index blocks and each block above it, including the anchor, has two good copies. `exposed` repairs as a scrub does, and then lists those files in order of path, leaving out any whose names are lost.

@@ -3,12 +3,16 @@
 // Every copy's sector is taken before anything is written, in order of its worth. So what's planned
 // is exactly what's committed, and if the disk runs short, it's the least useful copies that go
 // without.
-import ./allowance { Share, ranking, share_out }
+import ./allowance {
+  Share, are_balanced, are_shared_blocks_copied, give_seconds, ranking, share_out,
+}
 import ./copies { Copies }
 import ./geometry { Place }
 import ./problem { Problem }
 import ./survey
 import ./tree { Node, Tree, anchor_node }
+import ./turn { Grants }
+import ./twins
 
 pub fn rebalance(edit tree: Tree) fails Problem {
   proved require tree.is_just_opened()
@@ -66,7 +70,7 @@ fn importance(nodes: [Node]) -> List<Size> {
   files
 }
 
-// Sets every open block's `planned`.
+// Sets every open block's `planned`, and gives or takes the twins of guarded files' data.
 fn plan(edit tree: Tree, files: [Size]) fails Problem {
   proved require counts_files(tree.nodes, files, from: 0)
   claim if (old tree).is_paid_up() and (old tree).is_surveyed() { tree.is_paid_up() }
@@ -88,9 +92,11 @@ fn plan(edit tree: Tree, files: [Size]) fails Problem {
     }
   }
 
-  // The whole allowance is on offer, but for what data has.
+  // The whole allowance is on offer, but for what the guarded files' data has been granted.
   claim before share_out(_, offered, _) {
-    offered == (old tree).store.allowance().limit - (old tree).store.twins()
+    offered == (old tree).store.allowance().limit or any share_up_to_guarded returned grants {
+      offered == (old tree).store.allowance().limit - grants.twins
+    }
   }
 
   firsts = first_places(edit tree, files)
@@ -104,13 +110,41 @@ fn plan(edit tree: Tree, files: [Size]) fails Problem {
     shares.push(Share { block: id, files: files[id], copies })
   }
 
+  grants = share_up_to_guarded(edit tree, edit shares, files, firsts)
   tree.store.refund(tree.store.allowance().spent - tree.store.twins())
-  limit = tree.store.allowance().left()
+  limit = tree.store.allowance().limit - grants.twins
   spec unsorted = shares
   spent = share_out(edit shares, limit, share => next_place(edit tree, share.block, share.copies))
   proof sorting_keeps_shares(unsorted, shares, tree.nodes, files)
   tree.store.spend(spent)
   assign(edit tree.nodes, shares)
+  for (sector, place) in grants.sectors { twins.add(edit tree, sector, place) }
+}
+
+// If there are guarded files, gives out the copies that come before them, and then their own.
+fn share_up_to_guarded(
+  edit tree: Tree,
+  edit shares: List<Share>,
+  files: [Size],
+  firsts: [Place?],
+) -> Grants fails Problem {
+  proved require are_balanced(shares) and are_shares_of(shares, tree.nodes, files, files.size)
+  claim are_balanced(shares) and are_shares_of(shares, tree.nodes, files, files.size)
+  claim if (old tree).is_paid_up() { tree.is_paid_up() }
+
+  queued = turn.queue(tree, files)
+  if queued.is_empty() { return Grants {} }
+
+  limit = tree.store.allowance().limit
+  spent = share_out(edit shares, limit, share => {
+    if share.outranks_one_file() { next_place(edit tree, share.block, share.copies) } else { none }
+  })
+
+  // A file's index can't have a second copy while a more important block goes without.
+  has_turn = are_shared_blocks_copied(shares)
+  grants = turn.take_turns(edit tree, queued, firsts, if has_turn { limit - spent } else { 0 })
+  if has_turn { give_seconds(edit shares, grants.blocks) }
+  grants
 }
 
 // Each block before `end` that isn't lost has one share, with its count, and there are no others.

@@ -1,0 +1,111 @@
+// The guarded files' turn in a rebalancing, which decides afresh which of them have a second copy.
+import ./geometry { Place }
+import ./problem { Problem }
+import ./tree { Tree, anchor_node }
+import ./twins { Sector }
+
+// A guarded file. `blocks` is its index, and the blocks above it that no other file depends on.
+pub data Guarded { path: Text, bytes: Size, blocks: List<Int> }
+
+// The places that were taken for the files that are to have a second copy. The allowance hasn't
+// been charged for them yet.
+pub data Grants {
+  blocks: Map<Int, Place> = Map(),
+  sectors: List<(Sector, Place)> = [],
+  // How many twins there will be, with those that are kept.
+  twins: Size = 0,
+}
+
+// Returns the guarded files in the order of their turns. `files` is each open block's importance.
+pub fn queue(tree: Tree, files: [Size]) -> List<Guarded> {
+  var queued = List<Guarded>(), owners = Map<Int, Int>()
+  for id, node in tree.nodes {
+    if not node.link.kind.is_guarded { continue }
+    if tree.nodes[node.parent].link.kind.is_folder {
+      blocks = unshared_above(tree, files, id)
+      queued.push(Guarded { path: tree.path_of(id), bytes: node.link.amount, blocks })
+    }
+
+    owner = owners.get(node.parent) else (queued.size - 1)
+    owners[id] = owner
+    queued[owner].blocks.push(id)
+  }
+
+  queued.sort_by(file => (file.bytes, file.path[..]))
+  queued
+}
+
+// Finds places for each file's whole second copy, if it costs no more than is `left`, and otherwise
+// takes its twins away. `firsts` is where each block's first copy is to go, unless it's lost.
+pub fn take_turns(edit tree: Tree, queued: [Guarded], firsts: [Place?], left: Size) -> Grants
+    fails Problem {
+  claim if (old tree).is_paid_up() { tree.is_paid_up() }
+
+  // The files are given no more than was left.
+  claim if succeeds { result.blocks.size + result.twins <= left }
+
+  var grants = Grants {}
+  for file in queued {
+    sectors = sectors_of(tree, file)
+    cost = file.blocks.size + sectors.size
+    is_granted = grants.blocks.size + grants.twins + cost <= left
+      and grant(edit tree, edit grants, file, sectors, firsts)
+    if not is_granted {
+      for sector in sectors { twins.drop(edit tree, sector) }
+    }
+  }
+
+  grants
+}
+
+// Returns false, and adds nothing to `grants`, if some of the file is lost or there's no room.
+fn grant(
+  edit tree: Tree,
+  edit grants: Grants,
+  file: Guarded,
+  sectors: [Sector],
+  firsts: [Place?],
+) -> Bool fails Problem {
+  claim if (old tree).is_paid_up() { tree.is_paid_up() }
+
+  var singles = List<Place>()
+  for id in file.blocks { singles.push(firsts[id] else return false) }
+
+  // A twin that's good stays where it is.
+  var lacking = List<Sector>(), dead = 0
+  for sector in sectors {
+    chunk = tree.nodes[sector.node].chunk(sector.index)
+    good = tree.store.mend_chunk(chunk)
+    if good == 0 { return false }
+    if good == 2 { continue }
+
+    dead += chunk.copies.extras()
+    twins.drop(edit tree, sector)
+    lacking.push(sector)
+    singles.push(tree.nodes[sector.node].chunk(sector.index).copies.all()[0])
+  }
+
+  seconds = tree.store.take_seconds(singles) else return false
+  for n, id in file.blocks { grants.blocks[id] = seconds[n] }
+  for n, sector in lacking { grants.sectors.push((sector, seconds[file.blocks.size + n])) }
+  grants.twins += sectors.size
+  tree.store.note_replaced(dead)
+  true
+}
+
+fn unshared_above(tree: Tree, files: [Size], top: Int) -> List<Int> {
+  var blocks = List<Int>(), id = top
+  while id != anchor_node and files[tree.nodes[id].parent] == 1 {
+    id = tree.nodes[id].parent
+    blocks.push(id)
+  }
+
+  blocks
+}
+
+fn sectors_of(tree: Tree, file: Guarded) -> List<Sector> {
+  file.blocks.flat_map(node => List.filled_by(tree.nodes[node].chunk_count(), index => Sector {
+    node,
+    index,
+  }))
+}
