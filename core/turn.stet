@@ -1,7 +1,7 @@
 // The guarded files' turn in a rebalancing, which decides afresh which of them have a second copy.
 import ./geometry { Place }
 import ./problem { Problem }
-import ./tree { Tree, anchor_node }
+import ./tree { Node, Tree, anchor_node }
 import ./twins { Sector }
 
 // A guarded file. `blocks` is its index, and the blocks above it that no other file depends on.
@@ -68,8 +68,7 @@ fn grant(
 ) -> Bool fails Problem {
   claim if (old tree).is_paid_up() { tree.is_paid_up() }
 
-  var singles = List<Place>()
-  for id in file.blocks { singles.push(firsts[id] else return false) }
+  if file.blocks.any(id => firsts[id] is none) { return false }
 
   // A twin that's good stays where it is.
   var lacking = List<Sector>(), dead = 0
@@ -82,15 +81,38 @@ fn grant(
     dead += chunk.copies.extras()
     twins.drop(edit tree, sector)
     lacking.push(sector)
+  }
+
+  var kept = List<(Int, Place)>(), moved = List<Int>(), singles = List<Place>()
+  for id in file.blocks {
+    first = firsts[id] else panic("none of them is lost")
+    if lacking.is_empty() and own_second(tree.nodes[id], first) is some(place) {
+      kept.push((id, place))
+    } else {
+      moved.push(id)
+      singles.push(first)
+    }
+  }
+
+  for sector in lacking {
     singles.push(tree.nodes[sector.node].chunk(sector.index).copies.all()[0])
   }
 
   seconds = tree.store.take_seconds(singles) else return false
-  for n, id in file.blocks { grants.blocks[id] = seconds[n] }
-  for n, sector in lacking { grants.sectors.push((sector, seconds[file.blocks.size + n])) }
+  for (id, place) in kept { grants.blocks[id] = place }
+  for n, id in moved { grants.blocks[id] = seconds[n] }
+  for n, sector in lacking { grants.sectors.push((sector, seconds[moved.size + n])) }
   grants.twins += sectors.size
   tree.store.note_replaced(dead)
   true
+}
+
+// A block of chunks whose twins all stay doesn't change, so if it has two copies, it needs no new
+// room. This returns one of those to stand in its plan beside `first`.
+fn own_second(node: Node, first: Place) -> Place? {
+  if not node.link.kind.has_chunks or node.working.size < 2 { return none }
+  try node.working.all()[..2]
+    .first_where(own => own.surface != first.surface and own.track != first.track)
 }
 
 fn unshared_above(tree: Tree, files: [Size], top: Int) -> List<Int> {
