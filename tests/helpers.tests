@@ -38,7 +38,14 @@ pub fn block_at(edit volume: Volume, path: Str) -> BlockInfo {
 }
 
 // A block or a sector of data, as the disk lists it, and those of its copies that are good.
-pub data Stored { path: Text, is_data: Bool = false, places: List<Place>, good: List<Place> }
+pub data Stored {
+  path: Text,
+  is_data: Bool = false,
+  places: List<Place>,
+  good: List<Place>,
+  // The position of the block that lists it.
+  parent: Int = 0,
+}
 
 // Reads all that can be reached from the anchor, which comes first and has an empty path, as the
 // top folder does. Unlike a volume's own calls, this repairs nothing.
@@ -47,12 +54,13 @@ pub fn stored_on(disk: Disk) -> List<Stored> {
   places = copy anchor.copies.all()
   good = places.filter(place => disk.read(place) == anchor.to_sector(disk.geometry)[..])
   var found: List<Stored> = [Stored { path: "", places, good }]
-  add_stored(disk, anchor.root, "", edit found)
+  add_stored(disk, anchor.root, "", 0, edit found)
   found
 }
 
-fn add_stored(disk: Disk, link: Link, path: Str, edit found: List<Stored>) {
-  found.push(stored_at(disk, path, link.copies.all(), link.checksum))
+fn add_stored(disk: Disk, link: Link, path: Str, parent: Int, edit found: List<Stored>) {
+  id = found.size
+  found.push(Stored { ..stored_at(disk, path, link.copies.all(), link.checksum), parent })
   sector = read_any(disk, link.copies.all(), link.checksum) else return
   block = Block.from_sector(disk.geometry, sector) else panic("it's a good copy")
   if link.kind.has_chunks {
@@ -61,12 +69,13 @@ fn add_stored(disk: Disk, link: Link, path: Str, edit found: List<Stored>) {
       found.push(Stored {
         ..stored_at(disk, path, chunk.copies.all(), chunk.checksum),
         is_data: true,
+        parent: id,
       })
     }
   } else {
     for at in block.entries() {
       name = if link.kind is :names { "/{block.key(at).utf8_lossy()}" } else { "" }
-      add_stored(disk, block.link(at), "{path}{name}", edit found)
+      add_stored(disk, block.link(at), "{path}{name}", id, edit found)
     }
   }
 }
