@@ -137,6 +137,26 @@ pub fn Space.take_apart(edit self, disk: Disk, copies: Copies) -> Place? {
   @take_in(disk, :spare, copies) else @take_in(disk, :main, copies)
 }
 
+// The same for a guarded file's second copy, which may be large. The spare zone would scatter that
+// over a track for every few sectors, so the main zone comes first, if it has room far enough away.
+pub fn Space.take_twin(edit self, disk: Disk, copies: Copies) -> Place? {
+  var emptiest: Int? = none
+  for surface in 0..@geometry.surfaces {
+    if copies.has_surface(surface) { continue }
+    if emptiest is some(best) and @free_on(best) >= @free_on(surface) { continue }
+    emptiest = surface
+  }
+
+  surface = try emptiest
+  track = copies.farthest_track(@geometry.tracks)
+  if @has_main_room_near(surface, track)
+      and @take_on(disk, :main, surface, track, copies) is some(place) {
+    return place
+  }
+
+  @take_apart(disk, copies)
+}
+
 pub fn Space.take_anchor(edit self, disk: Disk, copies: Copies) -> Place? {
   @take_in(disk, :anchor, copies)
 }
@@ -274,6 +294,13 @@ fn Space.try_sector(edit self, disk: Disk, place: Place) -> Bool {
 
 fn Space.free_on(self, surface: Int) -> Int {
   @pools[@pool_index(:main, surface)].size + @pools[@pool_index(:spare, surface)].size
+}
+
+// Whether the main zone has a free sector on a track, or within a quarter of the disk after it.
+fn Space.has_main_room_near(self, surface: Int, track: Int) -> Bool {
+  free = @pools[@pool_index(:main, surface)].sectors
+  sector = free.first_from(track * @geometry.slots) else free.first_from(0) else return false
+  (sector / @geometry.slots - track).floor_mod(@geometry.tracks) <= @geometry.tracks / 4
 }
 
 fn Space.has_free_on_track(self, zone: Zone, place: Place) -> Bool {

@@ -207,15 +207,22 @@ pub fn Store.find_places(
 // Takes a place for a second copy of each of `singles`, without charging the allowance. If there's
 // no room for one of them, it takes none.
 pub fn Store.take_seconds(edit self, singles: [Place]) -> List<Place>? {
-  start = @taken.size
-  for place in singles {
-    if @take_place(Copies.of(place), is_anchor: @space.zone_of(place) is :anchor) is none {
-      for unused in @taken.split_off(start) { @space.release(@disk, unused) }
-      return none
+  var seconds = List<Place>()
+  for first in singles {
+    found = if @space.zone_of(first) is :anchor {
+      @space.take_anchor(@disk, Copies.of(first))
+    } else {
+      @space.take_twin(@disk, Copies.of(first))
     }
+
+    seconds.push(found else {
+      for unused in seconds { @space.release(@disk, unused) }
+      return none
+    })
   }
 
-  copy @taken[start..]
+  @taken.extend(seconds)
+  seconds
 }
 
 pub fn Store.spend(edit self, copies: Size) { @accounts.allowance.spend(copies) }

@@ -28,7 +28,8 @@ pub fn replace_dead(edit tree: Tree) fails Problem {
   hold_blocks_places(edit tree)
   for sector in sectors {
     copies = tree.nodes[sector.node].chunk(sector.index).copies
-    add(edit tree, sector, tree.store.take_place(copies, is_anchor: false) else continue)
+    seconds = tree.store.take_seconds(copies.all()) else continue
+    add(edit tree, sector, seconds[0])
     tree.store.note_replaced(1)
   }
 }

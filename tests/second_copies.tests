@@ -111,3 +111,22 @@ test "a second copy is given whole or not at all, and leaves the top folder room
   expect block_at(edit volume, "/").places.size == 2
   expect volume.extra_copies() == if room == 12 { 13 } else { 2 }
 }
+
+test "a large file's twins fill tracks that are far from its data" {
+  var volume = Volume.format(Disk(Geometry { surfaces: 4, tracks: 2000, slots: 50 }), 500)
+  volume.write("/f", contents_of(400 * 1024))
+  volume.guard("/f")
+  sectors = data_places(volume, "/f")
+  expect sectors.all(places => (Int(places[1].track) - Int(places[0].track)).abs() >= 500)
+  expect Set.of(sectors.map(places => (places[1].surface, places[1].track))).size <= 16
+}
+
+test "twins are far from their data even when most of the disk is full" {
+  var volume = Volume.format(Disk(Geometry { surfaces: 2, tracks: 64, slots: 16 }), 100)
+  volume.write("/filler", contents_of(volume.free_sectors() * each(0, 5, 7, 9) / 10 * 1024))
+  volume.write("/f", contents_of(10_000))
+  volume.guard("/f")
+  for places in data_places(volume, "/f") {
+    expect (Int(places[1].track) - Int(places[0].track)).abs() >= 16
+  }
+}
