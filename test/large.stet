@@ -77,6 +77,41 @@ fn large_file(size: Size) {
   timed("rebalance", () => volume.rebalance())
 }
 
+fn large_guarded_file(size: Size) {
+  allowance = size / 1000
+  geometry = Geometry { surfaces: 16, tracks: 65_536, slots: 255 }
+  var volume = Volume.format(Disk(geometry), allowance)
+  contents = List.filled_by(size, n => u8.wrap(n % 251))
+  volume.write("/large", contents)
+  timed("guard {size} bytes, on the largest disk", () => volume.guard("/large"))
+  timed("replace them", () => volume.write("/large", contents))
+  timed("rebalance", () => volume.rebalance())
+  volume.damage(:dead_surface(3))
+  timed(
+    "read them, with a dead surface",
+    () => check(volume.read("/large") == contents, "contents"),
+  )
+  timed("list the exposed files", () => check(volume.exposed().is_empty(), "exposed"))
+  timed("unguard them", () => volume.unguard("/large"))
+  check(volume.read("/large") == contents, "contents")
+}
+
+fn many_guarded_files(files: Int) {
+  geometry = Geometry { surfaces: 8, tracks: 16 + files / 60, slots: 63 }
+  var volume = Volume.format(Disk(geometry), 5 * files / 2)
+  volume.make_folder("/stock")
+  for n in 0..100 { volume.make_folder("/stock/{n}") }
+  for n in 0..files { volume.write(path_of(n), "record {n}") }
+
+  timed("guard {files} files", () => for n in 0..files { volume.guard(path_of(n)) })
+  timed("list them as exposed", () => check(volume.exposed().size == files, "exposed"))
+  timed("rebalance", () => volume.rebalance())
+  volume.damage(:dead_surface(3))
+  timed("repair them, with a dead surface", () => check(volume.exposed().is_empty(), "exposed"))
+  timed("unguard them", () => for n in 0..files { volume.unguard(path_of(n)) })
+  check(volume.scrub().is_empty(), "a file was lost")
+}
+
 fn deep_folders(depth: Int, allowance: Size) {
   var volume =
     Volume.format(Disk(Geometry { surfaces: 4, tracks: 16 + depth / 50, slots: 63 }), allowance)
@@ -100,6 +135,12 @@ fn deep_folders(depth: Int, allowance: Size) {
     for n in 0..4 { volume.write("{path}{n}{"x".repeat(250)}", "") }
     check(volume.extra_copies() == allowance, "allowance")
   })
+
+  timed("guard a file at the bottom, and rebalance", () => {
+    volume.guard(path)
+    volume.rebalance()
+    check(volume.exposed().is_empty() == (allowance > depth), "exposed")
+  })
 }
 
 fn main() {
@@ -110,5 +151,7 @@ fn main() {
 
   many_files(files)
   large_file(files * 500)
+  many_guarded_files(files)
+  large_guarded_file(files * 500)
   for allowance in [100, files / 10 + 10] { deep_folders(files / 10, allowance) }
 }
