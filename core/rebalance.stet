@@ -22,7 +22,8 @@ pub fn rebalance(edit tree: Tree) fails Problem {
 
   survey.open_all(edit tree)
   files = importance(tree.nodes)
-  plan(edit tree, files)
+  grants = plan(edit tree, files)
+  for (sector, place) in grants.sectors { twins.add(edit tree, sector, place) }
 }
 
 // `files` says how many files are reached through each block. That's none for a lost block, one for
@@ -70,8 +71,9 @@ fn importance(nodes: [Node]) -> List<Size> {
   files
 }
 
-// Sets every open block's `planned`, and gives or takes the twins of guarded files' data.
-fn plan(edit tree: Tree, files: [Size]) fails Problem {
+// Sets every open block's `planned`, and returns what the guarded files are granted. Those that are
+// passed over lose their twins here, which frees that part of the allowance.
+fn plan(edit tree: Tree, files: [Size]) -> Grants fails Problem {
   proved require counts_files(tree.nodes, files, from: 0)
   claim if (old tree).is_paid_up() and (old tree).is_surveyed() { tree.is_paid_up() }
   claim tree.nodes.size == files.size
@@ -118,7 +120,7 @@ fn plan(edit tree: Tree, files: [Size]) fails Problem {
   proof sorting_keeps_shares(unsorted, shares, tree.nodes, files)
   tree.store.spend(spent)
   assign(edit tree.nodes, shares)
-  for (sector, place) in grants.sectors { twins.add(edit tree, sector, place) }
+  grants
 }
 
 // If there are guarded files, gives out the copies that come before them, and then their own.
@@ -131,6 +133,12 @@ fn share_up_to_guarded(
   proved require are_balanced(shares) and are_shares_of(shares, tree.nodes, files, files.size)
   claim are_balanced(shares) and are_shares_of(shares, tree.nodes, files, files.size)
   claim if (old tree).is_paid_up() { tree.is_paid_up() }
+  claim if (old tree).is_surveyed() { tree.is_surveyed() }
+
+  // If nothing is guarded, the blocks have the whole allowance, and all start level.
+  claim if (old tree).nodes.all(node => not node.link.kind.is_guarded) {
+    succeeds and result.twins == 0 and shares == old shares
+  }
 
   queued = turn.queue(tree, files)
   if queued.is_empty() { return Grants {} }

@@ -288,16 +288,33 @@ pub fn Store.write_chunk(edit self, contents: [u8]) -> Chunk fails Problem {
 
 // Returns a sector of file data, or none if it has no good copy.
 pub fn Store.read_chunk(self, chunk: Chunk) -> [u8]? {
+  claim (result is not none) == is_readable(@disk, chunk)
+
   replicas.read_any(@disk, chunk.copies.all(), chunk.checksum)
+}
+
+spec fn is_readable(disk: Disk, chunk: Chunk) -> Bool {
+  any place in chunk.copies.all() { is_good(disk, place, chunk.checksum) }
 }
 
 // Mends a sector of data's garbled copy from its good one, and returns how many are then good.
 pub fn Store.mend_chunk(edit self, chunk: Chunk) -> Size fails Problem {
+  // One good copy is enough: every other that isn't dead is then good too, and nothing else
+  // changes.
+  claim if succeeds { (result > 0) == is_readable(old @disk, chunk) }
+  claim if succeeds and result > 0 {
+    are_good(@disk, chunk.copies, chunk.checksum)
+      and result == chunk.copies.all().count(place => (old @disk).sector(place) is not none)
+  }
+
+  claim differs_only_at(old @disk, @disk, chunk.copies)
+
   good = @read_chunk(chunk) else return 0
   if chunk.copies.size == 1 { return 1 }
 
   var sector = [u8(0); sector_size]
   sector.copy_from(good)
+  prove checksum_of(sector) == chunk.checksum
   @mend(chunk.copies, sector).size
 }
 
@@ -305,6 +322,17 @@ pub fn Store.mend_chunk(edit self, chunk: Chunk) -> Size fails Problem {
 pub fn Store.add_twin(edit self, chunk: Chunk, place: Place) -> Chunk fails Problem {
   require chunk.copies.size == 1
   claim @credit() == (old self).credit()
+
+  // The twin is good, unless its sector is dead, and no other sector is written.
+  claim if succeeds {
+    result.copies.all() == chunk.copies.all() + [place]
+      and result.checksum == chunk.checksum
+      and (@disk.sector(place) is none or is_good(@disk, place, chunk.checksum))
+  }
+
+  claim every other: Place {
+    other == place or @disk.sector(other) == (old @disk).sector(other)
+  }
 
   var sector = [u8(0); sector_size], copies = chunk.copies
   sector.copy_from(@read_chunk(chunk) else panic("only a good copy is given a twin"))
@@ -321,7 +349,8 @@ pub fn Store.drop_twin(edit self, chunk: Chunk) -> Chunk {
   claim result.copies.size == 1 and @twins() == (old self).twins() - chunk.copies.extras()
 
   // Whatever could be read before still can.
-  claim @read_chunk(result) == (old self).read_chunk(chunk)
+  claim identical(@disk, old @disk) and result.checksum == chunk.checksum
+  claim is_readable(@disk, result) == is_readable(@disk, chunk)
 
   [first, twin] = chunk.copies.all() else return chunk
   is_first_good = replicas.read_any(@disk, [first], chunk.checksum) is not none
@@ -441,6 +470,7 @@ pub fn Store.occupy_block(edit self, link: Link) fails Problem {
 
 pub fn Store.occupy_chunk(edit self, chunk: Chunk) fails Problem {
   proved require @credit() == 0
+  claim @credit() == 0 and @extras() == (old self).extras()
 
   @occupy_copies(chunk.copies, is_anchor: false)
   @accounts.sectors += 1

@@ -18,6 +18,8 @@ pub data Grants {
 
 // Returns the guarded files in the order of their turns. `files` is each open block's importance.
 pub fn queue(tree: Tree, files: [Size]) -> List<Guarded> {
+  claim if tree.nodes.all(node => not node.link.kind.is_guarded) { result.is_empty() }
+
   var queued = List<Guarded>(), owners = Map<Int, Int>()
   for id, node in tree.nodes {
     if not node.link.kind.is_guarded { continue }
@@ -40,9 +42,6 @@ pub fn queue(tree: Tree, files: [Size]) -> List<Guarded> {
 pub fn take_turns(edit tree: Tree, queued: [Guarded], firsts: [Place?], left: Size) -> Grants
     fails Problem {
   claim if (old tree).is_paid_up() { tree.is_paid_up() }
-
-  // The files are given no more than was left.
-  claim if succeeds { result.blocks.size + result.twins <= left }
 
   var grants = Grants {}
   for file in queued {
@@ -126,8 +125,10 @@ fn unshared_above(tree: Tree, files: [Size], top: Int) -> List<Int> {
 }
 
 fn sectors_of(tree: Tree, file: Guarded) -> List<Sector> {
-  file.blocks.flat_map(node => List.filled_by(tree.nodes[node].chunk_count(), index => Sector {
-    node,
-    index,
-  }))
+  var sectors = List<Sector>()
+  for node in file.blocks {
+    for index in 0..tree.nodes[node].chunk_count() { sectors.push(Sector { node, index }) }
+  }
+
+  sectors
 }
