@@ -212,6 +212,10 @@ fn assign(edit nodes: [Node], shares: [Share]) {
 // the surfaces take turns, so going by importance spreads the blocks that will get extra copies
 // over them all. If those shared a surface, the other surfaces might not have room for the copies.
 fn first_places(edit tree: Tree, files: [Size]) -> List<Place?> {
+  claim identical(tree.nodes, old tree.nodes)
+  claim if (old tree).is_paid_up() { tree.is_paid_up() }
+  claim if (old tree).is_surveyed() { tree.is_surveyed() }
+
   var ranked = List.filled_by(files.size, id => id), places = List<Place?>.filled(files.size, none)
   ranked.sort_by_int(id => -files[id])
   for id in ranked {
