@@ -90,6 +90,7 @@ pub fn share_out(edit shares: List<Share>, limit: Size, find_place: fn(Share) ->
   // more may.
   var waiting = [Size(0); max_surfaces], spent = shares.sum(share => share.copies.size - 1)
   while spent < limit {
+    // The blocks stay in order of their files, so all the more important ones have had their turn.
     invariant every j in 0..shares.size {
       every i in 0..j { shares[i].files >= shares[j].files }
     }

@@ -315,7 +315,9 @@ pub fn Store.mend_chunk(edit self, chunk: Chunk) -> Size fails Problem {
   var sector = [u8(0); sector_size]
   sector.copy_from(good)
   prove checksum_of(sector) == chunk.checksum
-  @mend(chunk.copies, sector).size
+  working = @mend(chunk.copies, sector)
+  prove every place in working.all() { is_good(@disk, place, chunk.checksum) }
+  working.size
 }
 
 // Gives a sector of data a twin, at a place that was taken for it, and charges the allowance.

@@ -91,7 +91,7 @@ test "however worn the disk, a change that's refused costs no block a working co
   volume = worn_volume(edit rng)
   geometry = volume.disk().geometry
   before = working_copies(volume)
-  for call in 0..7 {
+  for call in 0..9 {
     var trial = copy volume
     match call {
       0 => trial.make_folder("/a/b")
@@ -100,6 +100,8 @@ test "however worn the disk, a change that's refused costs no block a working co
       3 => trial.remove("/a/b")
       4 => trial.move("/a", "/a/b/c")
       5 => trial.move("/a/b/{long_name(0)}", "/missing/c")
+      6 => trial.guard("/a/b")
+      7 => trial.guard("/a/b/{long_name(0)}")
       else => trial.rebalance()
     } catch _ {
       after = working_copies(trial)
