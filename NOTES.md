@@ -48,7 +48,7 @@
 - Repeating `guard` changes nothing, even if the second copy could now be paid for.
 - A rebalancing decides afresh. Guarded files have their turn just before any block that only one file depends on would get a second copy, the smallest in bytes first, and equals in order of their paths' bytes. There a second copy includes the blocks above the file that no other file depends on. A file that can't be paid for, or has no room, is passed over.
 - So if a rebalancing has no place for the second copy of a block that several files depend on, every guarded file is passed over, because of rule 3.
-- A file with a sector that has no good copy, or with a lost index block, can be guarded and unguarded, but is given no second copy. It keeps one that it has until the next rebalancing.
+- A file with a sector that has no good copy, or with a lost index block, can be guarded and unguarded, but is given no second copy. It keeps one that it has until the next rebalancing. If its whole index is lost, changing its mark also stops it counting as a file.
 - Unguarding gives the data's second copies back at once, and the index keeps its own.
 - An index block lists 85 sectors of a guarded file, and 127 of any other. So guarding and unguarding write the index again, and guarding may fail with `:full`. The new blocks take over the old ones' numbers of copies, the top block first, and any further block starts with one.
 - A read checks both copies of the sectors that it reads, a scrub checks them all, and a rebalancing those of each file that it can pay for. They repair and count damaged copies as for blocks, so a dead copy that there's no room to replace goes back to the allowance. Blocks have the first call on that room. Mounting reads no data.

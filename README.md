@@ -1,5 +1,5 @@
 # wornfs
-A file system for worn disks, as a Stet package. One scratch through a top folder can hide every file under it. So wornfs counts the files that are reached through each bookkeeping block, and spends a fixed allowance on extra copies of the blocks that matter most. The copies go on different surfaces and distant tracks of a simulated disk, and reading a block repairs its damaged ones.
+A file system for worn disks, as a Stet package. One scratch through a top folder can hide every file under it. So wornfs counts the files that are reached through each bookkeeping block, and spends a fixed allowance on extra copies of the blocks that matter most. The copies go on different surfaces and distant tracks of a simulated disk, and reading a block repairs its damaged ones. You can also *guard* a file, to have its contents kept twice from the same allowance.
 
 Add it to a program with `stet add PATH-TO-THIS-FOLDER charity/wornfs`.
 
@@ -11,7 +11,9 @@ fn main() {
   var volume = Volume.format(disk, allowance: 32)
   volume.make_folder("/stock")
   volume.write("/stock/laptops.csv", "T480,12\n")
+  volume.guard("/stock/laptops.csv")
   volume.rebalance()  // Do this after each batch of changes. Until then, a new block has one copy.
+  for path in volume.exposed() { Console.print("{path} isn't safe yet") }
 
   volume.damage(:dead_surface(3))
   image = volume.unmount().to_image()  // These bytes can be kept in a file.
@@ -27,15 +29,18 @@ fn main() {
 |-|-|
 | `format`, `mount`, `unmount` | Start a volume on a disk, open one, and give the disk back. |
 | `write`, `read`, `read_part` | Write a whole file, and read all or part of one. |
-| `make_folder`, `list`, `describe`, `move`, `remove` | Work with names. Each folder's entry says how many files are under it. |
+| `make_folder`, `list`, `describe`, `move`, `remove` | Work with names. A folder's entry says how many files are under it, and a file's whether it's guarded. |
+| `guard`, `unguard`, `exposed` | Choose the files whose contents are kept twice, and repair and list those that aren't safe yet. |
 | `rebalance` | Share out the allowance by the counts as they are now. |
-| `scrub`, `forget_lost_names` | Repair every block and list what's lost, and carry on without lost folders' names. |
+| `scrub`, `forget_lost_names` | Repair every block and guarded file and list what's lost, and carry on without lost folders' names. |
 | `blocks`, `allowance`, `extra_copies`, `free_sectors`, `activity` | Show where the copies are, and what's been used and done. |
 | `damage`, `cut_power_after` | Garble or destroy sectors, tracks and surfaces, or cut the power partway through a call. |
 
-Calls fail with a `Problem`, such as `:missing`, `:full` or `:lost`. **Only bookkeeping is copied.** A scratch through a file's own data loses that data, and reading it fails with `:damaged_data`.
+Calls fail with a `Problem`, such as `:missing`, `:full` or `:lost`. **Only bookkeeping and guarded files are copied.** A scratch through any other file's data loses that data, and reading it fails with `:damaged_data`.
 
-- **A call can succeed with fewer copies** than a block had, if there's no room for them all. Only `blocks` and `extra_copies` show it.
+- **A guarded file isn't always safe.** `guard` and `write` succeed without its second copy if the allowance can't pay or there's no room, and a rebalancing may give that copy to a smaller file. A move or a split can leave a block above it with one copy. Ask `exposed`. A second copy costs a sector for each 1,024 bytes, and about one more for each 85 of those.
+- **A disk that has a guarded file can't be mounted by an older version** of this package.
+- **A call can succeed with fewer copies** than a block had, if there's no room for them all. Only `blocks`, `extra_copies` and `exposed` show it.
 - **On a full disk with few tracks, copies may be lost or close together.** Filling a disk that has about as few tracks as surfaces can cost even the top folder a copy.
 - **A `mount` or a `format` that fails doesn't give the disk back.** Keep a copy of the disk, or its image, if you may want to try again.
 
@@ -45,25 +50,26 @@ Calls fail with a `Problem`, such as `:missing`, `:full` or `:lost`. **Only book
 - A move carries its count in its link. Only the ancestors below where its two paths meet are recounted.
 - Each extra copy goes where it saves the most files on average, if one copy in 16 is lost. So a block gets its third copy when one with a sixteenth of its files gets its second. An allowance of twice the number of folder blocks, which hold 10 to 30 names each, is a good start.
 - The halves of a block that splits get as many copies as it had. If the allowance can't pay for that, they take copies from each other and from the blocks above them, wherever a copy would save more files.
+- A guarded file's index has room for a *twin* of each sector. In a rebalancing, guarded files get their second copies, the smallest first, just before any block with one file would get its own.
 
-With a million files on eight surfaces, a write takes about 16 µs, a read 5 µs, and a mount or a rebalancing 1 to 2 s. test/large.stet prints these times.
+With a million files on eight surfaces, a write takes about 16 µs, a read 5 µs, and a mount or a rebalancing 1 to 2 s. If they're all guarded, a rebalancing or `exposed` takes 4 to 5 s. test/large.stet prints these times.
 
 ## What's proved, and what's tested
 The proofs are about calls that return or fail, and don't rule out a panic. A *good* copy is one that matches its checksum.
 
 **Extra copies never exceed their allowance.**
-- Proved: after every call, even one that fails, the allowance is what it was, and has paid for exactly the extra copies that the store counts. The store counts a block's copies as it writes and releases them. A mount, a scrub or a rebalancing starts that count again, and it's then exactly the extra copies that the anchor and the links that were read list.
-- Checked before every commit: that count matches the sectors that are in use. Checked on every mount: the links list no more than the allowance.
-- Only tested: that a walk reads every link, and that a change releases the right sectors. Copies under a lost block stay counted until the next walk.
+- Proved: after every call, even one that fails, the allowance is what it was, and has paid for exactly the extra copies that the store counts, of blocks and of data. The store counts copies as it writes and releases them. A mount, a scrub or a rebalancing starts that count again, and the blocks' part is then exactly the extra copies that the anchor and the links that were read list.
+- Checked before every commit: that count matches the sectors that are in use. Checked on every mount: the links and the indexes list no more than the allowance.
+- Only tested: that a walk reads every link and counts every twin, and that a change releases the right sectors. Copies under a lost block stay counted until the next walk.
 
-**Two copies of a block never share a surface or a track.**
-- Proved: no list of a block's copies, whether it's planned or read from the disk, has two that do. A new block is written to each working place in its list and nowhere else, and a link reads back with the list that it was given.
+**Two copies of a block, or of a sector of data, never share a surface or a track.**
+- Proved: no list of copies, whether it's planned or read from the disk, has two that do. A new block is written to each working place in its list and nowhere else, and a link or an index's entry reads back with the list that it was given.
 - Checked on every call: the allocator's choices are apart.
 - Only tested: that the tracks are distant, and copying an unchanged block to a new place.
 
 **After rebalancing, no block has fewer copies than a less important one.**
 - Proved of the counts: a lost block has no files, a file's block has one, and a folder's block has the total of the blocks that were opened under it.
-- Proved of the plan: it gives a copy to each block that isn't lost, and gives none fewer than a block with a lower count. It spends the whole allowance, unless every block has 16 copies or is held back, because the allocator had no further place for a block with as many copies and at least as many files.
+- Proved of the plan: it gives a copy to each block that isn't lost, and gives none fewer than a block with a lower count. It spends all of the allowance that guarded files' data wasn't granted, unless every block has 16 copies or is held back. A block is held back if the allocator had no further place for one with as many copies and at least as many files, or, where files are guarded, if it has more copies than an equal before it.
 - Proved of each block as it's written: if it's neither split nor emptied, its new link, or the new anchor, lists as many copies as were planned.
 - Only tested: that those steps add up to a balanced disk, that the counts stored in the links agree with the plan's, and that each copy goes where it saves the most files.
 - Also only tested: that there's room for the copies, and that the allocator finds it. The proofs would allow one copy of every block. The tests fill worn disks, and compare their folders' copies with a roomy disk's.
@@ -77,4 +83,13 @@ The proofs are about calls that return or fail, and don't rule out a panic. A *g
 - Proved of the anchor: it reads back as it was written, and one good copy in a place where a mount looks is enough to find it, or a newer one. Its other copies are mended in the same way.
 - Only tested: that anchors are put where a mount looks, the rest of mounting, and replacing a dead copy.
 
-Also only tested: the files' contents, which counts a move touches, that a refused change costs no block a working copy, and recovery from a full disk or a power cut. Those tests include random calls that are compared with a plain Map, with and without damage that loses files, and a power cut at each write of six sample changes and of a mount's own repairs.
+**A guarded file that isn't listed as exposed reads back whole after any one surface or track dies.**
+- Proved: a sector of data can be read exactly when it has a good copy. A new twin is good unless its sector is dead, and writing it changes no other sector. After a sector with a good copy is mended, every copy that isn't dead is good, and just those are counted.
+- Only tested: the rule itself, which files are listed, replacing a dead twin, and that a second copy is given whole. The tests damage drawn volumes, compare the list with what's on the disk, and then destroy each surface and each track in turn.
+- Also only tested: which files a rebalancing gives a second copy, against a plain model. That they get no more than is left of the allowance is checked on every call.
+
+**Giving up second copies never loses a byte that could be read before.**
+- Proved of each sector: the copy that's kept is good if either was, and choosing it writes nothing.
+- Only tested: that unguarding and rebalancing put that copy in the index, even if part of the index is lost.
+
+Also only tested: the files' contents, which counts a move touches, that a refused change or a read costs no block a working copy, and recovery from a full disk or a power cut. Those tests include random calls that are compared with a plain Map, with and without damage that loses files, and a power cut at each write of a dozen sample calls and of a mount's own repairs.
