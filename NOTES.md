@@ -1,5 +1,8 @@
 # Notes
 
+## Open question
+**Should lowering the allowance below `extra_copies` give copies up?** The ticket asks for any number from 0 up, and for the copies to stay as they are. Both together would break rule 1, so that call is refused with `:allowance_in_use`. But a rebalancing spends all that it can, so a volume whose blocks can use the whole allowance can't lower it until files are unguarded or removed, and 0 is only possible with no extra copies. A rebalancing that takes a lower allowance would mend that, and could expose guarded files.
+
 ## Rules that must always hold
 1. The extra copies, with those of data, never take more sectors than the allowance.
 2. Two copies of a block, or of a sector of data, never share a surface or a track.
@@ -12,13 +15,15 @@
 9. A change that's refused, a read, a listing or a description costs no block a working copy.
 10. A guarded file that isn't listed as exposed reads back whole after any one surface or any one track dies.
 11. Giving up second copies never loses a byte that could be read before.
+12. Once `set_allowance` succeeds, the allowance is the number that I asked for, also after mounting, and no other call changes it.
+13. Changing the allowance never loses a byte that could be read before, even if the power fails.
 
 ## Other rules
 - A track is the same ring on every surface, so a block has at most `min(surfaces, tracks)` copies.
 - A move leaves the common ancestors uncounted, and may write them again, since each block holds its children's checksums.
 - Rebalancing happens on formatting and when the caller asks, and holds none of the allowance back.
 - A call that has no room for all of a block's copies succeeds with fewer.
-- The allowance is in sectors, and is fixed on formatting. A block's first copy is free, and the anchor's others count like any block's.
+- The allowance is in sectors, is chosen on formatting, and is changed by `set_allowance`. A block's first copy is free, and the anchor's others count like any block's.
 - An allowance of n keeps 2n sectors from files: n for the copies, and n for their replacements while a change is written. One sector for each block that links to others or indexes a guarded file, and a little slack, are kept too, so a full volume can still unguard, remove and rebalance. Those sectors are tried as the volume fills, and dead ones don't count. Later damage can still take that room, if it leaves too few free sectors or comes when the volume is nearly full.
 - The room that's kept is spread over all the surfaces that have any, so filling a disk doesn't cost its folders their copies, unless it has about as few tracks as surfaces. On a nearly full disk, copies may be on neighboring tracks, and files' index blocks may go without some.
 - Two sectors on each surface of up to 16 tracks are only for anchors.
@@ -40,6 +45,13 @@
 - A mount writes the missing copies of the newest anchor before it erases the older ones, and leaves no older one behind.
 - A `mount` or a `format` that fails doesn't give the disk back. A caller who kept the disk has it as it was before the call.
 - The simulated disk keeps its writes in order, its damage is permanent, and a sector that can be read can be written. Damage is found by a 32-bit checksum, so about one garbled sector in four billion would pass.
+
+## Changing the allowance
+- It moves no copy but the anchor's, and gives or takes none. Later guards, replacements, splits and rebalancings draw on the new allowance.
+- A raise fails with `:full` unless there are two free sectors for each that's added. They and the room that's already kept are tried first, and dead ones don't count, so a refusal may lower `free_sectors`.
+- Lowering needs no free sectors, and gives two back for each at once. It's refused below `extra_copies`, which counts dead copies and those under a lost block until a call finds them.
+- The anchor is written again, and its dead copies are replaced or given up as in any change. If damage to the sectors that are kept for anchors would cost it a working copy, the call fails with `:full`, even to lower the allowance.
+- Asking for the same allowance reads and writes nothing. After `:power_cut` it fails as any call does, since the disk may hold another.
 
 ## Guarded files
 - The mark survives moves, replacement and mounting, and a move keeps the file's copies. Disks from before there were guarded files mount with nothing guarded.
