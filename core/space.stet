@@ -52,10 +52,9 @@ pub fn anchor_places(geometry: Geometry) -> List<Place> {
 
 // Starts with every sector free, and about `spare_sectors` of them in the spare zone.
 pub fn Space.new(geometry: Geometry, spare_sectors: Size) -> Space {
-  spare_slots = spare_sectors.ceil_div(geometry.surfaces * geometry.tracks)
   var space = Space {
     geometry,
-    first_spare_slot: max(geometry.slots - spare_slots, 0),
+    first_spare_slot: first_spare_slot(geometry, spare_sectors),
     anchor_tracks: BitSet.of(anchor_places(geometry).map(place => Size(place.track))),
     pools: [],
     next_tracks: List.filled(geometry.surfaces, 0),
@@ -65,19 +64,34 @@ pub fn Space.new(geometry: Geometry, spare_sectors: Size) -> Space {
   space
 }
 
+// Moves the edge of the spare zone to where a new Space would have it. The same sectors stay free.
+pub fn Space.resize_spare(edit self, spare_sectors: Size) {
+  @first_spare_slot = first_spare_slot(@geometry, spare_sectors)
+
+  // The last search was sized for another reserve.
+  @takes_until_search = 0
+
+  spare_zone = @whole_pool(:spare).sectors
+  for surface in 0..@geometry.surfaces {
+    (main, spare) = (@pool_index(:main, surface), @pool_index(:spare, surface))
+    var free = copy @pools[main].sectors
+    free.add_all(@pools[spare].sectors)
+
+    var free_spare = copy free
+    free_spare.retain_all(spare_zone)
+    free.remove_all(spare_zone)
+    @pools[main] = Pool { size: free.count(), sectors: free }
+    @pools[spare] = Pool { size: free_spare.count(), sectors: free_spare }
+  }
+}
+
 // Frees every sector that isn't known to be dead.
 pub fn Space.free_all(edit self) {
   @pools.clear()
   @free = 0
   @takes_until_search = 0
   for zone in Zone.all {
-    var pool = Pool {}
-    for track in 0..@geometry.tracks {
-      (from, to) = @slots_of(zone, track)
-      start = track * @geometry.slots
-      pool.size += pool.sectors.add_range(start + from, start + to)
-    }
-
+    pool = @whole_pool(zone)
     @pools.grow_by(@geometry.surfaces, pool)
     if zone is not :anchor { @free += pool.size * @geometry.surfaces }
   }
@@ -117,6 +131,15 @@ pub fn Space.release(edit self, disk: Disk, place: Place) {
   _ = @try_sector(disk, place)
 }
 
+// Whether this many of the free sectors outside the anchor zone work. It tries them to find out.
+pub fn Space.has_working(edit self, disk: Disk, wanted: Size) -> Bool {
+  if wanted > @free { return false }
+
+  var lacking = wanted
+  for surface in 0..@geometry.surfaces { lacking -= @search_for_dead(disk, surface, lacking) }
+  lacking == 0
+}
+
 // Takes a working sector for file data or a block's first copy.
 //
 // `reserve` is how many sectors the caller has to keep from files. As long as `free` is at least
@@ -124,7 +147,7 @@ pub fn Space.release(edit self, disk: Disk, place: Place) {
 pub fn Space.take_next(edit self, disk: Disk, reserve: Size) -> Place? {
   if @takes_until_search <= 0 {
     // Each sector that's taken may also add one to the reserve, so three times it will last.
-    for surface in 0..@geometry.surfaces { @search_for_dead(disk, surface, 3 * reserve) }
+    for surface in 0..@geometry.surfaces { _ = @search_for_dead(disk, surface, 3 * reserve) }
     @takes_until_search = reserve
   }
 
@@ -270,8 +293,9 @@ fn Space.take_on(
   none
 }
 
-// Tries a surface's free sectors until `enough` of them have worked, or all have been tried.
-fn Space.search_for_dead(edit self, disk: Disk, surface: Int, enough: Size) {
+// Tries a surface's free sectors until `enough` of them have worked, or all have been tried, and
+// returns how many worked.
+fn Space.search_for_dead(edit self, disk: Disk, surface: Int, enough: Size) -> Size {
   slots = @geometry.slots
   var working = 0
   for zone in [Zone.spare, :main] {
@@ -282,6 +306,8 @@ fn Space.search_for_dead(edit self, disk: Disk, surface: Int, enough: Size) {
       from = sector + 1
     }
   }
+
+  working
 }
 
 // Returns whether a free sector works. If it doesn't, it's never offered or counted again.
@@ -307,6 +333,22 @@ fn Space.has_free_on_track(self, zone: Zone, place: Place) -> Bool {
   (_, to) = @slots_of(zone, place.track)
   end = place.track * @geometry.slots + to
   @pools[@pool_index(zone, place.surface)].sectors.count_in(@sector_of(place), end) > 0
+}
+
+// All of a zone's sectors on one surface.
+fn Space.whole_pool(self, zone: Zone) -> Pool {
+  var pool = Pool {}
+  for track in 0..@geometry.tracks {
+    (from, to) = @slots_of(zone, track)
+    start = track * @geometry.slots
+    pool.size += pool.sectors.add_range(start + from, start + to)
+  }
+
+  pool
+}
+
+fn first_spare_slot(geometry: Geometry, spare_sectors: Size) -> Int {
+  max(geometry.slots - spare_sectors.ceil_div(geometry.surfaces * geometry.tracks), 0)
 }
 
 // The slots of a track that are in a zone, from the first up to but not including the second.

@@ -86,3 +86,28 @@ test "sectors that die while the disk fills aren't taken for the reserve" {
 
   for _ in 0..20 { expect space.take_next(disk, 20) is not none }
 }
+
+test "a resized spare zone is what a new one would be, with the same sectors in use" {
+  (before, after): (Size, Size) = (each(0, 200, 10_000), each(0, 100, 200, 10_000))
+  var disk = Disk(shape), space = Space(shape, before), fresh = Space(shape, after)
+  disk.damage(:dead_track(1))
+  for _ in 0..300 {
+    expect space.take_next(disk, 0) is some(place) and fresh.occupy(place)
+  }
+
+  for place in space.dead { expect fresh.occupy(place) }
+
+  space.resize_spare(after)
+  expect space.free == fresh.free and space.in_use() == 300
+  expect space.pools.map(pool => (pool.size, pool.sectors.list()))
+    == fresh.pools.map(pool => (pool.size, pool.sectors.list()))
+}
+
+test "dead sectors aren't counted as working, even if they haven't been tried" {
+  var disk = Disk(shape), space = Space(shape, each(0, 200))
+  disk.damage(:dead_surface(each(0..4)))
+  working = 3 * (32 * 6 - 16 * 2)
+  wanted = each(0, 1, working, working + 1, 10_000)
+  expect space.has_working(disk, wanted) == (wanted <= working)
+  expect space.in_use() == 0
+}
