@@ -45,11 +45,11 @@ pub type LossKind = scrub.LossKind
 pub type Volume { tree: Tree }
   // The allowance has paid for every extra copy that was written, and for none that was released.
   claim @tree.store.credit() == 0
-  // The allowance is fixed.
-  claim every pub method { @allowance() == (old self).allowance() }
+  // No other call changes the allowance.
+  claim every pub method except [set_allowance] { @allowance() == (old self).allowance() }
 
 // Makes an empty volume, in place of whatever is on the disk. It will never keep more than
-// `allowance` sectors of extra copies.
+// `allowance` sectors of extra copies, unless `set_allowance` raises that.
 pub fn Volume.format(take disk: Disk, allowance: Size) -> Volume fails Problem {
   claim if succeeds { result.allowance() == allowance }
 
@@ -201,6 +201,15 @@ pub fn Volume.blocks(edit self) -> List<BlockInfo> fails Problem {
 pub fn Volume.free_sectors(self) -> Size { max(@tree.store.room(), 0) }
 
 pub fn Volume.allowance(self) -> Size { @tree.store.allowance().limit }
+
+// Raises or lowers the allowance, and leaves the copies as they are, so rebalance to spend a raise.
+// Each sector of allowance keeps two from files, and a raise fails with `:full` without those. It
+// fails with `:allowance_in_use` if it's less than `extra_copies`.
+pub fn Volume.set_allowance(edit self, allowance: Size) fails Problem {
+  claim @allowance() == if succeeds { allowance } else { (old self).allowance() }
+
+  @tree.store.set_allowance(allowance)
+}
 
 // How much of the allowance is in use.
 pub fn Volume.extra_copies(self) -> Size {

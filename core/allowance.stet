@@ -11,6 +11,12 @@ pub fn Allowance.new(limit: Size) -> Allowance { Allowance { limit } }
 
 pub fn Allowance.left(self) -> Size { @limit - @spent }
 
+pub fn Allowance.set_limit(edit self, limit: Size) {
+  require @spent <= limit
+
+  @limit = limit
+}
+
 pub fn Allowance.spend(edit self, copies: Size) {
   require copies <= @left()
   claim @spent == old @spent + copies and @limit == old @limit

@@ -132,7 +132,7 @@ pub fn Space.release(edit self, disk: Disk, place: Place) {
 }
 
 // Whether this many of the free sectors outside the anchor zone work. It tries them to find out.
-pub fn Space.has_working(edit self, disk: Disk, wanted: Size) -> Bool {
+pub fn Space.has_working(edit self, disk: Disk, wanted: Int) -> Bool {
   if wanted > @free { return false }
 
   var lacking = wanted
@@ -182,6 +182,11 @@ pub fn Space.take_twin(edit self, disk: Disk, copies: Copies) -> Place? {
 
 pub fn Space.take_anchor(edit self, disk: Disk, copies: Copies) -> Place? {
   @take_in(disk, :anchor, copies)
+}
+
+// The same on one place's surface, and on its track if there's room.
+pub fn Space.take_anchor_beside(edit self, disk: Disk, place: Place, copies: Copies) -> Place? {
+  @take_on(disk, :anchor, place.surface, place.track, copies)
 }
 
 // Fills a track of the main zone before it moves to the next surface, so files stay together. It

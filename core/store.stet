@@ -73,7 +73,7 @@ pub fn Store.new(take disk: Disk, anchor: Anchor) -> Store {
   claim result.anchor == anchor and result.credit() == 0
 
   accounts = Accounts { allowance: Allowance(anchor.allowance) }
-  space = Space(disk.geometry, 2 * anchor.allowance + slack(disk.geometry))
+  space = Space(disk.geometry, spare_sectors(disk.geometry, anchor.allowance))
   Store { disk, anchor, space, accounts, committed: accounts }
 }
 
@@ -96,6 +96,8 @@ pub fn Store.check_room(self, more: Size = 0) fails Problem {
 fn Accounts.reserve(self, geometry: Geometry) -> Size {
   @parents + @allowance.left() + @allowance.limit + slack(geometry)
 }
+
+fn spare_sectors(geometry: Geometry, allowance: Size) -> Size { 2 * allowance + slack(geometry) }
 
 // Free sectors are no use to a block if they're on the surfaces or tracks of its other copies.
 fn slack(geometry: Geometry) -> Size { 2 * geometry.surfaces * geometry.most_copies() }
@@ -376,8 +378,11 @@ pub fn Store.note_replaced(edit self, copies: Size) { @replaced += copies }
 pub fn Store.has_pending_change(self) -> Bool { @taken.size > 0 or @released.size > 0 }
 
 // Makes the change permanent, by writing an anchor to places that were taken for it. The first of
-// those writes is the moment at which the change happens.
-pub fn Store.commit(edit self, root: Link, copies: Copies) fails Problem {
+// those writes is the moment at which the change happens, and at which any `new_allowance` applies.
+pub fn Store.commit(edit self, root: Link, copies: Copies, new_allowance: Size? = none)
+    fails Problem {
+  require @allowance().spent <= (new_allowance else @anchor.allowance)
+
   // No change is committed with an extra copy that wasn't paid for.
   proved require @credit() == copies.extras() - @anchor.copies.extras()
   claim if succeeds { @credit() == 0 }
@@ -404,14 +409,59 @@ pub fn Store.commit(edit self, root: Link, copies: Copies) fails Problem {
   @accounts.extras += copies.extras() - previous.extras()
   @check_accounts(anchor: copies)
 
-  anchor = Anchor { ..@anchor, generation: @anchor.generation + 1, copies, root }
+  allowance = new_allowance else @anchor.allowance
+  anchor = Anchor { generation: @anchor.generation + 1, allowance, copies, root }
   sector = anchor.to_sector(@geometry())
   @write_copies(copies, sector)
 
   // An old anchor leads to sectors that are about to be reused, so it must never be found.
   @erase_copies(previous)
   @anchor = anchor
+  @accounts.allowance.set_limit(allowance)
+  @committed = @accounts
   @settle()
+}
+
+// Commits a new allowance, as a change of its own. Only the anchor is read and written.
+pub fn Store.set_allowance(edit self, allowance: Size) fails Problem {
+  proved require @credit() == 0
+  claim @credit() == 0
+
+  // After a power cut, the disk may have another allowance than the one in memory.
+  if not @disk.has_power() { fail Problem.power_cut }
+  if allowance == @anchor.allowance { return }
+  if allowance < @allowance().spent { fail Problem.allowance_in_use }
+
+  added = allowance - @anchor.allowance
+  if added > 0 and not @space.has_working(@disk, @accounts.reserve(@geometry()) + 2 * added) {
+    fail Problem.full
+  }
+
+  root = @anchor.root
+  @commit(root, @take_next_anchor(), allowance) catch problem {
+    @roll_back()
+    fail problem
+  }
+
+  @space.resize_spare(spare_sectors(@geometry(), allowance))
+}
+
+// Takes places for an anchor with no fewer working copies than this one, and no more than it lists.
+// Each goes beside one that works, since a free choice could use up a worn surface's only track.
+fn Store.take_next_anchor(edit self) -> Copies fails Problem {
+  had = @anchor.copies
+  working = @read_anchor()
+  var beside = Copies()
+  for place in working.all() {
+    beside.add(@space.take_anchor_beside(@disk, place, beside) else continue)
+  }
+
+  @taken.extend(beside.all())
+  @refund(had.extras())
+  copies = @take_places(beside, had.size, is_anchor: true)
+  if copies.size < working.size { fail Problem.full }
+  @note_replaced(copies.size - working.size)
+  copies
 }
 
 // Keeps the change in progress, and frees what it released.

@@ -317,7 +317,7 @@ fn Tree.write_node(edit self, take node: Node, halves: Halves) fails Problem {
     id == closed.parent and (closed.is_lost or closed.is_as_planned(link.copies))
   }
 
-  claim before Store.commit(_, _, copies) { closed.is_as_planned(copies) }
+  claim before Store.commit(_, _, copies, _) { closed.is_as_planned(copies) }
 
   // And there is a new one if the number has to change, unless the block is split or emptied.
   claim if succeeds and not closed.is_as_planned(closed.link.copies) {
