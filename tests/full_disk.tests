@@ -3,7 +3,7 @@ import random
 import wornfs { Disk, Geometry, Place, Scratch, Volume }
 import /core/space { anchor_places }
 import ./helpers {
-  block_at, checked_blocks, contents_of, expect_balanced, new_volume, places_of, remount,
+  block_at, checked_blocks, contents_of, expect_balanced, new_volume, places_of, remount, stored_on,
 }
 
 // Adds files of up to 20 sectors until several in a row don't fit.
@@ -175,6 +175,44 @@ test "however a worn disk is filled, the room that it keeps is on sectors that w
     expect trial.rebalance() succeeds
     expect volume.remove(paths.swap_remove(rng.below(paths.size))) succeeds
   }
+}
+
+// Returns the largest allowance that the sectors which work can pay for, by NOTES.md's reckoning.
+// It's worked out from the disk itself. `parents` is how many blocks have a sector kept for them.
+fn largest_allowance(volume: Volume, parents: Size) -> Int {
+  geometry = volume.disk().geometry
+  items = stored_on(volume.disk())
+  unfree = Set.of(anchor_places(geometry) + items.flat_map(item => copy item.places))
+  working = places_of(geometry)
+    .count(place => not unfree.has(place) and volume.disk().read(place) is not none)
+  slack = 2 * geometry.surfaces * geometry.most_copies()
+  (working + volume.extra_copies() - parents - slack).floor_div(2)
+}
+
+test "a worn disk's allowance goes just as high as its working sectors can pay" (seed: u32) {
+  set_time_limit(120s)
+  var rng = random.new(seed)
+  surfaces = 1 + rng.below(4)
+  var volume = Volume.format(secondhand_disk(edit rng, surfaces), rng.below(6 * surfaces))
+  for depth in 1..=8 { volume.make_folder("/d".repeat(depth)) }
+  path = "/d".repeat(8) + "/f"
+  sectors = rng.below(volume.free_sectors() / 2)
+  volume.write(path, contents_of(sectors * 1024))
+  volume.rebalance()
+  if rng.below(2) == 0 { remount(edit volume) }
+
+  // The nine folders link to other blocks, and so does the top of a large file's index.
+  most = largest_allowance(volume, parents: if sectors > 127 { 10 } else { 9 })
+  var trial = copy volume
+  expect trial.set_allowance(most + 1) fails :full
+  volume.set_allowance(most)
+  expect_working_reserve(volume)
+
+  top_copies = block_at(edit volume, "/").places.size
+  volume.rebalance()
+  expect_balanced(checked_blocks(edit volume))
+  volume.remove(path)
+  expect block_at(edit volume, "/").places.size >= top_copies
 }
 
 // Formats a far larger disk that has as many working surfaces, and no other damage.

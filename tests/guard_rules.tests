@@ -224,6 +224,62 @@ test "however a volume is damaged, giving or taking second copies loses no byte"
   expect files.map((path, file) => readable(volume, path, file.contents.size)) == before
 }
 
+test "however a volume is damaged, a new allowance loses no byte, even in a power cut" (seed: u32) {
+  set_time_limit(120s)
+  var rng = random.new(seed), files = Files()
+  start = battered(edit rng, edit files)
+  (was, wanted) = (start.allowance(), start.extra_copies() + rng.below(20))
+  before = files.map((path, file) => readable(start, path, file.contents.size))
+  for writes in 0..100 {
+    var volume = copy start, problem: Problem? = none
+    volume.cut_power_after(writes)
+    volume.set_allowance(wanted) catch e { problem = e }
+    expect problem is none | some(:power_cut) or (problem is some(:full) and wanted > was)
+    expect stored_on(volume.disk())[1..] == stored_on(start.disk())[1..]
+
+    remount(edit volume)
+    expect files.map((path, file) => readable(volume, path, file.contents.size)) == before
+    if problem is not some(:power_cut) {
+      expect volume.allowance() == if problem is none { wanted } else { was }
+      break
+    }
+
+    expect volume.allowance() == was or volume.allowance() == wanted
+  }
+}
+
+test "the rules hold as the allowance goes up and down between other calls" (seed: u32) {
+  set_time_limit(120s)
+  var rng = random.new(seed), files = Files()
+  var volume = new_volume(edit rng), allowance = volume.allowance()
+  for _ in 0..30 {
+    if rng.below(3) == 0 { wear(edit volume, edit rng) }
+    if rng.below(8) == 0 { remount(edit volume) }
+    expect volume.allowance() == allowance
+
+    (spent, most) = (volume.extra_copies(), allowance + volume.free_sectors() / 2)
+    wanted = [spent, most, rng.below(most + 9)][rng.below(3)]
+    {
+      volume.set_allowance(wanted)
+      expect wanted >= spent and wanted <= most
+      allowance = wanted
+    } catch problem {
+      expect problem == if wanted < spent { Problem.allowance_in_use } else { :full }
+      expect wanted < spent or wanted > allowance + volume.free_sectors() / 2
+    }
+
+    call = any_call(edit rng, files)
+    match apply(edit volume, call) {
+      none => files = files_after(files, call)
+      some(problem) => expect problem is :full and call is :write(_, _) | :guard(_) | :move(_, _)
+    }
+
+    expect_rules_kept(volume, files)
+  }
+
+  expect files_on(volume) == files
+}
+
 test "a power cut at any write leaves the old files, marks and copies or the new" {
   call: Call = each(
     Call.guard("/c/plain"),
@@ -284,4 +340,29 @@ test "a full volume can unguard, remove and rebalance, and its folders keep thei
     expect stored_on(trial.disk())[1].places.size == top_copies
     trial.rebalance()
   }
+}
+
+test "a volume that a raise has filled can unguard, remove and rebalance, after damage" (
+  seed: u32,
+) {
+  set_time_limit(120s)
+  var rng = random.new(seed), files = Files()
+  var volume = battered(edit rng, edit files)
+  if rng.below(2) == 0 { remount(edit volume) }
+
+  // A refusal finds the dead sectors, so the second try asks for just what there is.
+  for _ in 0..2 {
+    volume.set_allowance(volume.allowance() + volume.free_sectors() / 2) catch :full {}
+  }
+
+  expect volume.free_sectors() < 2
+  if rng.below(2) == 0 { _ = volume.scrub() }
+  for path in files.keys() {
+    var trial = copy volume
+    expect apply(edit trial, [Call.unguard(path), :remove(path)][rng.below(2)]) is none
+      | some(:lost)
+  }
+
+  volume.rebalance()
+  expect_balanced(volume.blocks())
 }
