@@ -104,12 +104,24 @@ fn many_guarded_files(files: Int) {
   for n in 0..files { volume.write(path_of(n), "record {n}") }
 
   timed("guard {files} files", () => for n in 0..files { volume.guard(path_of(n)) })
+  timed("lower the allowance to what's in use", () => volume.set_allowance(volume.extra_copies()))
+  timed("raise it again", () => volume.set_allowance(5 * files / 2))
   timed("list them as exposed", () => check(volume.exposed().size == files, "exposed"))
   timed("rebalance", () => volume.rebalance())
   volume.damage(:dead_surface(3))
   timed("repair them, with a dead surface", () => check(volume.exposed().is_empty(), "exposed"))
   timed("unguard them", () => for n in 0..files { volume.unguard(path_of(n)) })
   check(volume.scrub().is_empty(), "a file was lost")
+}
+
+fn largest_allowance() {
+  var volume = Volume.format(Disk(Geometry { surfaces: 16, tracks: 65_536, slots: 255 }), 0)
+  free = volume.free_sectors()
+  timed("raise the largest disk's allowance by 1", () => volume.set_allowance(1))
+  timed("raise it to {free / 2}", () => volume.set_allowance(free / 2))
+  check(volume.free_sectors() == free % 2, "free sectors")
+  timed("lower it to 0", () => volume.set_allowance(0))
+  check(volume.free_sectors() == free, "free sectors")
 }
 
 fn deep_folders(depth: Int, allowance: Size) {
@@ -153,5 +165,6 @@ fn main() {
   large_file(files * 500)
   many_guarded_files(files)
   large_guarded_file(files * 500)
+  largest_allowance()
   for allowance in [100, files / 10 + 10] { deep_folders(files / 10, allowance) }
 }
