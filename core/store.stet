@@ -387,6 +387,9 @@ pub fn Store.commit(edit self, root: Link, copies: Copies, new_allowance: Size? 
   proved require @credit() == copies.extras() - @anchor.copies.extras()
   claim if succeeds { @credit() == 0 }
 
+  claim @anchor.allowance
+    == if succeeds and new_allowance is some(limit) { limit } else { old @anchor.allowance }
+
   claim if succeeds {
     @anchor.root == root
       and @anchor.copies == copies
@@ -426,6 +429,36 @@ pub fn Store.commit(edit self, root: Link, copies: Copies, new_allowance: Size? 
 pub fn Store.set_allowance(edit self, allowance: Size) fails Problem {
   proved require @credit() == 0
   claim @credit() == 0
+  claim @anchor.allowance == if succeeds { allowance } else { old @anchor.allowance }
+
+  // With the power on, the same allowance succeeds and one that's too low is refused, and neither
+  // changes anything.
+  claim if (old @disk).has_power() and allowance == old @anchor.allowance {
+    succeeds and identical(self, old self)
+  }
+
+  claim if (old @disk).has_power() and allowance < (old self).allowance().spent {
+    fails Problem.allowance_in_use and identical(self, old self)
+  }
+
+  // The allowance is on the disk, in each new place of the anchor that isn't dead.
+  claim if succeeds {
+    every place in @anchor.copies.all() {
+      if @disk.sector(place) is not none and not (old @anchor).copies.all().has(place) {
+        has_good_copy(@disk, place, @anchor)
+      }
+    }
+  }
+
+  // The new anchor leads to the same top folder, and no sector is written but the two anchors'.
+  claim if succeeds { @anchor.root == old @anchor.root }
+  claim if succeeds {
+    every place: Place {
+      @anchor.copies.all().has(place)
+        or (old @anchor).copies.all().has(place)
+        or @disk.sector(place) == (old @disk).sector(place)
+    }
+  }
 
   // After a power cut, the disk may have another allowance than the one in memory.
   if not @disk.has_power() { fail Problem.power_cut }

@@ -274,6 +274,7 @@ fn Tree.has_edits(self) -> Bool {
 fn Tree.commit_repairs(edit self) fails Problem {
   proved require @is_paid_up()
   claim @store.credit() == 0
+  claim @store.anchor.allowance == old @store.anchor.allowance
 
   @commit() catch :full {}
 }
@@ -281,6 +282,7 @@ fn Tree.commit_repairs(edit self) fails Problem {
 fn Tree.commit(edit self) fails Problem {
   proved require @is_paid_up()
   claim @store.credit() == 0
+  claim @store.anchor.allowance == old @store.anchor.allowance
 
   @write_nodes() catch problem {
     @store.roll_back()
@@ -291,6 +293,7 @@ fn Tree.commit(edit self) fails Problem {
 fn Tree.write_nodes(edit self) fails Problem {
   proved require @is_paid_up()
   claim if succeeds { @store.credit() == 0 }
+  claim @store.anchor.allowance == old @store.anchor.allowance
 
   twins.replace_dead(edit self)
   while not @nodes.is_empty() {
@@ -309,6 +312,7 @@ fn Tree.write_node(edit self, take node: Node, halves: Halves) fails Problem {
   proved require @has_credit(node.extras_paid() - node.link.copies.extras())
   proved require not @nodes.is_empty() or node.link.copies.size == @store.anchor.copies.size
   claim if succeeds { @is_paid_up() }
+  claim @store.anchor.allowance == old @store.anchor.allowance
 
   spec closed = old node
 
