@@ -1,5 +1,5 @@
 # wornfs
-A file system for worn disks, as a Stet package. One scratch through a top folder can hide every file under it. So wornfs counts the files that are reached through each bookkeeping block, and spends a fixed allowance on extra copies of the blocks that matter most. The copies go on different surfaces and distant tracks of a simulated disk, and reading a block repairs its damaged ones. You can also *guard* a file, to have its contents kept twice from the same allowance.
+A file system for worn disks, as a Stet package. One scratch through a top folder can hide every file under it. So wornfs counts the files that are reached through each bookkeeping block, and spends an allowance that you set on extra copies of the blocks that matter most. The copies go on different surfaces and distant tracks of a simulated disk, and reading a block repairs its damaged ones. You can also *guard* a file, to have its contents kept twice from the same allowance.
 
 Add it to a program with `stet add PATH-TO-THIS-FOLDER charity/wornfs`.
 
@@ -32,6 +32,7 @@ fn main() {
 | `make_folder`, `list`, `describe`, `move`, `remove` | Work with names. A folder's entry says how many files are under it, and a file's whether it's guarded. |
 | `guard`, `unguard`, `exposed` | Choose the files whose contents are kept twice, and repair and list those that aren't safe yet. |
 | `rebalance` | Share out the allowance by the counts as they are now. |
+| `set_allowance` | Raise or lower the allowance, and leave the copies as they are. |
 | `scrub`, `forget_lost_names` | Repair every block and guarded file and list what's lost, and carry on without lost folders' names. |
 | `blocks`, `allowance`, `extra_copies`, `free_sectors`, `activity` | Show where the copies are, and what's been used and done. |
 | `damage`, `cut_power_after` | Garble or destroy sectors, tracks and surfaces, or cut the power partway through a call. |
@@ -44,6 +45,20 @@ Calls fail with a `Problem`, such as `:missing`, `:full` or `:lost`. **Only book
 - **On a full disk with few tracks, copies may be lost or close together.** Filling a disk that has about as few tracks as surfaces can cost even the top folder a copy.
 - **A `mount` or a `format` that fails doesn't give the disk back.** Keep a copy of the disk, or its image, if you may want to try again.
 
+## When guarded files stay exposed
+If `exposed` still lists files after a rebalancing, the allowance is probably too small. Raise it by what their second copies cost, and rebalance again, since the raise itself makes no copies.
+
+```stet
+var needed = 0
+for path in volume.exposed() { needed += volume.describe(path).bytes.ceil_div(1000) + 1 }
+volume.set_allowance(volume.allowance() + needed)
+volume.rebalance()
+```
+
+- **Then ask `exposed` again.** Folders' blocks may have taken some of the raise, and if so, repeat it. But no allowance helps a file that `scrub` lists as damaged, or a disk with room on only one surface.
+- **Each sector of allowance keeps two from files.** So you can add at most half of `free_sectors`, and more fails with `:full`. Dead sectors don't count, so on a worn disk it may be less.
+- **Raise it by no more than you need.** Lowering gives the sectors back at once, even on a full disk, but only down to `extra_copies`. Below that it fails with `:allowance_in_use`, and a rebalancing spends all that it can.
+
 ## How it works
 - An *anchor* leads to the top folder, a folder is a B-tree of names, and a file has an index of its sectors. A link to a block holds its count of files, its checksum and the places of its copies.
 - A change writes new blocks and then a new anchor, so it happens completely or not at all.
@@ -52,15 +67,20 @@ Calls fail with a `Problem`, such as `:missing`, `:full` or `:lost`. **Only book
 - The halves of a block that splits get as many copies as it had. If the allowance can't pay for that, they take copies from each other and from the blocks above them, wherever a copy would save more files.
 - A guarded file's index has room for a *twin* of each sector. In a rebalancing, guarded files get their second copies, the smallest first, just before any block with one file would get its own.
 
-With a million files on eight surfaces, a write takes about 16 µs, a read 5 µs, and a mount or a rebalancing 1 to 2 s. If they're all guarded, a rebalancing or `exposed` takes 4 to 5 s. test/large.stet prints these times.
+With a million files on eight surfaces, a write takes about 16 µs, a read 5 µs, and a mount or a rebalancing 1 to 2 s. If they're all guarded, a rebalancing or `exposed` takes 4 to 5 s. Lowering the allowance takes at most 30 ms. A raise tries the free sectors that the allowance will keep, which takes about 25 ms for each million of the new allowance. test/large.stet prints these times.
 
 ## What's proved, and what's tested
 The proofs are about calls that return or fail, and don't rule out a panic. A *good* copy is one that matches its checksum.
 
 **Extra copies never exceed their allowance.**
-- Proved: after every call, even one that fails, the allowance is what it was, and has paid for exactly the extra copies that the store counts, of blocks and of data. The store counts copies as it writes and releases them. A mount, a scrub or a rebalancing starts that count again, and the blocks' part is then exactly the extra copies that the anchor and the links that were read list.
+- Proved: after every call, even one that fails, the allowance has paid for exactly the extra copies that the store counts, of blocks and of data. The store counts copies as it writes and releases them. A mount, a scrub or a rebalancing starts that count again, and the blocks' part is then exactly the extra copies that the anchor and the links that were read list.
 - Checked before every commit: that count matches the sectors that are in use. Checked on every mount: the links and the indexes list no more than the allowance.
 - Only tested: that a walk reads every link and counts every twin, and that a change releases the right sectors. Copies under a lost block stay counted until the next walk.
+
+**The allowance is what you last set, and changing it loses nothing.**
+- Proved: after `set_allowance` it's the number that you asked for, or what it was if the call failed, and no other call changes it. With the power on, asking for the same number changes nothing, and nor does asking for less than `extra_copies`, which is refused.
+- Proved of a change that succeeds: the new anchor leads to the same top folder, each of its new places that isn't dead holds it with that allowance, and no sector changes but the old anchor's and the new one's.
+- Only tested: that those places held nothing else, that a mount finds that allowance, when a change fails with `:full`, the free sectors afterward, and a power cut at each write. The tests compare the largest raise with the sectors that really work, and read every sector of damaged volumes before and after.
 
 **Two copies of a block, or of a sector of data, never share a surface or a track.**
 - Proved: no list of copies, whether it's planned or read from the disk, has two that do. A new block is written to each working place in its list and nowhere else, and a link or an index's entry reads back with the list that it was given.

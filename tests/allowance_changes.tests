@@ -84,3 +84,18 @@ test "after a power cut in the change, one surface is still enough" {
   remount(edit volume)
   expect volume.allowance() is 6 | 7 and volume.read("/kept").is_empty()
 }
+
+test "README.md's way of raising the allowance makes a disk's guarded records safe" {
+  set_time_limit(120s)
+  var volume = Volume.format(Disk(Geometry { surfaces: 4, tracks: 200, slots: 16 }), 500)
+  for n in 0..3000 { volume.write("/record {n}", "record {n}") }
+  for n in 0..400 { volume.guard("/record {n}") }
+  volume.rebalance()
+  expect volume.exposed().size > 200
+
+  var needed = 0
+  for path in volume.exposed() { needed += volume.describe(path).bytes.ceil_div(1000) + 1 }
+  volume.set_allowance(volume.allowance() + needed)
+  volume.rebalance()
+  expect volume.exposed().is_empty()
+}
