@@ -67,7 +67,7 @@ volume.rebalance()
 - The halves of a block that splits get as many copies as it had. If the allowance can't pay for that, they take copies from each other and from the blocks above them, wherever a copy would save more files.
 - A guarded file's index has room for a *twin* of each sector. In a rebalancing, guarded files get their second copies, the smallest first, just before any block with one file would get its own.
 
-With a million files on eight surfaces, a write takes about 16 µs, a read 5 µs, and a mount or a rebalancing 1 to 2 s. If they're all guarded, a rebalancing or `exposed` takes 4 to 5 s. Lowering the allowance takes at most 30 ms. A raise tries the free sectors that the allowance will keep, which takes about 25 ms for each million of the new allowance. test/large.stet prints these times.
+With a million files on eight surfaces, a write takes about 16 µs, a read 5 µs, and a mount or a rebalancing 1 to 2 s. If they're all guarded, a rebalancing or `exposed` takes 4 to 5 s. Lowering the allowance takes about 30 ms on the largest disk. A raise tries the free sectors that the allowance will keep, which takes about 25 ms for each million of the new allowance. test/large.stet prints these times.
 
 ## What's proved, and what's tested
 The proofs are about calls that return or fail, and don't rule out a panic. A *good* copy is one that matches its checksum.
