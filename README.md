@@ -70,17 +70,20 @@ volume.rebalance()
 With a million files on eight surfaces, a write takes about 16 µs, a read 5 µs, and a mount or a rebalancing 1 to 2 s. If they're all guarded, a rebalancing or `exposed` takes 4 to 5 s. Lowering the allowance takes about 30 ms on the largest disk. A raise tries the free sectors that the allowance will keep, which takes about 25 ms for each million of the new allowance. test/large.stet prints these times.
 
 ## What's proved, and what's tested
-The proofs are about calls that return or fail, and don't rule out a panic. A *good* copy is one that matches its checksum.
+A *good* copy is one that matches its checksum, and a *dead* one is on a sector that can't be read. Two gaps apply to all the rules below.
+- The proofs are about calls that return or fail, and don't rule out a panic.
+- Nothing proves that a copy is made when there's room for it. The proofs would allow one copy of everything. The tests compare full, worn disks with roomy ones, but REVIEWS.md has scratched disks on which a rebalancing gives up copies that there's room for.
 
 **Extra copies never exceed their allowance.**
-- Proved: after every call, even one that fails, the allowance has paid for exactly the extra copies that the store counts, of blocks and of data. The store counts copies as it writes and releases them. A mount, a scrub or a rebalancing starts that count again, and the blocks' part is then exactly the extra copies that the anchor and the links that were read list.
+- Proved: after every call, even one that fails, the volume's count of extra copies, `extra_copies`, is within the allowance. A mount, a scrub or a rebalancing counts them afresh, and gets the right number for the blocks that it reaches.
 - Checked before every commit: that count matches the sectors that are in use. Checked on every mount: the links and the indexes list no more than the allowance.
-- Only tested: that a walk reads every link and counts every twin, and that a change releases the right sectors. Copies under a lost block stay counted until the next walk.
+- Only tested: that those three calls reach every block and count every twin, and that a change frees the right sectors. Copies under a lost block stay counted until one of those calls.
 
 **The allowance is what you last set, and changing it loses nothing.**
-- Proved: after `set_allowance` it's the number that you asked for, or what it was if the call failed, and no other call changes it. With the power on, asking for the same number changes nothing, and nor does asking for less than `extra_copies`, which is refused.
-- Proved of a change that succeeds: the new anchor leads to the same top folder, each of its new places that isn't dead holds it with that allowance, and no sector changes but the old anchor's and the new one's.
-- Only tested: that those places held nothing else, that a mount finds that allowance, when a change fails with `:full`, the free sectors afterward, and a power cut at each write. The tests compare the largest raise with the sectors that really work, and read every sector of damaged volumes before and after.
+- Proved while the volume stays mounted: after `set_allowance` it's the number that you asked for, or what it was if the call failed, and no other call changes it. With the power on, asking for the same number changes nothing, and nor does asking for less than `extra_copies`, which is refused.
+- Proved of a change that succeeds: it writes an anchor with the new allowance and the same top folder, and changes no sector but the old anchor's and the new one's.
+- Only tested: that no byte is lost, and that a mount finds the new allowance. After `:power_cut` it may find the old one or the new.
+- Also only tested: that a change succeeds when there's room, and how many sectors are free afterward. The tests compare the largest raise with the sectors that really work, and read every sector of damaged volumes before and after.
 
 **Two copies of a block, or of a sector of data, never share a surface or a track.**
 - Proved: no list of copies, whether it's planned or read from the disk, has two that do. A new block is written to each working place in its list and nowhere else, and a link or an index's entry reads back with the list that it was given.
@@ -88,22 +91,22 @@ The proofs are about calls that return or fail, and don't rule out a panic. A *g
 - Only tested: that the tracks are distant, and copying an unchanged block to a new place.
 
 **After rebalancing, no block has fewer copies than a less important one.**
-- Proved of the counts: a lost block has no files, a file's block has one, and a folder's block has the total of the blocks that were opened under it.
-- Proved of the plan: it gives a copy to each block that isn't lost, and gives none fewer than a block with a lower count. It spends all of the allowance that guarded files' data wasn't granted, unless every block has 16 copies or is held back. A block is held back if the allocator had no further place for one with as many copies and at least as many files, or, where files are guarded, if it has more copies than an equal before it.
+- Proved of the counts: a lost block has no files, a file's block has one, and a folder's block has the total of the blocks that were found under it.
+- Proved of the plan: each block that isn't lost gets a copy, and none gets fewer than a block with a lower count.
+- Proved of the sharing: blocks get all of the allowance that doesn't go to guarded files' data, unless each has 16 copies or is held back. If no place is found for one block's next copy, that holds back every block that's no more important. Where files are guarded, a block is also held back while an equally important one has fewer copies.
 - Proved of each block as it's written: if it's neither split nor emptied, its new link, or the new anchor, lists as many copies as were planned.
 - Only tested: that those steps add up to a balanced disk, that the counts stored in the links agree with the plan's, and that each copy goes where it saves the most files.
-- Also only tested: that there's room for the copies, and that the allocator finds it. The proofs would allow one copy of every block. The tests fill worn disks, and compare their folders' copies with a roomy disk's.
 
 **When a block splits, neither half goes without a copy that would save more files than one kept by the other half or a block above it,** if there's room and the block had that many. Several splits in one change are settled from the lowest up.
 - Proved: the sharing gives no block more copies than it asks for, and no more in all than it's given to share. The allowance's proofs, above, cover splits too.
 - Only tested: the rule itself, and that the other blocks keep their copies. The tests draw changes that split blocks at every level, and compare the folders' blocks before and after.
 
 **One good copy is enough to read a block.**
-- Proved: a block is taken for lost exactly when it has no good copy. Otherwise a read returns a good copy and leaves the same bytes in every copy that isn't dead, unless the power is cut or the good copy is a forgery that isn't a block. Mending changes no other sector and no copy that's already right, even in a power cut.
+- Proved: a block is taken for lost exactly when it has no good copy. Otherwise reading the block gives a good copy and mends the garbled ones, unless the power is cut or the disk was forged. Mending changes no other sector and no copy that's already right, even in a power cut.
 - Proved of the anchor: it reads back as it was written, and one good copy in a place where a mount looks is enough to find it, or a newer one. Its other copies are mended in the same way.
-- Only tested: that anchors are put where a mount looks, the rest of mounting, and replacing a dead copy.
+- Only tested: that anchors are put where a mount looks, the rest of mounting, following a path to its blocks, and replacing a dead copy.
 
-**A guarded file that isn't listed as exposed reads back whole after any one surface or track dies.**
+**A guarded file that isn't listed as exposed reads back whole after any one surface or track dies.** The list is only good until the next change, rebalancing or damage. It also leaves out files whose names are already lost, so ask `scrub` too.
 - Proved: a sector of data can be read exactly when it has a good copy. A new twin is good unless its sector is dead, and writing it changes no other sector. After a sector with a good copy is mended, every copy that isn't dead is good, and just those are counted.
 - Only tested: the rule itself, which files are listed, replacing a dead twin, and that a second copy is given whole. The tests damage drawn volumes, compare the list with what's on the disk, and then destroy each surface and each track in turn.
 - Also only tested: which files a rebalancing gives a second copy, against a plain model. That they get no more than is left of the allowance is checked on every call.
