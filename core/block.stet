@@ -10,7 +10,7 @@
 // adding a copy never makes its parent outgrow its sector.
 import crc
 import ./copies { Copies }
-import ./geometry { Geometry, Place, sector_size }
+import ./geometry { Geometry, Place, max_surfaces, sector_size }
 
 pub const max_name_size = 255
 pub const first_entry = 2
@@ -68,6 +68,7 @@ pub fn checksum_of(sector: [u8]) -> u32 { crc.crc32c(0, sector) }
 
 // A block may be larger than a sector while it's being edited. An entry is named by its offset.
 pub type Block { link_size: Size, bytes: List<u8> }
+  claim @link_size <= link_header_size + 4 * max_surfaces
 
 pub fn Block.new(geometry: Geometry) -> Block {
   Block { link_size: link_size(geometry), bytes: [0, 0] }
@@ -175,6 +176,11 @@ pub fn Block.remove(edit self, at: Int) { @bytes.remove_range(at, @next(at)) }
 // Moves the later half of the entries to a new block. An entry is under a third of a sector, so if
 // this block is too large by one entry, both halves have entries and both fit.
 pub fn Block.split(edit self) -> Block {
+  require not @fits()
+
+  // Each half has at least two entries, so a folder that only grows has no more blocks than names.
+  claim @next(first_entry) < @end() and result.next(first_entry) < result.end()
+
   var at = first_entry
   while at < @end() / 2 { at = @next(at) }
 
