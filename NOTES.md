@@ -17,6 +17,7 @@
 11. Giving up second copies never loses a byte that could be read before.
 12. Once `set_allowance` succeeds, the allowance is the number that I asked for, also after mounting, and no other call changes it.
 13. Changing the allowance never loses a byte that could be read before, even if the power fails.
+14. A folder to which names have only been added has at most two blocks for each name, or one if it's empty.
 
 ## Other rules
 - A track is the same ring on every surface, so a block has at most `min(surfaces, tracks)` copies.
@@ -40,7 +41,7 @@
 - Replacing a file needs room for the new contents, and their index, beside the old.
 - A move never replaces what's at its target. Moving a path to itself does nothing.
 - A name is up to 255 bytes, and is compared byte by byte. "." and ".." are refused, and a path's empty parts are ignored.
-- A folder's blocks are freed when they're empty, and aren't merged before that.
+- A folder's blocks are freed when they're empty, and aren't merged before that. So a folder that an older version bloated doesn't shrink.
 - After `:power_cut`, the change may or may not have happened, and the volume reads and writes nothing until it's unmounted and mounted again.
 - A mount writes the missing copies of the newest anchor before it erases the older ones, and leaves no older one behind.
 - A `mount` or a `format` that fails doesn't give the disk back. A caller who kept the disk has it as it was before the call.

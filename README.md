@@ -101,6 +101,10 @@ A *good* copy is one that matches its checksum, and a *dead* one is on a sector 
 - Proved: the sharing gives no block more copies than it asks for, and no more in all than it's given to share. The allowance's proofs, above, cover splits too.
 - Only tested: the rule itself, and that the other blocks keep their copies. The tests draw changes that split blocks at every level, and compare the folders' blocks before and after.
 
+**A folder that has only gained names has at most two blocks for each.**
+- Proved: each half of a block that splits has at least two entries.
+- Only tested: the rule itself, with names of any length in several orders.
+
 **One good copy is enough to read a block.**
 - Proved: a block is taken for lost exactly when it has no good copy. Otherwise reading the block gives a good copy and mends the garbled ones, unless the power is cut or the disk was forged. Mending changes no other sector and no copy that's already right, even in a power cut.
 - Proved of the anchor: it reads back as it was written, and one good copy in a place where a mount looks is enough to find it, or a newer one. Its other copies are mended in the same way.

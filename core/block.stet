@@ -174,7 +174,7 @@ pub fn Block.insert(edit self, key: [u8], link: Link) {
 pub fn Block.remove(edit self, at: Int) { @bytes.remove_range(at, @next(at)) }
 
 // Moves the later half of the entries to a new block. An entry is under a third of a sector, so if
-// this block is too large by one entry, both halves have entries and both fit.
+// this block is too large by one entry, both halves fit.
 pub fn Block.split(edit self) -> Block {
   require not @fits()
 
@@ -182,7 +182,7 @@ pub fn Block.split(edit self) -> Block {
   claim @next(first_entry) < @end() and result.next(first_entry) < result.end()
 
   var at = first_entry
-  while at < @end() / 2 { at = @next(at) }
+  while at < @end() / 2 and @next(@next(at)) < @end() { at = @next(at) }
 
   var later = Block { link_size: @link_size, bytes: [0, 0] }
   later.bytes.extend(@bytes[at..])
