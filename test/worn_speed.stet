@@ -1,5 +1,5 @@
 // Guards and rescues large files on large, damaged disks, and fails if that's slow.
-import wornfs { Disk, Geometry, Scratch, Volume }
+import wornfs { Disk, Geometry, Scratch, SurfaceCount, Volume }
 
 const shape = Geometry { surfaces: 2, tracks: 65_536, slots: 255 }
 
@@ -53,7 +53,34 @@ fn guard_on_scratched_disk() {
   check(volume.exposed().is_empty() and volume.read("/large") == contents, "contents")
 }
 
+// The damage is to every surface but the first. It comes before the file is guarded, and after.
+fn use_worn_disk(surfaces: SurfaceCount, first_track: Int, last_track: Int) {
+  Console.print("{surfaces} surfaces, scratched from track {first_track} to {last_track}")
+  var volume = Volume.format(Disk(Geometry { ..shape, surfaces }), 200_000)
+  contents = contents_of(50_000_000, 251)
+  volume.write("/old", contents)
+  volume.guard("/old")
+  volume.rebalance()
+  for surface in 1..surfaces {
+    volume.damage(:scratch(Scratch { surface, first_track, last_track }))
+  }
+
+  check_time("read", 3s, () => check(volume.read("/old") == contents, "contents"))
+  check_time("replace", 3s, () => volume.write("/old", contents))
+  check_time("write and guard", 3s, () => {
+    volume.write("/new", contents)
+    volume.guard("/new")
+  })
+
+  check_time("rebalance", 3s, () => volume.rebalance())
+  check(volume.exposed().is_empty() == (last_track - first_track + 1 < shape.tracks), "exposed")
+}
+
 fn main() {
+  for (first_track, last_track) in [(0, 65_535), (1, 60_000), (10_000, 65_535), (30_000, 60_000)] {
+    for surfaces in 2..=3 { use_worn_disk(surfaces, first_track, last_track) }
+  }
+
   guard_on_scratched_disk()
   rescue_from_dead_surface()
 }

@@ -1,6 +1,6 @@
 // The second copy that a file gets when it's guarded or replaced, and gives back when it's
 // unguarded.
-import wornfs { Damage, Disk, Geometry, Volume }
+import wornfs { Damage, Disk, Geometry, Scratch, Volume }
 import ./helpers {
   block_at, contents_of, data_places, leave_free, long_name, new_volume, remount, stored_on,
   twins_of,
@@ -119,6 +119,20 @@ test "a large file's twins fill tracks that are far from its data" {
   sectors = data_places(volume, "/f")
   expect sectors.all(places => (Int(places[1].track) - Int(places[0].track)).abs() >= 500)
   expect Set.of(sectors.map(places => (places[1].surface, places[1].track))).size <= 16
+}
+
+test "a large file's twins fill their tracks, wherever the disk is scratched" {
+  (surfaces, first_track, width) = (each(2, 3), each(1, 400, 900), each(300, 600, 1099))
+  var disk = Disk(Geometry { surfaces, tracks: 2000, slots: 50 })
+  for surface in 1..surfaces {
+    disk.damage(:scratch(Scratch { surface, first_track, last_track: first_track + width }))
+  }
+
+  var volume = Volume.format(disk, 500)
+  volume.write("/f", contents_of(400 * 1024))
+  volume.guard("/f")
+  twins = data_places(volume, "/f").map(places => places[1])
+  expect Set.of(twins.map(twin => (twin.surface, twin.track))).size <= 20
 }
 
 test "twins are far from their data even when most of the disk is full" {
