@@ -3,7 +3,7 @@
 import bitset { BitSet }
 import ./copies { Copies }
 import ./disk { Disk }
-import ./geometry { Geometry, Place }
+import ./geometry { Geometry, Place, SlotCount }
 
 const max_anchor_tracks = 16
 
@@ -17,7 +17,13 @@ const anchor_slots = 2
 pub type Zone = anchor | main | spare
 
 // The free sectors of one zone on one surface, each as `track * slots + slot`.
-type Pool { sectors: BitSet = BitSet(), size: Size = 0 }
+type Pool {
+  sectors: BitSet = BitSet(),
+  size: Size = 0,
+  // Every track that has one of the sectors, and others until a search finds that they don't. It
+  // lets a search cross a full or scratched band without looking at each sector there.
+  tracks: BitSet = BitSet(),
+}
 
 pub type Space {
   geometry: Geometry,
@@ -71,17 +77,21 @@ pub fn Space.resize_spare(edit self, spare_sectors: Size) {
   // The last search was sized for another reserve.
   @takes_until_search = 0
 
-  spare_zone = @whole_pool(:spare).sectors
+  spare_zone = @whole_pool(:spare)
   for surface in 0..@geometry.surfaces {
     (main, spare) = (@pool_index(:main, surface), @pool_index(:spare, surface))
     var free = copy @pools[main].sectors
     free.add_all(@pools[spare].sectors)
 
     var free_spare = copy free
-    free_spare.retain_all(spare_zone)
-    free.remove_all(spare_zone)
-    @pools[main] = Pool { size: free.count(), sectors: free }
-    @pools[spare] = Pool { size: free_spare.count(), sectors: free_spare }
+    free_spare.retain_all(spare_zone.sectors)
+    free.remove_all(spare_zone.sectors)
+    @pools[main] = Pool { size: free.count(), sectors: free, tracks: spare_zone.tracks }
+    @pools[spare] = Pool {
+      size: free_spare.count(),
+      sectors: free_spare,
+      tracks: spare_zone.tracks,
+    }
   }
 }
 
@@ -127,6 +137,7 @@ pub fn Space.release(edit self, disk: Disk, place: Place) {
   edit pool = @pools[@pool_index(zone, place.surface)]
   if not pool.sectors.add(sector) { panic("a sector was released twice") }
   pool.size += 1
+  pool.tracks.add(place.track)
   if zone is not :anchor { @free += 1 }
   _ = @try_sector(disk, place)
 }
@@ -161,7 +172,8 @@ pub fn Space.take_apart(edit self, disk: Disk, copies: Copies) -> Place? {
 }
 
 // The same for a guarded file's second copy, which may be large. The spare zone would scatter that
-// over a track for every few sectors, so the main zone comes first, if it has room far enough away.
+// over a track for every few sectors, so the main zone comes first, if it has room within a quarter
+// of the disk after the spare zone's.
 pub fn Space.take_twin(edit self, disk: Disk, copies: Copies) -> Place? {
   var emptiest: Int? = none
   for surface in 0..@geometry.surfaces {
@@ -171,8 +183,10 @@ pub fn Space.take_twin(edit self, disk: Disk, copies: Copies) -> Place? {
   }
 
   surface = try emptiest
-  track = copies.farthest_track(@geometry.tracks)
-  if @has_main_room_near(surface, track)
+  farthest = copies.farthest_track(@geometry.tracks)
+  track = @next_free_track(:spare, surface, farthest) else farthest
+  if @next_free_track(:main, surface, track) is some(found)
+      and (found - track).floor_mod(@geometry.tracks) <= @geometry.tracks / 4
       and @take_on(disk, :main, surface, track, copies) is some(place) {
     return place
   }
@@ -277,7 +291,7 @@ fn Space.take_on(
   start = start_track * slots
   for (first, end) in [(start, @geometry.tracks * slots), (0, start)] {
     var from = first
-    while @pools[index].sectors.first_from(from) is some(sector) and sector < end {
+    while @pools[index].first_from(from, slots) is some(sector) and sector < end {
       decreases end - from
 
       place = Place(surface, sector / slots, sector % slots)
@@ -306,7 +320,7 @@ fn Space.search_for_dead(edit self, disk: Disk, surface: Int, enough: Size) -> S
   for zone in [Zone.spare, :main] {
     index = @pool_index(zone, surface)
     var from = 0
-    while working < enough and @pools[index].sectors.first_from(from) is some(sector) {
+    while working < enough and @pools[index].first_from(from, slots) is some(sector) {
       if @try_sector(disk, Place(surface, sector / slots, sector % slots)) { working += 1 }
       from = sector + 1
     }
@@ -327,11 +341,28 @@ fn Space.free_on(self, surface: Int) -> Int {
   @pools[@pool_index(:main, surface)].size + @pools[@pool_index(:spare, surface)].size
 }
 
-// Whether the main zone has a free sector on a track, or within a quarter of the disk after it.
-fn Space.has_main_room_near(self, surface: Int, track: Int) -> Bool {
-  free = @pools[@pool_index(:main, surface)].sectors
-  sector = free.first_from(track * @geometry.slots) else free.first_from(0) else return false
-  (sector / @geometry.slots - track).floor_mod(@geometry.tracks) <= @geometry.tracks / 4
+// Returns the first track from `track` on, wrapping around, that has a free sector in a zone.
+fn Space.next_free_track(edit self, zone: Zone, surface: Int, track: Int) -> Int? {
+  slots = @geometry.slots
+  edit pool = @pools[@pool_index(zone, surface)]
+  if pool.size == 0 { return none }
+  sector = pool.first_from(track * slots, slots) else pool.first_from(0, slots) else return none
+  sector / slots
+}
+
+// Returns the first of the sectors that's `from` or later.
+fn Pool.first_from(edit self, from: Size, slots: SlotCount) -> Size? {
+  if @sectors.has(from) { return from }
+
+  var next = from / slots
+  while @tracks.first_from(next) is some(track) {
+    start = max(from, track * slots)
+    if @sectors.count_in(start, (track + 1) * slots) > 0 { return @sectors.first_from(start) }
+    if start == track * slots { @tracks.remove(track) }
+    next = track + 1
+  }
+
+  none
 }
 
 fn Space.has_free_on_track(self, zone: Zone, place: Place) -> Bool {
@@ -343,6 +374,7 @@ fn Space.has_free_on_track(self, zone: Zone, place: Place) -> Bool {
 // All of a zone's sectors on one surface.
 fn Space.whole_pool(self, zone: Zone) -> Pool {
   var pool = Pool {}
+  _ = pool.tracks.add_range(0, @geometry.tracks)
   for track in 0..@geometry.tracks {
     (from, to) = @slots_of(zone, track)
     start = track * @geometry.slots

@@ -53,17 +53,20 @@ fn guard_on_scratched_disk() {
   check(volume.exposed().is_empty() and volume.read("/large") == contents, "contents")
 }
 
-// The damage is to every surface but the first. It comes before the file is guarded, and after.
+// Every surface but the first is scratched, the last of them once there's a file to rescue.
 fn use_worn_disk(surfaces: SurfaceCount, first_track: Int, last_track: Int) {
   Console.print("{surfaces} surfaces, scratched from track {first_track} to {last_track}")
-  var volume = Volume.format(Disk(Geometry { ..shape, surfaces }), 200_000)
+  var disk = Disk(Geometry { ..shape, surfaces })
+  for surface in 1..surfaces - 1 {
+    disk.damage(:scratch(Scratch { surface, first_track, last_track }))
+  }
+
+  var volume = Volume.format(disk, 200_000)
   contents = contents_of(50_000_000, 251)
   volume.write("/old", contents)
   volume.guard("/old")
   volume.rebalance()
-  for surface in 1..surfaces {
-    volume.damage(:scratch(Scratch { surface, first_track, last_track }))
-  }
+  volume.damage(:scratch(Scratch { surface: surfaces - 1, first_track, last_track }))
 
   check_time("read", 3s, () => check(volume.read("/old") == contents, "contents"))
   check_time("replace", 3s, () => volume.write("/old", contents))
