@@ -1,5 +1,7 @@
 // The anchor's copies, when damage leaves few of the sectors that are kept for it.
-import wornfs { Disk, Geometry, Scratch, Volume }
+import random
+import wornfs { Disk, Geometry, Place, Scratch, Volume }
+import /core/space { anchor_places }
 import ./helpers { contents_of, remount }
 
 test "a scratch that spares one of a surface's tracks for anchors costs no copies" {
@@ -24,5 +26,45 @@ test "a scratch that spares one of a surface's tracks for anchors costs no copie
     worn.damage(:dead_sector(place))
     remount(edit worn)
     for (path, contents) in files { expect worn.read(path) == contents }
+  }
+}
+
+// Returns how many of `places`, with `chosen` among them, can have a surface and a track each.
+fn most_apart(places: [Place], chosen: Place) -> Int {
+  rest = places.filter(place => place.surface != chosen.surface and place.track != chosen.track)
+  1 + (rest.map(place => most_apart(rest, place)).max() else 0)
+}
+
+// The most copies that the next anchor can have. One has to be where the present anchor isn't, and
+// it has to leave such a place for the anchor after it.
+fn room_for_anchor(working: [Place], present: [Place]) -> Int {
+  firsts = working.filter(place => not present.has(place))
+  min(firsts.map(place => most_apart(working, place)).max() else 0, working.size - 1)
+}
+
+test "the anchor has as many copies as its working sectors have room for" (seed: u32) {
+  set_time_limit(120s)
+  var rng = random.new(seed)
+  geometry = Geometry { surfaces: 2 + rng.below(3), tracks: 4 + rng.below(3), slots: 16 }
+  var volume = Volume.format(Disk(geometry), 12), working = List<Place>()
+  one_in = 2 + rng.below(5)
+  for place in anchor_places(geometry) {
+    if rng.below(one_in) == 0 { working.push(place) } else { volume.damage(:dead_sector(place)) }
+  }
+
+  var present = volume.blocks()[0].places
+  if room_for_anchor(working, present) <= 0 { return }
+  for n in 0..6 {
+    // A change keeps the copies that there's room for, and a rebalancing also adds them.
+    room = room_for_anchor(working, present)
+    volume.write("/f", "{n}")
+    expect volume.blocks()[0].places.size == min(room, present.size)
+
+    present = volume.blocks()[0].places
+    volume.rebalance()
+    expect volume.blocks()[0].places.size == room_for_anchor(working, present)
+
+    remount(edit volume)
+    present = volume.blocks()[0].places
   }
 }
