@@ -27,7 +27,7 @@
 - The allowance is in sectors, is chosen on formatting, and is changed by `set_allowance`. A block's first copy is free, and the anchor's others count like any block's.
 - An allowance of n keeps 2n sectors from files: n for the copies, and n for their replacements while a change is written. One sector for each block that links to others or indexes a guarded file, and a little slack, are kept too, so a full volume can still unguard, remove and rebalance. Those sectors are tried as the volume fills, and dead ones don't count. Later damage can still take that room, if it leaves too few free sectors or comes when the volume is nearly full.
 - The room that's kept is spread over all the surfaces that have any, so filling a disk doesn't cost its folders their copies, unless it has about as few tracks as surfaces. On a nearly full disk, copies may be on neighboring tracks, and files' index blocks may go without some.
-- Two sectors on each surface of up to 16 tracks are only for anchors.
+- Two sectors on each surface of up to 16 tracks are only for anchors. The anchor gets its copies if any choice of those that work keeps them apart. One of them must be a sector that the last anchor didn't have, and one sector is left for the next.
 - Between rebalancings, a block keeps its number of copies when it's changed or repaired, if there's room on enough surfaces and tracks. A file that's replaced keeps its top block's. The exception is a block that splits, and those above it.
 - The halves of a block that splits get as many copies as it had, if what's left of the allowance can pay. That includes the copies of blocks that the same move empties. Otherwise the halves, and the blocks above them up to the anchor, share what they have by each copy's worth, reckoned as in a rebalancing by the counts after the change. None gets more than it had, and no other block's copies change.
 - In a tie, a block above keeps its copy, and the earlier half comes before the later. If one change splits several blocks, the lowest is settled first, against the blocks above it as they are before their own splits.

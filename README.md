@@ -43,6 +43,7 @@ Calls fail with a `Problem`, such as `:missing`, `:full` or `:lost`. **Only book
 - **A disk that has a guarded file can't be mounted by an older version** of this package.
 - **A call can succeed with fewer copies** than a block had, if there's no room for them all. Only `blocks`, `extra_copies` and `exposed` show it.
 - **On a full disk with few tracks, copies may be lost or close together.** Filling a disk that has about as few tracks as surfaces can cost even the top folder a copy.
+- **If the anchor has no place for another copy, no other block gets one.** The anchor only goes in the first two sectors of 16 evenly spaced tracks, starting with track 0. A surface on which all of those are dead can't have a copy of it, however much else works there. So on two surfaces, a rebalancing then leaves no extra copies, and every guarded file is exposed.
 - **A `mount` or a `format` that fails doesn't give the disk back.** Keep a copy of the disk, or its image, if you may want to try again.
 
 ## When guarded files stay exposed

@@ -64,6 +64,16 @@ pub fn Copies.first(self, count: CopyCount) -> Copies {
   Copies { size: count, places: @places }
 }
 
+// Returns the copies that aren't among `others`.
+pub fn Copies.without(self, others: [Place]) -> Copies {
+  var rest = Copies()
+  for place in @all() {
+    if not others.has(place) { rest.add(place) }
+  }
+
+  rest
+}
+
 // Returns the track that's farthest from every copy, counting the disk's two edges as neighbors, so
 // that a scratch over a band of tracks reaches as few copies as it can.
 pub fn Copies.farthest_track(self, tracks: Int) -> Int {

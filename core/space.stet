@@ -4,6 +4,7 @@ import bitset { BitSet }
 import ./copies { Copies }
 import ./disk { Disk }
 import ./geometry { Geometry, Place, SlotCount }
+import ./matching { widen }
 
 const max_anchor_tracks = 16
 
@@ -168,7 +169,9 @@ pub fn Space.take_next(edit self, disk: Disk, reserve: Size) -> Place? {
 
 // Takes a working sector for an extra copy, on a surface and a track that `copies` doesn't use.
 pub fn Space.take_apart(edit self, disk: Disk, copies: Copies) -> Place? {
-  @take_in(disk, :spare, copies) else @take_in(disk, :main, copies)
+  place = try (@find_in(disk, :spare, copies) else @find_in(disk, :main, copies))
+  _ = @occupy(place)
+  place
 }
 
 // The same for a guarded file's second copy, which may be large. The spare zone would scatter that
@@ -194,11 +197,36 @@ pub fn Space.take_twin(edit self, disk: Disk, copies: Copies) -> Place? {
   @take_apart(disk, copies)
 }
 
-pub fn Space.take_anchor(edit self, disk: Disk, copies: Copies) -> Place? {
-  @take_in(disk, :anchor, copies)
+// Adds working places for an anchor to `kept`, up to `wanted`, and takes none of them. The first is
+// a free one. Where the free ones aren't enough, others may be those of the `present` anchor.
+pub fn Space.find_for_anchor(
+  edit self,
+  disk: Disk,
+  kept: Copies,
+  wanted: Int,
+  present: Copies,
+) -> Copies {
+  var farthest = kept
+  while farthest.size < wanted { farthest.add(@find_in(disk, :anchor, farthest) else break) }
+  if farthest.is_empty() or farthest.size >= wanted { return farthest }
+
+  free = anchor_places(@geometry).filter(place => @is_free(place) and disk.read(place) is not none)
+  room = free + present.all().filter(place => disk.read(place) is not none)
+
+  // One sector is left for the anchor after this one.
+  sectors = Set.of(room + kept.all()).size
+  most = min(wanted, min(sectors - 1, Set.of(room.map(place => place.surface)).size + kept.size))
+  var best = widen(farthest, max(kept.size, 1), room, most)
+  for first in free {
+    if not kept.is_empty() or best.size >= most { break }
+    other = widen(Copies.of(first), 1, room, most)
+    if other.size > best.size { best = other }
+  }
+
+  best
 }
 
-// The same on one place's surface, and on its track if there's room.
+// Takes a place for an anchor on one place's surface, and on its track if there's room.
 pub fn Space.take_anchor_beside(edit self, disk: Disk, place: Place, copies: Copies) -> Place? {
   @take_on(disk, :anchor, place.surface, place.track, copies)
 }
@@ -252,7 +280,7 @@ fn Space.take_onward(edit self, disk: Disk, zone: Zone, surface: Int) -> Place? 
 }
 
 // Tries the emptiest surface first, so that none runs out before the others.
-fn Space.take_in(edit self, disk: Disk, zone: Zone, copies: Copies) -> Place? {
+fn Space.find_in(edit self, disk: Disk, zone: Zone, copies: Copies) -> Place? {
   track = copies.farthest_track(@geometry.tracks)
   var tried: u32 = 0
   for place in copies.all() { tried |= u32(1) << place.surface }
@@ -267,16 +295,29 @@ fn Space.take_in(edit self, disk: Disk, zone: Zone, copies: Copies) -> Place? {
     }
 
     if most_free == 0 { break }
-    if @take_on(disk, zone, emptiest, track, copies) is some(place) { return place }
+    if @find_on(disk, zone, emptiest, track, copies) is some(place) { return place }
     tried |= u32(1) << emptiest
   }
 
   none
 }
 
-// Takes the first working sector from `start_track` on, wrapping around, that's off the tracks of
-// `copies`.
 fn Space.take_on(
+  edit self,
+  disk: Disk,
+  zone: Zone,
+  surface: Int,
+  track: Int,
+  copies: Copies,
+) -> Place? {
+  place = try @find_on(disk, zone, surface, track, copies)
+  _ = @occupy(place)
+  place
+}
+
+// Returns the first free sector that works from `start_track` on, wrapping around, and that's off
+// the tracks of `copies`.
+fn Space.find_on(
   edit self,
   disk: Disk,
   zone: Zone,
@@ -300,11 +341,7 @@ fn Space.take_on(
         continue
       }
 
-      if @try_sector(disk, place) {
-        _ = @occupy(place)
-        return place
-      }
-
+      if @try_sector(disk, place) { return place }
       from = sector + 1
     }
   }
@@ -335,6 +372,10 @@ fn Space.try_sector(edit self, disk: Disk, place: Place) -> Bool {
   _ = @occupy(place)
   @dead.push(place)
   false
+}
+
+fn Space.is_free(self, place: Place) -> Bool {
+  @pools[@pool_index(@zone_of(place), place.surface)].sectors.has(@sector_of(place))
 }
 
 fn Space.free_on(self, surface: Int) -> Int {

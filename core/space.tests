@@ -39,9 +39,9 @@ test "a new anchor fits beside the old one on the smallest grid" {
   disk = Disk(square)
   var space = Space(square, 0)
   for _ in 0..2 {
-    var copies = Copies()
-    while space.take_anchor(disk, copies) is some(place) { copies.add(place) }
+    copies = space.find_for_anchor(disk, Copies(), 3, Copies())
     expect copies.size == 3
+    for place in copies.all() { expect space.occupy(place) }
   }
 }
 
@@ -51,7 +51,7 @@ test "on an empty disk, a second copy goes half of the tracks away from the firs
   var space = Space(shape, each(0, 20)), copies = Copies()
   copies.add(Place(0, track, 3))
   expect space.take_apart(disk, copies) is some(place) and place.track == (track + 16) % 32
-  expect space.take_anchor(disk, copies) is some(place) and place.track == (track + 16) % 32
+  expect space.find_for_anchor(disk, copies, 2, Copies()).all()[1].track == (track + 16) % 32
 }
 
 test "a copy goes on a fuller surface if the emptiest only has room on a track that's used" {

@@ -155,9 +155,15 @@ pub fn Store.read_anchor(edit self) -> Copies fails Problem {
 
 // Takes a sector for one more copy of a block, without charging it to the allowance.
 pub fn Store.take_place(edit self, copies: Copies, is_anchor: Bool) -> Place? {
-  place = try if is_anchor {
-    @space.take_anchor(@disk, copies)
-  } else if copies.is_empty() {
+  if is_anchor {
+    // It's chosen so as to leave room for as many more as there can be.
+    all = @space.find_for_anchor(@disk, copies, @geometry().most_copies(), @anchor.copies)
+    place = try all.all().get(copies.size)
+    @take_for_anchor([place])
+    return place
+  }
+
+  place = try if copies.is_empty() {
     @space.take_next(@disk, @accounts.reserve(@geometry()))
   } else {
     @space.take_apart(@disk, copies)
@@ -193,6 +199,13 @@ pub fn Store.find_places(
   is_anchor: Bool = false,
 ) -> Copies fails Problem {
   var copies = kept
+  if is_anchor {
+    found = @space.find_for_anchor(@disk, kept, max(wanted, 1), @anchor.copies)
+    @take_for_anchor(found.all()[kept.size..])
+    if found.is_empty() { fail Problem.full }
+    return found
+  }
+
   if copies.is_empty() {
     copies.add(@take_place(copies, is_anchor) else fail Problem.full)
   }
@@ -209,22 +222,36 @@ pub fn Store.find_places(
 // Takes a place for a second copy of each of `singles`, without charging the allowance. If there's
 // no room for one of them, it takes none.
 pub fn Store.take_seconds(edit self, singles: [Place]) -> List<Place>? {
+  start = @taken.size
   var seconds = List<Place>()
   for first in singles {
-    found = if @space.zone_of(first) is :anchor {
-      @space.take_anchor(@disk, Copies.of(first))
-    } else {
-      @space.take_twin(@disk, Copies.of(first))
-    }
-
-    seconds.push(found else {
-      for unused in seconds { @space.release(@disk, unused) }
+    seconds.push(@take_second(first) else {
+      @give_back_from(start)
       return none
     })
   }
 
-  @taken.extend(seconds)
   seconds
+}
+
+fn Store.take_second(edit self, first: Place) -> Place? {
+  if @space.zone_of(first) is :anchor { return @take_place(Copies.of(first), is_anchor: true) }
+  place = try @space.take_twin(@disk, Copies.of(first))
+  @taken.push(place)
+  place
+}
+
+// Takes those of `places` that the present anchor doesn't have.
+fn Store.take_for_anchor(edit self, places: [Place]) {
+  for place in places {
+    if @space.occupy(place) { @taken.push(place) }
+  }
+}
+
+// Frees the sectors that the change took after it had taken `count`.
+fn Store.give_back_from(edit self, count: Size) {
+  for place in @taken[count..] { @space.release(@disk, place) }
+  @taken.truncate(count)
 }
 
 pub fn Store.spend(edit self, copies: Size) { @accounts.allowance.spend(copies) }
@@ -379,6 +406,7 @@ pub fn Store.has_pending_change(self) -> Bool { @taken.size > 0 or @released.siz
 
 // Makes the change permanent, by writing an anchor to places that were taken for it. The first of
 // those writes is the moment at which the change happens, and at which any `new_allowance` applies.
+// So the later ones may be over the old anchor.
 pub fn Store.commit(edit self, root: Link, copies: Copies, new_allowance: Size? = none)
     fails Problem {
   require @allowance().spent <= (new_allowance else @anchor.allowance)
@@ -408,7 +436,7 @@ pub fn Store.commit(edit self, root: Link, copies: Copies, new_allowance: Size? 
   if has_grown and @room_after(anchor: copies) < 0 { fail Problem.full }
 
   previous = @anchor.copies
-  @released.extend(previous.all())
+  @release_unkept(previous, copies)
   @accounts.extras += copies.extras() - previous.extras()
   @check_accounts(anchor: copies)
 
@@ -418,7 +446,7 @@ pub fn Store.commit(edit self, root: Link, copies: Copies, new_allowance: Size? 
   @write_copies(copies, sector)
 
   // An old anchor leads to sectors that are about to be reused, so it must never be found.
-  @erase_copies(previous)
+  @erase_copies(previous.without(copies.all()))
   @anchor = anchor
   @accounts.allowance.set_limit(allowance)
   @committed = @accounts
@@ -492,7 +520,7 @@ fn Store.take_next_anchor(edit self) -> Copies fails Problem {
   @taken.extend(beside.all())
   @refund(had.extras())
   copies = @take_places(beside, had.size, is_anchor: true)
-  if copies.size < working.size { fail Problem.full }
+  if copies.without(had.all()).size < working.size { fail Problem.full }
   @note_replaced(copies.size - working.size)
   copies
 }
@@ -512,9 +540,8 @@ pub fn Store.settle(edit self) {
 
 // Abandons the change in progress.
 pub fn Store.roll_back(edit self) {
-  for place in @taken { @space.release(@disk, place) }
+  @give_back_from(0)
   @accounts = @committed
-  @taken.clear()
   @released.clear()
   @replaced = 0
 }

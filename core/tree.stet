@@ -221,7 +221,7 @@ pub fn Tree.cut_down(edit self, id: Int, copies: Copies) {
   claim if (old self).is_paid_up() { @is_paid_up() }
 
   edit node = @nodes[id]
-  if node.planned is some(planned) { @store.release_unkept(planned, copies) }
+  release_plan(edit @store, node, copies)
   @store.refund(node.extras_paid() - copies.extras())
   node.planned = copies
 }
@@ -232,7 +232,7 @@ pub fn Tree.hold_places(edit self, id: Int, kept: Copies = Copies()) fails Probl
   claim if (old self).is_paid_up() { @is_paid_up() }
 
   found = @store.find_places(kept, @nodes[id].link.copies.size)
-  @check_spared(@nodes[id], found)
+  @check_spared(@nodes[id], kept, found)
   @cut_down(id, found)
 }
 
@@ -331,7 +331,7 @@ fn Tree.write_node(edit self, take node: Node, halves: Halves) fails Problem {
   }
 
   if not node.needs_writing() {
-    if node.planned is some(planned) { @store.release_unkept(planned, node.working) }
+    release_plan(edit @store, node, Copies())
   } else if @nodes.is_empty() {
     copies = @choose_copies(node, Copies(), is_anchor: true)
     @store.commit(node.block.link(first_entry), copies)
@@ -358,12 +358,12 @@ fn Tree.choose_copies(edit self, node: Node, kept: Copies, is_anchor: Bool = fal
 
   copies = if node.planned is some(planned) {
     chosen = if kept.size >= planned.size { kept.first(planned.size) } else { planned }
-    @store.release_unkept(planned, chosen)
+    release_plan(edit @store, node, chosen)
     chosen
   } else {
     @store.refund(node.link.copies.extras())
     found = @store.take_places(kept, node.link.copies.size, is_anchor)
-    @check_spared(node, found)
+    @check_spared(node, kept, found)
     found
   }
 
@@ -372,9 +372,19 @@ fn Tree.choose_copies(edit self, node: Node, kept: Copies, is_anchor: Bool = fal
   copies
 }
 
-// Gives up the call's repairs if they'd cost a block a working copy, and aren't worth one.
-fn Tree.check_spared(self, node: Node, found: Copies) fails Problem {
-  if @spares_copies and found.size < node.working.size { fail Problem.full }
+// Releases the places that were taken for a node's plan, but for those that are `kept`.
+fn release_plan(edit store: Store, node: Node, kept: Copies) {
+  if node.planned is some(planned) {
+    store.release_unkept(planned.without(node.working.all()), kept)
+  }
+}
+
+// Gives up the call's repairs if they'd cost a block a working copy, and aren't worth one. A copy
+// that's written over counts as a cost, since a power cut could leave it garbled.
+fn Tree.check_spared(self, node: Node, kept: Copies, found: Copies) fails Problem {
+  if @spares_copies and kept.size + found.without(node.working.all()).size < node.working.size {
+    fail Problem.full
+  }
 }
 
 // Takes a lost block's copies out of its link, so that its ancestors stop counting its files.

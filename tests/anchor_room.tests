@@ -68,3 +68,26 @@ test "the anchor has as many copies as its working sectors have room for" (seed:
     present = volume.blocks()[0].places
   }
 }
+
+test "an anchor that's written over its old copy survives a power cut at any write" {
+  var start = Volume.format(Disk(Geometry { surfaces: 2, tracks: 8, slots: 8 }), 2)
+  start.write("/f", "old")
+  last = start.blocks()[0].places[each(0, 1)]
+  for place in anchor_places(start.disk().geometry) {
+    if place.surface == last.surface and place != last { start.damage(:dead_sector(place)) }
+  }
+
+  var has_happened = List<Bool>()
+  loop {
+    var volume = copy start, is_cut = false
+    volume.cut_power_after(has_happened.size)
+    volume.write("/f", "new") catch :power_cut { is_cut = true }
+    remount(edit volume)
+    expect volume.blocks()[0].places.has(last) and volume.extra_copies() == 2
+    expect volume.read("/f").utf8() is some("old" | "new")
+    has_happened.push(volume.read("/f") == "new".bytes)
+    if not is_cut { break }
+  }
+
+  expect has_happened.is_sorted() and has_happened.last() == true
+}
