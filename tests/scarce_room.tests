@@ -1,0 +1,64 @@
+// Draws volumes on which some surfaces have few free sectors, or none.
+import random
+import wornfs { Disk, Geometry, Scratch, Volume }
+import ./helpers { contents_of, remount, stored_on }
+
+// The disk is either filled, or scratched on every surface but the first, or both. Its allowance
+// may have been raised since, and it hasn't been rebalanced.
+fn crowded(edit rng: random.Rng, edit paths: List<Text>) -> Volume {
+  geometry = Geometry { surfaces: [2, 2, 3, 4][rng.below(4)], tracks: 20 + rng.below(12), slots: 8 }
+  var disk = Disk(geometry)
+  is_scratched = rng.below(3) > 0
+  for surface in 1..if is_scratched { geometry.surfaces } else { 1 } {
+    width = geometry.tracks * (50 + rng.below(40)) / 100
+    first_track = rng.below(geometry.tracks - width)
+    disk.damage(:scratch(Scratch { surface, first_track, last_track: first_track + width }))
+  }
+
+  allowance = 2 + rng.below(40)
+  var volume = Volume.format(disk, [0, allowance][rng.below(2)])
+  for folder in ["/a", "/b"] { volume.make_folder(folder) }
+  most_bytes = [1000, 5000][rng.below(2)]
+  left = if is_scratched { rng.below(60) } else { 0 }
+  while volume.free_sectors() > left + 2 * (allowance - volume.allowance()) {
+    path = "{["", "/a", "/b"][rng.below(3)]}/{paths.size}".pad_end(100, 'x')
+    volume.write(path, contents_of(rng.below(most_bytes), paths.size)) catch :full { break }
+    paths.push(path)
+    if rng.below(5) == 0 {
+      volume.guard(path) catch :full {}
+    }
+  }
+
+  volume.set_allowance(
+    min(allowance, volume.allowance() + volume.free_sectors() / 2)
+  ) catch :full {}
+  volume
+}
+
+// The good copies of each block and sector of data that isn't a part of these files.
+fn copies_beside(volume: Volume, paths: [Text]) -> List<Int> {
+  stored_on(volume.disk()).filter(item => not paths.has(item.path)).map(item => item.good.size)
+}
+
+test "a change to one file costs no other block a copy, even in a power cut" (seed: u32) {
+  set_time_limit(120s)
+  var rng = random.new(seed), paths = List<Text>()
+  var volume = crowded(edit rng, edit paths)
+  volume.rebalance()
+  for _ in 0..min(paths.size, 8) {
+    path = paths[rng.below(paths.size)]
+    (before, was) = (copies_beside(volume, [path]), volume.read(path))
+    contents = contents_of(rng.below(2000), rng.below(999))
+    volume.cut_power_after([rng.below(20), 1 << 40][rng.below(2)])
+    match rng.below(4) {
+      0 => volume.guard(path)
+      1 => volume.unguard(path)
+      else => volume.write(path, contents)
+    } catch :full | :power_cut {}
+
+    if not volume.disk().has_power() { remount(edit volume) }
+    volume.cut_power_after(1 << 40)
+    expect copies_beside(volume, [path]) == before
+    expect [was, contents].has(volume.read(path))
+  }
+}
