@@ -36,6 +36,10 @@ pub fn Copies.has_surface(self, surface: Int) -> Bool { @all().any(p => p.surfac
 
 pub fn Copies.has_track(self, track: Int) -> Bool { @all().any(p => p.track == track) }
 
+pub fn Copies.is_apart(self, place: Place) -> Bool {
+  not @has_surface(place.surface) and not @has_track(place.track)
+}
+
 // Adds a place, unless it shares a surface or a track with one that's there.
 pub fn Copies.try_add(edit self, place: Place) -> Bool {
   claim result
@@ -43,9 +47,7 @@ pub fn Copies.try_add(edit self, place: Place) -> Bool {
       and (old self).all().all(p => p.surface != place.surface and p.track != place.track))
   claim @all() == if result { (old self).all() + [place] } else { (old self).all() }
 
-  if @size == max_surfaces or @has_surface(place.surface) or @has_track(place.track) {
-    return false
-  }
+  if @size == max_surfaces or not @is_apart(place) { return false }
 
   @places[@size] = place
   @size += 1

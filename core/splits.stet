@@ -6,6 +6,7 @@
 import ./allowance { Bid, settle_bids }
 import ./copies { Copies }
 import ./geometry { Place }
+import ./placement
 import ./problem { Problem }
 import ./tree { Node, Tree, anchor_node }
 
@@ -89,11 +90,11 @@ fn bids_along(nodes: [Node], path: [Int], is_top: Bool) -> List<Bid> {
 
 // If a block under it has split in the same change, a node already has places.
 fn next_place(edit tree: Tree, node: Int?, copies: Copies) -> Place? {
-  if node is some(id)
-      and tree.nodes[id].planned is some(planned)
-      and planned.all().get(copies.size) is some(kept) {
+  id = node else return tree.store.take_place(copies, is_anchor: false)
+  if tree.nodes[id].planned is some(planned) and planned.all().get(copies.size) is some(kept) {
     return kept
   }
 
-  tree.store.take_place(copies, is_anchor: node == anchor_node)
+  if id == anchor_node { return tree.store.take_place(copies, is_anchor: true) }
+  placement.next_place(edit tree.store, tree.nodes[id].working, copies)
 }

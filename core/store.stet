@@ -1,7 +1,9 @@
 // Reads and writes replicated blocks, and keeps the accounts of space and of the allowance.
 //
-// A block is never changed in place. A change writes new blocks to free sectors and then a new
-// anchor, and only after that are the sectors that it released given out again.
+// A change writes new blocks to free sectors and then a new anchor, and only after that are the
+// sectors that it released given out again. If there's no room for an extra copy, the change may
+// reuse one of those sectors, and writes it after the anchor. A power cut then leaves that copy
+// garbled, and it's mended like any other.
 import ./allowance { Allowance }
 import ./anchor { Anchor, has_good_copy, read_anchor }
 import ./block { Block, Chunk, Kind, Link, checksum_of, first_entry }
@@ -47,6 +49,8 @@ pub type Store {
   committed: Accounts,
   taken: List<Place> = [],
   released: List<Place> = [],
+  // The sectors that it both releases and uses again, and what they'll hold once it's committed.
+  reused: Map<Place, List<u8>> = Map(),
   // The dead copies that it has replaced, which only count as repaired once it's committed.
   replaced: Size = 0,
 }
@@ -88,6 +92,12 @@ pub fn Store.room(self) -> Int { @space.free - @accounts.reserve(@geometry()) }
 // began with.
 pub fn Store.check_room(self, more: Size = 0) fails Problem {
   if @space.free - more < @committed.reserve(@geometry()) { fail Problem.full }
+}
+
+// Whether the change began with room to write every parent again, however much of the allowance is
+// then spent. Only damage can take that room.
+pub fn Store.has_room_to_rewrite(self) -> Bool {
+  @space.free + @taken.size >= @committed.reserve(@geometry()) - @committed.allowance.left()
 }
 
 // The sectors that are kept for the unspent allowance, and so that every parent and every extra
@@ -222,11 +232,10 @@ pub fn Store.find_places(
 // Takes a place for a second copy of each of `singles`, without charging the allowance. If there's
 // no room for one of them, it takes none.
 pub fn Store.take_seconds(edit self, singles: [Place]) -> List<Place>? {
-  start = @taken.size
   var seconds = List<Place>()
   for first in singles {
     seconds.push(@take_second(first) else {
-      @give_back_from(start)
+      @give_back(seconds)
       return none
     })
   }
@@ -248,10 +257,24 @@ fn Store.take_for_anchor(edit self, places: [Place]) {
   }
 }
 
-// Frees the sectors that the change took after it had taken `count`.
-fn Store.give_back_from(edit self, count: Size) {
-  for place in @taken[count..] { @space.release(@disk, place) }
-  @taken.truncate(count)
+// Frees places that were just taken, and that nothing has been written to.
+pub fn Store.give_back(edit self, places: [Place]) {
+  for place in reverse places {
+    if @taken.find_last_where(taken => taken == place) is some(at) {
+      @space.release(@disk, @taken.remove(at))
+    }
+  }
+}
+
+// Keeps a working sector that the change releases. What's written to it waits for the commit.
+pub fn Store.reuse(edit self, place: Place) {
+  @reused[place] = copy @disk.read(place) else panic("only a working sector is reused")
+}
+
+// What a sector will hold once the change is committed and finished, unless it's dead.
+pub spec fn Store.will_be_good(self, place: Place, checksum: u32) -> Bool {
+  if @reused.get(place) is some(sector) { return checksum_of(sector) == checksum }
+  @disk.sector(place) is none or is_good(@disk, place, checksum)
 }
 
 pub fn Store.spend(edit self, copies: Size) { @accounts.allowance.spend(copies) }
@@ -261,9 +284,10 @@ pub fn Store.refund(edit self, copies: Size) { @accounts.allowance.refund(copies
 // Writes a new block to places that were taken for it.
 pub fn Store.write_block(edit self, kind: Kind, amount: Size, block: Block, copies: Copies) -> Link
     fails Problem {
-  // Every place that the link lists has a good copy, unless it's dead, and no other is written.
+  // Every place that the link lists gets a good copy, unless it's dead, and no other is written.
   claim if succeeds {
-    result.copies == copies and are_good(@disk, copies, result.checksum)
+    result.copies == copies
+      and every place in copies.all() { @will_be_good(place, result.checksum) }
   }
 
   claim differs_only_at(old @disk, @disk, copies)
@@ -271,7 +295,7 @@ pub fn Store.write_block(edit self, kind: Kind, amount: Size, block: Block, copi
 
   sector = block.to_sector()
   @accounts.add_block(kind, copies)
-  @write_copies(copies, sector)
+  for place in copies.all() { @write_or_keep(place, sector) }
   @activity.blocks_written += 1
   Link { kind, amount, checksum: checksum_of(sector), copies }
 }
@@ -530,7 +554,10 @@ pub fn Store.settle(edit self) {
   proved require @credit() == 0
 
   @check_accounts(anchor: @anchor.copies)
-  for place in @released { @space.release(@disk, place) }
+  for place in @released {
+    if not @reused.has(place) { @space.release(@disk, place) }
+  }
+
   @committed = @accounts
   @activity.copies_repaired += @replaced
   @taken.clear()
@@ -538,10 +565,27 @@ pub fn Store.settle(edit self) {
   @replaced = 0
 }
 
+// Writes the sectors that a change reused, once it's committed.
+pub fn Store.finish(edit self) fails Problem {
+  claim if succeeds {
+    every place, sector in old @reused {
+      @disk.sector(place) is none or @disk.sector(place) == sector[..]
+    }
+  }
+
+  claim every place: Place {
+    (old @reused).has(place) or @disk.sector(place) == (old @disk).sector(place)
+  }
+
+  for place, sector in replace(edit @reused, Map()) { @write(place, sector) }
+}
+
 // Abandons the change in progress.
 pub fn Store.roll_back(edit self) {
-  @give_back_from(0)
+  for place in @taken { @space.release(@disk, place) }
   @accounts = @committed
+  @taken.clear()
+  @reused.clear()
   @released.clear()
   @replaced = 0
 }
@@ -594,7 +638,7 @@ pub fn Store.occupy_chunk(edit self, chunk: Chunk) fails Problem {
 // of the anchor's zone, and the slack covers that, so that it's no reason to refuse the change.
 fn Store.room_after(self, anchor: Copies) -> Int {
   given_up = max(@count_working(@anchor.copies.all()) - anchor.size, 0)
-  @room() + @count_working(@released) + given_up
+  @room() + @count_working(@released) - @reused.size + given_up
 }
 
 fn Store.count_working(self, places: [Place]) -> Size {
@@ -616,7 +660,7 @@ fn Store.occupy(edit self, place: Place, is_anchor: Bool) fails Problem {
 // of the extra copies that are counted. A volume has no anchor until its first commit.
 fn Store.check_accounts(self, anchor: Copies) {
   counted = @accounts.sectors + min(anchor.size, 1) + @accounts.extras + @accounts.twins
-  if @space.in_use() - @released.size != counted {
+  if @space.in_use() - @released.size + @reused.size != counted {
     panic("the accounts don't match the sectors in use")
   }
 }
@@ -652,6 +696,11 @@ fn Store.erase_copies(edit self, copies: Copies) fails Problem {
   claim differs_only_at(old @disk, @disk, copies)
 
   for place in copies.all() { @erase(place) }
+}
+
+// Writes a sector, or if it's reused, keeps the bytes for after the commit.
+fn Store.write_or_keep(edit self, place: Place, sector: [u8]) fails Problem {
+  if @reused.has(place) { @reused[place] = sector } else { @write(place, sector) }
 }
 
 fn Store.write(edit self, place: Place, sector: [u8]) fails Problem {

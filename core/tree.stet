@@ -2,6 +2,7 @@
 // written from the bottom up, each once, and committed together.
 import ./block { Block, Chunk, Link, first_entry }
 import ./copies { Copies, CopyCount }
+import ./placement
 import ./problem { Problem }
 import ./replicas { is_good }
 import ./splits { Halves }
@@ -231,9 +232,7 @@ pub fn Tree.cut_down(edit self, id: Int, copies: Copies) {
 pub fn Tree.hold_places(edit self, id: Int, kept: Copies = Copies()) fails Problem {
   claim if (old self).is_paid_up() { @is_paid_up() }
 
-  found = @store.find_places(kept, @nodes[id].link.copies.size)
-  @check_spared(@nodes[id], kept, found)
-  @cut_down(id, found)
+  @cut_down(id, @find_places(@nodes[id], kept))
 }
 
 pub fn Tree.is_folder_top(self, node: Node) -> Bool { @nodes[node.parent].link.kind is :names }
@@ -335,6 +334,7 @@ fn Tree.write_node(edit self, take node: Node, halves: Halves) fails Problem {
   } else if @nodes.is_empty() {
     copies = @choose_copies(node, Copies(), is_anchor: true)
     @store.commit(node.block.link(first_entry), copies)
+    @store.finish()
   } else if node.is_edited {
     @write_edited(node, halves)
   } else if node.is_lost {
@@ -359,11 +359,15 @@ fn Tree.choose_copies(edit self, node: Node, kept: Copies, is_anchor: Bool = fal
   copies = if node.planned is some(planned) {
     chosen = if kept.size >= planned.size { kept.first(planned.size) } else { planned }
     release_plan(edit @store, node, chosen)
-    chosen
+    if node.is_edited and not is_anchor {
+      placement.renew(edit @store, node.working, chosen)
+    } else {
+      chosen
+    }
   } else {
     @store.refund(node.link.copies.extras())
-    found = @store.take_places(kept, node.link.copies.size, is_anchor)
-    @check_spared(node, kept, found)
+    found = @find_places(node, kept, is_anchor)
+    @store.spend(found.extras())
     found
   }
 
@@ -379,12 +383,21 @@ fn release_plan(edit store: Store, node: Node, kept: Copies) {
   }
 }
 
-// Gives up the call's repairs if they'd cost a block a working copy, and aren't worth one. A copy
-// that's written over counts as a cost, since a power cut could leave it garbled.
-fn Tree.check_spared(self, node: Node, kept: Copies, found: Copies) fails Problem {
+// Takes places for as many copies as a node had, if there's room, beside those that it has `kept`.
+fn Tree.find_places(edit self, node: Node, kept: Copies, is_anchor: Bool = false) -> Copies
+    fails Problem {
+  found = if is_anchor or not kept.is_empty() {
+    @store.find_places(kept, node.link.copies.size, is_anchor)
+  } else {
+    placement.for_rewriting(edit @store, node.working, node.link.copies.size)
+  }
+
+  // A copy that's written over counts as a cost too, since a power cut could leave it garbled.
   if @spares_copies and kept.size + found.without(node.working.all()).size < node.working.size {
     fail Problem.full
   }
+
+  found
 }
 
 // Takes a lost block's copies out of its link, so that its ancestors stop counting its files.
@@ -419,6 +432,10 @@ fn Tree.write_edited(edit self, take node: Node, halves: Halves) fails Problem {
 
   kind = if node.block.is_empty() { :names } else { node.link.kind }
   copies = @choose_copies(node, Copies())
+  for place in copies.all() {
+    if node.working.all().has(place) { @store.reuse(place) }
+  }
+
   if node.block.fits() {
     @relink(node.parent, at, @store.write_block(kind, amount, node.block, copies))
     return

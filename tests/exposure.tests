@@ -50,11 +50,12 @@ test "a dead copy that can't be replaced exposes its file, whatever it's a copy 
   expect volume.exposed() == ["/a/f"]
 }
 
-test "a file is exposed if its own repair costs a block above it a copy" {
+test "a file's own repair costs no block above it a copy, even if a surface is full" {
   var volume = safe(Volume.format(Disk(Geometry { surfaces: 2, tracks: 40, slots: 8 }), 9), 2000)
   volume.damage(:dead_sector(data_places(volume, "/a/f")[0][0]))
-  leave_free(edit volume, 1, 1)
-  expect volume.exposed() == ["/a/f"]
+  leave_free(edit volume, 1, each(0, 1))
+  expect volume.exposed().is_empty()
+  expect stored_on(volume.disk()).all(item => item.good.size == 2)
 }
 
 test "a file whose index is lost is listed, and one whose name is lost isn't" {

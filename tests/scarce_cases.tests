@@ -1,6 +1,6 @@
 // The owner's disks on which a surface has few free sectors, or none.
 import wornfs { Disk, Geometry, Scratch, Volume }
-import ./helpers { block_at, contents_of }
+import ./helpers { block_at, contents_of, leave_free, long_name }
 
 fn record(n: Int) -> Text { "/record {n}" }
 
@@ -23,4 +23,12 @@ test "replacing a record on a scratched disk leaves the top folder its second co
 
   volume.write(record(9), "x")
   expect block_at(edit volume, "/").places.size == 2 and volume.exposed() == exposed
+}
+
+test "a split on a full surface costs neither the blocks above it nor the earlier half a copy" {
+  var volume = Volume.format(Disk(Geometry { surfaces: 2, tracks: 40, slots: 16 }), each(4, 20))
+  for n in 0..7 { volume.write(long_name(n), "") }
+  leave_free(edit volume, 1, 0)
+  volume.write(long_name(7), "")
+  expect volume.blocks()[..5].map(block => block.places.size) == [2, 2, 2, 2, 1]
 }

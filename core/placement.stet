@@ -1,0 +1,67 @@
+// Where the copies of a block go when it may be written again, and `own` is where they are now.
+//
+// Its first copy goes to a free sector, so that the old version is whole until the commit. The
+// others can stay where they are and be written after it. So a block never needs more room on a
+// surface to keep the copy that it has there.
+import ./copies { Copies, CopyCount }
+import ./geometry { Place }
+import ./problem { Problem }
+import ./store { Store }
+
+// Returns up to `wanted` places for a block that's sure to be written, all free ones if possible.
+pub fn for_rewriting(edit store: Store, own: Copies, wanted: CopyCount) -> Copies fails Problem {
+  claim if succeeds { 1 <= result.size <= max(wanted, 1) }
+
+  free = store.find_places(Copies(), wanted)
+  if free.size >= wanted { return free }
+  store.give_back(free.all())
+
+  var copies = Copies.of(first_place(edit store, own) else fail Problem.full)
+  while copies.size < wanted { copies.add(next_place(edit store, own, copies) else break) }
+  renew(edit store, own, copies)
+}
+
+// Returns a place for the block's next copy. It only takes a free sector if it has to.
+pub fn next_place(edit store: Store, own: Copies, copies: Copies) -> Place? {
+  if copies.is_empty() { return first_place(edit store, own) }
+  own_place(store, own, copies) else store.take_place(copies, is_anchor: false)
+}
+
+// Returns one of the block's own places that's apart from `copies`.
+pub fn own_place(store: Store, own: Copies, copies: Copies) -> Place? {
+  // The last of them pays back the sector that the first copy took, which the next change may need.
+  if copies.size >= own.size and not store.has_room_to_rewrite() { return none }
+  try own.all().first_where(place => copies.is_apart(place))
+}
+
+// Swaps the block's own places among `copies` for free ones, where there's room.
+pub fn renew(edit store: Store, own: Copies, copies: Copies) -> Copies {
+  claim result.size == copies.size
+
+  var renewed = copies
+  for place in copies.all() {
+    if not own.all().has(place) { continue }
+    var others = renewed.without([place])
+    others.add(store.take_place(others, is_anchor: false) else continue)
+    renewed = others
+  }
+
+  renewed
+}
+
+// Takes a free sector that's apart from all of `own` but one, if there is one, and otherwise any.
+fn first_place(edit store: Store, own: Copies) -> Place? {
+  next = try store.take_place(Copies(), is_anchor: false)
+  on_surface = own.all().first_where(place => place.surface == next.surface) else return next
+  on_track = own.all().first_where(place => place.track == next.track) else return next
+  if on_surface == on_track { return next }
+
+  for replaced in [on_surface, on_track] {
+    if store.take_place(own.without([replaced]), is_anchor: false) is some(place) {
+      store.give_back([next])
+      return place
+    }
+  }
+
+  next
+}
