@@ -1,6 +1,6 @@
 // The owner's disks on which a surface has few free sectors, or none.
 import wornfs { Disk, Geometry, Scratch, Volume }
-import ./helpers { block_at, contents_of, leave_free, long_name }
+import ./helpers { block_at, contents_of, leave_free, long_name, remount }
 
 fn record(n: Int) -> Text { "/record {n}" }
 
@@ -12,6 +12,85 @@ fn scratched(last_track: Int, allowance: Size, records: Int, bytes: Size) -> Vol
   for n in 0..records { volume.write(record(n), contents_of(bytes, n)) }
   for n in 0..5 { volume.guard(record(n)) }
   volume
+}
+
+fn expect_folders_copied(edit volume: Volume) {
+  expect volume.blocks().all(block => block.role is :file or block.places.size == 2)
+}
+
+test "after a raise on a scratched disk, no rebalancing undoes the last" {
+  set_time_limit(120s)
+  var volume = scratched(last_track: 99, allowance: 0, records: 1000, bytes: 2000)
+  volume.set_allowance(500)
+  is_remounted = each(false, true)
+  for _ in 0..4 {
+    extra_copies = volume.extra_copies()
+    volume.rebalance()
+    if is_remounted { remount(edit volume) }
+    expect volume.exposed().is_empty() and volume.extra_copies() >= extra_copies
+    expect_folders_copied(edit volume)
+    for surface in 0..2 {
+      var worn = copy volume
+      worn.damage(:dead_surface(surface))
+      remount(edit worn)
+      for n in 0..5 { expect worn.read(record(n)) == contents_of(2000, n) }
+    }
+  }
+}
+
+test "without a raise, no rebalancing of a scratched disk exposes a file" {
+  var volume = scratched(last_track: 149, allowance: 100, records: 1000, bytes: 2000)
+  expect volume.exposed().is_empty()
+  for _ in 0..4 {
+    volume.rebalance()
+    expect volume.exposed().is_empty()
+    expect_folders_copied(edit volume)
+  }
+}
+
+// Writes up to `most` records to a healthy disk, and guards the first few as they're written.
+fn filled(
+  tracks: Int,
+  slots: Int,
+  allowance: Size,
+  bytes: Size,
+  guarded: Int,
+  most: Int,
+) -> Volume {
+  var volume = Volume.format(Disk(Geometry { surfaces: 2, tracks, slots }), allowance)
+  contents = contents_of(bytes)
+  for n in 0..most {
+    volume.write(record(n), contents) catch :full { break }
+    if n < guarded { volume.guard(record(n)) }
+  }
+
+  volume
+}
+
+test "each rebalancing of a healthy, full disk leaves what it would on a larger one" {
+  set_time_limit(120s)
+  var volume = filled(tracks: 200, slots: 63, allowance: 300, bytes: 5000, guarded: 50, most: 9999)
+  var roomy = filled(tracks: 400, slots: 63, allowance: 300, bytes: 5000, guarded: 50, most: 3995)
+  expect volume.describe("/").files == 3995
+  roomy.rebalance()
+  exposed = roomy.exposed()
+  expect List.filled_by(50, n => n).filter(n => not exposed.has(record(n)))
+    == [0, 1, 10, 11, 12, 13, 14]
+
+  for _ in 0..4 {
+    volume.rebalance()
+    expect volume.extra_copies() == 300 and volume.exposed() == exposed
+    expect_folders_copied(edit volume)
+  }
+}
+
+test "each rebalancing of a disk that's full of unguarded records spends the whole allowance" {
+  set_time_limit(120s)
+  var volume = filled(tracks: 200, slots: 16, allowance: 50, bytes: 100, guarded: 0, most: 9999)
+  for _ in 0..4 {
+    volume.rebalance()
+    expect volume.extra_copies() == 50
+  }
 }
 
 test "replacing a record on a scratched disk leaves the top folder its second copy" {
