@@ -1,15 +1,15 @@
 // Draws volumes on which some surfaces have few free sectors, or none.
 import random
 import wornfs { Disk, Geometry, Scratch, Volume }
-import ./helpers { contents_of, remount, stored_on }
+import ./helpers { contents_of, expect_balanced, remount, stored_on }
 
 // The disk is either filled, or scratched on every surface but the first, or both. Its allowance
 // may have been raised since, and it hasn't been rebalanced.
-fn crowded(edit rng: random.Rng, edit paths: List<Text>) -> Volume {
-  geometry = Geometry { surfaces: [2, 2, 3, 4][rng.below(4)], tracks: 20 + rng.below(12), slots: 8 }
+fn crowded(edit rng: random.Rng, surfaces: Int, edit paths: List<Text>) -> Volume {
+  geometry = Geometry { surfaces, tracks: 20 + rng.below(12), slots: 8 }
   var disk = Disk(geometry)
   is_scratched = rng.below(3) > 0
-  for surface in 1..if is_scratched { geometry.surfaces } else { 1 } {
+  for surface in 1..if is_scratched { surfaces } else { 1 } {
     width = geometry.tracks * (50 + rng.below(40)) / 100
     first_track = rng.below(geometry.tracks - width)
     disk.damage(:scratch(Scratch { surface, first_track, last_track: first_track + width }))
@@ -43,7 +43,7 @@ fn copies_beside(volume: Volume, paths: [Text]) -> List<Int> {
 test "a change to one file costs no other block a copy, even in a power cut" (seed: u32) {
   set_time_limit(120s)
   var rng = random.new(seed), paths = List<Text>()
-  var volume = crowded(edit rng, edit paths)
+  var volume = crowded(edit rng, 2 + seed % 3, edit paths)
   volume.rebalance()
   for _ in 0..min(paths.size, 8) {
     path = paths[rng.below(paths.size)]
@@ -60,5 +60,36 @@ test "a change to one file costs no other block a copy, even in a power cut" (se
     volume.cut_power_after(1 << 40)
     expect copies_beside(volume, [path]) == before
     expect [was, contents].has(volume.read(path))
+  }
+}
+
+test "rebalancing again leaves no fewer copies, and exposes no file that was safe" (seed: u32) {
+  set_time_limit(120s)
+  var rng = random.new(seed), paths = List<Text>()
+  var volume = crowded(edit rng, 2 + seed % 3, edit paths)
+  volume.rebalance()
+  for _ in 0..3 {
+    (extra_copies, exposed) = (volume.extra_copies(), Set.of(volume.exposed()))
+    if rng.below(2) == 0 { remount(edit volume) }
+    volume.rebalance()
+    expect volume.extra_copies() >= extra_copies and exposed.has_all(Set.of(volume.exposed()))
+    expect_balanced(volume.blocks())
+  }
+}
+
+fn shared_blocks_with_two(edit volume: Volume) -> Size {
+  volume.blocks().count(block => block.files > 1 and block.places.size == 2)
+}
+
+test "rebalancing after a change to one file leaves the folders their second copies" (seed: u32) {
+  set_time_limit(120s)
+  var rng = random.new(seed), paths = List<Text>()
+  var volume = crowded(edit rng, 2, edit paths)
+  volume.rebalance()
+  for _ in 0..min(paths.size, 3) {
+    before = shared_blocks_with_two(edit volume)
+    volume.write(paths[rng.below(paths.size)], "")
+    volume.rebalance()
+    expect shared_blocks_with_two(edit volume) >= before
   }
 }
