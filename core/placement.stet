@@ -21,9 +21,10 @@ pub fn for_rewriting(edit store: Store, own: Copies, wanted: CopyCount) -> Copie
   renew(edit store, own, copies)
 }
 
-// Returns a place for the block's next copy. It only takes a free sector if it has to.
+// Returns a place for the block's next copy. If room may run short, its own places come first.
 pub fn next_place(edit store: Store, own: Copies, copies: Copies) -> Place? {
   if copies.is_empty() { return first_place(edit store, own) }
+  if store.is_roomy() and store.take_place(copies, is_anchor: false) is some(place) { return place }
   own_place(store, own, copies) else store.take_place(copies, is_anchor: false)
 }
 

@@ -8,6 +8,7 @@ import ./allowance {
 }
 import ./copies { Copies }
 import ./geometry { Place }
+import ./placement
 import ./problem { Problem }
 import ./survey
 import ./tree { Node, Tree, anchor_node }
@@ -226,12 +227,14 @@ fn first_places(edit tree: Tree, files: [Size]) -> List<Place?> {
 }
 
 // A block of chunks never changes, so it keeps the copies that it has. Any other block changes if a
-// child's copies do, which isn't known yet, so it's given new places in case it needs them.
+// child's copies do, which isn't known yet, so it's given a new first place in case it needs one.
 fn next_place(edit tree: Tree, id: Int, copies: Copies) -> Place? {
-  if tree.nodes[id].link.kind is :chunks
-      and tree.nodes[id].working.all().get(copies.size) is some(kept) {
-    return kept
+  if id == anchor_node { return tree.store.take_place(copies, is_anchor: true) }
+
+  own = tree.nodes[id].working
+  if tree.nodes[id].link.kind is not :chunks {
+    return placement.next_place(edit tree.store, own, copies)
   }
 
-  tree.store.take_place(copies, is_anchor: id == anchor_node)
+  own.all().get(copies.size) else tree.store.take_place(copies, is_anchor: false)
 }

@@ -115,6 +115,13 @@ pub fn Space.in_use(self) -> Size {
   @geometry.sectors() - @pools.sum(pool => pool.size) - @dead.size
 }
 
+// The free sectors of the fullest surface.
+pub fn Space.least_free(self) -> Int {
+  var least: Int = @free
+  for surface in 0..@geometry.surfaces { least = min(least, @free_on(surface)) }
+  least
+}
+
 pub fn Space.zone_of(self, place: Place) -> Zone {
   (from, to) = @slots_of(:main, place.track)
   if place.slot < from { :anchor } else if place.slot < to { :main } else { :spare }

@@ -94,6 +94,9 @@ pub fn Store.check_room(self, more: Size = 0) fails Problem {
   if @space.free - more < @committed.reserve(@geometry()) { fail Problem.full }
 }
 
+// Whether any one surface has room for all the copies that a change could write.
+pub fn Store.is_roomy(self) -> Bool { @space.least_free() >= @committed.reserve(@geometry()) }
+
 // Whether the change began with room to write every parent again, however much of the allowance is
 // then spent. Only damage can take that room.
 pub fn Store.has_room_to_rewrite(self) -> Bool {

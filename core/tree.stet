@@ -359,7 +359,11 @@ fn Tree.choose_copies(edit self, node: Node, kept: Copies, is_anchor: Bool = fal
   copies = if node.planned is some(planned) {
     chosen = if kept.size >= planned.size { kept.first(planned.size) } else { planned }
     release_plan(edit @store, node, chosen)
-    if node.is_edited and not is_anchor {
+
+    // Own places that the plan kept for want of room are only a last resort for a block that moves.
+    is_moving = node.is_edited
+      or (chosen.all().first() != node.working.all().first() and not @store.is_roomy())
+    if is_moving and not is_anchor {
       placement.renew(edit @store, node.working, chosen)
     } else {
       chosen

@@ -1,7 +1,9 @@
 // The guarded files' turn in a rebalancing, which decides afresh which of them have a second copy.
+import ./copies { Copies }
 import ./geometry { Place }
+import ./placement
 import ./problem { Problem }
-import ./tree { Node, Tree, anchor_node }
+import ./tree { Tree, anchor_node }
 import ./twins { Sector }
 
 // A guarded file. `blocks` is its index, and the blocks above it that no other file depends on.
@@ -85,7 +87,7 @@ fn grant(
   var kept = List<(Int, Place)>(), moved = List<Int>(), singles = List<Place>()
   for id in file.blocks {
     first = firsts[id] else panic("none of them is lost")
-    if lacking.is_empty() and own_second(tree.nodes[id], first) is some(place) {
+    if own_second(tree, id, first, is_unchanged: lacking.is_empty()) is some(place) {
       kept.push((id, place))
     } else {
       moved.push(id)
@@ -106,12 +108,13 @@ fn grant(
   true
 }
 
-// A block of chunks whose twins all stay doesn't change, so if it has two copies, it needs no new
-// room. This returns one of those to stand in its plan beside `first`.
-fn own_second(node: Node, first: Place) -> Place? {
-  if not node.link.kind.has_chunks or node.working.size < 2 { return none }
-  try node.working.all()[..2]
-    .first_where(own => own.surface != first.surface and own.track != first.track)
+// Returns one of a block's own places to stand in its plan beside `first`, if room may run short.
+// So does a block of chunks that doesn't change and has two copies, since it needs no new room.
+fn own_second(tree: Tree, id: Int, first: Place, is_unchanged: Bool) -> Place? {
+  node = tree.nodes[id]
+  stays = is_unchanged and node.link.kind.has_chunks and node.working.size >= 2
+  if id == anchor_node or (tree.store.is_roomy() and not stays) { return none }
+  placement.own_place(tree.store, node.working, Copies.of(first))
 }
 
 fn unshared_above(tree: Tree, files: [Size], top: Int) -> List<Int> {
