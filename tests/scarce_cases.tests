@@ -111,3 +111,19 @@ test "a split on a full surface costs neither the blocks above it nor the earlie
   volume.write(long_name(7), "")
   expect volume.blocks()[..5].map(block => block.places.size) == [2, 2, 2, 2, 1]
 }
+
+test "once a rebalancing has filled a surface, the next still has room for what matters more" {
+  var volume = scratched(last_track: 99, allowance: 0, records: 1000, bytes: 2000)
+  volume.set_allowance(500)
+  volume.rebalance()
+  if each(true, false) {
+    for n in 1000..1100 { volume.write(record(n), "") }
+  } else {
+    volume.write("/ledger", contents_of(100_000))
+    volume.guard("/ledger")
+  }
+
+  volume.rebalance()
+  expect volume.exposed().is_empty()
+  expect_folders_copied(edit volume)
+}
