@@ -93,3 +93,34 @@ test "rebalancing after a change to one file leaves the folders their second cop
     expect shared_blocks_with_two(edit volume) >= before
   }
 }
+
+// Counts the second copies on a surface that are of a file's data, or of an unguarded file's index.
+fn lesser_copies(edit volume: Volume, paths: [Text], surface: Int) -> Size {
+  plain = Set.of(paths.filter(path => not volume.describe(path).is_guarded))
+  stored_on(volume.disk()).count(item => {
+    (item.is_data or plain.has(item.path)) and item.places.get(1)?.surface == u8(surface)
+  })
+}
+
+test "folders take the room that files' copies have, and a power cut loses nothing" (seed: u32) {
+  set_time_limit(120s)
+  var rng = random.new(seed), paths = List<Text>()
+  var start = crowded(edit rng, 2, edit paths)
+  start.rebalance()
+  for n in 0..rng.below(20) {
+    start.write("/a/new {n}".pad_end(200, 'x'), "") catch :full { break }
+  }
+
+  var volume = copy start
+  volume.cut_power_after(rng.below(40))
+  volume.rebalance() catch :power_cut {}
+  remount(edit volume)
+  expect volume.scrub().is_empty()
+
+  // One more is needed than is lacking, since it may be on the wrong track.
+  shared = start.blocks().count(block => block.files > 1)
+  lacking = shared - shared_blocks_with_two(edit start)
+  has_room = lesser_copies(edit start, paths, surface: 1) > lacking and shared <= start.allowance()
+  start.rebalance()
+  if has_room { expect shared_blocks_with_two(edit start) == shared }
+}
