@@ -29,11 +29,12 @@
 - The room that's kept is spread over all the surfaces that have any, so filling a disk doesn't cost its folders their copies, unless it has about as few tracks as surfaces. On a nearly full disk, copies may be on neighboring tracks, and files' index blocks may go without some.
 - Two sectors on each surface of up to 16 tracks are only for anchors. The anchor gets its copies if any choice of those that work keeps them apart. One of them must be a sector that the last anchor didn't have, and one sector is left for the next.
 - Between rebalancings, a block keeps its working copies when it's changed, so long as one free sector is apart from all but one of them. The exception is a block that splits, and those above it. A file that's replaced keeps its top block's number of copies, if there's room for them beside the old.
-- A changed block's copy that has nowhere else to go is written over the old one, after the commit. A power cut can leave that copy garbled until the mount.
+- A changed block's copy that has nowhere else to go is written over the old one, after the commit, and so is one that takes over another's sector. A power cut can leave that copy garbled until it's next read.
 - The halves of a block that splits get as many copies as it had, if what's left of the allowance can pay. That includes the copies of blocks that the same move empties. Otherwise the halves, and the blocks above them up to the anchor, share what they have by each copy's worth, reckoned as in a rebalancing by the counts after the change. None gets more than it had, and no other block's copies change.
 - In a tie, a block above keeps its copy, and the earlier half comes before the later. If one change splits several blocks, the lowest is settled first, against the blocks above it as they are before their own splits.
 - A copy that the anchor gives up, to a split or in a rebalancing, lowers `free_sectors` by one. On a full volume it comes out of the slack, and the change isn't refused for it.
 - A rebalancing needs a free sector for each block that links to others or indexes a guarded file, and no more room for the copies that a block already has.
+- Where no sector is free, a guarded file, or a copy that comes before the guarded files, takes over the sector of an extra copy of a block that lists an unguarded file's data. Failing that, a folder block's second copy takes one from the data of the last guarded file to have its turn.
 - If a rebalancing has no place for a block's nth copy, no less important block gets an nth, and some of the allowance may go unspent.
 - Of two equally important blocks, the one nearer the top gets a copy first. Blocks that no file depends on get what's left over.
 - A garbled copy is repaired in place, and a dead one somewhere else. If there's no room for that, the read still succeeds, and `copies_repaired` doesn't count that copy.

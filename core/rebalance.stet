@@ -24,6 +24,7 @@ pub fn rebalance(edit tree: Tree) fails Problem {
   survey.open_all(edit tree)
   files = importance(tree.nodes)
   grants = plan(edit tree, files)
+  for edit node in tree.nodes { node.working = tree.store.not_reused(node.working) }
   for (sector, place) in grants.sectors { twins.add(edit tree, sector, place) }
 }
 
@@ -103,6 +104,7 @@ fn plan(edit tree: Tree, files: [Size]) -> Grants fails Problem {
   }
 
   firsts = first_places(edit tree, files)
+  offer_copies(edit tree)
   var shares = List<Share>()
   for id in 0..files.size {
     invariant are_shares_of(shares, tree.nodes, files, id)
@@ -117,7 +119,7 @@ fn plan(edit tree: Tree, files: [Size]) -> Grants fails Problem {
   tree.store.refund(tree.store.allowance().spent - tree.store.twins())
   limit = tree.store.allowance().limit - grants.twins
   spec unsorted = shares
-  spent = share_out(edit shares, limit, share => next_place(edit tree, share.block, share.copies))
+  spent = share_out(edit shares, limit, share => extra_place(edit tree, share))
   proof sorting_keeps_shares(unsorted, shares, tree.nodes, files)
   tree.store.spend(spent)
   assign(edit tree.nodes, shares)
@@ -145,8 +147,14 @@ fn share_up_to_guarded(
   if queued.is_empty() { return Grants {} }
 
   limit = tree.store.allowance().limit
+  var expendable = turn.expendable(tree, queued)
   spent = share_out(edit shares, limit, share => {
-    if share.outranks_one_file() { next_place(edit tree, share.block, share.copies) } else { none }
+    if not share.outranks_one_file() { return none }
+
+    // Without a second copy, this block would cost every guarded file its turn.
+    if extra_place(edit tree, share) is some(place) { return place }
+    if share.copies.size > 1 or share.block == anchor_node { return none }
+    turn.give_way(edit tree, edit expendable, share.copies)
   })
 
   // A file's index can't have a second copy while a more important block goes without.
@@ -226,6 +234,23 @@ fn first_places(edit tree: Tree, files: [Size]) -> List<Place?> {
   places
 }
 
+// Where room may run short, offers the sectors of the unguarded files' extra copies to the blocks
+// and the guarded files that come before them.
+fn offer_copies(edit tree: Tree) {
+  if tree.store.is_roomy() { return }
+  for node in tree.nodes {
+    if node.link.kind is :chunks and not node.is_lost {
+      for place in node.working.all()[1..] { tree.store.offer(place) }
+    }
+  }
+}
+
+fn extra_place(edit tree: Tree, share: Share) -> Place? {
+  if next_place(edit tree, share.block, share.copies) is some(place) { return place }
+  if share.block == anchor_node or not share.outranks_one_file() { return none }
+  tree.store.take_over(share.copies)
+}
+
 // A block of chunks never changes, so it keeps the copies that it has. Any other block changes if a
 // child's copies do, which isn't known yet, so it's given a new first place in case it needs one.
 fn next_place(edit tree: Tree, id: Int, copies: Copies) -> Place? {
@@ -236,5 +261,6 @@ fn next_place(edit tree: Tree, id: Int, copies: Copies) -> Place? {
     return placement.next_place(edit tree.store, own, copies)
   }
 
-  own.all().get(copies.size) else tree.store.take_place(copies, is_anchor: false)
+  kept = tree.store.not_reused(own)
+  kept.all().get(copies.size) else tree.store.take_place(copies, is_anchor: false)
 }

@@ -51,6 +51,8 @@ pub type Store {
   released: List<Place> = [],
   // The sectors that it both releases and uses again, and what they'll hold once it's committed.
   reused: Map<Place, List<u8>> = Map(),
+  // Each surface's extra copies whose sectors it may take over, the most expendable last.
+  offered: Map<u8, List<Place>> = Map(),
   // The dead copies that it has replaced, which only count as repaired once it's committed.
   replaced: Size = 0,
 }
@@ -248,7 +250,7 @@ pub fn Store.take_seconds(edit self, singles: [Place]) -> List<Place>? {
 
 fn Store.take_second(edit self, first: Place) -> Place? {
   if @space.zone_of(first) is :anchor { return @take_place(Copies.of(first), is_anchor: true) }
-  place = try @space.take_twin(@disk, Copies.of(first))
+  place = @space.take_twin(@disk, Copies.of(first)) else return @take_over(Copies.of(first))
   @taken.push(place)
   place
 }
@@ -263,7 +265,9 @@ fn Store.take_for_anchor(edit self, places: [Place]) {
 // Frees places that were just taken, and that nothing has been written to.
 pub fn Store.give_back(edit self, places: [Place]) {
   for place in reverse places {
-    if @taken.find_last_where(taken => taken == place) is some(at) {
+    if @reused.swap_remove(place) is not none {
+      @offer(place)
+    } else if @taken.find_last_where(taken => taken == place) is some(at) {
       @space.release(@disk, @taken.remove(at))
     }
   }
@@ -272,6 +276,36 @@ pub fn Store.give_back(edit self, places: [Place]) {
 // Keeps a working sector that the change releases. What's written to it waits for the commit.
 pub fn Store.reuse(edit self, place: Place) {
   @reused[place] = copy @disk.read(place) else panic("only a working sector is reused")
+}
+
+// Offers an extra copy's sector to what has no other room. Its block has to check `not_reused`.
+pub fn Store.offer(edit self, place: Place) {
+  @offered.get_or_insert(place.surface, []).push(place)
+}
+
+// Reuses a sector that was offered, and is apart from `copies`.
+pub fn Store.take_over(edit self, copies: Copies) -> Place? {
+  for surface in @offered.keys() {
+    if copies.has_surface(surface) { continue }
+    at = @offered[surface].find_last_where(place => copies.is_apart(place)) else continue
+    place = @offered[surface].remove(at)
+    @reuse(place)
+    return place
+  }
+
+  none
+}
+
+pub fn Store.not_reused(self, copies: Copies) -> Copies {
+  if @reused.is_empty() { return copies }
+  copies.without(copies.all().filter(place => @reused.has(place)))
+}
+
+// Gives up places that were taken or reused for a plan, which turned out not to need them.
+pub fn Store.release_unused(edit self, copies: Copies) {
+  for place in copies.all() {
+    if @reused.swap_remove(place) is none { @released.push(place) }
+  }
 }
 
 // What a sector will hold once the change is committed and finished, unless it's dead.
@@ -312,7 +346,7 @@ pub fn Store.recopy_block(edit self, had: Copies, working: Copies, copies: Copie
     if working.all().has(place) { continue }
     var sector = [u8(0); sector_size]
     sector.copy_from(@disk.read(working.all()[0]) else panic("the copy was just read"))
-    @write(place, sector)
+    @write_or_keep(place, sector)
   }
 }
 
@@ -324,7 +358,7 @@ pub fn Store.release_block(edit self, link: Link) {
 }
 
 // Releases the places of `copies` that aren't in `kept`.
-pub fn Store.release_unkept(edit self, copies: Copies, kept: Copies) {
+fn Store.release_unkept(edit self, copies: Copies, kept: Copies) {
   for place in copies.all() {
     if not kept.all().has(place) { @released.push(place) }
   }
@@ -381,11 +415,11 @@ pub fn Store.add_twin(edit self, chunk: Chunk, place: Place) -> Chunk fails Prob
   require chunk.copies.size == 1
   claim @credit() == (old self).credit()
 
-  // The twin is good, unless its sector is dead, and no other sector is written.
+  // The twin will be good, unless its sector is dead, and no other sector is written.
   claim if succeeds {
     result.copies.all() == chunk.copies.all() + [place]
       and result.checksum == chunk.checksum
-      and (@disk.sector(place) is none or is_good(@disk, place, chunk.checksum))
+      and @will_be_good(place, chunk.checksum)
   }
 
   claim every other: Place {
@@ -395,7 +429,7 @@ pub fn Store.add_twin(edit self, chunk: Chunk, place: Place) -> Chunk fails Prob
   var sector = [u8(0); sector_size], copies = chunk.copies
   sector.copy_from(@read_chunk(chunk) else panic("only a good copy is given a twin"))
   copies.add(place)
-  @write(place, sector)
+  @write_or_keep(place, sector)
   @spend(1)
   @accounts.twins += 1
   Chunk { ..chunk, copies }
@@ -565,6 +599,7 @@ pub fn Store.settle(edit self) {
   @activity.copies_repaired += @replaced
   @taken.clear()
   @released.clear()
+  @offered.clear()
   @replaced = 0
 }
 
@@ -590,6 +625,7 @@ pub fn Store.roll_back(edit self) {
   @taken.clear()
   @reused.clear()
   @released.clear()
+  @offered.clear()
   @replaced = 0
 }
 
@@ -644,7 +680,7 @@ fn Store.room_after(self, anchor: Copies) -> Int {
   @room() + @count_working(@released) - @reused.size + given_up
 }
 
-fn Store.count_working(self, places: [Place]) -> Size {
+pub fn Store.count_working(self, places: [Place]) -> Size {
   places.count(place => @disk.read(place) is not none)
 }
 

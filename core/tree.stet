@@ -17,7 +17,7 @@ pub data Node {
   parent: Int,
   key: List<u8>,
   link: Link,
-  // The copies that aren't dead.
+  // The copies that aren't dead, and that a rebalancing hasn't given to another block.
   working: Copies,
   block: Block,
   // A lost block has no good copy, and is opened as an empty one. The anchor is also in memory, so
@@ -375,7 +375,7 @@ fn Tree.choose_copies(edit self, node: Node, kept: Copies, is_anchor: Bool = fal
     found
   }
 
-  replaced = min(copies.size, node.link.copies.size) - node.working.size
+  replaced = min(copies.size, node.link.copies.size) - @store.count_working(node.link.copies.all())
   if not node.is_lost { @store.note_replaced(max(replaced, 0)) }
   copies
 }
@@ -383,7 +383,7 @@ fn Tree.choose_copies(edit self, node: Node, kept: Copies, is_anchor: Bool = fal
 // Releases the places that were taken for a node's plan, but for those that are `kept`.
 fn release_plan(edit store: Store, node: Node, kept: Copies) {
   if node.planned is some(planned) {
-    store.release_unkept(planned.without(node.working.all()), kept)
+    store.release_unused(planned.without(node.working.all()).without(kept.all()))
   }
 }
 

@@ -1,4 +1,5 @@
 // The guarded files' turn in a rebalancing, which decides afresh which of them have a second copy.
+import ./block { Chunk }
 import ./copies { Copies }
 import ./geometry { Place }
 import ./placement
@@ -37,6 +38,30 @@ pub fn queue(tree: Tree, files: [Size]) -> List<Guarded> {
 
   queued.sort_by(file => (file.bytes, file.path[..]))
   queued
+}
+
+// Returns the sectors whose twins may have to give way to a block, the first to do so last.
+pub fn expendable(tree: Tree, queued: [Guarded]) -> List<Sector> {
+  if tree.store.is_roomy() { [] } else { queued.flat_map(file => sectors_of(tree, file)) }
+}
+
+// Takes the twin from the last of `sectors` that has one apart from `copies`, and returns its
+// place.
+pub fn give_way(edit tree: Tree, edit sectors: List<Sector>, copies: Copies) -> Place? {
+  claim if (old tree).is_paid_up() { tree.is_paid_up() }
+
+  while sectors.pop() is some(sector) {
+    chunk = tree.nodes[sector.node].chunk(sector.index)
+    [first, twin] = chunk.copies.all() else continue
+    is_spare = tree.store.read_chunk(Chunk { ..chunk, copies: Copies.of(first) }) is not none
+    if is_spare and copies.is_apart(twin) and tree.store.count_working([twin]) == 1 {
+      twins.drop(edit tree, sector)
+      tree.store.reuse(twin)
+      return twin
+    }
+  }
+
+  none
 }
 
 // Finds places for each file's whole second copy, if it costs no more than is `left`, and otherwise
