@@ -127,3 +127,26 @@ test "once a rebalancing has filled a surface, the next still has room for what 
   expect volume.exposed().is_empty()
   expect_folders_copied(edit volume)
 }
+
+// The allowance can pay for any one of three guarded files. Only /middle has room for its second
+// copy, until /large gives its own up.
+fn with_rival_files() -> Volume {
+  var volume = Volume.format(Disk(Geometry { surfaces: 2, tracks: 20, slots: 64 }), 23)
+  for (path, sectors) in [("/small", 12), ("/large", 20), ("/filler", 30), ("/middle", 15)] {
+    volume.write(path, contents_of(sectors * 1024))
+  }
+
+  for path in ["/large", "/small", "/middle"] { volume.guard(path) }
+  leave_free(edit volume, 1, 3)
+  volume.rebalance()
+  expect volume.exposed() == ["/large", "/small"]
+  volume
+}
+
+test "room that a rebalancing frees doesn't make the next one expose a file" {
+  var volume = with_rival_files()
+  extra_copies = volume.extra_copies()
+  if each(false, true) { remount(edit volume) }
+  volume.rebalance()
+  expect volume.exposed() == ["/large", "/small"] and volume.extra_copies() >= extra_copies
+}
