@@ -18,6 +18,7 @@
 12. Once `set_allowance` succeeds, the allowance is the number that I asked for, also after mounting, and no other call changes it.
 13. Changing the allowance never loses a byte that could be read before, even if the power fails.
 14. A folder to which names have only been added has at most two blocks for each name, or one if it's empty.
+15. Rebalancing again, with no change or damage since the last, leaves no fewer extra copies, and exposes no guarded file that was safe. That holds across a mount, and for disks that an older version wrote.
 
 ## Other rules
 - A track is the same ring on every surface, so a block has at most `min(surfaces, tracks)` copies.
@@ -33,6 +34,7 @@
 - The halves of a block that splits get as many copies as it had, if what's left of the allowance can pay. That includes the copies of blocks that the same move empties. Otherwise the halves, and the blocks above them up to the anchor, share what they have by each copy's worth, reckoned as in a rebalancing by the counts after the change. None gets more than it had, and no other block's copies change.
 - In a tie, a block above keeps its copy, and the earlier half comes before the later. If one change splits several blocks, the lowest is settled first, against the blocks above it as they are before their own splits.
 - A copy that the anchor gives up, to a split or in a rebalancing, lowers `free_sectors` by one. On a full volume it comes out of the slack, and the change isn't refused for it.
+- The anchor says whether anything has been written since the last rebalancing, so the first one after a change writes an anchor even if it moves no copy.
 - A rebalancing needs a free sector for each block that links to others or indexes a guarded file, and no more room for the copies that a block already has.
 - Where no sector is free, a guarded file, or a copy that comes before the guarded files, takes over the sector of an extra copy of a block that lists an unguarded file's data. Failing that, a folder block's second copy takes one from the data of the last guarded file to have its turn.
 - If a rebalancing has no place for a block's nth copy, no less important block gets an nth, and some of the allowance may go unspent.
@@ -62,7 +64,7 @@
 - A *second copy* is one more copy of each sector of the file's data, and a second of each of its index blocks that has only one. It's given whole or not at all, and paid from the allowance. Data never gets a third copy, isn't a block for rule 3 or in `blocks`, and gives no copies to a split.
 - Guarding a file, or replacing a guarded one, gives it its second copy at once if there's room and what's left of the allowance can pay, counting what the old contents give back. Otherwise the call succeeds without it. The blocks above the file have the first call on the room.
 - Repeating `guard` changes nothing, even if the second copy could now be paid for.
-- A rebalancing decides afresh. Guarded files have their turn just before any block that only one file depends on would get a second copy, the smallest in bytes first, and equals in order of their paths' bytes. There a second copy includes the blocks above the file that no other file depends on. A file that can't be paid for, or has no room, is passed over.
+- A rebalancing decides afresh, but leaves the volume as it is where that would break rule 15. Guarded files have their turn just before any block that only one file depends on would get a second copy, the smallest in bytes first, and equals in order of their paths' bytes. There a second copy includes the blocks above the file that no other file depends on. A file that can't be paid for, or has no room, is passed over.
 - So if a rebalancing has no place for the second copy of a block that several files depend on, every guarded file is passed over, because of rule 3.
 - A file with a sector that has no good copy, or with a lost index block, can be guarded and unguarded, but is given no second copy. It keeps one that it has until the next rebalancing. If its whole index is lost, changing its mark also stops it counting as a file.
 - Unguarding gives the data's second copies back at once, and the index keeps its own.

@@ -2,6 +2,9 @@
 //
 //   checksum of the rest (4), magic (8), generation (8), allowance (8), link to itself, link to the
 //   top folder
+//
+// The amount in its link to itself is 1 if the volume has changed since it was last rebalanced.
+// Older versions always wrote 0.
 import ./block { Link, checksum_of, decode_link, encode_link, link_size, spells_link }
 import ./copies { Copies }
 import ./disk { Disk }
@@ -11,12 +14,23 @@ import ./space { anchor_places }
 const magic = "wornfs 1"
 const header_size = 28
 
-pub data Anchor { generation: Size, allowance: Size, copies: Copies, root: Link }
+pub data Anchor {
+  generation: Size,
+  allowance: Size,
+  copies: Copies,
+  root: Link,
+  is_changed: Bool = false,
+}
 
 // This sector is how this anchor is stored.
 pub spec fn spells_anchor(sector: [u8], geometry: Geometry, anchor: Anchor) -> Bool {
   size = link_size(geometry)
-  itself = Link { kind: :names, amount: 0, copies: anchor.copies }
+  itself = Link {
+    kind: :names,
+    amount: if anchor.is_changed { 1 } else { 0 },
+    copies: anchor.copies,
+  }
+
   sector.size == sector_size
     and sector.load_le32(0) == checksum_of(sector[4..])
     and sector[4..12] == magic.bytes
@@ -38,6 +52,7 @@ pub spec fn Anchor.is_same_as(self, other: Anchor) -> Bool {
     and @allowance == other.allowance
     and @copies.all() == other.copies.all()
     and @root.is_same_as(other.root)
+    and @is_changed == other.is_changed
 }
 
 pub fn Anchor.to_sector(self, geometry: Geometry) -> [u8; sector_size] {
@@ -49,7 +64,7 @@ pub fn Anchor.to_sector(self, geometry: Geometry) -> [u8; sector_size] {
   sector.store_le64(20, u64(@allowance))
 
   size = link_size(geometry)
-  itself = Link { kind: :names, amount: 0, copies: @copies }
+  itself = Link { kind: :names, amount: if @is_changed { 1 } else { 0 }, copies: @copies }
   encode_link(itself, edit sector[header_size..header_size + size])
   encode_link(@root, edit sector[header_size + size..header_size + 2 * size])
   sector.store_le32(0, checksum_of(sector[4..]))
@@ -76,6 +91,7 @@ pub fn read_anchor(disk: Disk, place: Place) -> Anchor? {
     allowance: try Size.of(try sector.le_i64(20)),
     copies: itself.copies,
     root: try decode_link(sector[header_size + size..header_size + 2 * size]),
+    is_changed: itself.amount > 0,
   }
 }
 

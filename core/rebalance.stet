@@ -10,6 +10,7 @@ import ./copies { Copies }
 import ./geometry { Place }
 import ./placement
 import ./problem { Problem }
+import ./standing { are_links_balanced, standing }
 import ./survey
 import ./tree { Node, Tree, anchor_node }
 import ./turn { Grants }
@@ -23,9 +24,22 @@ pub fn rebalance(edit tree: Tree) fails Problem {
 
   survey.open_all(edit tree)
   files = importance(tree.nodes)
+  is_repeat = not tree.store.anchor.is_changed and not tree.nodes.any(node => node.needs_writing())
+  last = if is_repeat { some(standing(tree)) } else { none }
+
   grants = plan(edit tree, files)
   for edit node in tree.nodes { node.working = tree.store.not_reused(node.working) }
   for (sector, place) in grants.sectors { twins.add(edit tree, sector, place) }
+
+  // An older version's anchor doesn't tell of changes, so its volume may not even be balanced.
+  if last is some(before)
+      and not grants.has_found_damage
+      and standing(tree).is_worse_than(before)
+      and are_links_balanced(tree.nodes, files) {
+    tree.abandon()
+  } else {
+    tree.mark_rebalanced()
+  }
 }
 
 // `files` says how many files are reached through each block. That's none for a lost block, one for

@@ -383,6 +383,10 @@ pub fn Store.read_chunk(self, chunk: Chunk) -> [u8]? {
   replicas.read_any(@disk, chunk.copies.all(), chunk.checksum)
 }
 
+pub fn Store.count_good(self, chunk: Chunk) -> Size {
+  chunk.copies.all().count(place => replicas.read_any(@disk, [place], chunk.checksum) is not none)
+}
+
 spec fn is_readable(disk: Disk, chunk: Chunk) -> Bool {
   any place in chunk.copies.all() { is_good(disk, place, chunk.checksum) }
 }
@@ -468,8 +472,13 @@ pub fn Store.has_pending_change(self) -> Bool { @taken.size > 0 or @released.siz
 // Makes the change permanent, by writing an anchor to places that were taken for it. The first of
 // those writes is the moment at which the change happens, and at which any `new_allowance` applies.
 // So the later ones may be over the old anchor.
-pub fn Store.commit(edit self, root: Link, copies: Copies, new_allowance: Size? = none)
-    fails Problem {
+pub fn Store.commit(
+  edit self,
+  root: Link,
+  copies: Copies,
+  new_allowance: Size? = none,
+  is_rebalancing: Bool = false,
+) fails Problem {
   require @allowance().spent <= (new_allowance else @anchor.allowance)
 
   // No change is committed with an extra copy that wasn't paid for.
@@ -502,7 +511,14 @@ pub fn Store.commit(edit self, root: Link, copies: Copies, new_allowance: Size? 
   @check_accounts(anchor: copies)
 
   allowance = new_allowance else @anchor.allowance
-  anchor = Anchor { generation: @anchor.generation + 1, allowance, copies, root }
+  anchor = Anchor {
+    generation: @anchor.generation + 1,
+    allowance,
+    copies,
+    root,
+    is_changed: not is_rebalancing,
+  }
+
   sector = anchor.to_sector(@geometry())
   @write_copies(copies, sector)
 

@@ -65,6 +65,7 @@ pub type Tree {
   // The call has nothing to write but its repairs, and gives those up if they'd cost a working
   // copy.
   spares_copies: Bool = false,
+  is_rebalancing: Bool = false,
 }
 
 // The allowance has been charged for just the extra copies that there will be once the nodes' plans
@@ -100,6 +101,7 @@ pub fn Tree.run<R: Owned>(edit self, work: fn(edit Tree) -> R fails Problem) -> 
   @open_anchor()
   @half_dead.clear()
   @spares_copies = false
+  @is_rebalancing = false
   outcome = work(edit self) catch problem {
     @spare_copies()
 
@@ -114,6 +116,22 @@ pub fn Tree.run<R: Owned>(edit self, work: fn(edit Tree) -> R fails Problem) -> 
 
 // Says that the call will edit nothing, and that its repairs aren't worth a working copy.
 pub fn Tree.spare_copies(edit self) { @spares_copies = true }
+
+// Has the anchor say that nothing has changed since a rebalancing, even if this one moves no copy.
+pub fn Tree.mark_rebalanced(edit self) {
+  claim if (old self).is_paid_up() { @is_paid_up() }
+
+  @is_rebalancing = true
+  if @store.anchor.is_changed { @nodes[anchor_node].is_edited = true }
+}
+
+// Gives up all that the call has edited and planned, and closes its blocks.
+pub fn Tree.abandon(edit self) {
+  claim @is_paid_up()
+
+  @store.roll_back()
+  @nodes.clear()
+}
 
 // Opens the block under an entry, or finds it already open.
 pub fn Tree.open(edit self, parent: Int, at: Int) -> Int fails Problem {
@@ -320,7 +338,7 @@ fn Tree.write_node(edit self, take node: Node, halves: Halves) fails Problem {
     id == closed.parent and (closed.is_lost or closed.is_as_planned(link.copies))
   }
 
-  claim before Store.commit(_, _, copies, _) { closed.is_as_planned(copies) }
+  claim before Store.commit(_, _, copies, _, _) { closed.is_as_planned(copies) }
 
   // And there is a new one if the number has to change, unless the block is split or emptied.
   claim if succeeds and not closed.is_as_planned(closed.link.copies) {
@@ -333,7 +351,7 @@ fn Tree.write_node(edit self, take node: Node, halves: Halves) fails Problem {
     release_plan(edit @store, node, Copies())
   } else if @nodes.is_empty() {
     copies = @choose_copies(node, Copies(), is_anchor: true)
-    @store.commit(node.block.link(first_entry), copies)
+    @store.commit(node.block.link(first_entry), copies, is_rebalancing: @is_rebalancing)
     @store.finish()
   } else if node.is_edited {
     @write_edited(node, halves)

@@ -1,5 +1,4 @@
 // The guarded files' turn in a rebalancing, which decides afresh which of them have a second copy.
-import ./block { Chunk }
 import ./copies { Copies }
 import ./geometry { Place }
 import ./placement
@@ -17,6 +16,8 @@ pub data Grants {
   sectors: List<(Sector, Place)> = [],
   // How many twins there will be, with those that are kept.
   twins: Size = 0,
+  // Whether a sector with two copies turned out to have fewer good ones.
+  has_found_damage: Bool = false,
 }
 
 // Returns the guarded files in the order of their turns. `files` is each open block's importance.
@@ -52,9 +53,8 @@ pub fn give_way(edit tree: Tree, edit sectors: List<Sector>, copies: Copies) -> 
 
   while sectors.pop() is some(sector) {
     chunk = tree.nodes[sector.node].chunk(sector.index)
-    [first, twin] = chunk.copies.all() else continue
-    is_spare = tree.store.read_chunk(Chunk { ..chunk, copies: Copies.of(first) }) is not none
-    if is_spare and copies.is_apart(twin) and tree.store.count_working([twin]) == 1 {
+    [_, twin] = chunk.copies.all() else continue
+    if copies.is_apart(twin) and tree.store.count_good(chunk) == 2 {
       twins.drop(edit tree, sector)
       tree.store.reuse(twin)
       return twin
@@ -77,14 +77,14 @@ pub fn take_turns(edit tree: Tree, queued: [Guarded], firsts: [Place?], left: Si
     is_granted = grants.blocks.size + grants.twins + cost <= left
       and grant(edit tree, edit grants, file, sectors, firsts)
     if not is_granted {
-      for sector in sectors { twins.drop(edit tree, sector) }
+      for sector in sectors { drop_twin(edit tree, edit grants, sector) }
     }
   }
 
   grants
 }
 
-// Returns false, and adds nothing to `grants`, if some of the file is lost or there's no room.
+// Returns false, and grants nothing, if some of the file is lost or there's no room.
 fn grant(
   edit tree: Tree,
   edit grants: Grants,
@@ -105,7 +105,7 @@ fn grant(
     if good == 2 { continue }
 
     dead += chunk.copies.extras()
-    twins.drop(edit tree, sector)
+    drop_twin(edit tree, edit grants, sector)
     lacking.push(sector)
   }
 
@@ -131,6 +131,14 @@ fn grant(
   grants.twins += sectors.size
   tree.store.note_replaced(dead)
   true
+}
+
+fn drop_twin(edit tree: Tree, edit grants: Grants, sector: Sector) {
+  claim if (old tree).is_paid_up() { tree.is_paid_up() }
+
+  chunk = tree.nodes[sector.node].chunk(sector.index)
+  if chunk.copies.size == 2 and tree.store.count_good(chunk) < 2 { grants.has_found_damage = true }
+  twins.drop(edit tree, sector)
 }
 
 // Returns one of a block's own places to stand in its plan beside `first`, if room may run short.

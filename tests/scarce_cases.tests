@@ -1,6 +1,6 @@
 // The owner's disks on which a surface has few free sectors, or none.
 import wornfs { Disk, Geometry, Scratch, Volume }
-import ./helpers { block_at, contents_of, leave_free, long_name, remount }
+import ./helpers { block_at, contents_of, data_places, leave_free, long_name, remount }
 
 fn record(n: Int) -> Text { "/record {n}" }
 
@@ -149,4 +149,17 @@ test "room that a rebalancing frees doesn't make the next one expose a file" {
   if each(false, true) { remount(edit volume) }
   volume.rebalance()
   expect volume.exposed() == ["/large", "/small"] and volume.extra_copies() >= extra_copies
+}
+
+test "after any change or damage, a rebalancing decides afresh, even with a mount in between" {
+  var volume = with_rival_files()
+  match each(0..3) {
+    0 => volume.write("/new", "")
+    1 => volume.damage(:dead_sector(block_at(edit volume, "/middle").places[0]))
+    else => volume.damage(:dead_sector(data_places(volume, "/middle")[0][0]))
+  }
+
+  if each(false, true) { remount(edit volume) }
+  volume.rebalance()
+  expect volume.exposed() == ["/large", "/middle"]
 }

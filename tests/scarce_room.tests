@@ -1,6 +1,7 @@
 // Draws volumes on which some surfaces have few free sectors, or none.
 import random
 import wornfs { Disk, Geometry, Scratch, Volume }
+import /core/anchor { Anchor, find_newest }
 import ./helpers { contents_of, expect_balanced, remount, stored_on }
 
 // The disk is either filled, or scratched on every surface but the first, or both. Its allowance
@@ -74,6 +75,40 @@ test "rebalancing again leaves no fewer copies, and exposes no file that was saf
     volume.rebalance()
     expect volume.extra_copies() >= extra_copies and exposed.has_all(Set.of(volume.exposed()))
     expect_balanced(volume.blocks())
+  }
+}
+
+// Returns the volume with an anchor such as older versions wrote, which doesn't tell of changes.
+fn as_older(volume: Volume) -> Volume {
+  var disk = copy volume.disk()
+  anchor = Anchor { ..find_newest(disk) else panic("it has a volume"), is_changed: false }
+  for place in anchor.copies.all() { disk.write(place, anchor.to_sector(disk.geometry)) }
+  Volume.mount(disk)
+}
+
+test "an older disk is balanced by a rebalancing, and is no worse off if it already was" (
+  seed: u32,
+) {
+  set_time_limit(120s)
+  var rng = random.new(seed), paths = List<Text>()
+  var newer = crowded(edit rng, 2 + seed % 3, edit paths)
+  if rng.below(3) > 0 { newer.rebalance() }
+  for path in paths.first_items(rng.below(8)) {
+    if rng.below(2) == 0 {
+      newer.remove(path)
+    } else {
+      newer.guard(path) catch :full {}
+    }
+  }
+
+  var volume = as_older(newer)
+  ranked = volume.blocks().sorted_by(block => (block.files, block.places.size))
+  exposed = Set.of(volume.exposed())
+  volume.rebalance()
+  expect_balanced(volume.blocks())
+  if ranked.map(block => block.places.size).is_sorted() {
+    expect volume.extra_copies() >= newer.extra_copies()
+    expect exposed.has_all(Set.of(volume.exposed()))
   }
 }
 
