@@ -159,3 +159,19 @@ test "folders take the room that files' copies have, and a power cut loses nothi
   start.rebalance()
   if has_room { expect shared_blocks_with_two(edit start) == shared }
 }
+
+test "a surface that has one track left has copies of the folders, whichever track it is" {
+  (surface, spared) = (each(0, 1), each(0..4))
+  var disk = Disk(Geometry { surfaces: 2, tracks: 16, slots: 16 })
+  for track in 0..16 {
+    if track == spared { continue }
+    disk.damage(:scratch(Scratch { surface, first_track: track, last_track: track }))
+  }
+
+  var volume = Volume.format(disk, 20)
+  for n in 0..20 {
+    volume.write("/{n}", "x")
+    volume.rebalance()
+    expect volume.blocks()[..2].all(block => block.places.size == 2)
+  }
+}
