@@ -50,19 +50,27 @@ pub fn renew(edit store: Store, own: Copies, copies: Copies) -> Copies {
   renewed
 }
 
-// Takes a free sector that's apart from all of `own` but one, if there is one, and otherwise any.
+// Takes the next free sector, or another if that one would stand in the way of the other copies.
 fn first_place(edit store: Store, own: Copies) -> Place? {
   next = try store.take_place(Copies(), is_anchor: false)
-  on_surface = own.all().first_where(place => place.surface == next.surface) else return next
-  on_track = own.all().first_where(place => place.track == next.track) else return next
-  if on_surface == on_track { return next }
-
-  for replaced in [on_surface, on_track] {
-    if store.take_place(own.without([replaced]), is_anchor: false) is some(place) {
+  for others in blocked_by(edit store, own, next) {
+    if store.take_place(others, is_anchor: false) is some(place) {
       store.give_back([next])
       return place
     }
   }
 
   next
+}
+
+// Returns choices of places for the other copies that `first` would rule out, if it leaves no
+// better.
+fn blocked_by(edit store: Store, own: Copies, first: Place) -> List<Copies> {
+  if own.all().first_where(place => place.surface == first.surface) is some(on_surface)
+      and own.all().first_where(place => place.track == first.track) is some(on_track)
+      and on_surface != on_track {
+    return [own.without([on_surface]), own.without([on_track])]
+  }
+
+  if store.last_room_beside(first) is some(place) { [Copies.of(place)] } else { [] }
 }

@@ -176,7 +176,7 @@ pub fn Space.take_next(edit self, disk: Disk, reserve: Size) -> Place? {
 
 // Takes a working sector for an extra copy, on a surface and a track that `copies` doesn't use.
 pub fn Space.take_apart(edit self, disk: Disk, copies: Copies) -> Place? {
-  place = try (@find_in(disk, :spare, copies) else @find_in(disk, :main, copies))
+  place = try @find_apart(disk, copies)
   _ = @occupy(place)
   place
 }
@@ -202,6 +202,19 @@ pub fn Space.take_twin(edit self, disk: Disk, copies: Copies) -> Place? {
   }
 
   @take_apart(disk, copies)
+}
+
+// Returns a free sector of another surface, if all of those are on the same track as `place`.
+pub fn Space.last_room_beside(edit self, disk: Disk, place: Place) -> Place? {
+  if @find_apart(disk, Copies.of(place)) is not none { return none }
+  for surface in 0..@geometry.surfaces {
+    if surface == place.surface { continue }
+    for zone in [Zone.spare, :main] {
+      if @find_on(disk, zone, surface, place.track, Copies()) is some(found) { return found }
+    }
+  }
+
+  none
 }
 
 // Adds working places for an anchor to `kept`, up to `wanted`, and takes none of them. The first is
@@ -284,6 +297,10 @@ fn Space.take_onward(edit self, disk: Disk, zone: Zone, surface: Int) -> Place? 
   place = try @take_on(disk, zone, surface, @next_tracks[surface], Copies())
   @next_tracks[surface] = place.track
   place
+}
+
+fn Space.find_apart(edit self, disk: Disk, copies: Copies) -> Place? {
+  @find_in(disk, :spare, copies) else @find_in(disk, :main, copies)
 }
 
 // Tries the emptiest surface first, so that none runs out before the others.

@@ -188,6 +188,10 @@ pub fn Store.take_place(edit self, copies: Copies, is_anchor: Bool) -> Place? {
   place
 }
 
+pub fn Store.last_room_beside(edit self, place: Place) -> Place? {
+  @space.last_room_beside(@disk, place)
+}
+
 // Adds places to `kept` until there are `wanted`, or the allowance or the disk has room for no
 // more, and charges all of the extra ones to the allowance.
 pub fn Store.take_places(
