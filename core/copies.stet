@@ -68,12 +68,26 @@ pub fn Copies.first(self, count: CopyCount) -> Copies {
 
 // Returns the copies that aren't among `others`.
 pub fn Copies.without(self, others: [Place]) -> Copies {
+  claim result.all() == @all().filter(place => not others.has(place))
+
   var rest = Copies()
   for place in @all() {
     if not others.has(place) { rest.add(place) }
   }
 
   rest
+}
+
+// Returns the same copies, but with one of them at a place that's apart from the others.
+pub fn Copies.moved(self, from: Place, to: Place) -> Copies {
+  claim result.size == @size
+
+  var moved = Copies()
+  for place in @all() {
+    moved.add(if place == from { to } else { place })
+  }
+
+  moved
 }
 
 // Returns the track that's farthest from every copy, counting the disk's two edges as neighbors, so

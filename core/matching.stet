@@ -22,6 +22,7 @@ pub fn widen(copies: Copies, fixed: Size, room: [Place], wanted: Int) -> Copies 
 // Returns a place on a surface and off the `barred` tracks, after moving any of `places` that's on
 // its track. It bars each track that it tries.
 fn make_way(surface: u8, room: [Place], edit places: [Place], edit barred: BitSet) -> Place? {
+  // allow(may-not-terminate): each call bars the track of one more of `places`, which are few.
   for place in room {
     if place.surface != surface or not barred.add(place.track) { continue }
     holder = places.find_where(other => other.track == place.track) else return place

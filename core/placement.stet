@@ -42,9 +42,8 @@ pub fn renew(edit store: Store, own: Copies, copies: Copies) -> Copies {
   var renewed = copies
   for place in copies.all() {
     if not own.all().has(place) { continue }
-    var others = renewed.without([place])
-    others.add(store.take_place(others, is_anchor: false) else continue)
-    renewed = others
+    free = store.take_place(renewed.without([place]), is_anchor: false) else continue
+    renewed = renewed.moved(place, free)
   }
 
   renewed
@@ -63,8 +62,8 @@ fn first_place(edit store: Store, own: Copies) -> Place? {
   next
 }
 
-// Returns choices of places for the other copies that `first` would rule out, if it leaves no
-// better.
+// If `first` would cost the block a copy, returns the places that it would keep the others from.
+// There may be more than one choice of those.
 fn blocked_by(edit store: Store, own: Copies, first: Place) -> List<Copies> {
   if own.all().first_where(place => place.surface == first.surface) is some(on_surface)
       and own.all().first_where(place => place.track == first.track) is some(on_track)

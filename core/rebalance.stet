@@ -11,6 +11,7 @@ import ./geometry { Place }
 import ./placement
 import ./problem { Problem }
 import ./standing { are_links_balanced, standing }
+import ./store { Store }
 import ./survey
 import ./tree { Node, Tree, anchor_node }
 import ./turn { Grants }
@@ -118,7 +119,7 @@ fn plan(edit tree: Tree, files: [Size]) -> Grants fails Problem {
   }
 
   firsts = first_places(edit tree, files)
-  offer_copies(edit tree)
+  offer_copies(edit tree.store, tree.nodes)
   var shares = List<Share>()
   for id in 0..files.size {
     invariant are_shares_of(shares, tree.nodes, files, id)
@@ -133,10 +134,19 @@ fn plan(edit tree: Tree, files: [Size]) -> Grants fails Problem {
   tree.store.refund(tree.store.allowance().spent - tree.store.twins())
   limit = tree.store.allowance().limit - grants.twins
   spec unsorted = shares
+  prove if (old tree).is_paid_up() and (old tree).is_surveyed() {
+    tree.store.credit() == -tree.nodes.sum(node => node.link.copies.extras())
+  }
+
   spent = share_out(edit shares, limit, share => extra_place(edit tree, share))
   proof sorting_keeps_shares(unsorted, shares, tree.nodes, files)
   tree.store.spend(spent)
+  spec unplanned = tree.nodes
   assign(edit tree.nodes, shares)
+  prove tree.nodes.sum(node => node.extras_paid() - node.link.copies.extras())
+    == spent - tree.nodes.sum(node => node.link.copies.extras())
+  prove tree.nodes.sum(node => node.link.copies.extras())
+    == unplanned.sum(node => node.link.copies.extras())
   grants
 }
 
@@ -163,6 +173,8 @@ fn share_up_to_guarded(
   limit = tree.store.allowance().limit
   var expendable = turn.expendable(tree, queued)
   spent = share_out(edit shares, limit, share => {
+    invariant if (old tree).is_paid_up() { tree.is_paid_up() }
+
     if not share.outranks_one_file() { return none }
 
     // Without a second copy, this block would cost every guarded file its turn.
@@ -250,16 +262,22 @@ fn first_places(edit tree: Tree, files: [Size]) -> List<Place?> {
 
 // Where room may run short, offers the sectors of the unguarded files' extra copies to the blocks
 // and the guarded files that come before them.
-fn offer_copies(edit tree: Tree) {
-  if tree.store.is_roomy() { return }
-  for node in tree.nodes {
+fn offer_copies(edit store: Store, nodes: [Node]) {
+  claim store.credit() == (old store).credit() and store.extras() == (old store).extras()
+  claim store.allowance() == (old store).allowance() and store.anchor == old store.anchor
+
+  if store.is_roomy() { return }
+  for node in nodes {
     if node.link.kind is :chunks and not node.is_lost {
-      for place in node.working.all()[1..] { tree.store.offer(place) }
+      for place in node.working.all()[1..] { store.offer(place) }
     }
   }
 }
 
 fn extra_place(edit tree: Tree, share: Share) -> Place? {
+  claim identical(tree.nodes, old tree.nodes) and tree.store.anchor == old tree.store.anchor
+  claim tree.store.credit() == (old tree).store.credit()
+
   if next_place(edit tree, share.block, share.copies) is some(place) { return place }
   if share.block == anchor_node or not share.outranks_one_file() { return none }
   tree.store.take_over(share.copies)

@@ -174,7 +174,7 @@ pub fn Store.take_place(edit self, copies: Copies, is_anchor: Bool) -> Place? {
     // It's chosen so as to leave room for as many more as there can be.
     all = @space.find_for_anchor(@disk, copies, @geometry().most_copies(), @anchor.copies)
     place = try all.all().get(copies.size)
-    @take_for_anchor([place])
+    @take_for_anchor(place)
     return place
   }
 
@@ -217,12 +217,21 @@ pub fn Store.find_places(
   wanted: CopyCount,
   is_anchor: Bool = false,
 ) -> Copies fails Problem {
+  claim identical(@disk, old @disk) and @credit() == (old self).credit()
+  claim if succeeds {
+    kept.all().is_prefix_of(result.all()) and 1 <= result.size <= max(max(kept.size, wanted), 1)
+  }
+
   var copies = kept
   if is_anchor {
     found = @space.find_for_anchor(@disk, kept, max(wanted, 1), @anchor.copies)
-    @take_for_anchor(found.all()[kept.size..])
-    if found.is_empty() { fail Problem.full }
-    return found
+    while copies.size < max(wanted, 1) and found.all().get(copies.size) is some(place) {
+      @take_for_anchor(place)
+      copies.add(place)
+    }
+
+    if copies.is_empty() { fail Problem.full }
+    return copies
   }
 
   if copies.is_empty() {
@@ -259,11 +268,9 @@ fn Store.take_second(edit self, first: Place) -> Place? {
   place
 }
 
-// Takes those of `places` that the present anchor doesn't have.
-fn Store.take_for_anchor(edit self, places: [Place]) {
-  for place in places {
-    if @space.occupy(place) { @taken.push(place) }
-  }
+// Takes a place, unless the present anchor has it.
+fn Store.take_for_anchor(edit self, place: Place) {
+  if @space.occupy(place) { @taken.push(place) }
 }
 
 // Frees places that were just taken, and that nothing has been written to.
@@ -305,11 +312,9 @@ pub fn Store.not_reused(self, copies: Copies) -> Copies {
   copies.without(copies.all().filter(place => @reused.has(place)))
 }
 
-// Gives up places that were taken or reused for a plan, which turned out not to need them.
-pub fn Store.release_unused(edit self, copies: Copies) {
-  for place in copies.all() {
-    if @reused.swap_remove(place) is none { @released.push(place) }
-  }
+// Gives up a place that was taken or reused for a plan, which turned out not to need it.
+pub fn Store.release_unused(edit self, place: Place) {
+  if @reused.swap_remove(place) is none { @released.push(place) }
 }
 
 // What a sector will hold once the change is committed and finished, unless it's dead.
@@ -527,7 +532,7 @@ pub fn Store.commit(
   @write_copies(copies, sector)
 
   // An old anchor leads to sectors that are about to be reused, so it must never be found.
-  @erase_copies(previous.without(copies.all()))
+  @erase_unkept(previous, copies)
   @anchor = anchor
   @accounts.allowance.set_limit(allowance)
   @committed = @accounts
@@ -591,6 +596,8 @@ pub fn Store.set_allowance(edit self, allowance: Size) fails Problem {
 // Takes places for an anchor with no fewer working copies than this one, and no more than it lists.
 // Each goes beside one that works, since a free choice could use up a worn surface's only track.
 fn Store.take_next_anchor(edit self) -> Copies fails Problem {
+  claim differs_only_at(old @disk, @disk, @anchor.copies)
+
   had = @anchor.copies
   working = @read_anchor()
   var beside = Copies()
@@ -751,10 +758,12 @@ fn Store.write_copies(edit self, copies: Copies, sector: [u8]) fails Problem {
   for place in copies.all() { @write(place, sector) }
 }
 
-fn Store.erase_copies(edit self, copies: Copies) fails Problem {
+fn Store.erase_unkept(edit self, copies: Copies, kept: Copies) fails Problem {
   claim differs_only_at(old @disk, @disk, copies)
 
-  for place in copies.all() { @erase(place) }
+  for place in copies.all() {
+    if not kept.all().has(place) { @erase(place) }
+  }
 }
 
 // Writes a sector, or if it's reused, keeps the bytes for after the commit.

@@ -400,8 +400,11 @@ fn Tree.choose_copies(edit self, node: Node, kept: Copies, is_anchor: Bool = fal
 
 // Releases the places that were taken for a node's plan, but for those that are `kept`.
 fn release_plan(edit store: Store, node: Node, kept: Copies) {
-  if node.planned is some(planned) {
-    store.release_unused(planned.without(node.working.all()).without(kept.all()))
+  planned = node.planned else return
+  for place in planned.all() {
+    if not kept.all().has(place) and not node.working.all().has(place) {
+      store.release_unused(place)
+    }
   }
 }
 
