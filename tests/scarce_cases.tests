@@ -163,3 +163,32 @@ test "after any change or damage, a rebalancing decides afresh, even with a moun
   volume.rebalance()
   expect volume.exposed() == ["/large", "/middle"]
 }
+
+test "a folder takes the largest guarded file's room, and a power cut at any write loses nothing" {
+  var start = Volume.format(Disk(Geometry { surfaces: 2, tracks: 20, slots: 32 }), 20)
+  files = [("/large", contents_of(5000, seed: 1)), ("/small", contents_of(2000, seed: 2))]
+  for (path, contents) in files { start.write(path, contents) }
+  for (path, _) in files { start.guard(path) }
+  start.make_folder("/new")
+  for n in 0..2 { start.write("/new/{n}", "") }
+  leave_free(edit start, 1, 0)
+
+  // Its twin is then the only good copy of this sector, so another has to give way.
+  start.damage(:garbled_sector(data_places(start, "/large")[4][0]))
+  for writes in 0..100 {
+    var volume = copy start, is_cut = false
+    volume.cut_power_after(writes)
+    volume.rebalance() catch :power_cut { is_cut = true }
+    remount(edit volume)
+    for (path, contents) in files { expect volume.read(path) == contents }
+    if block_at(edit volume, "/new").places.size == 2 {
+      expect volume.exposed() == ["/large"]
+    } else {
+      expect is_cut and volume.extra_copies() == start.extra_copies()
+    }
+
+    if not is_cut { return }
+  }
+
+  expect false
+}
