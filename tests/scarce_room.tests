@@ -2,7 +2,7 @@
 import random
 import wornfs { Disk, Geometry, Scratch, Volume }
 import /core/anchor { Anchor, find_newest }
-import ./helpers { contents_of, expect_balanced, remount, stored_on }
+import ./helpers { contents_of, expect_balanced, leave_free, long_name, remount, stored_on }
 
 // The disk is either filled, or scratched on every surface but the first, or both. Its allowance
 // may have been raised since, and it hasn't been rebalanced.
@@ -174,4 +174,23 @@ test "a surface that has one track left has copies of the folders, whichever tra
     volume.rebalance()
     expect volume.blocks()[..2].all(block => block.places.size == 2)
   }
+}
+
+test "where only some folders have room for a second copy, a split doesn't lower how many" (
+  seed: u32,
+) {
+  set_time_limit(120s)
+  var rng = random.new(seed)
+  var volume = Volume.format(Disk(Geometry { surfaces: 2, tracks: 60, slots: 16 }), 100)
+  volume.make_folder("/a")
+  leave_free(edit volume, 1, 4 + rng.below(12))
+  var before = 0
+  for round in 0..3 {
+    for n in 0..40 { volume.write("/a/{long_name(rng.below(999))}{round}{n}", "") }
+    volume.rebalance()
+    expect shared_blocks_with_two(edit volume) >= before
+    before = shared_blocks_with_two(edit volume)
+  }
+
+  expect before >= 5 and volume.list("/a").size == 120
 }
