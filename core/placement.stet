@@ -30,9 +30,11 @@ pub fn next_place(edit store: Store, own: Copies, copies: Copies) -> Place? {
 
 // Returns one of the block's own places that's apart from `copies`.
 pub fn own_place(store: Store, own: Copies, copies: Copies) -> Place? {
+  left = store.not_reused(own)
+
   // The last of them pays back the sector that the first copy took, which the next change may need.
-  if copies.size >= own.size and not store.has_room_to_rewrite() { return none }
-  try own.all().first_where(place => copies.is_apart(place))
+  if copies.size >= left.size and not store.has_room_to_rewrite() { return none }
+  try left.all().first_where(place => copies.is_apart(place))
 }
 
 // Swaps the block's own places among `copies` for free ones, where there's room.

@@ -8,10 +8,10 @@ import ./allowance {
 }
 import ./copies { Copies }
 import ./geometry { Place }
+import ./lesser
 import ./placement
 import ./problem { Problem }
 import ./standing { are_links_balanced, standing }
-import ./store { Store }
 import ./survey
 import ./tree { Node, Tree, anchor_node }
 import ./turn { Grants }
@@ -119,7 +119,7 @@ fn plan(edit tree: Tree, files: [Size]) -> Grants fails Problem {
   }
 
   firsts = first_places(edit tree, files)
-  offer_copies(edit tree.store, tree.nodes)
+  lesser.offer_index_copies(edit tree.store, tree.nodes)
   var shares = List<Share>()
   for id in 0..files.size {
     invariant are_shares_of(shares, tree.nodes, files, id)
@@ -138,7 +138,11 @@ fn plan(edit tree: Tree, files: [Size]) -> Grants fails Problem {
     tree.store.credit() == -tree.nodes.sum(node => node.link.copies.extras())
   }
 
-  spent = share_out(edit shares, limit, share => extra_place(edit tree, share))
+  var blocks = lesser.blocks(tree, files)
+  spent = share_out(edit shares, limit, share => {
+    extra_place(edit tree, share) else lesser.take_from_block(edit tree.store, edit blocks, share)
+  })
+
   proof sorting_keeps_shares(unsorted, shares, tree.nodes, files)
   tree.store.spend(spent)
   spec unplanned = tree.nodes
@@ -171,16 +175,14 @@ fn share_up_to_guarded(
   if queued.is_empty() { return Grants {} }
 
   limit = tree.store.allowance().limit
-  var expendable = turn.expendable(tree, queued)
+  var sectors = turn.expendable(tree, queued), blocks = lesser.blocks(tree, files)
   spent = share_out(edit shares, limit, share => {
     invariant if (old tree).is_paid_up() { tree.is_paid_up() }
 
     if not share.outranks_one_file() { return none }
-
-    // Without a second copy, this block would cost every guarded file its turn.
     if extra_place(edit tree, share) is some(place) { return place }
-    if share.copies.size > 1 or share.block == anchor_node { return none }
-    turn.give_way(edit tree, edit expendable, share.copies)
+    if lesser.take_from_data(edit tree, edit sectors, share) is some(place) { return place }
+    lesser.take_from_block(edit tree.store, edit blocks, share)
   })
 
   // A file's index can't have a second copy while a more important block goes without.
@@ -258,20 +260,6 @@ fn first_places(edit tree: Tree, files: [Size]) -> List<Place?> {
   }
 
   places
-}
-
-// Where room may run short, offers the sectors of the unguarded files' extra copies to the blocks
-// and the guarded files that come before them.
-fn offer_copies(edit store: Store, nodes: [Node]) {
-  claim store.credit() == (old store).credit() and store.extras() == (old store).extras()
-  claim store.allowance() == (old store).allowance() and store.anchor == old store.anchor
-
-  if store.is_roomy() { return }
-  for node in nodes {
-    if node.link.kind is :chunks and not node.is_lost {
-      for place in node.working.all()[1..] { store.offer(place) }
-    }
-  }
 }
 
 fn extra_place(edit tree: Tree, share: Share) -> Place? {

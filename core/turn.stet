@@ -46,24 +46,6 @@ pub fn expendable(tree: Tree, queued: [Guarded]) -> List<Sector> {
   if tree.store.is_roomy() { [] } else { queued.flat_map(file => sectors_of(tree, file)) }
 }
 
-// Takes the twin from the last of `sectors` that has one apart from `copies`, and returns its
-// place.
-pub fn give_way(edit tree: Tree, edit sectors: List<Sector>, copies: Copies) -> Place? {
-  claim if (old tree).is_paid_up() { tree.is_paid_up() }
-
-  while sectors.pop() is some(sector) {
-    chunk = tree.nodes[sector.node].chunk(sector.index)
-    [_, twin] = chunk.copies.all() else continue
-    if copies.is_apart(twin) and tree.store.count_good(chunk) == 2 {
-      twins.drop(edit tree, sector)
-      tree.store.reuse(twin)
-      return twin
-    }
-  }
-
-  none
-}
-
 // Finds places for each file's whole second copy, if it costs no more than is `left`, and otherwise
 // takes its twins away. `firsts` is where each block's first copy is to go, unless it's lost.
 pub fn take_turns(edit tree: Tree, queued: [Guarded], firsts: [Place?], left: Size) -> Grants
