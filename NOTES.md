@@ -1,7 +1,7 @@
 # Notes
 
 ## Open question
-**Should lowering the allowance below `extra_copies` give copies up?** The ticket asks for any number from 0 up, and for the copies to stay as they are. Both together would break rule 1, so that call is refused with `:allowance_in_use`. But a rebalancing spends all that it can, so a volume whose blocks can use the whole allowance can't lower it until files are unguarded or removed, and 0 is only possible with no extra copies. A rebalancing that takes a lower allowance would mend that, and could expose guarded files.
+**Should a disk from an older version count as unchanged when it's first rebalanced?** Its anchor doesn't say. Rule 15 has to hold for such disks, so one that's balanced and undamaged is taken to be unchanged. If it was in fact changed, say by guarding a smaller file, a rebalancing won't take a safe file's copy for that until after the next change of any kind.
 
 ## Rules that must always hold
 1. The extra copies, with those of data, never take more sectors than the allowance.
@@ -37,7 +37,7 @@
 - The anchor says whether anything has been written since the last rebalancing, so the first one after a change writes an anchor even if it moves no copy.
 - A rebalancing needs a free sector for each block that links to others or indexes a guarded file, and no more room for the copies that a block already has.
 - Where no sector is free, a guarded file, or a copy that comes before the guarded files, takes over the sector of an extra copy of a block that lists an unguarded file's data. Failing that, a folder block's second copy takes one from the data of the last guarded file to have its turn, and then from the least important block that comes after it.
-- If a rebalancing has no place for a block's nth copy, no less important block gets an nth, and some of the allowance may go unspent.
+- If a rebalancing has no place for a block's nth copy, no less important block gets an nth, and some of the allowance may go unspent. The sectors that it frees may let the next one make more copies.
 - Of two equally important blocks, the one nearer the top gets a copy first. Blocks that no file depends on get what's left over.
 - A garbled copy is repaired in place, and a dead one somewhere else. If there's no room for that, the read still succeeds, and `copies_repaired` doesn't count that copy.
 - A call that fails still replaces the dead copies that it came across. It replaces none if a block above them has no room for its working copies beside the old ones, and the same goes for reading, listing, describing, and a repeated `guard` or `unguard`.
@@ -55,8 +55,8 @@
 ## Changing the allowance
 - It moves no copy but the anchor's, and gives or takes none. Later guards, replacements, splits and rebalancings draw on the new allowance.
 - A raise fails with `:full` unless there are two free sectors for each that's added. They and the room that's already kept are tried first, and dead ones don't count, so a refusal may lower `free_sectors`.
-- Lowering needs no free sectors, and gives two back for each at once. It's refused below `extra_copies`, which counts dead copies and those under a lost block until a call finds them.
-- The anchor is written again, and its dead copies are replaced or given up as in any change. If damage to the sectors that are kept for anchors would cost it a working copy, the call fails with `:full`, even to lower the allowance.
+- Lowering needs no free sectors, and gives two back for each at once. It gives up no copies, so it's refused below `extra_copies`, which counts dead copies and those under a lost block until a call finds them.
+- The anchor is written again, and its dead copies are replaced or given up as in any change. If damage to the sectors that are kept for anchors leaves no room for its working copies beside the old ones, the call fails with `:full`, even to lower the allowance.
 - Asking for the same allowance reads and writes nothing. After `:power_cut` it fails as any call does, since the disk may hold another.
 
 ## Guarded files

@@ -41,9 +41,9 @@ Calls fail with a `Problem`, such as `:missing`, `:full` or `:lost`. **Only book
 
 - **A guarded file isn't always safe.** `guard` and `write` succeed without its second copy if the allowance can't pay or there's no room, and a rebalancing may give that copy to a smaller file. A move or a split can leave a block above it with one copy. Ask `exposed`. A second copy costs a sector for each 1,024 bytes, and about one more for each 85 of those.
 - **A disk that has a guarded file can't be mounted by an older version** of this package.
-- **A call can succeed with fewer copies** than a block had, if there's no room for them all. Only `blocks`, `extra_copies` and `exposed` show it.
+- **A call can succeed with fewer copies** than a block had, if there's no room for them all. A block that's changed can keep the places that it has, but a new one can't, such as half of a split or a replaced file's index. Only `blocks`, `extra_copies` and `exposed` show it.
 - **On a full disk with few tracks, copies may be lost or close together.** Filling a disk that has about as few tracks as surfaces can cost even the top folder a copy.
-- **If the anchor has no place for another copy, no other block gets one.** The anchor only goes in the first two sectors of 16 evenly spaced tracks, starting with track 0. A surface on which all of those are dead can't have a copy of it, however much else works there. So on two surfaces, a rebalancing then leaves no extra copies, and every guarded file is exposed.
+- **If the anchor has no place for another copy, a rebalancing gives no other block one.** The anchor only goes in the first two sectors of up to 16 evenly spaced tracks, starting with track 0. A surface on which all of those are dead can't have a copy of it, however much else works there. So on two surfaces, a rebalancing then leaves no extra copies, and every guarded file is exposed.
 - **A `mount` or a `format` that fails doesn't give the disk back.** Keep a copy of the disk, or its image, if you may want to try again.
 
 ## When guarded files stay exposed
@@ -58,22 +58,23 @@ volume.rebalance()
 
 - **Then ask `exposed` again.** Folders' blocks may have taken some of the raise, and if so, repeat it. But no allowance helps a file that `scrub` lists as damaged, or a disk with room on only one surface.
 - **Each sector of allowance keeps two from files.** So you can add at most half of `free_sectors`, and more fails with `:full`. Dead sectors don't count, so on a worn disk it may be less.
-- **Raise it by no more than you need.** Lowering gives the sectors back at once, even on a full disk, but only down to `extra_copies`. Below that it fails with `:allowance_in_use`, and a rebalancing spends all that it can.
+- **A raise usually can't be undone once a rebalancing has spent it,** so raise it by no more than you need. Lowering gives the sectors back at once, even on a full disk, but it gives up no copies. Below `extra_copies` it fails with `:allowance_in_use`, and a rebalancing spends all that it can.
 
 ## How it works
 - An *anchor* leads to the top folder, a folder is a B-tree of names, and a file has an index of its sectors. A link to a block holds its count of files, its checksum and the places of its copies.
 - A change writes new blocks and then a new anchor, so it happens completely or not at all.
+- On a surface that's full, a changed block's extra copy is written over the old one, after the anchor. In a rebalancing, folders and guarded files can take over the sectors of copies that matter less.
 - A move carries its count in its link. Only the ancestors below where its two paths meet are recounted.
 - Each extra copy goes where it saves the most files on average, if one copy in 16 is lost. So a block gets its third copy when one with a sixteenth of its files gets its second. An allowance of twice the number of folder blocks, which hold 10 to 30 names each, is a good start.
 - The halves of a block that splits get as many copies as it had. If the allowance can't pay for that, they take copies from each other and from the blocks above them, wherever a copy would save more files.
 - A guarded file's index has room for a *twin* of each sector. In a rebalancing, guarded files get their second copies, the smallest first, just before any block with one file would get its own.
 
-With a million files on eight surfaces, a write takes about 16 µs, a read 5 µs, and a mount or a rebalancing 1 to 2 s. If they're all guarded, a rebalancing or `exposed` takes 4 to 5 s. Lowering the allowance takes about 30 ms on the largest disk. A raise tries the free sectors that the allowance will keep, which takes about 25 ms for each million of the new allowance. test/large.stet prints these times.
+With a million files on eight surfaces, a write takes about 16 µs, a read 5 µs, and a mount or a rebalancing 1 to 2 s. If they're all guarded, a rebalancing or `exposed` takes 4 to 5 s. Lowering the allowance takes about 30 ms on the largest disk. A raise tries the free sectors that the allowance will keep, which takes about 25 ms for each million of the new allowance. test/large.stet prints these times. On two of the largest surfaces, reading a guarded file of 500 MB after one of them dies takes about 0.5 s, and guarding 190 MB across a wide scratch about 0.2 s. test/worn_speed.stet checks those.
 
 ## What's proved, and what's tested
 A *good* copy is one that matches its checksum, and a *dead* one is on a sector that can't be read. Two gaps apply to all the rules below.
 - The proofs are about calls that return or fail, and don't rule out a panic.
-- Nothing proves that a copy is made when there's room for it. The proofs would allow one copy of everything. The tests compare full, worn disks with roomy ones, but REVIEWS.md has scratched disks on which a rebalancing gives up copies that there's room for.
+- Nothing proves that a copy is made when there's room for it. The proofs would allow one copy of everything. The tests compare full, worn disks with roomy ones, and the anchor's copies with the most that its sectors allow. On drawn disks with a full surface, they check that changes and rebalancings leave the folders their copies.
 
 **Extra copies never exceed their allowance.**
 - Proved: after every call, even one that fails, the volume's count of extra copies, `extra_copies`, is within the allowance. A mount, a scrub or a rebalancing counts them afresh, and gets the right number for the blocks that it reaches.
@@ -87,16 +88,22 @@ A *good* copy is one that matches its checksum, and a *dead* one is on a sector 
 - Also only tested: that a change succeeds when there's room, and how many sectors are free afterward. The tests compare the largest raise with the sectors that really work, and read every sector of damaged volumes before and after.
 
 **Two copies of a block, or of a sector of data, never share a surface or a track.**
-- Proved: no list of copies, whether it's planned or read from the disk, has two that do. A new block is written to each working place in its list and nowhere else, and a link or an index's entry reads back with the list that it was given.
+- Proved: no list of copies, whether it's planned or read from the disk, has two that do. A new block is written to each working place in its list and nowhere else, or is held back for a place that's still in use. What's held back is written to just those places. A link or an index's entry reads back with the list that it was given.
 - Checked on every call: the allocator's choices are apart.
-- Only tested: that the tracks are distant, and copying an unchanged block to a new place.
+- Only tested: that the tracks are distant, copying an unchanged block to a new place, and that what's held back is written after each commit and no sooner.
 
 **After rebalancing, no block has fewer copies than a less important one.**
 - Proved of the counts: a lost block has no files, a file's block has one, and a folder's block has the total of the blocks that were found under it.
 - Proved of the plan: each block that isn't lost gets a copy, and none gets fewer than a block with a lower count.
 - Proved of the sharing: blocks get all of the allowance that doesn't go to guarded files' data, unless each has 16 copies or is held back. If no place is found for one block's next copy, that holds back every block that's no more important. Where files are guarded, a block is also held back while an equally important one has fewer copies.
 - Proved of each block as it's written: if it's neither split nor emptied, its new link, or the new anchor, lists as many copies as were planned.
+- Checked on every call: a rebalancing only drops its plan, under the next rule, if the blocks are already balanced.
 - Only tested: that those steps add up to a balanced disk, that the counts stored in the links agree with the plan's, and that each copy goes where it saves the most files.
+
+**Rebalancing again, with no change or damage since the last, leaves no fewer extra copies, and exposes no guarded file that was safe.** That holds across a mount, and for disks from older versions.
+- Checked on every such call: the plan is compared with the copies that there are, and is dropped if it's worse.
+- Proved: the anchor's mark that the volume has changed reads back as it was written.
+- Only tested: the rule itself, and that changes set that mark and rebalancings clear it.
 
 **When a block splits, neither half goes without a copy that would save more files than one kept by the other half or a block above it,** if there's room and the block had that many. Several splits in one change are settled from the lowest up.
 - Proved: the sharing gives no block more copies than it asks for, and no more in all than it's given to share. The allowance's proofs, above, cover splits too.
@@ -112,7 +119,7 @@ A *good* copy is one that matches its checksum, and a *dead* one is on a sector 
 - Only tested: that anchors are put where a mount looks, the rest of mounting, following a path to its blocks, and replacing a dead copy.
 
 **A guarded file that isn't listed as exposed reads back whole after any one surface or track dies.** The list is only good until the next change, rebalancing or damage. It also leaves out files whose names are already lost, so ask `scrub` too.
-- Proved: a sector of data can be read exactly when it has a good copy. A new twin is good unless its sector is dead, and writing it changes no other sector. After a sector with a good copy is mended, every copy that isn't dead is good, and just those are counted.
+- Proved: a sector of data can be read exactly when it has a good copy. A new twin is good unless its sector is dead, or has its bytes held back if that sector is still in use, and writing it changes no other sector. After a sector with a good copy is mended, every copy that isn't dead is good, and just those are counted.
 - Only tested: the rule itself, which files are listed, replacing a dead twin, and that a second copy is given whole. The tests damage drawn volumes, compare the list with what's on the disk, and then destroy each surface and each track in turn.
 - Also only tested: which files a rebalancing gives a second copy, against a plain model. That they get no more than is left of the allowance is checked on every call.
 

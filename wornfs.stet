@@ -162,7 +162,8 @@ pub fn Volume.remove(edit self, path: Str) fails Problem {
 // Spends the allowance on the blocks that the most files now depend on, and on guarded files, the
 // smallest first. Afterward no block has fewer copies than a less important one. Until the next
 // call, a new file or folder gets a single copy and only a split moves any between blocks, so call
-// this after a batch of changes. It reads all the bookkeeping.
+// this after a batch of changes. It reads all the bookkeeping. With no change or damage since the
+// last call, it leaves no fewer extra copies, and exposes no file that was safe.
 pub fn Volume.rebalance(edit self) fails Problem { @tree.run((edit tree) => rebalance(edit tree)) }
 
 // Reads the whole volume, repairs every block and every sector of data that has a good copy, and
