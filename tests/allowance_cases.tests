@@ -1,7 +1,7 @@
 // The owner's cases for changing the allowance, and the calls that they leave open.
 import crc
 import wornfs { Disk, Geometry, Volume }
-import ./helpers { contents_of, remount }
+import ./helpers/volumes { contents_of, remount }
 
 const shape = Geometry { surfaces: 4, tracks: 200, slots: 16 }
 const ledger = contents_of(10_000, seed: 1)

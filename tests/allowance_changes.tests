@@ -1,7 +1,7 @@
 // Where copies go when the allowance is changed, and afterward.
 import wornfs { Disk, Geometry, Place, Scratch, Volume }
 import /core/space { anchor_places }
-import ./helpers { contents_of, long_name, new_volume, remount, shape, stored_on }
+import ./helpers/volumes { contents_of, long_name, new_volume, remount, shape, stored_on }
 
 fn anchor_copies(volume: Volume) -> List<Place> { copy stored_on(volume.disk())[0].good }
 

@@ -2,7 +2,7 @@
 import random
 import wornfs { Disk, Geometry, Place, Scratch, Volume }
 import /core/space { anchor_places }
-import ./helpers { contents_of, remount }
+import ./helpers/volumes { contents_of, remount }
 
 test "a scratch that spares one of a surface's tracks for anchors costs no copies" {
   (surfaces, extra_copies) = each((2, 15), (4, 23))

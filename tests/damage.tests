@@ -1,6 +1,6 @@
 import random
 import wornfs { Damage, Loss, Place, Scratch, Volume }
-import ./helpers {
+import ./helpers/volumes {
   block_at, checked_blocks, contents_of, expect_balanced, long_name, names_in, new_volume, remount,
 }
 

@@ -1,6 +1,8 @@
 // Damage to the data of a file that has a second copy.
 import wornfs { Damage, Disk, Geometry, Loss, Volume }
-import ./helpers { contents_of, data_places, leave_free, new_volume, remount, stored_on, twins_of }
+import ./helpers/volumes {
+  contents_of, data_places, leave_free, new_volume, remount, stored_on, twins_of,
+}
 
 fn guarded(take volume: Volume, bytes: Size) -> Volume {
   volume.write("/f", contents_of(bytes))

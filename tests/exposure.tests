@@ -1,5 +1,5 @@
 import wornfs { Disk, Geometry, Volume }
-import ./helpers {
+import ./helpers/volumes {
   block_at, contents_of, data_places, leave_free, new_volume, places_of, stored_on,
 }
 

@@ -1,5 +1,5 @@
 import wornfs { Disk, Geometry, Volume }
-import ./helpers { contents_of, long_name, names_in, new_volume }
+import ./helpers/volumes { contents_of, long_name, names_in, new_volume }
 
 // One block indexes 127 sectors.
 const one_block = 127 * 1024

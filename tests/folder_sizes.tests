@@ -1,7 +1,7 @@
 // How many blocks a folder takes for its names.
 import random
 import wornfs { Disk, Geometry, Volume }
-import ./helpers { names_in }
+import ./helpers/volumes { names_in }
 
 fn folder_blocks(edit volume: Volume) -> Size {
   volume.blocks().count(block => block.role is :folder)

@@ -1,6 +1,6 @@
 import random
 import wornfs { Disk, Geometry, Volume }
-import ./helpers { long_name, names_in, new_volume, shape }
+import ./helpers/volumes { long_name, names_in, new_volume, shape }
 
 test "folders are made, listed in order and removed" {
   var volume = new_volume(8)

@@ -2,7 +2,7 @@
 import random
 import wornfs { Disk, Geometry, Place, Scratch, Volume }
 import /core/space { anchor_places }
-import ./helpers {
+import ./helpers/volumes {
   block_at, checked_blocks, contents_of, expect_balanced, new_volume, places_of, remount, stored_on,
 }
 

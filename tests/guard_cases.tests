@@ -1,7 +1,7 @@
 // The owner's cases for guarded files.
 import crc
 import wornfs { Disk, Geometry, Loss, Volume }
-import ./helpers { block_at, contents_of, data_places, remount }
+import ./helpers/volumes { block_at, contents_of, data_places, remount }
 
 const shape = Geometry { surfaces: 4, tracks: 200, slots: 16 }
 const ledger = contents_of(10_000, seed: 1)

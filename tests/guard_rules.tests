@@ -1,7 +1,7 @@
 // Draws calls on guarded files, on small disks that wear and fill, and judges the disk after each.
 import random
 import wornfs { Damage, Disk, Geometry, Place, Problem, Scratch, Volume }
-import ./helpers { Stored, contents_of, expect_balanced, long_name, remount, stored_on }
+import ./helpers/volumes { Stored, contents_of, expect_balanced, long_name, remount, stored_on }
 
 data File { contents: List<u8>, is_guarded: Bool = false }
 

@@ -1,6 +1,6 @@
 // Guarding and unguarding, as far as they concern a file's mark and its index.
 import wornfs { Disk, Geometry, Volume }
-import ./helpers { contents_of, new_volume, remount }
+import ./helpers/volumes { contents_of, new_volume, remount }
 
 // One block indexes 85 sectors of a guarded file, and 127 of any other.
 const guarded_block = 85 * 1024

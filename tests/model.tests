@@ -1,7 +1,7 @@
 // Runs calls on a volume and on a Map of paths, with damage and power cuts between them.
 import random
 import wornfs { Disk, Geometry, Loss, Place, Problem, Scratch, Volume }
-import ./helpers { checked_blocks, contents_of, expect_balanced, long_name, remount }
+import ./helpers/volumes { checked_blocks, contents_of, expect_balanced, long_name, remount }
 
 type Item = folder | file(List<u8>)
 

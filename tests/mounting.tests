@@ -1,5 +1,5 @@
 import wornfs { Disk, Geometry, Volume }
-import ./helpers { contents_of, long_name, new_volume, remount, shape }
+import ./helpers/volumes { contents_of, long_name, new_volume, remount, shape }
 
 test "a volume is mounted with its files and its free space" {
   var volume = new_volume(8)

@@ -1,5 +1,5 @@
 import wornfs { Volume }
-import ./helpers { long_name, names_in, new_volume }
+import ./helpers/volumes { long_name, names_in, new_volume }
 
 fn depot(laptops: Int) -> Volume {
   var volume = new_volume(8)

@@ -1,6 +1,6 @@
 // How many copies a block gets between rebalancings, and how far apart they go.
 import wornfs { Disk, Geometry, Volume }
-import ./helpers { checked_blocks, long_name, new_volume, remount }
+import ./helpers/volumes { checked_blocks, long_name, new_volume, remount }
 
 // Returns the number of copies of each of the top folder's blocks, parents first.
 fn top_folder_copies(edit volume: Volume) -> List<Int> {

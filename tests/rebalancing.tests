@@ -1,5 +1,5 @@
 import wornfs { Disk, Geometry, Volume }
-import ./helpers {
+import ./helpers/volumes {
   block_at, checked_blocks, contents_of, expect_balanced, long_name, new_volume, remount,
 }
 

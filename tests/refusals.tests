@@ -6,7 +6,7 @@ import /core/anchor { find_newest }
 import /core/store { Store }
 import /core/survey
 import /core/tree { Tree }
-import ./helpers { block_at, contents_of, long_name, places_of }
+import ./helpers/volumes { block_at, contents_of, long_name, places_of }
 
 // Counts each block's working copies, parents first. Unlike `blocks`, this sees them unrepaired.
 fn working_copies(volume: Volume) -> List<Int> {

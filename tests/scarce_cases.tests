@@ -1,6 +1,6 @@
 // The owner's disks on which a surface has few free sectors, or none.
 import wornfs { Disk, Geometry, Scratch, Volume }
-import ./helpers { block_at, contents_of, data_places, leave_free, long_name, remount }
+import ./helpers/volumes { block_at, contents_of, data_places, leave_free, long_name, remount }
 
 fn record(n: Int) -> Text { "/record {n}" }
 

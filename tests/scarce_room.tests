@@ -2,7 +2,7 @@
 import random
 import wornfs { Disk, Geometry, Scratch, Volume }
 import /core/anchor { Anchor, find_newest }
-import ./helpers { contents_of, expect_balanced, leave_free, long_name, remount, stored_on }
+import ./helpers/volumes { contents_of, expect_balanced, leave_free, long_name, remount, stored_on }
 
 // The disk is either filled, or scratched on every surface but the first, or both. Its allowance
 // may have been raised since, and it hasn't been rebalanced.

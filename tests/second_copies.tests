@@ -1,7 +1,7 @@
 // The second copy that a file gets when it's guarded or replaced, and gives back when it's
 // unguarded.
 import wornfs { Damage, Disk, Geometry, Scratch, Volume }
-import ./helpers {
+import ./helpers/volumes {
   block_at, contents_of, data_places, leave_free, long_name, new_volume, remount, stored_on,
   twins_of,
 }

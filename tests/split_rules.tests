@@ -4,7 +4,7 @@ import wornfs { Disk, Geometry, Volume }
 import /core/anchor { find_newest }
 import /core/block { Link, first_entry }
 import /core/store { Store }
-import ./helpers { long_name }
+import ./helpers/volumes { long_name }
 
 // A block of a folder, or the anchor, which has no path.
 data Part {

@@ -1,7 +1,7 @@
 // The copies of a block that splits when the allowance can't pay for both halves.
 import wornfs { BlockInfo, Disk, Geometry, Volume }
 import /core/space { anchor_places }
-import ./helpers {
+import ./helpers/volumes {
   checked_blocks, contents_of, expect_balanced, long_name, new_volume, places_of, remount, shape,
 }
 

@@ -2,7 +2,7 @@
 import random
 import wornfs { BlockInfo, Damage, Disk, Geometry, Volume }
 import /core/space { anchor_places }
-import ./helpers {
+import ./helpers/volumes {
   contents_of, data_places, expect_balanced, leave_free, new_volume, stored_on, twins_of,
 }
 
