@@ -3,6 +3,7 @@ import ./core/anchor { find_newest, read_anchor }
 import ./core/space { anchor_places }
 import ./core/store { Store }
 import ./core/tree { Tree }
+import ./tests/helpers/power { cut_at_each_write }
 
 const shape = Geometry { surfaces: 3, tracks: 8, slots: 8 }
 
@@ -11,35 +12,18 @@ fn disks_after_cut_moves() -> List<Disk> {
   var start = Volume.format(Disk(shape), 6)
   start.write("/old", "")
   start.rebalance()
+  cuts = cut_at_each_write(start, (edit volume) => volume.move("/old", "/new"))
 
-  var disks = List<Disk>()
-  loop {
-    var volume = copy start
-    volume.cut_power_after(disks.size)
-    volume.move("/old", "/new") catch :power_cut {
-      disks.push(volume.unmount())
-      continue
-    }
-
-    // It writes the top folder, writes the new anchor and erases the old one.
-    expect disks.size == 9
-    return disks
-  }
+  // It writes the top folder, writes the new anchor and erases the old one.
+  expect cuts.size == 9
+  cuts.map(cut => cut.unmount())
 }
 
 // Returns the disk after a power cut at each write of a mount.
 fn disks_after_cut_mounts(start: Disk) -> List<Disk> {
-  var disks = List<Disk>()
-  loop {
-    var tree = Tree(Store(start, find_newest(start) else panic("it has a volume")))
-    tree.store.disk.cut_power_after(disks.size)
-    recover(edit tree) catch :power_cut {
-      disks.push(Volume { tree }.unmount())
-      continue
-    }
-
-    return disks
-  }
+  tree = Tree(Store(start, find_newest(start) else panic("it has a volume")))
+  cuts = cut_at_each_write(Volume { tree }, (edit volume) => recover(edit volume.tree))
+  cuts.map(cut => cut.unmount())
 }
 
 // Mounts a disk that should have lost nothing, and returns the name of its one file.

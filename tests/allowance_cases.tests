@@ -1,7 +1,8 @@
 // The owner's cases for changing the allowance, and the calls that they leave open.
 import crc
 import wornfs { Disk, Geometry, Volume }
-import ./helpers/volumes { contents_of, remount }
+import ./helpers/power { cut_at_each_write }
+import ./helpers/volumes { contents_of, remount, remounted }
 
 const shape = Geometry { surfaces: 4, tracks: 200, slots: 16 }
 const ledger = contents_of(10_000, seed: 1)
@@ -103,19 +104,12 @@ test "case 6: a dead surface's sectors can't pay for a raise" {
 
 test "case 7: a power cut leaves the old allowance or the new" {
   var found = List<Int>()
-  for writes in 0..100 {
-    var volume = start(14)
-    volume.cut_power_after(writes)
-    volume.set_allowance(15) catch :power_cut {
-      remount(edit volume)
-      found.push(volume.allowance())
-      expect volume.extra_copies() == 14
-      expect volume.read("/ledger") == ledger and volume.read("/note") == note
-      expect volume.read("/photo") == photo
-      continue
-    }
-
-    break
+  for cut in cut_at_each_write(start(14), (edit trial) => trial.set_allowance(15)) {
+    var volume = remounted(cut)
+    found.push(volume.allowance())
+    expect volume.extra_copies() == 14
+    expect volume.read("/ledger") == ledger and volume.read("/note") == note
+    expect volume.read("/photo") == photo
   }
 
   found.dedup()

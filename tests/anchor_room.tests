@@ -2,7 +2,8 @@
 import random
 import wornfs { Disk, Geometry, Place, Scratch, Volume }
 import /core/space { anchor_places }
-import ./helpers/volumes { contents_of, remount }
+import ./helpers/power { cut_at_each_write }
+import ./helpers/volumes { contents_of, remount, remounted }
 
 test "a scratch that spares one of a surface's tracks for anchors costs no copies" {
   (surfaces, extra_copies) = each((2, 15), (4, 23))
@@ -77,16 +78,13 @@ test "an anchor that's written over its old copy survives a power cut at any wri
     if place.surface == last.surface and place != last { start.damage(:dead_sector(place)) }
   }
 
-  var has_happened = List<Bool>()
-  loop {
-    var volume = copy start, is_cut = false
-    volume.cut_power_after(has_happened.size)
-    volume.write("/f", "new") catch :power_cut { is_cut = true }
-    remount(edit volume)
+  var done = copy start, has_happened = List<Bool>()
+  done.write("/f", "new")
+  for cut in cut_at_each_write(start, (edit trial) => trial.write("/f", "new")) + [done] {
+    var volume = remounted(cut)
     expect volume.blocks()[0].places.has(last) and volume.extra_copies() == 2
     expect volume.read("/f").utf8() is some("old" | "new")
     has_happened.push(volume.read("/f") == "new".bytes)
-    if not is_cut { break }
   }
 
   expect has_happened.is_sorted() and has_happened.last() == true

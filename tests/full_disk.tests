@@ -1,6 +1,6 @@
 // A disk that stays full is where copies are hardest to keep apart.
 import random
-import wornfs { Disk, Geometry, Place, Scratch, Volume }
+import wornfs { Disk, Geometry, Scratch, Volume }
 import /core/space { anchor_places }
 import ./helpers/volumes {
   block_at, checked_blocks, contents_of, expect_balanced, new_volume, places_of, remount, stored_on,

@@ -1,7 +1,8 @@
 // The owner's cases for guarded files.
 import crc
 import wornfs { Disk, Geometry, Loss, Volume }
-import ./helpers/volumes { block_at, contents_of, data_places, remount }
+import ./helpers/power { cut_at_each_write }
+import ./helpers/volumes { block_at, contents_of, data_places, remount, remounted }
 
 const shape = Geometry { surfaces: 4, tracks: 200, slots: 16 }
 const ledger = contents_of(10_000, seed: 1)
@@ -46,18 +47,11 @@ test "case 1: both guarded files then survive any one surface or track" {
 
 test "case 1: that rebalancing happens completely or not at all" {
   var found = List<Int>()
-  for writes in 0..100 {
-    var volume = start()
-    volume.cut_power_after(writes)
-    volume.rebalance() catch :power_cut {
-      remount(edit volume)
-      found.push(volume.extra_copies())
-      expect volume.read("/ledger") == ledger and volume.read("/note") == note
-      expect volume.read("/photo") == photo
-      continue
-    }
-
-    break
+  for cut in cut_at_each_write(start(), (edit trial) => trial.rebalance()) {
+    var volume = remounted(cut)
+    found.push(volume.extra_copies())
+    expect volume.read("/ledger") == ledger and volume.read("/note") == note
+    expect volume.read("/photo") == photo
   }
 
   found.dedup()

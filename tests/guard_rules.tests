@@ -1,21 +1,15 @@
 // Draws calls on guarded files, on small disks that wear and fill, and judges the disk after each.
 import random
 import wornfs { Damage, Disk, Geometry, Place, Problem, Scratch, Volume }
-import ./helpers/volumes { Stored, contents_of, expect_balanced, long_name, remount, stored_on }
+import ./helpers/calls { Call, make_call, try_call }
+import ./helpers/power { cancel_power_cut, cut_at_each_write }
+import ./helpers/volumes {
+  Stored, contents_of, expect_balanced, long_name, remount, remounted, stored_on,
+}
 
 data File { contents: List<u8>, is_guarded: Bool = false }
 
 type Files = Map<Text, File>
-
-type Call =
-  | write(Text, List<u8>)
-  | guard(Text)
-  | unguard(Text)
-  | move(Text, Text)
-  | remove(Text)
-  | read(Text)
-  | rebalance
-  | scrub
 
 const folders: List<Text> = ["", "/a", "/a/b", "/c"]
 
@@ -55,27 +49,10 @@ fn files_after(take files: Files, call: Call) -> Files {
     :unguard(path) => files[path].is_guarded = false
     :move(from, to) => files[to] = files.swap_remove(from) else panic("it's a key")
     :remove(path) => _ = files.swap_remove(path)
-    :read(_) | :rebalance | :scrub => {}
+    :make_folder(_) | :read(_) | :rebalance | :scrub => {}
   }
 
   files
-}
-
-fn apply(edit volume: Volume, call: Call) -> Problem? {
-  match call {
-    :write(path, contents) => volume.write(path, contents)
-    :guard(path) => volume.guard(path)
-    :unguard(path) => volume.unguard(path)
-    :move(from, to) => volume.move(from, to)
-    :remove(path) => volume.remove(path)
-    :read(path) => _ = volume.read(path)
-    :rebalance => volume.rebalance()
-    :scrub => _ = volume.scrub()
-  } catch problem {
-    return problem
-  }
-
-  none
 }
 
 // Reads every file from a copy of the volume, so that the original isn't repaired.
@@ -126,8 +103,8 @@ test "guarded files agree with a Map, through wear, power cuts and a full disk" 
 
     call = any_call(edit rng, files)
     after = files_after(files, call)
-    problem = apply(edit volume, call)
-    volume.cut_power_after(1 << 40)
+    problem = try_call(edit volume, call)
+    cancel_power_cut(edit volume)
     match problem {
       none => files = after
       some(:power_cut) => {
@@ -149,7 +126,7 @@ fn battered(edit rng: random.Rng, edit files: Files) -> Volume {
   var volume = new_volume(edit rng)
   for _ in 0..25 {
     call = any_call(edit rng, files)
-    if apply(edit volume, call) is none { files = files_after(files, call) }
+    if try_call(edit volume, call) is none { files = files_after(files, call) }
   }
 
   volume.rebalance()
@@ -218,7 +195,7 @@ test "however a volume is damaged, giving or taking second copies loses no byte"
   before = files.map((path, file) => readable(volume, path, file.contents.size))
   for path in files.keys() {
     call: Call = [Call.guard(path), :unguard(path), :rebalance][rng.below(3)]
-    expect apply(edit volume, call) is none | some(:lost) | some(:full)
+    expect try_call(edit volume, call) is none | some(:lost) | some(:full)
   }
 
   expect files.map((path, file) => readable(volume, path, file.contents.size)) == before
@@ -230,21 +207,18 @@ test "however a volume is damaged, a new allowance loses no byte, even in a powe
   start = battered(edit rng, edit files)
   (was, wanted) = (start.allowance(), start.extra_copies() + rng.below(20))
   before = files.map((path, file) => readable(start, path, file.contents.size))
-  for writes in 0..100 {
-    var volume = copy start, problem: Problem? = none
-    volume.cut_power_after(writes)
-    volume.set_allowance(wanted) catch e { problem = e }
-    expect problem is none | some(:power_cut) or (problem is some(:full) and wanted > was)
-    expect stored_on(volume.disk())[1..] == stored_on(start.disk())[1..]
+  cuts = cut_at_each_write(start, (edit trial) => trial.set_allowance(wanted) catch :full {})
+  var done = copy start, expected = wanted
+  done.set_allowance(wanted) catch :full { expected = was }
+  expect expected == wanted or wanted > was
 
-    remount(edit volume)
+  for cut in cuts + [done] {
+    is_cut = not cut.disk().has_power()
+    expect stored_on(cut.disk())[1..] == stored_on(start.disk())[1..]
+
+    var volume = remounted(cut)
     expect files.map((path, file) => readable(volume, path, file.contents.size)) == before
-    if problem is not some(:power_cut) {
-      expect volume.allowance() == if problem is none { wanted } else { was }
-      break
-    }
-
-    expect volume.allowance() == was or volume.allowance() == wanted
+    expect volume.allowance() == expected or (is_cut and volume.allowance() == was)
   }
 }
 
@@ -269,7 +243,7 @@ test "the rules hold as the allowance goes up and down between other calls" (see
     }
 
     call = any_call(edit rng, files)
-    match apply(edit volume, call) {
+    match try_call(edit volume, call) {
       none => files = files_after(files, call)
       some(problem) => expect problem is :full and call is :write(_, _) | :guard(_) | :move(_, _)
     }
@@ -299,15 +273,10 @@ test "a power cut at any write leaves the old files, marks and copies or the new
   start.damage(:garbled_sector(sectors[1].places[0]))
 
   var done = copy start
-  expect apply(edit done, call) is none
+  expect try_call(edit done, call) is none
   outcomes = [start, done].map(volume => (files_on(volume), volume.extra_copies()))
-  for writes in 0..1000 {
-    var volume = copy start
-    volume.cut_power_after(writes)
-    problem = apply(edit volume, call) else break
-    expect problem == :power_cut
-
-    remount(edit volume)
+  for cut in cut_at_each_write(start, (edit trial) => make_call(edit trial, call)) {
+    var volume = remounted(cut)
     expect outcomes.has((files_on(volume), volume.extra_copies()))
   }
 }
@@ -359,7 +328,7 @@ test "a volume that a raise has filled can unguard, remove and rebalance, after 
   if rng.below(2) == 0 { _ = volume.scrub() }
   for path in files.keys() {
     var trial = copy volume
-    expect apply(edit trial, [Call.unguard(path), :remove(path)][rng.below(2)]) is none
+    expect try_call(edit trial, [Call.unguard(path), :remove(path)][rng.below(2)]) is none
       | some(:lost)
   }
 

@@ -1,14 +1,16 @@
 // Runs calls on a volume and on a Map of paths, with damage and power cuts between them.
 import random
-import wornfs { Disk, Geometry, Loss, Place, Problem, Scratch, Volume }
-import ./helpers/volumes { checked_blocks, contents_of, expect_balanced, long_name, remount }
+import wornfs { Disk, Geometry, Loss, Place, Scratch, Volume }
+import ./helpers/calls { Call, make_call, try_call }
+import ./helpers/power { cancel_power_cut, cut_at_each_write }
+import ./helpers/volumes {
+  checked_blocks, contents_of, expect_balanced, long_name, remount, remounted,
+}
 
 type Item = folder | file(List<u8>)
 
 // Every path but the top folder's, which is "".
 type Model { items: Map<Text, Item> = Map() }
-
-type Call = make_folder(Text) | write(Text, List<u8>) | remove(Text) | move(Text, Text) | rebalance
 
 fn is_under(path: Str, folder: Str) -> Bool { path.starts_with("{folder}/") }
 
@@ -41,24 +43,11 @@ fn Model.apply(edit self, call: Call) -> Bool {
         }
       }
     }
+    :guard(_) | :unguard(_) | :read(_) | :scrub => panic("this model's tests draw no such call")
     :rebalance => {}
   }
 
   true
-}
-
-fn apply(edit volume: Volume, call: Call) -> Problem? {
-  match call {
-    :make_folder(path) => volume.make_folder(path)
-    :write(path, contents) => volume.write(path, contents)
-    :remove(path) => volume.remove(path)
-    :move(from, to) => volume.move(from, to)
-    :rebalance => volume.rebalance()
-  } catch problem {
-    return problem
-  }
-
-  none
 }
 
 fn read_all(edit volume: Volume) -> Model {
@@ -144,8 +133,8 @@ test "a volume agrees with a Map, through wear, power cuts and a full disk" (see
     var after = copy model
     is_allowed = after.apply(call)
     free = volume.free_sectors()
-    problem = apply(edit volume, call)
-    volume.cut_power_after(1 << 40)
+    problem = try_call(edit volume, call)
+    cancel_power_cut(edit volume)
     match problem {
       none => {
         expect is_allowed
@@ -182,14 +171,11 @@ test "a power cut at any write leaves the old files or the new" {
   expect after.apply(call)
 
   var outcomes = List<Bool>()
-  for writes in 0..1000 {
-    var volume = copy start
-    volume.cut_power_after(writes)
-    problem = apply(edit volume, call) else break
-    expect problem == :power_cut
-    expect volume.list("/") fails :power_cut
+  for cut in cut_at_each_write(start, (edit trial) => make_call(edit trial, call)) {
+    var off = copy cut
+    expect off.list("/") fails :power_cut
 
-    remount(edit volume)
+    var volume = remounted(cut)
     has_happened = read_all(edit volume) == after
     expect_agreement(edit volume, if has_happened { after } else { before })
     outcomes.push(has_happened)
@@ -258,7 +244,7 @@ test "when damage costs blocks and data, every loss is reported and the rest is 
     if rng.below(10) == 0 { wreck(edit volume, edit rng, geometry) }
 
     call = any_call(edit rng, model)
-    match apply(edit volume, call) {
+    match try_call(edit volume, call) {
       none => expect model.apply(call)
       some(:lost) => expect call is not :rebalance and not volume.scrub().is_empty()
       some(_) => expect not model.apply(call)

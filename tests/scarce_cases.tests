@@ -1,6 +1,9 @@
 // The owner's disks on which a surface has few free sectors, or none.
 import wornfs { Disk, Geometry, Scratch, Volume }
-import ./helpers/volumes { block_at, contents_of, data_places, leave_free, long_name, remount }
+import ./helpers/power { cut_at_each_write }
+import ./helpers/volumes {
+  block_at, contents_of, data_places, leave_free, long_name, remount, remounted,
+}
 
 fn record(n: Int) -> Text { "/record {n}" }
 
@@ -175,20 +178,16 @@ test "a folder takes the largest guarded file's room, and a power cut at any wri
 
   // Its twin is then the only good copy of this sector, so another has to give way.
   start.damage(:garbled_sector(data_places(start, "/large")[4][0]))
-  for writes in 0..100 {
-    var volume = copy start, is_cut = false
-    volume.cut_power_after(writes)
-    volume.rebalance() catch :power_cut { is_cut = true }
-    remount(edit volume)
+  var done = copy start
+  done.rebalance()
+  for cut in cut_at_each_write(start, (edit trial) => trial.rebalance()) + [done] {
+    is_cut = not cut.disk().has_power()
+    var volume = remounted(cut)
     for (path, contents) in files { expect volume.read(path) == contents }
     if block_at(edit volume, "/new").places.size == 2 {
       expect volume.exposed() == ["/large"]
     } else {
       expect is_cut and volume.extra_copies() == start.extra_copies()
     }
-
-    if not is_cut { return }
   }
-
-  expect false
 }

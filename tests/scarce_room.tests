@@ -2,6 +2,7 @@
 import random
 import wornfs { Disk, Geometry, Scratch, Volume }
 import /core/anchor { Anchor, find_newest }
+import ./helpers/power { cancel_power_cut, no_cut }
 import ./helpers/volumes { contents_of, expect_balanced, leave_free, long_name, remount, stored_on }
 
 // The disk is either filled, or scratched on every surface but the first, or both. Its allowance
@@ -50,7 +51,7 @@ test "a change to one file costs no other block a copy, even in a power cut" (se
     path = paths[rng.below(paths.size)]
     (before, was) = (copies_beside(volume, [path]), volume.read(path))
     contents = contents_of(rng.below(2000), rng.below(999))
-    volume.cut_power_after([rng.below(20), 1 << 40][rng.below(2)])
+    volume.cut_power_after([rng.below(20), no_cut][rng.below(2)])
     match rng.below(4) {
       0 => volume.guard(path)
       1 => volume.unguard(path)
@@ -58,7 +59,7 @@ test "a change to one file costs no other block a copy, even in a power cut" (se
     } catch :full | :power_cut {}
 
     if not volume.disk().has_power() { remount(edit volume) }
-    volume.cut_power_after(1 << 40)
+    cancel_power_cut(edit volume)
     expect copies_beside(volume, [path]) == before
     expect [was, contents].has(volume.read(path))
   }

@@ -1,8 +1,10 @@
 // The copies of a block that splits when the allowance can't pay for both halves.
 import wornfs { BlockInfo, Disk, Geometry, Volume }
 import /core/space { anchor_places }
+import ./helpers/power { cut_at_each_write }
 import ./helpers/volumes {
-  checked_blocks, contents_of, expect_balanced, long_name, new_volume, places_of, remount, shape,
+  checked_blocks, contents_of, expect_balanced, long_name, new_volume, places_of, remount,
+  remounted, shape,
 }
 
 fn shelf(n: Int) -> Text { "/shelf-{n.zero_pad(2)}" }
@@ -98,20 +100,13 @@ test "a power cut at any write of a split leaves the old copies or the new" {
   set_time_limit(120s)
   start = balanced_shelves(26, allowance: 32)
   var outcomes = List<Bool>()
-  loop {
-    var volume = copy start
-    volume.cut_power_after(outcomes.size)
-    volume.make_folder(shelf(26)) catch :power_cut {
-      remount(edit volume)
-      has_happened = volume.list("/").size == 27
-      expected: List<Int> = if has_happened { [2, 2, 2, 2] } else { [3, 3] }
-      expect top_copies(edit volume) == expected
-      expect_items(edit volume, 1040)
-      outcomes.push(has_happened)
-      continue
-    }
-
-    break
+  for cut in cut_at_each_write(start, (edit trial) => trial.make_folder(shelf(26))) {
+    var volume = remounted(cut)
+    has_happened = volume.list("/").size == 27
+    expected: List<Int> = if has_happened { [2, 2, 2, 2] } else { [3, 3] }
+    expect top_copies(edit volume) == expected
+    expect_items(edit volume, 1040)
+    outcomes.push(has_happened)
   }
 
   expect outcomes.is_sorted() and outcomes.first() == false and outcomes.last() == true

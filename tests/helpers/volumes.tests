@@ -8,7 +8,9 @@ pub const shape = Geometry { surfaces: 4, tracks: 32, slots: 16 }
 
 pub fn new_volume(allowance: Size) -> Volume { Volume.format(Disk(shape), allowance) }
 
-pub fn remount(edit volume: Volume) { volume = Volume.mount(volume.unmount()) }
+pub fn remounted(take volume: Volume) -> Volume { Volume.mount(volume.unmount()) }
+
+pub fn remount(edit volume: Volume) { volume = remounted(volume) }
 
 // Checks the rules that always hold of the copies, and returns the blocks.
 pub fn checked_blocks(edit volume: Volume) -> List<BlockInfo> {
