@@ -1,16 +1,7 @@
 // Runs a large volume through every call, checks the results, and prints how long each part took.
 // Its argument is the number of files.
 import wornfs { Disk, Geometry, Volume }
-
-data Wrong { what: Text }
-
-Wrong is Shown {
-  fn text(self) -> Text { "wrong: {@what}" }
-}
-
-fn check(is_right: Bool, what: Str) {
-  if not is_right { fail Wrong { what } }
-}
+import ./helpers/checks { Wrong, check }
 
 fn print_time(what: Str, start: MonotonicTime) {
   Console.print("{what}: {(Clock.monotonic() - start).ms()} ms")

@@ -1,17 +1,8 @@
 // Guards and rescues large files on large, damaged disks, and fails if that's slow.
 import wornfs { Disk, Geometry, Scratch, SurfaceCount, Volume }
+import ./helpers/checks { Wrong, check }
 
 const shape = Geometry { surfaces: 2, tracks: 65_536, slots: 255 }
-
-data Wrong { what: Text }
-
-Wrong is Shown {
-  fn text(self) -> Text { "wrong: {@what}" }
-}
-
-fn check(is_right: Bool, what: Str) {
-  if not is_right { fail Wrong { what } }
-}
 
 fn check_time(what: Str, limit: Duration, work: fn() fails Wrong | wornfs.Problem) {
   start = Clock.monotonic()

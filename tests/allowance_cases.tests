@@ -1,33 +1,19 @@
 // The owner's cases for changing the allowance, and the calls that they leave open.
 import crc
-import wornfs { Disk, Geometry, Volume }
+import wornfs { Volume }
+import ./helpers/ledger { ledger, note, photo, rebalanced_ledger }
 import ./helpers/power { cut_at_each_write }
 import ./helpers/volumes { contents_of, remount, remounted }
 
-const shape = Geometry { surfaces: 4, tracks: 200, slots: 16 }
-const ledger = contents_of(10_000, seed: 1)
-const note = contents_of(100, seed: 2)
-const photo = contents_of(5000, seed: 3)
-
-fn start(allowance: Size) -> Volume {
-  var volume = Volume.format(Disk(shape), allowance)
-  volume.write("/ledger", ledger)
-  volume.write("/note", note)
-  volume.write("/photo", photo)
-  for path in ["/ledger", "/note"] { volume.guard(path) }
-  volume.rebalance()
-  volume
-}
-
 // The checksum is that of the image which the program wrote while the allowance was fixed.
-fn older_start() -> Volume {
-  disk = start(14).unmount()
+fn older_ledger() -> Volume {
+  disk = rebalanced_ledger(14).unmount()
   expect crc.crc32c(0, disk.to_image()) == 3_977_405_422
   Volume.mount(disk)
 }
 
 test "case 1: a raise is spent at the next rebalancing" {
-  var volume = if each(true, false) { start(14) } else { older_start() }
+  var volume = if each(true, false) { rebalanced_ledger(14) } else { older_ledger() }
   expect volume.extra_copies() == 14 and volume.free_sectors() == 12_592
   expect volume.exposed() == ["/ledger"]
 
@@ -40,7 +26,7 @@ test "case 1: a raise is spent at the next rebalancing" {
 }
 
 test "case 2: a replacement draws on an allowance that was raised from nothing" {
-  var volume = start(0)
+  var volume = rebalanced_ledger(0)
   volume.set_allowance(500)
   expect volume.extra_copies() == 0 and volume.free_sectors() == 11_617
 
@@ -52,7 +38,7 @@ test "case 2: a replacement draws on an allowance that was raised from nothing" 
 }
 
 test "case 3: lowering gives sectors back, and a guard is held to the new allowance" {
-  var volume = start(500)
+  var volume = rebalanced_ledger(500)
   expect volume.extra_copies() == 26 and volume.free_sectors() == 11_620
   volume.set_allowance(500)
   expect volume.extra_copies() == 26 and volume.free_sectors() == 11_620
@@ -69,7 +55,7 @@ test "case 3: lowering gives sectors back, and a guard is held to the new allowa
 }
 
 test "case 4: a raise may take every free sector, and a full volume can lower it again" {
-  var volume = start(15)
+  var volume = rebalanced_ledger(15)
   expect volume.free_sectors() == 12_588
   expect volume.set_allowance(each(6310, 20_000, 1 << 56)) fails :full
   expect volume.allowance() == 15
@@ -84,7 +70,7 @@ test "case 4: a raise may take every free sector, and a full volume can lower it
 }
 
 test "case 5: a volume that a raise has filled can rebalance, unguard and remove" {
-  var volume = start(15)
+  var volume = rebalanced_ledger(15)
   volume.set_allowance(6309)
   volume.rebalance()
   expect volume.extra_copies() == 26
@@ -93,7 +79,7 @@ test "case 5: a volume that a raise has filled can rebalance, unguard and remove
 }
 
 test "case 6: a dead surface's sectors can't pay for a raise" {
-  var volume = start(15)
+  var volume = rebalanced_ledger(15)
   volume.damage(:dead_surface(each(0..4)))
   remount(edit volume)
   expect volume.set_allowance(5000) fails :full
@@ -104,7 +90,7 @@ test "case 6: a dead surface's sectors can't pay for a raise" {
 
 test "case 7: a power cut leaves the old allowance or the new" {
   var found = List<Int>()
-  for cut in cut_at_each_write(start(14), (edit trial) => trial.set_allowance(15)) {
+  for cut in cut_at_each_write(rebalanced_ledger(14), (edit trial) => trial.set_allowance(15)) {
     var volume = remounted(cut)
     found.push(volume.allowance())
     expect volume.extra_copies() == 14
@@ -117,7 +103,7 @@ test "case 7: a power cut leaves the old allowance or the new" {
 }
 
 test "the allowance can be lowered to the copies in use, and no further" {
-  var volume = start(500)
+  var volume = rebalanced_ledger(500)
   image = volume.disk().to_image()
   expect volume.set_allowance(each(0, 25)) fails :allowance_in_use
   expect volume.allowance() == 500 and volume.disk().to_image() == image
@@ -128,7 +114,7 @@ test "the allowance can be lowered to the copies in use, and no further" {
 }
 
 test "an allowance that was never spent can go back to nothing" {
-  var volume = start(0)
+  var volume = rebalanced_ledger(0)
   free = volume.free_sectors()
   for allowance in [500, 0] { volume.set_allowance(allowance) }
   remount(edit volume)
@@ -136,7 +122,7 @@ test "an allowance that was never spent can go back to nothing" {
 }
 
 test "asking for the same allowance writes nothing, even on a full and damaged disk" {
-  var volume = start(15)
+  var volume = rebalanced_ledger(15)
   volume.set_allowance(6309)
   volume.damage(:dead_surface(each(0..4)))
   image = volume.disk().to_image()
@@ -145,7 +131,7 @@ test "asking for the same allowance writes nothing, even on a full and damaged d
 }
 
 test "after a power cut, asking for the old allowance doesn't pretend that it's on the disk" {
-  var volume = start(14)
+  var volume = rebalanced_ledger(14)
   volume.cut_power_after(1)
   expect volume.set_allowance(15) fails :power_cut
   expect volume.set_allowance(14) fails :power_cut

@@ -1,7 +1,9 @@
 // Where copies go when the allowance is changed, and afterward.
 import wornfs { Disk, Geometry, Place, Scratch, Volume }
 import /core/space { anchor_places }
-import ./helpers/volumes { contents_of, long_name, new_volume, remount, shape, stored_on }
+import ./helpers/volumes {
+  contents_of, large_shape, long_name, new_volume, remount, shape, stored_on,
+}
 
 fn anchor_copies(volume: Volume) -> List<Place> { copy stored_on(volume.disk())[0].good }
 
@@ -87,7 +89,7 @@ test "after a power cut in the change, one surface is still enough" {
 
 test "README.md's way of raising the allowance makes a disk's guarded records safe" {
   set_time_limit(120s)
-  var volume = Volume.format(Disk(Geometry { surfaces: 4, tracks: 200, slots: 16 }), 500)
+  var volume = Volume.format(Disk(large_shape), 500)
   for n in 0..3000 { volume.write("/record {n}", "record {n}") }
   for n in 0..400 { volume.guard("/record {n}") }
   volume.rebalance()

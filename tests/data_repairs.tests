@@ -1,7 +1,7 @@
 // Damage to the data of a file that has a second copy.
 import wornfs { Damage, Disk, Geometry, Loss, Volume }
 import ./helpers/volumes {
-  contents_of, data_places, leave_free, new_volume, remount, stored_on, twins_of,
+  contents_of, data_places, destroy_free, new_volume, remount, stored_on, twins_of,
 }
 
 fn guarded(take volume: Volume, bytes: Size) -> Volume {
@@ -66,7 +66,7 @@ test "a dead copy that has no room goes back to the allowance, and blocks get ro
 
   // The top folder and the index each need one of these sectors.
   replaced = each(0, 3, 5)
-  leave_free(edit volume, 1, 2 + replaced)
+  destroy_free(edit volume, surface: 1, leaving: 2 + replaced)
   if each(true, false) {
     expect volume.read("/f") == contents_of(10_000)
   } else {
@@ -81,7 +81,7 @@ test "a dead copy that has no room goes back to the allowance, and blocks get ro
 test "a read gives up the repair of its data if that would cost a block a working copy" {
   var volume = on_two_surfaces()
   volume.damage(:dead_sector(data_places(volume, "/f")[0][0]))
-  leave_free(edit volume, 1, each(0, 1))
+  destroy_free(edit volume, surface: 1, leaving: each(0, 1))
   before = stored_on(volume.disk())
   expect volume.read("/f") == contents_of(10_000)
   expect stored_on(volume.disk()) == before

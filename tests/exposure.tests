@@ -1,6 +1,6 @@
 import wornfs { Disk, Geometry, Volume }
 import ./helpers/volumes {
-  block_at, contents_of, data_places, leave_free, new_volume, places_of, stored_on,
+  block_at, contents_of, data_places, destroy_free, new_volume, places_of, stored_on,
 }
 
 // /a/f and all the blocks above it have at least two copies.
@@ -53,7 +53,7 @@ test "a dead copy that can't be replaced exposes its file, whatever it's a copy 
 test "a file's own repair costs no block above it a copy, even if a surface is full" {
   var volume = safe(Volume.format(Disk(Geometry { surfaces: 2, tracks: 40, slots: 8 }), 9), 2000)
   volume.damage(:dead_sector(data_places(volume, "/a/f")[0][0]))
-  leave_free(edit volume, 1, each(0, 1))
+  destroy_free(edit volume, surface: 1, leaving: each(0, 1))
   expect volume.exposed().is_empty()
   expect stored_on(volume.disk()).all(item => item.good.size == 2)
 }

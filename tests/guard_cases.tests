@@ -1,34 +1,15 @@
 // The owner's cases for guarded files.
 import crc
 import wornfs { Disk, Geometry, Loss, Volume }
+import ./helpers/ledger { ledger, ledger_volume, note, photo, rebalanced_ledger }
 import ./helpers/power { cut_at_each_write }
-import ./helpers/volumes { block_at, contents_of, data_places, remount, remounted }
-
-const shape = Geometry { surfaces: 4, tracks: 200, slots: 16 }
-const ledger = contents_of(10_000, seed: 1)
-const note = contents_of(100, seed: 2)
-const photo = contents_of(5000, seed: 3)
-
-fn start(allowance: Size = 15) -> Volume {
-  var volume = Volume.format(Disk(shape), allowance)
-  volume.write("/ledger", ledger)
-  volume.write("/note", note)
-  volume.write("/photo", photo)
-  for path in ["/ledger", "/note"] { volume.guard(path) }
-  volume
-}
-
-fn rebalanced(allowance: Size = 15) -> Volume {
-  var volume = start(allowance)
-  volume.rebalance()
-  volume
-}
+import ./helpers/volumes { block_at, contents_of, data_places, large_shape, remount, remounted }
 
 // The anchor's come first, then the top folder's, and then those of each file's index.
 fn copies(edit volume: Volume) -> List<Int> { volume.blocks().map(block => block.places.size) }
 
 test "case 1: a rebalancing finds the ledger its second copy" {
-  var volume = start()
+  var volume = ledger_volume(15)
   expect volume.extra_copies() == 8 and volume.exposed() == ["/ledger"]
 
   volume.rebalance()
@@ -37,7 +18,7 @@ test "case 1: a rebalancing finds the ledger its second copy" {
 }
 
 test "case 1: both guarded files then survive any one surface or track" {
-  var volume = rebalanced()
+  var volume = rebalanced_ledger(15)
   volume.damage(
     if each(true, false) { :dead_surface(each(0..4)) } else { :dead_track(each(0..200)) }
   )
@@ -47,7 +28,7 @@ test "case 1: both guarded files then survive any one surface or track" {
 
 test "case 1: that rebalancing happens completely or not at all" {
   var found = List<Int>()
-  for cut in cut_at_each_write(start(), (edit trial) => trial.rebalance()) {
+  for cut in cut_at_each_write(ledger_volume(15), (edit trial) => trial.rebalance()) {
     var volume = remounted(cut)
     found.push(volume.extra_copies())
     expect volume.read("/ledger") == ledger and volume.read("/note") == note
@@ -59,7 +40,7 @@ test "case 1: that rebalancing happens completely or not at all" {
 }
 
 test "case 2: a file that can't be paid for is passed over" {
-  var volume = rebalanced(14)
+  var volume = rebalanced_ledger(14)
   expect volume.exposed() == ["/ledger"] and volume.extra_copies() == 14
   expect copies(edit volume) == [4, 4, 4, 3, 3]
   expect volume.guard("/") fails :not_a_file
@@ -67,7 +48,7 @@ test "case 2: a file that can't be paid for is passed over" {
 }
 
 test "case 2: on one surface, a guarded file is exposed" {
-  var volume = Volume.format(Disk(Geometry { ..shape, surfaces: 1 }), 15)
+  var volume = Volume.format(Disk(Geometry { ..large_shape, surfaces: 1 }), 15)
   volume.write("/note", note)
   volume.guard("/note")
   if each(true, false) { volume.rebalance() }
@@ -75,7 +56,7 @@ test "case 2: on one surface, a guarded file is exposed" {
 }
 
 test "case 3: one good copy of each sector is enough" {
-  var volume = rebalanced()
+  var volume = rebalanced_ledger(15)
   sectors = data_places(volume, "/ledger")
   volume.damage(:garbled_sector(sectors[0][each(0, 1)]))
   volume.damage(:dead_sector(sectors[9][each(0, 1)]))
@@ -90,7 +71,7 @@ test "case 3: one good copy of each sector is enough" {
 }
 
 test "case 4: a replacement has a second copy if it can be paid for" {
-  var volume = rebalanced()
+  var volume = rebalanced_ledger(15)
   volume.write("/ledger", contents_of(10_240))
   expect volume.extra_copies() == 15 and volume.exposed().is_empty()
 
@@ -103,7 +84,7 @@ test "case 4: a replacement has a second copy if it can be paid for" {
 }
 
 test "case 5: unguarding keeps whichever copies are good" {
-  var volume = rebalanced()
+  var volume = rebalanced_ledger(15)
   for places in data_places(volume, "/ledger")[..2] {
     volume.damage(:dead_sector(places[each(0, 1)]))
   }
@@ -114,7 +95,7 @@ test "case 5: unguarding keeps whichever copies are good" {
 }
 
 test "case 6: a second copy includes the folders that only its file depends on" {
-  var volume = rebalanced(16)
+  var volume = rebalanced_ledger(16)
   expect block_at(edit volume, "/photo").places.size == 2
 
   volume.make_folder("/new")
@@ -131,7 +112,7 @@ test "case 6: a second copy includes the folders that only its file depends on" 
 
 // The checksum is that of the image which the program wrote before it had guarded files.
 fn older_disk() -> Disk {
-  var volume = Volume.format(Disk(shape), 500)
+  var volume = Volume.format(Disk(large_shape), 500)
   volume.write("/ledger", contents_of(200_000))
   volume.rebalance()
   disk = volume.unmount()

@@ -13,7 +13,7 @@ type Files = Map<Text, File>
 
 const folders: List<Text> = ["", "/a", "/a/b", "/c"]
 
-fn new_volume(edit rng: random.Rng) -> Volume {
+fn drawn_volume(edit rng: random.Rng) -> Volume {
   geometry = Geometry { surfaces: 2 + rng.below(3), tracks: 16 + rng.below(8), slots: 12 }
   var volume = Volume.format(Disk(geometry), rng.below(geometry.sectors() / 5))
   for folder in folders[1..] { volume.make_folder(folder) }
@@ -96,7 +96,7 @@ fn wear(edit volume: Volume, edit rng: random.Rng) {
 test "guarded files agree with a Map, through wear, power cuts and a full disk" (seed: u32) {
   set_time_limit(120s)
   var rng = random.new(seed), files = Files()
-  var volume = new_volume(edit rng)
+  var volume = drawn_volume(edit rng)
   for step in 0..50 {
     if rng.below(3) == 0 { wear(edit volume, edit rng) }
     if rng.below(8) == 0 { volume.cut_power_after(rng.below(20)) }
@@ -123,7 +123,7 @@ test "guarded files agree with a Map, through wear, power cuts and a full disk" 
 
 // Returns a volume whose files have come and gone, and then been damaged in any way.
 fn battered(edit rng: random.Rng, edit files: Files) -> Volume {
-  var volume = new_volume(edit rng)
+  var volume = drawn_volume(edit rng)
   for _ in 0..25 {
     call = any_call(edit rng, files)
     if try_call(edit volume, call) is none { files = files_after(files, call) }
@@ -225,7 +225,7 @@ test "however a volume is damaged, a new allowance loses no byte, even in a powe
 test "the rules hold as the allowance goes up and down between other calls" (seed: u32) {
   set_time_limit(120s)
   var rng = random.new(seed), files = Files()
-  var volume = new_volume(edit rng), allowance = volume.allowance()
+  var volume = drawn_volume(edit rng), allowance = volume.allowance()
   for _ in 0..30 {
     if rng.below(3) == 0 { wear(edit volume, edit rng) }
     if rng.below(8) == 0 { remount(edit volume) }
@@ -286,7 +286,7 @@ test "a full volume can unguard, remove and rebalance, and its folders keep thei
 ) {
   set_time_limit(120s)
   var rng = random.new(seed), paths = List<Text>()
-  var volume = new_volume(edit rng)
+  var volume = drawn_volume(edit rng)
   for most in [200_000, 10_000, 1000, 1] {
     loop {
       path = "{folders[rng.below(folders.size)]}/{paths.size}"

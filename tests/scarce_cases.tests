@@ -2,7 +2,7 @@
 import wornfs { Disk, Geometry, Scratch, Volume }
 import ./helpers/power { cut_at_each_write }
 import ./helpers/volumes {
-  block_at, contents_of, data_places, leave_free, long_name, remount, remounted,
+  block_at, contents_of, data_places, destroy_free, long_name, remount, remounted,
 }
 
 fn record(n: Int) -> Text { "/record {n}" }
@@ -110,7 +110,7 @@ test "replacing a record on a scratched disk leaves the top folder its second co
 test "a split on a full surface costs neither the blocks above it nor the earlier half a copy" {
   var volume = Volume.format(Disk(Geometry { surfaces: 2, tracks: 40, slots: 16 }), each(4, 20))
   for n in 0..7 { volume.write(long_name(n), "") }
-  leave_free(edit volume, 1, 0)
+  destroy_free(edit volume, surface: 1, leaving: 0)
   volume.write(long_name(7), "")
   expect volume.blocks()[..5].map(block => block.places.size) == [2, 2, 2, 2, 1]
 }
@@ -140,7 +140,7 @@ fn with_rival_files() -> Volume {
   }
 
   for path in ["/large", "/small", "/middle"] { volume.guard(path) }
-  leave_free(edit volume, 1, 3)
+  destroy_free(edit volume, surface: 1, leaving: 3)
   volume.rebalance()
   expect volume.exposed() == ["/large", "/small"]
   volume
@@ -174,7 +174,7 @@ test "a folder takes the largest guarded file's room, and a power cut at any wri
   for (path, _) in files { start.guard(path) }
   start.make_folder("/new")
   for n in 0..2 { start.write("/new/{n}", "") }
-  leave_free(edit start, 1, 0)
+  destroy_free(edit start, surface: 1, leaving: 0)
 
   // Its twin is then the only good copy of this sector, so another has to give way.
   start.damage(:garbled_sector(data_places(start, "/large")[4][0]))

@@ -3,7 +3,9 @@ import random
 import wornfs { Disk, Geometry, Scratch, Volume }
 import /core/anchor { Anchor, find_newest }
 import ./helpers/power { cancel_power_cut, no_cut }
-import ./helpers/volumes { contents_of, expect_balanced, leave_free, long_name, remount, stored_on }
+import ./helpers/volumes {
+  contents_of, destroy_free, expect_balanced, long_name, remount, stored_on,
+}
 
 // The disk is either filled, or scratched on every surface but the first, or both. Its allowance
 // may have been raised since, and it hasn't been rebalanced.
@@ -184,7 +186,7 @@ test "where only some folders have room for a second copy, a split doesn't lower
   var rng = random.new(seed)
   var volume = Volume.format(Disk(Geometry { surfaces: 2, tracks: 60, slots: 16 }), 100)
   volume.make_folder("/a")
-  leave_free(edit volume, 1, 4 + rng.below(12))
+  destroy_free(edit volume, surface: 1, leaving: 4 + rng.below(12))
   var before = 0
   for round in 0..3 {
     for n in 0..40 { volume.write("/a/{long_name(rng.below(999))}{round}{n}", "") }

@@ -2,7 +2,7 @@
 // unguarded.
 import wornfs { Damage, Disk, Geometry, Scratch, Volume }
 import ./helpers/volumes {
-  block_at, contents_of, data_places, leave_free, long_name, new_volume, remount, stored_on,
+  block_at, contents_of, data_places, destroy_free, long_name, new_volume, remount, stored_on,
   twins_of,
 }
 
@@ -106,7 +106,7 @@ test "a second copy is given whole or not at all, and leaves the top folder room
 
   // The file needs 11 sectors on the other surface, and the top folder needs one.
   room = each(1, 10, 11, 12)
-  leave_free(edit volume, 1, room)
+  destroy_free(edit volume, surface: 1, leaving: room)
   volume.guard("/f")
   expect block_at(edit volume, "/").places.size == 2
   expect volume.extra_copies() == if room == 12 { 13 } else { 2 }

@@ -3,8 +3,8 @@ import wornfs { BlockInfo, Disk, Geometry, Volume }
 import /core/space { anchor_places }
 import ./helpers/power { cut_at_each_write }
 import ./helpers/volumes {
-  checked_blocks, contents_of, expect_balanced, long_name, new_volume, places_of, remount,
-  remounted, shape,
+  checked_blocks, contents_of, expect_balanced, large_shape, long_name, new_volume, places_of,
+  remount, remounted, shape,
 }
 
 fn shelf(n: Int) -> Text { "/shelf-{n.zero_pad(2)}" }
@@ -13,7 +13,7 @@ fn item(n: Int) -> Text { "{shelf(n / 40)}/item-{(n % 40).zero_pad(2)}" }
 
 // The top folder has `count` shelves of 40 files. It outgrows one block at the 27th.
 fn shelves(count: Int, allowance: Size) -> Volume {
-  var volume = Volume.format(Disk(Geometry { surfaces: 4, tracks: 200, slots: 16 }), allowance)
+  var volume = Volume.format(Disk(large_shape), allowance)
   for n in 0..40 * count {
     if n % 40 == 0 { volume.make_folder(shelf(n / 40)) }
     volume.write(item(n), contents_of(120, n))
@@ -129,7 +129,7 @@ fn about_to_split() -> Volume {
 }
 
 // Takes all but this many of the free sectors, with two files.
-fn leave_free(edit volume: Volume, sectors: Size) {
+fn fill_all_but(edit volume: Volume, sectors: Size) {
   volume.write("/a", contents_of((volume.free_sectors() - 100) * 1024))
   volume.write("/b", contents_of((volume.free_sectors() - 1 - sectors) * 1024))
   expect volume.free_sectors() == sectors
@@ -140,7 +140,7 @@ const room_for_split = 6
 
 test "a split that takes copies from the anchor needs no more room than one that doesn't" {
   var volume = about_to_split()
-  leave_free(edit volume, room_for_split)
+  fill_all_but(edit volume, room_for_split)
   expect volume.make_folder(long_name(4)) succeeds
   expect top_copies(edit volume) == [3, 3, 2, 2]
   expect volume.rebalance() succeeds
@@ -149,7 +149,7 @@ test "a split that takes copies from the anchor needs no more room than one that
 
 test "a split that's refused leaves every copy where it was" {
   var volume = about_to_split()
-  leave_free(edit volume, room_for_split - 1)
+  fill_all_but(edit volume, room_for_split - 1)
   before = volume.blocks()
   expect volume.make_folder(long_name(4)) fails :full
   expect volume.extra_copies() == 6 and volume.free_sectors() == room_for_split - 1

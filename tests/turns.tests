@@ -3,7 +3,8 @@ import random
 import wornfs { BlockInfo, Damage, Disk, Geometry, Volume }
 import /core/space { anchor_places }
 import ./helpers/volumes {
-  contents_of, data_places, expect_balanced, leave_free, new_volume, stored_on, twins_of,
+  contents_of, data_places, destroy_free, expect_balanced, large_shape, new_volume, stored_on,
+  twins_of,
 }
 
 data File { path: Text, bytes: Size }
@@ -53,7 +54,7 @@ test "a rebalancing shares the allowance out as a plain model does" (seed: u32) 
   set_time_limit(120s)
   var rng = random.new(seed), files = Map<Text, Size>()
   allowance = rng.below([10, 40, 300][rng.below(3)])
-  var volume = Volume.format(Disk(Geometry { surfaces: 4, tracks: 200, slots: 16 }), allowance)
+  var volume = Volume.format(Disk(large_shape), allowance)
   folders = ["", "/a", "/a/b", "/a-", "/c", "/c/d"]
   for folder in folders[1..] { volume.make_folder(folder) }
 
@@ -155,7 +156,7 @@ test "a file that has no room is passed over for a larger one that has" {
     else panic("files take turns on the surfaces")
 
   // Both are guarded while the second surface has only a few sectors.
-  leave_free(edit volume, 1, 8)
+  destroy_free(edit volume, surface: 1, leaving: 8)
   volume.guard("/small")
   volume.guard(larger)
   volume.rebalance()
@@ -181,7 +182,7 @@ test "a file that has its second copy needs no more room to keep it" {
   volume.guard("/f")
 
   // This sector is for the top folder, which may have to be written again.
-  leave_free(edit volume, 1, 1)
+  destroy_free(edit volume, surface: 1, leaving: 1)
   volume.rebalance()
   expect volume.exposed().is_empty()
 }

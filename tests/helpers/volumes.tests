@@ -5,6 +5,7 @@ import /core/replicas { read_any }
 import /core/space { anchor_places }
 
 pub const shape = Geometry { surfaces: 4, tracks: 32, slots: 16 }
+pub const large_shape = Geometry { surfaces: 4, tracks: 200, slots: 16 }
 
 pub fn new_volume(allowance: Size) -> Volume { Volume.format(Disk(shape), allowance) }
 
@@ -100,12 +101,12 @@ pub fn twins_of(volume: Volume, path: Str) -> Size {
 }
 
 // Destroys the free sectors of a surface but for the last few, and those that are kept for anchors.
-pub fn leave_free(edit volume: Volume, surface: Int, sectors: Size) {
+pub fn destroy_free(edit volume: Volume, surface: Int, leaving: Size) {
   geometry = volume.disk().geometry
   used = stored_on(volume.disk()).flat_map(item => copy item.places)
   spared = Set.of(used + anchor_places(geometry))
   free = places_of(geometry).filter(place => place.surface == surface and not spared.has(place))
-  for place in free[..free.size - sectors] { volume.damage(:dead_sector(place)) }
+  for place in free[..free.size - leaving] { volume.damage(:dead_sector(place)) }
 }
 
 pub fn names_in(edit volume: Volume, path: Str) -> List<Text> {
