@@ -1,5 +1,6 @@
 // Damage to the data of a file that has a second copy.
 import wornfs { Damage, Disk, Geometry, Loss, Volume }
+import ./helpers/ledger { ledger, rebalanced_ledger }
 import ./helpers/volumes {
   contents_of, data_places, destroy_free, new_volume, remount, stored_on, twins_of,
 }
@@ -56,12 +57,12 @@ test "a sector with no good copy doesn't stop the repair of the others" {
   expect volume.activity().copies_repaired == 2 and volume.extra_copies() == 17
 }
 
-fn on_two_surfaces() -> Volume {
+fn guarded_on_two_surfaces() -> Volume {
   guarded(Volume.format(Disk(Geometry { surfaces: 2, tracks: 40, slots: 16 }), 20), 10_000)
 }
 
 test "a dead copy that has no room goes back to the allowance, and blocks get room first" {
-  var volume = on_two_surfaces()
+  var volume = guarded_on_two_surfaces()
   for places in data_places(volume, "/f")[..5] { volume.damage(:dead_sector(places[1])) }
 
   // The top folder and the index each need one of these sectors.
@@ -79,11 +80,26 @@ test "a dead copy that has no room goes back to the allowance, and blocks get ro
 }
 
 test "a read gives up the repair of its data if that would cost a block a working copy" {
-  var volume = on_two_surfaces()
+  var volume = guarded_on_two_surfaces()
   volume.damage(:dead_sector(data_places(volume, "/f")[0][0]))
   destroy_free(edit volume, surface: 1, leaving: each(0, 1))
   before = stored_on(volume.disk())
   expect volume.read("/f") == contents_of(10_000)
   expect stored_on(volume.disk()) == before
   expect volume.activity().copies_repaired == 0 and volume.extra_copies() == 13
+}
+
+test "one good copy of each sector is enough" {
+  var volume = rebalanced_ledger(15)
+  sectors = data_places(volume, "/ledger")
+  volume.damage(:garbled_sector(sectors[0][each(0, 1)]))
+  volume.damage(:dead_sector(sectors[9][each(0, 1)]))
+  expect volume.read("/ledger") == ledger and volume.activity().copies_repaired == 2
+  expect volume.extra_copies() == 15 and volume.exposed().is_empty()
+
+  for place in sectors[0] { volume.damage(:dead_sector(place)) }
+  expect volume.read("/ledger") fails :damaged_data
+  expect volume.read_part("/ledger", 1024, 10_000) == ledger[1024..]
+  expect volume.scrub() == [Loss { path: "/ledger", kind: :file }]
+  expect volume.exposed() == ["/ledger"]
 }

@@ -1,6 +1,11 @@
-import wornfs { Disk, Geometry, Volume }
+// Which guarded files are listed as exposed, and what the others survive.
+import random
+import wornfs { Damage, Disk, Geometry, Volume }
+import ./helpers/drawn_files { Files, battered }
+import ./helpers/ledger { ledger, note, rebalanced_ledger }
 import ./helpers/volumes {
-  block_at, contents_of, data_places, destroy_free, new_volume, places_of, stored_on,
+  Stored, block_at, contents_of, data_places, destroy_free, large_shape, new_volume, places_of,
+  remount, stored_on,
 }
 
 // /a/f and all the blocks above it have at least two copies.
@@ -64,5 +69,52 @@ test "a file whose index is lost is listed, and one whose name is lost isn't" {
   for place in block_at(edit volume, lost).places { volume.damage(:dead_sector(place)) }
   for _ in 0..2 {
     expect volume.exposed().size == if lost == "/a" { 0 } else { 1 }
+  }
+}
+
+test "on one surface, a guarded file is exposed" {
+  var volume = Volume.format(Disk(Geometry { ..large_shape, surfaces: 1 }), 15)
+  volume.write("/note", note)
+  volume.guard("/note")
+  if each(true, false) { volume.rebalance() }
+  expect volume.extra_copies() == 0 and volume.exposed() == ["/note"]
+}
+
+test "files that a rebalancing made safe survive any one surface or track" {
+  var volume = rebalanced_ledger(15)
+  volume.damage(
+    if each(true, false) { :dead_surface(each(0..4)) } else { :dead_track(each(0..200)) }
+  )
+  remount(edit volume)
+  expect volume.read("/ledger") == ledger and volume.read("/note") == note
+}
+
+fn is_weak(items: [Stored], at: Int) -> Bool {
+  items[at].good.size < 2 or (at > 0 and is_weak(items, items[at].parent))
+}
+
+test "exactly the weak files are exposed, and the others survive any surface or track" (seed: u32) {
+  set_time_limit(120s)
+  var rng = random.new(seed), files = Files()
+  var volume = battered(edit rng, edit files)
+  exposed = volume.exposed()
+
+  items = stored_on(volume.disk())
+  named =
+    files.keys().filter(path => files[path].is_guarded and items.any(item => item.path == path))
+  weak = Set.of(
+    List.filled_by(items.size, n => n).filter(n => is_weak(items, n)).map(n => items[n].path)
+  )
+  expect exposed == named.filter(path => weak.has(path)).sorted()
+
+  safe = named.filter(path => not exposed.has(path))
+  if safe.is_empty() { return }
+  geometry = volume.disk().geometry
+  for damage in List.filled_by(geometry.surfaces, n => Damage.dead_surface(n))
+      + List.filled_by(geometry.tracks, n => Damage.dead_track(n)) {
+    var trial = copy volume
+    trial.damage(damage)
+    if rng.below(2) == 0 { remount(edit trial) }
+    for path in safe { expect trial.read(path) == files[path].contents }
   }
 }

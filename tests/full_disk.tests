@@ -1,10 +1,11 @@
 // A disk that stays full is where copies are hardest to keep apart.
 import random
 import wornfs { Disk, Geometry, Scratch, Volume }
-import /core/space { anchor_places }
+import ./helpers/drawn_files { drawn_folders, drawn_volume }
 import ./helpers/volumes {
   block_at, checked_blocks, contents_of, expect_balanced, new_volume, places_of, remount, stored_on,
 }
+import ./helpers/worn_disks { expect_working_reserve, secondhand_disk }
 
 // Adds files of up to 20 sectors until several in a row don't fit.
 fn fill(edit volume: Volume, edit rng: random.Rng, edit paths: List<Text>) {
@@ -116,44 +117,6 @@ test "replacing a large file with one that only just fits leaves the top folder 
   expect block_at(edit volume, "/").places.size == 2
 }
 
-// The disk is healthy, or has a scratch, a band of dead tracks, specks or a dead surface.
-fn secondhand_disk(edit rng: random.Rng, surfaces: Int, most_slots: Int = 11) -> Disk {
-  geometry = Geometry { surfaces, tracks: 24 + rng.below(24), slots: most_slots - 5 + rng.below(6) }
-  var disk = Disk(geometry)
-  first_track = rng.below(geometry.tracks)
-  last_track = min(first_track + rng.below(geometry.tracks / 3), geometry.tracks - 1)
-  surface = rng.below(surfaces)
-  match rng.below(6) {
-    0..=1 => disk.damage(:scratch(Scratch { surface, first_track, last_track }))
-    2 => for track in first_track..=last_track { disk.damage(:dead_track(track)) }
-    3 => for place in places_of(geometry) {
-      if rng.below(20) == 0 { disk.damage(:dead_sector(place)) }
-    }
-    4 if surfaces > 2 => disk.damage(:dead_surface(surface))
-    else => {}
-  }
-
-  disk
-}
-
-// Checks, from the disk itself, that the room which NOTES.md says is kept is on sectors that work.
-// No file may be damaged.
-fn expect_working_reserve(original: Volume) {
-  var volume = copy original  // Looking at the blocks mustn't teach the original anything.
-  geometry = volume.disk().geometry
-  for_anchors = Set.of(anchor_places(geometry))
-  working = places_of(geometry).count(place => {
-    not for_anchors.has(place) and volume.disk().read(place) is not none
-  })
-
-  blocks = volume.blocks()
-  files = Set.of(blocks.filter(block => block.role is :file).map(block => block.path)).keys()
-  used = blocks[1..].sum(block => block.places.size)
-    + files.sum(path => volume.describe(path).bytes.ceil_div(1024))
-  kept = blocks.count(block => block.role is :folder) + 2 * volume.allowance()
-  expect working - used >= kept - volume.extra_copies()
-}
-
 test "however a worn disk is filled, the room that it keeps is on sectors that work" (seed: u32) {
   set_time_limit(120s)
   var rng = random.new(seed), paths = List<Text>()
@@ -175,44 +138,6 @@ test "however a worn disk is filled, the room that it keeps is on sectors that w
     expect trial.rebalance() succeeds
     expect volume.remove(paths.swap_remove(rng.below(paths.size))) succeeds
   }
-}
-
-// Returns the largest allowance that the sectors which work can pay for, by NOTES.md's reckoning.
-// It's worked out from the disk itself. `parents` is how many blocks have a sector kept for them.
-fn largest_allowance(volume: Volume, parents: Size) -> Int {
-  geometry = volume.disk().geometry
-  items = stored_on(volume.disk())
-  unfree = Set.of(anchor_places(geometry) + items.flat_map(item => copy item.places))
-  working = places_of(geometry)
-    .count(place => not unfree.has(place) and volume.disk().read(place) is not none)
-  slack = 2 * geometry.surfaces * geometry.most_copies()
-  (working + volume.extra_copies() - parents - slack).floor_div(2)
-}
-
-test "a worn disk's allowance goes just as high as its working sectors can pay" (seed: u32) {
-  set_time_limit(120s)
-  var rng = random.new(seed)
-  surfaces = 1 + rng.below(4)
-  var volume = Volume.format(secondhand_disk(edit rng, surfaces), rng.below(6 * surfaces))
-  for depth in 1..=8 { volume.make_folder("/d".repeat(depth)) }
-  path = "/d".repeat(8) + "/f"
-  sectors = rng.below(volume.free_sectors() / 2)
-  volume.write(path, contents_of(sectors * 1024))
-  volume.rebalance()
-  if rng.below(2) == 0 { remount(edit volume) }
-
-  // The nine folders link to other blocks, and so does the top of a large file's index.
-  most = largest_allowance(volume, parents: if sectors > 127 { 10 } else { 9 })
-  var trial = copy volume
-  expect trial.set_allowance(most + 1) fails :full
-  volume.set_allowance(most)
-  expect_working_reserve(volume)
-
-  top_copies = block_at(edit volume, "/").places.size
-  volume.rebalance()
-  expect_balanced(checked_blocks(edit volume))
-  volume.remove(path)
-  expect block_at(edit volume, "/").places.size >= top_copies
 }
 
 // Formats a far larger disk that has as many working surfaces, and no other damage.
@@ -334,4 +259,34 @@ test "a small replacement takes none of the room that's kept, after unseen damag
   replace_with_largest(edit volume, "/big")
   expect_working_reserve(volume)
   expect block_at(edit volume, "/").places.size == 2
+}
+
+test "a full volume can unguard, remove and rebalance, and its folders keep their copies" (
+  seed: u32,
+) {
+  set_time_limit(120s)
+  var rng = random.new(seed), paths = List<Text>()
+  var volume = drawn_volume(edit rng)
+  for most in [200_000, 10_000, 1000, 1] {
+    loop {
+      path = "{drawn_folders[rng.below(drawn_folders.size)]}/{paths.size}"
+      volume.write(path, contents_of(rng.below(most))) catch :full { break }
+      paths.push(path)
+      if rng.below(4) > 0 {
+        volume.guard(path) catch :full {}
+      }
+    }
+  }
+
+  expect volume.free_sectors() < 5
+  volume.rebalance()
+  top_copies = stored_on(volume.disk())[1].places.size
+  expect top_copies >= min(volume.allowance(), 2)
+  for _ in 0..6 {
+    var trial = copy volume
+    path = paths[rng.below(paths.size) / (1 + rng.below(9))]
+    if rng.below(3) > 0 { trial.unguard(path) } else { trial.remove(path) }
+    expect stored_on(trial.disk())[1].places.size == top_copies
+    trial.rebalance()
+  }
 }

@@ -1,6 +1,10 @@
 // The second copy that a file gets when it's guarded or replaced, and gives back when it's
 // unguarded.
+import random
 import wornfs { Damage, Disk, Geometry, Scratch, Volume }
+import ./helpers/calls { Call, try_call }
+import ./helpers/drawn_files { Files, battered, readable }
+import ./helpers/ledger { ledger, rebalanced_ledger }
 import ./helpers/volumes {
   block_at, contents_of, data_places, destroy_free, long_name, new_volume, remount, stored_on,
   twins_of,
@@ -143,4 +147,41 @@ test "twins are far from their data even when most of the disk is full" {
   for places in data_places(volume, "/f") {
     expect (Int(places[1].track) - Int(places[0].track)).abs() >= 16
   }
+}
+
+test "a replacement has a second copy if it can be paid for" {
+  var volume = rebalanced_ledger(15)
+  volume.write("/ledger", contents_of(10_240))
+  expect volume.extra_copies() == 15 and volume.exposed().is_empty()
+
+  volume.write("/ledger", contents_of(10_241))
+  expect volume.describe("/ledger").is_guarded
+  expect volume.exposed() == ["/ledger"] and volume.extra_copies() == 5
+
+  volume.write("/ledger", contents_of(10_000))
+  expect volume.extra_copies() == 15 and volume.exposed().is_empty()
+}
+
+test "unguarding keeps whichever copies are good" {
+  var volume = rebalanced_ledger(15)
+  for places in data_places(volume, "/ledger")[..2] {
+    volume.damage(:dead_sector(places[each(0, 1)]))
+  }
+
+  volume.unguard("/ledger")
+  expect volume.read("/ledger") == ledger
+  expect volume.extra_copies() == 5 and volume.exposed().is_empty()
+}
+
+test "however a volume is damaged, giving or taking second copies loses no byte" (seed: u32) {
+  set_time_limit(120s)
+  var rng = random.new(seed), files = Files()
+  var volume = battered(edit rng, edit files)
+  before = files.map((path, file) => readable(volume, path, file.contents.size))
+  for path in files.keys() {
+    call: Call = [Call.guard(path), :unguard(path), :rebalance][rng.below(3)]
+    expect try_call(edit volume, call) is none | some(:lost) | some(:full)
+  }
+
+  expect files.map((path, file) => readable(volume, path, file.contents.size)) == before
 }

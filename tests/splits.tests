@@ -1,4 +1,5 @@
-// The copies of a block that splits when the allowance can't pay for both halves.
+// The copies of a block that splits, and of the blocks above it. splits_drawn.tests tries the same
+// rules on drawn changes.
 import wornfs { BlockInfo, Disk, Geometry, Volume }
 import /core/space { anchor_places }
 import ./helpers/power { cut_at_each_write }
@@ -83,6 +84,42 @@ test "a split that the allowance can pay for takes no block's copies" {
   expect top_copies(edit volume) == [4, 4]
   volume.make_folder(shelf(26))
   expect top_copies(edit volume) == [4, 4, 4, 4] and volume.extra_copies() == 12
+}
+
+// Returns the number of copies of each of the top folder's blocks, parents first.
+fn top_folder_copies(edit volume: Volume) -> List<Int> {
+  checked_blocks(edit volume).filter(block => block.role is :folder).map(block => block.places.size)
+}
+
+test "the halves of a block that splits get what's left of the allowance, and then share" {
+  // The anchor and the folder's top block take six sectors, and `left` are left.
+  (left, first, second): (Size, [Int; 3], [Int; 4]) = each(
+    (0, [3, 2, 2], [2, 2, 2, 2]),
+    (2, [3, 3, 3], [3, 3, 2, 2]),
+    (3, [3, 3, 3], [3, 3, 3, 2]),
+    (5, [4, 4, 3], [3, 4, 3, 3]),
+    (6, [4, 4, 4], [3, 4, 3, 3]),
+    (7, [4, 4, 4], [4, 4, 3, 3]),
+    (8, [4, 4, 4], [4, 4, 4, 3]),
+    (9, [4, 4, 4], [4, 4, 4, 4]),
+    (50, [4, 4, 4], [4, 4, 4, 4]),
+  )
+
+  var volume = new_volume(6 + left)
+  for n in 0..5 { volume.write(long_name(n), "") }
+  expect top_folder_copies(edit volume) == first
+
+  // This time the block that splits isn't the folder's top one.
+  for n in 5..8 { volume.write(long_name(n), "") }
+  expect top_folder_copies(edit volume) == second
+}
+
+test "the halves of a block that splits get no more copies than it had" {
+  var volume = new_volume(50)
+  volume.make_folder("/new")
+  for n in 0..8 { volume.write("/new/{long_name(n)}", "") }
+  parts = volume.blocks().filter(block => block.path == "/new")
+  expect parts.map(block => block.places.size) == [1, 1, 1, 1]
 }
 
 test "a move that splits a block shares its copies without reading or recounting more" {

@@ -1,24 +1,9 @@
-// The owner's disks on which a surface has few free sectors, or none.
-import wornfs { Disk, Geometry, Scratch, Volume }
-import ./helpers/power { cut_at_each_write }
+// A rebalancing that follows another, with no change or damage in between, is never a setback.
+import random
+import wornfs { Disk, Geometry, Volume }
+import ./helpers/crowded { crowded, expect_folders_copied, record, scratched }
 import ./helpers/volumes {
-  block_at, contents_of, data_places, destroy_free, long_name, remount, remounted,
-}
-
-fn record(n: Int) -> Text { "/record {n}" }
-
-// The second surface is scratched from its first track on, and the first five records are guarded.
-fn scratched(last_track: Int, allowance: Size, records: Int, bytes: Size) -> Volume {
-  var disk = Disk(Geometry { surfaces: 2, tracks: 200, slots: 16 })
-  disk.damage(:scratch(Scratch { surface: 1, first_track: 0, last_track }))
-  var volume = Volume.format(disk, allowance)
-  for n in 0..records { volume.write(record(n), contents_of(bytes, n)) }
-  for n in 0..5 { volume.guard(record(n)) }
-  volume
-}
-
-fn expect_folders_copied(edit volume: Volume) {
-  expect volume.blocks().all(block => block.role is :file or block.places.size == 2)
+  block_at, contents_of, data_places, destroy_free, expect_balanced, remount,
 }
 
 test "after a raise on a scratched disk, no rebalancing undoes the last" {
@@ -96,41 +81,6 @@ test "each rebalancing of a disk that's full of unguarded records spends the who
   }
 }
 
-test "replacing a record on a scratched disk leaves the top folder its second copy" {
-  var volume = scratched(last_track: 149, allowance: 0, records: 200, bytes: 14_000)
-  volume.set_allowance(100)
-  volume.rebalance()
-  expect block_at(edit volume, "/").places.size == 2
-  exposed = volume.exposed()
-
-  volume.write(record(9), "x")
-  expect block_at(edit volume, "/").places.size == 2 and volume.exposed() == exposed
-}
-
-test "a split on a full surface costs neither the blocks above it nor the earlier half a copy" {
-  var volume = Volume.format(Disk(Geometry { surfaces: 2, tracks: 40, slots: 16 }), each(4, 20))
-  for n in 0..7 { volume.write(long_name(n), "") }
-  destroy_free(edit volume, surface: 1, leaving: 0)
-  volume.write(long_name(7), "")
-  expect volume.blocks()[..5].map(block => block.places.size) == [2, 2, 2, 2, 1]
-}
-
-test "once a rebalancing has filled a surface, the next still has room for what matters more" {
-  var volume = scratched(last_track: 99, allowance: 0, records: 1000, bytes: 2000)
-  volume.set_allowance(500)
-  volume.rebalance()
-  if each(true, false) {
-    for n in 1000..1100 { volume.write(record(n), "") }
-  } else {
-    volume.write("/ledger", contents_of(100_000))
-    volume.guard("/ledger")
-  }
-
-  volume.rebalance()
-  expect volume.exposed().is_empty()
-  expect_folders_copied(edit volume)
-}
-
 // The allowance can pay for any one of three guarded files. Only /middle has room for its second
 // copy, until /large gives its own up.
 fn with_rival_files() -> Volume {
@@ -167,27 +117,16 @@ test "after any change or damage, a rebalancing decides afresh, even with a moun
   expect volume.exposed() == ["/large", "/middle"]
 }
 
-test "a folder takes the largest guarded file's room, and a power cut at any write loses nothing" {
-  var start = Volume.format(Disk(Geometry { surfaces: 2, tracks: 20, slots: 32 }), 20)
-  files = [("/large", contents_of(5000, seed: 1)), ("/small", contents_of(2000, seed: 2))]
-  for (path, contents) in files { start.write(path, contents) }
-  for (path, _) in files { start.guard(path) }
-  start.make_folder("/new")
-  for n in 0..2 { start.write("/new/{n}", "") }
-  destroy_free(edit start, surface: 1, leaving: 0)
-
-  // Its twin is then the only good copy of this sector, so another has to give way.
-  start.damage(:garbled_sector(data_places(start, "/large")[4][0]))
-  var done = copy start
-  done.rebalance()
-  for cut in cut_at_each_write(start, (edit trial) => trial.rebalance()) + [done] {
-    is_cut = not cut.disk().has_power()
-    var volume = remounted(cut)
-    for (path, contents) in files { expect volume.read(path) == contents }
-    if block_at(edit volume, "/new").places.size == 2 {
-      expect volume.exposed() == ["/large"]
-    } else {
-      expect is_cut and volume.extra_copies() == start.extra_copies()
-    }
+test "rebalancing again leaves no fewer copies, and exposes no file that was safe" (seed: u32) {
+  set_time_limit(120s)
+  var rng = random.new(seed), paths = List<Text>()
+  var volume = crowded(edit rng, 2 + seed % 3, edit paths)
+  volume.rebalance()
+  for _ in 0..3 {
+    (extra_copies, exposed) = (volume.extra_copies(), Set.of(volume.exposed()))
+    if rng.below(2) == 0 { remount(edit volume) }
+    volume.rebalance()
+    expect volume.extra_copies() >= extra_copies and exposed.has_all(Set.of(volume.exposed()))
+    expect_balanced(volume.blocks())
   }
 }

@@ -2,9 +2,11 @@
 import random
 import wornfs { BlockInfo, Damage, Disk, Geometry, Volume }
 import /core/space { anchor_places }
+import ./helpers/ledger { ledger, ledger_volume, note, photo, rebalanced_ledger }
+import ./helpers/power { cut_at_each_write }
 import ./helpers/volumes {
-  contents_of, data_places, destroy_free, expect_balanced, large_shape, new_volume, stored_on,
-  twins_of,
+  block_at, contents_of, data_places, destroy_free, expect_balanced, large_shape, new_volume,
+  remounted, stored_on, twins_of,
 }
 
 data File { path: Text, bytes: Size }
@@ -184,5 +186,54 @@ test "a file that has its second copy needs no more room to keep it" {
   // This sector is for the top folder, which may have to be written again.
   destroy_free(edit volume, surface: 1, leaving: 1)
   volume.rebalance()
+  expect volume.exposed().is_empty()
+}
+
+// The anchor's come first, then the top folder's, and then those of each file's index.
+fn copy_counts(edit volume: Volume) -> List<Int> { volume.blocks().map(block => block.places.size) }
+
+test "a rebalancing finds the ledger its second copy" {
+  var volume = ledger_volume(15)
+  expect volume.extra_copies() == 8 and volume.exposed() == ["/ledger"]
+
+  volume.rebalance()
+  expect copy_counts(edit volume) == [2, 2, 2, 2, 1]
+  expect volume.extra_copies() == 15 and volume.exposed().is_empty()
+}
+
+test "a rebalancing that gives a second copy happens completely or not at all" {
+  var found = List<Int>()
+  for cut in cut_at_each_write(ledger_volume(15), (edit trial) => trial.rebalance()) {
+    var volume = remounted(cut)
+    found.push(volume.extra_copies())
+    expect volume.read("/ledger") == ledger and volume.read("/note") == note
+    expect volume.read("/photo") == photo
+  }
+
+  found.dedup()
+  expect found == [8, 15]
+}
+
+test "a file that can't be paid for is passed over" {
+  var volume = rebalanced_ledger(14)
+  expect volume.exposed() == ["/ledger"] and volume.extra_copies() == 14
+  expect copy_counts(edit volume) == [4, 4, 4, 3, 3]
+  expect volume.guard("/") fails :not_a_file
+  expect volume.guard("/nothing") fails :missing
+}
+
+test "a second copy includes the folders that only its file depends on" {
+  var volume = rebalanced_ledger(16)
+  expect block_at(edit volume, "/photo").places.size == 2
+
+  volume.make_folder("/new")
+  before = volume.activity()
+  volume.move("/ledger", "/new/ledger")
+  expect volume.activity().blocks_read == before.blocks_read + 2
+  expect volume.activity().blocks_recounted == before.blocks_recounted + 1
+  expect volume.extra_copies() == 16 and volume.exposed() == ["/new/ledger"]
+
+  volume.rebalance()
+  expect ["/new", "/photo"].map(path => block_at(edit volume, path).places.size) == [2, 1]
   expect volume.exposed().is_empty()
 }
