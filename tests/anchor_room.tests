@@ -2,8 +2,9 @@
 import random
 import wornfs { Disk, Geometry, Place, Scratch, Volume }
 import /core/space { anchor_places }
+import ./helpers/ledger { ledger, note }
 import ./helpers/power { cut_at_each_write }
-import ./helpers/volumes { contents_of, remount, remounted }
+import ./helpers/volumes { contents_of, large_shape, remount, remounted }
 
 test "a scratch that spares one of a surface's tracks for anchors costs no copies" {
   (surfaces, extra_copies) = each((2, 15), (4, 23))
@@ -28,6 +29,18 @@ test "a scratch that spares one of a surface's tracks for anchors costs no copie
     remount(edit worn)
     for (path, contents) in files { expect worn.read(path) == contents }
   }
+}
+
+test "if a surface has no place for the anchor, a rebalancing gives every block one copy fewer" {
+  var volume = Volume.format(Disk(large_shape), 100)
+  volume.write("/ledger", ledger)
+  volume.write("/note", note)
+  for path in ["/ledger", "/note"] { volume.guard(path) }
+  volume.rebalance()
+  volume.damage(:scratch(Scratch { surface: each(0..4), first_track: 0, last_track: 190 }))
+  volume.rebalance()
+  expect volume.blocks().map(block => block.places.size) == [3, 3, 3, 3]
+  expect volume.extra_copies() == 19 and volume.exposed().is_empty()
 }
 
 // Returns how many of `places`, with `chosen` among them, can have a surface and a track each.

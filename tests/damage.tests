@@ -1,7 +1,8 @@
 import random
-import wornfs { Damage, Loss, Place, Scratch, Volume }
+import wornfs { Damage, Disk, Geometry, Loss, Place, Scratch, Volume }
 import ./helpers/volumes {
-  block_at, checked_blocks, contents_of, expect_balanced, long_name, names_in, new_volume, remount,
+  block_at, checked_blocks, contents_of, expect_balanced, large_shape, long_name, names_in,
+  new_volume, remount,
 }
 
 // Every block has four copies. The files under /wide are empty, so they have no data to damage.
@@ -143,6 +144,28 @@ test "a volume whose top folder is lost can start again" {
   expect names_in(edit volume, "/") == ["f"]
 }
 
+test "a full volume can forget its lost names once another file is removed" {
+  var volume = Volume.format(Disk(Geometry { surfaces: 2, tracks: 20, slots: 8 }), 4), files = 0
+  volume.make_folder("/stock")
+  volume.rebalance()
+  volume.make_folder("/new")
+  loop {
+    volume.write("/stock/{files}", "") catch :full { break }
+    files += 1
+  }
+
+  places = block_at(edit volume, "/new").places
+  expect files == 217 and places.size == 1
+  harm(edit volume, :dead, places[0])
+  expect volume.scrub() == [Loss { path: "/new", kind: :folder }]
+  expect volume.forget_lost_names() fails :full
+  expect volume.remove("/new") fails :lost
+
+  volume.remove("/stock/0")
+  volume.forget_lost_names()
+  expect volume.list("/new").is_empty()
+}
+
 test "a read succeeds even if a dead copy can't be replaced" {
   var volume = protected()
   places = Set.of(volume.blocks().flat_map(block => copy block.places))
@@ -276,4 +299,11 @@ test "a scrub reports no loss if the anchor's copies die while the volume is mou
   var volume = protected()
   for place in volume.blocks()[0].places { harm(edit volume, :dead, place) }
   expect volume.scrub().is_empty()
+}
+
+test "a scratch whose tracks are in falling order does nothing" {
+  var volume = Volume.format(Disk(large_shape), 32)
+  image = volume.disk().to_image()
+  volume.damage(:scratch(Scratch { surface: 0, first_track: 50, last_track: 0 }))
+  expect volume.disk().to_image() == image
 }

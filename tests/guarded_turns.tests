@@ -1,6 +1,6 @@
 // The guarded files' turn in a rebalancing.
 import random
-import wornfs { BlockInfo, Damage, Disk, Geometry, Volume }
+import wornfs { BlockInfo, Damage, Disk, Geometry, Loss, Volume }
 import /core/space { anchor_places }
 import ./helpers/ledger { ledger, ledger_volume, note, photo, rebalanced_ledger }
 import ./helpers/power { cut_at_each_write }
@@ -132,6 +132,25 @@ test "a file with a sector that has no good copy is passed over, and loses nothi
   volume.rebalance()
   expect twins_of(volume, "/f") == 0 and volume.extra_copies() == 12
   expect volume.read_part("/f", 1024, 10_000) == contents_of(10_000)[1024..]
+}
+
+test "a file with a lost sector keeps its other second copies until the next rebalancing" {
+  var volume = Volume.format(Disk(large_shape), 200)
+  contents = contents_of(80_000)
+  volume.write("/big", contents)
+  volume.guard("/big")
+  volume.rebalance()
+  for place in data_places(volume, "/big")[0] { volume.damage(:dead_sector(place)) }
+  expect volume.scrub() == [Loss { path: "/big", kind: :file }] and volume.extra_copies() == 88
+
+  for surface in 0..4 {
+    var worn = copy volume
+    worn.damage(:dead_surface(surface))
+    expect worn.read_part("/big", 1024, contents.size) == contents[1024..]
+  }
+
+  volume.rebalance()
+  expect volume.extra_copies() == 9
 }
 
 test "a file that has lost part of its index is passed over" {

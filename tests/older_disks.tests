@@ -4,7 +4,7 @@ import random
 import wornfs { Disk, Volume }
 import /core/anchor { Anchor, find_newest }
 import ./helpers/crowded { crowded }
-import ./helpers/volumes { contents_of, expect_balanced, large_shape, remount }
+import ./helpers/volumes { contents_of, expect_balanced, large_shape, new_volume, remount }
 
 // The checksum is that of the image which the program wrote before it had guarded files.
 fn older_disk() -> Disk {
@@ -64,4 +64,23 @@ test "an older disk is balanced by a rebalancing, and is no worse off if it alre
     expect volume.extra_copies() >= newer.extra_copies()
     expect exposed.has_all(Set.of(volume.exposed()))
   }
+}
+
+test "an older disk that's balanced and undamaged counts as unchanged, even if it isn't" {
+  var newer = new_volume(13)
+  newer.write("/large", contents_of(10_000))
+  newer.write("/small", contents_of(100))
+  newer.guard("/large")
+  newer.rebalance()
+  newer.guard("/small")
+
+  // The checksum is that of the image which the program wrote before its anchor told of changes.
+  var volume = as_older(newer)
+  expect crc.crc32c(0, volume.disk().to_image()) == 655_267_644
+  volume.rebalance()
+  expect volume.exposed() == ["/small"]
+
+  volume.make_folder("/new")
+  volume.rebalance()
+  expect volume.exposed() == ["/large"]
 }

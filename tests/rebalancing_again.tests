@@ -1,6 +1,6 @@
 // A rebalancing that follows another, with no change or damage in between, is never a setback.
 import random
-import wornfs { Disk, Geometry, Volume }
+import wornfs { Disk, Geometry, Scratch, Volume }
 import ./helpers/crowded { crowded, expect_folders_copied, record, scratched }
 import ./helpers/volumes {
   block_at, contents_of, data_places, destroy_free, expect_balanced, remount,
@@ -102,6 +102,24 @@ test "room that a rebalancing frees doesn't make the next one expose a file" {
   if each(false, true) { remount(edit volume) }
   volume.rebalance()
   expect volume.exposed() == ["/large", "/small"] and volume.extra_copies() >= extra_copies
+}
+
+// Only the count of extra copies shows that the third plan is worse.
+test "a rebalancing whose plan has fewer extra copies leaves the volume as it is" {
+  var volume = Volume.format(Disk(Geometry { surfaces: 3, tracks: 10, slots: 8 }), 30), records = 0
+  loop {
+    volume.write(record(records), "") catch :full { break }
+    if records < 5 { volume.guard(record(records)) }
+    records += 1
+  }
+
+  expect records == 87
+  volume.damage(:scratch(Scratch { surface: 1, first_track: 2, last_track: 7 }))
+  volume.damage(:scratch(Scratch { surface: 2, first_track: 1, last_track: 9 }))
+  for extra_copies in [21, 22, 22] {
+    volume.rebalance()
+    expect volume.extra_copies() == extra_copies
+  }
 }
 
 test "after any change or damage, a rebalancing decides afresh, even with a mount in between" {
