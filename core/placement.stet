@@ -14,7 +14,7 @@ pub fn for_rewriting(edit store: Store, own: Copies, wanted: CopyCount) -> Copie
 
   free = store.find_places(Copies(), wanted)
   if free.size >= wanted { return free }
-  store.give_back(free.all())
+  store.give_back_now(free.all())
 
   var copies = Copies.of(first_place(edit store, own) else fail Problem.full)
   while copies.size < wanted { copies.add(next_place(edit store, own, copies) else break) }
@@ -56,7 +56,7 @@ fn first_place(edit store: Store, own: Copies) -> Place? {
   next = try store.take_place(Copies(), is_anchor: false)
   for others in blocked_by(edit store, own, next) {
     if store.take_place(others, is_anchor: false) is some(place) {
-      store.give_back([next])
+      store.give_back_now([next])
       return place
     }
   }

@@ -36,6 +36,21 @@ type Accounts {
   parents: Size = 0,
 }
 
+// What the change in progress has done so far.
+type Change {
+  taken: List<Place> = [],
+  released: List<Place> = [],
+  // The sectors that it both releases and uses again, and what they'll hold once it's committed.
+  reused: HeldBack = Map(),
+  // Each surface's extra copies whose sectors it may take over, the most expendable last.
+  offered: Map<u8, List<Place>> = Map(),
+  // The dead copies that it has replaced, which only count as repaired once it's committed.
+  replaced: Size = 0,
+}
+
+// The bytes for sectors that can't be written until after a commit.
+pub type HeldBack = Map<Place, List<u8>>
+
 // `working` is the copies that aren't on dead sectors, which are all good once they've been read.
 pub data Reading { block: Block, working: Copies }
 
@@ -45,16 +60,9 @@ pub type Store {
   pub readonly anchor: Anchor,
   space: Space,
   accounts: Accounts,
-  // The accounts before the change in progress, and the sectors that it has taken and released.
+  // The accounts before the change in progress.
   committed: Accounts,
-  taken: List<Place> = [],
-  released: List<Place> = [],
-  // The sectors that it both releases and uses again, and what they'll hold once it's committed.
-  reused: Map<Place, List<u8>> = Map(),
-  // Each surface's extra copies whose sectors it may take over, the most expendable last.
-  offered: Map<u8, List<Place>> = Map(),
-  // The dead copies that it has replaced, which only count as repaired once it's committed.
-  replaced: Size = 0,
+  change: Change = Change {},
 }
   // What's committed has paid for exactly the extra copies that it has, from the volume's
   // allowance.
@@ -102,7 +110,7 @@ pub fn Store.is_roomy(self) -> Bool { @space.least_free() >= @committed.reserve(
 // Whether the change began with room to write every parent again, however much of the allowance is
 // then spent. Only damage can take that room.
 pub fn Store.has_room_to_rewrite(self) -> Bool {
-  @space.free + @taken.size >= @committed.reserve(@geometry()) - @committed.allowance.left()
+  @space.free + @change.taken.size >= @committed.reserve(@geometry()) - @committed.allowance.left()
 }
 
 // The sectors that are kept for the unspent allowance, and so that every parent and every extra
@@ -184,7 +192,7 @@ pub fn Store.take_place(edit self, copies: Copies, is_anchor: Bool) -> Place? {
     @space.take_apart(@disk, copies)
   }
 
-  @taken.push(place)
+  @change.taken.push(place)
   place
 }
 
@@ -253,7 +261,7 @@ pub fn Store.take_seconds(edit self, singles: [Place]) -> List<Place>? {
   var seconds = List<Place>()
   for first in singles {
     seconds.push(@take_second(first) else {
-      @give_back(seconds)
+      @give_back_now(seconds)
       return none
     })
   }
@@ -264,42 +272,49 @@ pub fn Store.take_seconds(edit self, singles: [Place]) -> List<Place>? {
 fn Store.take_second(edit self, first: Place) -> Place? {
   if @space.zone_of(first) is :anchor { return @take_place(Copies.of(first), is_anchor: true) }
   place = @space.take_twin(@disk, Copies.of(first)) else return @take_over(Copies.of(first))
-  @taken.push(place)
+  @change.taken.push(place)
   place
 }
 
 // Takes a place, unless the present anchor has it.
 fn Store.take_for_anchor(edit self, place: Place) {
-  if @space.occupy(place) { @taken.push(place) }
+  if @space.occupy(place) { @change.taken.push(place) }
 }
 
-// Frees places that were just taken, and that nothing has been written to.
-pub fn Store.give_back(edit self, places: [Place]) {
+// Gives back places that were just taken or reused, and that nothing has been written to. The same
+// change can take them again.
+pub fn Store.give_back_now(edit self, places: [Place]) {
   for place in reverse places {
-    if @reused.swap_remove(place) is not none {
+    if @change.reused.swap_remove(place) is not none {
       @offer(place)
-    } else if @taken.find_last_where(taken => taken == place) is some(at) {
-      @space.release(@disk, @taken.remove(at))
+    } else if @change.taken.find_last_where(taken => taken == place) is some(at) {
+      @space.release(@disk, @change.taken.remove(at))
     }
   }
 }
 
+// The same for a place that was taken long ago, such as for a plan that turned out not to need it.
+// That saves a search of all that the change has taken, but it's only free once the change ends.
+pub fn Store.give_back_later(edit self, place: Place) {
+  if @change.reused.swap_remove(place) is none { @change.released.push(place) }
+}
+
 // Keeps a working sector that the change releases. What's written to it waits for the commit.
 pub fn Store.reuse(edit self, place: Place) {
-  @reused[place] = copy @disk.read(place) else panic("only a working sector is reused")
+  @change.reused[place] = copy @disk.read(place) else panic("only a working sector is reused")
 }
 
 // Offers an extra copy's sector to what has no other room. Its block has to check `not_reused`.
 pub fn Store.offer(edit self, place: Place) {
-  @offered.get_or_insert(place.surface, []).push(place)
+  @change.offered.get_or_insert(place.surface, []).push(place)
 }
 
 // Reuses a sector that was offered, and is apart from `copies`.
 pub fn Store.take_over(edit self, copies: Copies) -> Place? {
-  for surface in @offered.keys() {
+  for surface in @change.offered.keys() {
     if copies.has_surface(surface) { continue }
-    at = @offered[surface].find_last_where(place => copies.is_apart(place)) else continue
-    place = @offered[surface].remove(at)
+    at = @change.offered[surface].find_last_where(place => copies.is_apart(place)) else continue
+    place = @change.offered[surface].remove(at)
     @reuse(place)
     return place
   }
@@ -308,18 +323,13 @@ pub fn Store.take_over(edit self, copies: Copies) -> Place? {
 }
 
 pub fn Store.not_reused(self, copies: Copies) -> Copies {
-  if @reused.is_empty() { return copies }
-  copies.without(copies.all().filter(place => @reused.has(place)))
+  if @change.reused.is_empty() { return copies }
+  copies.without(copies.all().filter(place => @change.reused.has(place)))
 }
 
-// Gives up a place that was taken or reused for a plan, which turned out not to need it.
-pub fn Store.release_unused(edit self, place: Place) {
-  if @reused.swap_remove(place) is none { @released.push(place) }
-}
-
-// What a sector will hold once the change is committed and finished, unless it's dead.
+// What a sector will hold once the change is committed and all written, unless it's dead.
 pub spec fn Store.will_be_good(self, place: Place, checksum: u32) -> Bool {
-  if @reused.get(place) is some(sector) { return checksum_of(sector) == checksum }
+  if @change.reused.get(place) is some(sector) { return checksum_of(sector) == checksum }
   @disk.sector(place) is none or is_good(@disk, place, checksum)
 }
 
@@ -362,14 +372,14 @@ pub fn Store.recopy_block(edit self, had: Copies, working: Copies, copies: Copie
 // Releases a block's sectors. Its extra copies are refunded separately.
 pub fn Store.release_block(edit self, link: Link) {
   if link.copies.is_empty() { return }
-  @released.extend(link.copies.all())
+  @change.released.extend(link.copies.all())
   @accounts.remove_block(link.kind, link.copies)
 }
 
 // Releases the places of `copies` that aren't in `kept`.
 fn Store.release_unkept(edit self, copies: Copies, kept: Copies) {
   for place in copies.all() {
-    if not kept.all().has(place) { @released.push(place) }
+    if not kept.all().has(place) { @change.released.push(place) }
   }
 }
 
@@ -460,7 +470,7 @@ pub fn Store.drop_twin(edit self, chunk: Chunk) -> Chunk {
   [first, twin] = chunk.copies.all() else return chunk
   is_first_good = replicas.read_any(@disk, [first], chunk.checksum) is not none
   (kept, dropped) = if is_first_good { (first, twin) } else { (twin, first) }
-  @released.push(dropped)
+  @change.released.push(dropped)
   @refund(1)
   @accounts.twins -= 1
   Chunk { ..chunk, copies: Copies.of(kept) }
@@ -468,26 +478,28 @@ pub fn Store.drop_twin(edit self, chunk: Chunk) -> Chunk {
 
 // Releases a sector of data, and refunds its twin.
 pub fn Store.release_chunk(edit self, chunk: Chunk) {
-  @released.extend(chunk.copies.all())
+  @change.released.extend(chunk.copies.all())
   @refund(chunk.copies.extras())
   @accounts.sectors -= 1
   @accounts.twins -= chunk.copies.extras()
 }
 
-pub fn Store.note_replaced(edit self, copies: Size) { @replaced += copies }
+pub fn Store.note_replaced(edit self, copies: Size) { @change.replaced += copies }
 
-pub fn Store.has_pending_change(self) -> Bool { @taken.size > 0 or @released.size > 0 }
+pub fn Store.has_pending_change(self) -> Bool {
+  @change.taken.size > 0 or @change.released.size > 0
+}
 
 // Makes the change permanent, by writing an anchor to places that were taken for it. The first of
 // those writes is the moment at which the change happens, and at which any `new_allowance` applies.
-// So the later ones may be over the old anchor.
+// So the later ones may be over the old anchor. What it returns is for `write_after_commit`.
 pub fn Store.commit(
   edit self,
   root: Link,
   copies: Copies,
   new_allowance: Size? = none,
   is_rebalancing: Bool = false,
-) fails Problem {
+) -> HeldBack fails Problem {
   require @allowance().spent <= (new_allowance else @anchor.allowance)
 
   // No change is committed with an extra copy that wasn't paid for.
@@ -510,6 +522,8 @@ pub fn Store.commit(
       }
     }
   }
+
+  claim if succeeds { identical(result, old @change.reused) }
 
   has_grown = @accounts.sectors + @accounts.parents > @committed.sectors + @committed.parents
   if has_grown and @room_after(anchor: copies) < 0 { fail Problem.full }
@@ -535,8 +549,51 @@ pub fn Store.commit(
   @erase_unkept(previous, copies)
   @anchor = anchor
   @accounts.allowance.set_limit(allowance)
+  @keep_change()
+}
+
+// Writes the sectors that the change reused, which the old anchor still needed until the commit.
+pub fn Store.write_after_commit(edit self, held_back: HeldBack) fails Problem {
+  claim if succeeds {
+    every place, sector in held_back {
+      @disk.sector(place) is none or @disk.sector(place) == sector[..]
+    }
+  }
+
+  claim every place: Place {
+    held_back.has(place) or @disk.sector(place) == (old @disk).sector(place)
+  }
+
+  for place, sector in held_back { @write(place, sector) }
+}
+
+// Ends a change that turned out to have nothing to write.
+pub fn Store.end_without_commit(edit self) {
+  proved require @credit() == 0
+
+  @check_accounts(anchor: @anchor.copies)
+  _ = @keep_change()
+}
+
+// Ends a change by undoing it.
+pub fn Store.roll_back(edit self) {
+  for place in @change.taken { @space.release(@disk, place) }
+  @accounts = @committed
+  @change = Change {}
+}
+
+// Ends a change by keeping its accounts, and frees the sectors that it released.
+fn Store.keep_change(edit self) -> HeldBack {
+  proved require @credit() == 0
+
+  Change { released, reused, replaced, .. } = replace(edit @change, Change {})
+  for place in released {
+    if not reused.has(place) { @space.release(@disk, place) }
+  }
+
   @committed = @accounts
-  @settle()
+  @activity.copies_repaired += replaced
+  reused
 }
 
 // Commits a new allowance, as a change of its own. Only the anchor is read and written.
@@ -585,7 +642,7 @@ pub fn Store.set_allowance(edit self, allowance: Size) fails Problem {
   }
 
   root = @anchor.root
-  @commit(root, @take_next_anchor(), allowance) catch problem {
+  _ = @commit(root, @take_next_anchor(), allowance) catch problem {
     @roll_back()
     fail problem
   }
@@ -605,55 +662,12 @@ fn Store.take_next_anchor(edit self) -> Copies fails Problem {
     beside.add(@space.take_anchor_beside(@disk, place, beside) else continue)
   }
 
-  @taken.extend(beside.all())
+  @change.taken.extend(beside.all())
   @refund(had.extras())
   copies = @take_places(beside, had.size, is_anchor: true)
   if copies.without(had.all()).size < working.size { fail Problem.full }
   @note_replaced(copies.size - working.size)
   copies
-}
-
-// Keeps the change in progress, and frees what it released.
-pub fn Store.settle(edit self) {
-  proved require @credit() == 0
-
-  @check_accounts(anchor: @anchor.copies)
-  for place in @released {
-    if not @reused.has(place) { @space.release(@disk, place) }
-  }
-
-  @committed = @accounts
-  @activity.copies_repaired += @replaced
-  @taken.clear()
-  @released.clear()
-  @offered.clear()
-  @replaced = 0
-}
-
-// Writes the sectors that a change reused, once it's committed.
-pub fn Store.finish(edit self) fails Problem {
-  claim if succeeds {
-    every place, sector in old @reused {
-      @disk.sector(place) is none or @disk.sector(place) == sector[..]
-    }
-  }
-
-  claim every place: Place {
-    (old @reused).has(place) or @disk.sector(place) == (old @disk).sector(place)
-  }
-
-  for place, sector in replace(edit @reused, Map()) { @write(place, sector) }
-}
-
-// Abandons the change in progress.
-pub fn Store.roll_back(edit self) {
-  for place in @taken { @space.release(@disk, place) }
-  @accounts = @committed
-  @taken.clear()
-  @reused.clear()
-  @released.clear()
-  @offered.clear()
-  @replaced = 0
 }
 
 // Erases the anchors of an earlier volume, or of a commit that the power cut short.
@@ -704,7 +718,7 @@ pub fn Store.occupy_chunk(edit self, chunk: Chunk) fails Problem {
 // of the anchor's zone, and the slack covers that, so that it's no reason to refuse the change.
 fn Store.room_after(self, anchor: Copies) -> Int {
   given_up = max(@count_working(@anchor.copies.all()) - anchor.size, 0)
-  @room() + @count_working(@released) - @reused.size + given_up
+  @room() + @count_working(@change.released) - @change.reused.size + given_up
 }
 
 pub fn Store.count_working(self, places: [Place]) -> Size {
@@ -726,7 +740,7 @@ fn Store.occupy(edit self, place: Place, is_anchor: Bool) fails Problem {
 // of the extra copies that are counted. A volume has no anchor until its first commit.
 fn Store.check_accounts(self, anchor: Copies) {
   counted = @accounts.sectors + min(anchor.size, 1) + @accounts.extras + @accounts.twins
-  if @space.in_use() - @released.size + @reused.size != counted {
+  if @space.in_use() - @change.released.size + @change.reused.size != counted {
     panic("the accounts don't match the sectors in use")
   }
 }
@@ -768,7 +782,7 @@ fn Store.erase_unkept(edit self, copies: Copies, kept: Copies) fails Problem {
 
 // Writes a sector, or if it's reused, keeps the bytes for after the commit.
 fn Store.write_or_keep(edit self, place: Place, sector: [u8]) fails Problem {
-  if @reused.has(place) { @reused[place] = sector } else { @write(place, sector) }
+  if @change.reused.has(place) { @change.reused[place] = sector } else { @write(place, sector) }
 }
 
 fn Store.write(edit self, place: Place, sector: [u8]) fails Problem {

@@ -13,7 +13,7 @@ fn new_store(allowance: Size) -> Store {
 
 fn Store.commit_empty_folder(edit self) -> Link {
   root = @write_block(:names, 0, Block(shape), @take_places(Copies(), 3))
-  @commit(root, @take_places(Copies(), 1, is_anchor: true))
+  _ = @commit(root, @take_places(Copies(), 1, is_anchor: true))
   root
 }
 

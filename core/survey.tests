@@ -68,7 +68,7 @@ test "blocks that have good checksums but make no sense are refused" {
     }
   }
 
-  store.commit(root, store.take_places(Copies(), 1, is_anchor: true))
+  _ = store.commit(root, store.take_places(Copies(), 1, is_anchor: true))
   var forged = Tree(store)
   if forgery is :honest {
     expect forged.run((edit open) => open_all(edit open)) succeeds
@@ -87,7 +87,7 @@ test "a volume that has more extra copies than its allowance is refused" {
 
   var store = Store(Disk(shape), blank)
   root = store.write_block(:names, 0, Block(shape), store.take_places(Copies(), 2))
-  store.commit(root, store.take_places(Copies(), 1, is_anchor: true))
+  _ = store.commit(root, store.take_places(Copies(), 1, is_anchor: true))
 
   var forged = Tree(Store(store.disk, Anchor { ..store.anchor, allowance: 0 }))
   expect forged.run((edit open) => open_all(edit open)) fails :corrupt
@@ -106,7 +106,7 @@ test "a survey that gives up writes nothing over the blocks that it hasn't reach
 
   // The top folder's count is wrong, and one of its copies needs a new place.
   root = store.write_block(:names, 9, top, store.take_places(Copies(), 2))
-  store.commit(root, store.take_places(Copies(), 1, is_anchor: true))
+  _ = store.commit(root, store.take_places(Copies(), 1, is_anchor: true))
   store.disk.damage(:dead_sector(root.copies.all()[0]))
 
   var forged = Tree(store)

@@ -320,8 +320,6 @@ fn Tree.write_nodes(edit self) fails Problem {
     halves = splits.plan(edit self)
     @write_node(@nodes.remove(@nodes.size - 1), halves)
   }
-
-  @store.settle()
 }
 
 // Writes a node that has just been closed, if it has to be written. The last of them is the anchor.
@@ -349,10 +347,11 @@ fn Tree.write_node(edit self, take node: Node, halves: Halves) fails Problem {
 
   if not node.needs_writing() {
     release_plan(edit @store, node, Copies())
+    if @nodes.is_empty() { @store.end_without_commit() }
   } else if @nodes.is_empty() {
     copies = @choose_copies(node, Copies(), is_anchor: true)
-    @store.commit(node.block.link(first_entry), copies, is_rebalancing: @is_rebalancing)
-    @store.finish()
+    held_back = @store.commit(node.block.link(first_entry), copies, is_rebalancing: @is_rebalancing)
+    @store.write_after_commit(held_back)
   } else if node.is_edited {
     @write_edited(node, halves)
   } else if node.is_lost {
@@ -403,7 +402,7 @@ fn release_plan(edit store: Store, node: Node, kept: Copies) {
   planned = node.planned else return
   for place in planned.all() {
     if not kept.all().has(place) and not node.working.all().has(place) {
-      store.release_unused(place)
+      store.give_back_later(place)
     }
   }
 }
