@@ -40,6 +40,11 @@ pub fn Copies.is_apart(self, place: Place) -> Bool {
   not @has_surface(place.surface) and not @has_track(place.track)
 }
 
+// These start with all of `kept`, and add no more than make `wanted`. There's at least one.
+pub spec fn Copies.is_grown_from(self, kept: Copies, wanted: Int) -> Bool {
+  kept.all().is_prefix_of(@all()) and 1 <= @size <= max(max(kept.size, wanted), 1)
+}
+
 // Adds a place, unless it shares a surface or a track with one that's there.
 pub fn Copies.try_add(edit self, place: Place) -> Bool {
   claim result

@@ -95,14 +95,14 @@ fn write_chunks(edit store: Store, contents: [u8], copies: CopyCount) -> Link fa
     store.check_room()
   }
 
-  store.write_block(:chunks, contents.size, block, store.take_places(Copies(), copies))
+  store.write_block(:chunks, contents.size, block, store.take_paid_places(copies))
 }
 
 fn write_ranges(edit store: Store, links: [Link], copies: CopyCount) -> Link fails Problem {
   store.check_room()
   block = block_of_ranges(store.geometry(), links)
   size = links.sum(link => link.amount)
-  store.write_block(:chunk_ranges, size, block, store.take_places(Copies(), copies))
+  store.write_block(:chunk_ranges, size, block, store.take_paid_places(copies))
 }
 
 fn read_chunks(edit tree: Tree, node: Int, from: Int, to: Int, edit out: List<u8>) fails Problem {

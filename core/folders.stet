@@ -1,6 +1,5 @@
 // Paths, and the calls that look up and change the names in folders.
 import ./block { Block, Link, first_entry, max_name_size }
-import ./copies { Copies }
 import ./files
 import ./geometry { sector_size }
 import ./guards
@@ -182,7 +181,7 @@ fn locate_file(edit tree: Tree, names: [Str]) -> (Int, Int) fails Problem {
 }
 
 fn write_empty_folder(edit tree: Tree) -> Link fails Problem {
-  copies = tree.store.take_places(Copies(), 1)
+  copies = tree.store.take_paid_places(1)
   tree.store.write_block(:names, 0, Block(tree.store.geometry()), copies)
 }
 

@@ -93,7 +93,7 @@ fn write_index(edit tree: Tree, take index: Index, is_guarded: Bool) -> Link fai
 
   var places = List<Copies>()
   for n in 0..blocks {
-    places.push(tree.store.find_places(Copies(), index.copy_counts.get(n) else 1))
+    places.push(tree.store.take_places(Copies(), index.copy_counts.get(n) else 1))
   }
 
   if is_guarded { give_second_copy(edit tree.store, edit index, edit places) }

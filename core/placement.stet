@@ -1,35 +1,123 @@
-// Where the copies of a block go when it may be written again, and `own` is where they are now.
+// Chooses the places of an open block's copies, between its own places and free ones.
 //
-// Its first copy goes to a free sector, so that the old version is whole until the commit. The
-// others can stay where they are and be written after it. So a block never needs more room on a
-// surface to keep the copy that it has there.
-import ./copies { Copies, CopyCount }
+// A block that's rewritten needs a free sector for its first copy, so that the old version is whole
+// until the commit. The others can stay where they are and be written after it. So a block never
+// needs more room on a surface to keep the copy that it has there.
+//
+// Two layers are under this one. The store takes free sectors for the change in progress, and
+// space.stet knows which are best. In all three, a `take` function takes the free sectors that it
+// returns, and a `find` function leaves them free.
+import ./copies { Copies }
 import ./geometry { Place }
 import ./problem { Problem }
 import ./store { Store }
+import ./tree { Node, Tree, anchor_node }
 
-// Returns up to `wanted` places for a block that's sure to be written, all free ones if possible.
-pub fn for_rewriting(edit store: Store, own: Copies, wanted: CopyCount) -> Copies fails Problem {
-  claim if succeeds { 1 <= result.size <= max(wanted, 1) }
+// Returns a place for one more of an open block's copies, for a rebalancing's or a split's plan.
+//
+// A block of chunks never changes, so it keeps the copies that it has. Any other block changes if a
+// child's copies do, which isn't known yet, so it's planned as if it will be rewritten.
+pub fn take_for_plan(edit tree: Tree, id: Int, copies: Copies) -> Place? {
+  if id == anchor_node { return tree.store.take_anchor_place(copies) }
 
-  free = store.find_places(Copies(), wanted)
+  own = tree.nodes[id].working
+  if tree.nodes[id].link.kind is not :chunks {
+    return take_own_or_free(edit tree.store, own, copies)
+  }
+
+  kept = tree.store.not_reused(own)
+  kept.all().get(copies.size) else tree.store.take_place(copies)
+}
+
+// Gives back the places that were taken for a node's plan, but for those that are `kept`.
+pub fn give_back_plan(edit store: Store, node: Node, kept: Copies) {
+  planned = node.planned else return
+  for place in planned.all() {
+    if not kept.all().has(place) and not node.working.all().has(place) {
+      store.give_back_later(place)
+    }
+  }
+}
+
+// Returns where the next anchor's copies go. This and the next two follow the node's plan, if it
+// has one. Otherwise it gets as many copies as it had, if there's room, and they're paid for.
+pub fn choose_for_anchor(edit store: Store, node: Node) -> Copies fails Problem {
+  claim if node.planned is some(planned) { succeeds and result.size == planned.size }
+  claim if succeeds and node.planned is none {
+    result.is_grown_from(Copies(), node.link.copies.size)
+  }
+
+  if node.planned is some(planned) { return planned }
+  store.refund(node.link.copies.extras())
+  copies = store.take_anchor_places(Copies(), node.link.copies.size)
+  store.spend(copies.extras())
+  copies
+}
+
+// An edited block leaves its own places wherever there's room to.
+pub fn choose_for_edited(edit store: Store, node: Node) -> Copies fails Problem {
+  claim if node.planned is some(planned) { succeeds and result.size == planned.size }
+  claim if succeeds and node.planned is none {
+    result.is_grown_from(Copies(), node.link.copies.size)
+  }
+
+  if node.planned is some(planned) { return renew(edit store, node.working, planned) }
+  store.refund(node.link.copies.extras())
+  copies = take_for_rewriting(edit store, node)
+  store.spend(copies.extras())
+  copies
+}
+
+// An unedited block stays in its own places, unless its plan has more copies than those.
+pub fn choose_for_unedited(edit store: Store, node: Node) -> Copies fails Problem {
+  claim if node.planned is some(planned) { succeeds and result.size == planned.size }
+  claim if succeeds and node.planned is none {
+    result.is_grown_from(node.working, node.link.copies.size)
+  }
+
+  own = node.working
+  planned = node.planned else {
+    store.refund(node.link.copies.extras())
+    copies = store.take_places(own, node.link.copies.size)
+    store.spend(copies.extras())
+    return copies
+  }
+
+  if planned.size <= own.size {
+    kept = own.first(planned.size)
+    give_back_plan(edit store, node, kept)
+    return kept
+  }
+
+  // The plan only adds to the block's own places, or else it was made for a rewrite, and moves
+  // them.
+  is_added_to = planned.all().first() == own.all().first()
+  if is_added_to or store.is_roomy() { return planned }
+
+  // Room is short, so the plan tried the block's own places first. They're only a last resort for a
+  // block that moves.
+  renew(edit store, own, planned)
+}
+
+// Returns as many places as a block had, if there's room, and all free ones if possible.
+pub fn take_for_rewriting(edit store: Store, node: Node) -> Copies fails Problem {
+  claim if succeeds { 1 <= result.size <= max(node.link.copies.size, 1) }
+
+  (own, wanted) = (node.working, node.link.copies.size)
+  free = store.take_places(Copies(), wanted)
   if free.size >= wanted { return free }
   store.give_back_now(free.all())
 
-  var copies = Copies.of(first_place(edit store, own) else fail Problem.full)
-  while copies.size < wanted { copies.add(next_place(edit store, own, copies) else break) }
+  var copies = Copies.of(take_first(edit store, own) else fail Problem.full)
+  while copies.size < wanted {
+    copies.add(take_own_or_free(edit store, own, copies) else break)
+  }
+
   renew(edit store, own, copies)
 }
 
-// Returns a place for the block's next copy. If room may run short, its own places come first.
-pub fn next_place(edit store: Store, own: Copies, copies: Copies) -> Place? {
-  if copies.is_empty() { return first_place(edit store, own) }
-  if store.is_roomy() and store.take_place(copies, is_anchor: false) is some(place) { return place }
-  own_place(store, own, copies) else store.take_place(copies, is_anchor: false)
-}
-
-// Returns one of the block's own places that's apart from `copies`.
-pub fn own_place(store: Store, own: Copies, copies: Copies) -> Place? {
+// Returns one of a block's `own` places that's apart from `copies`.
+pub fn find_own(store: Store, own: Copies, copies: Copies) -> Place? {
   left = store.not_reused(own)
 
   // The last of them pays back the sector that the first copy took, which the next change may need.
@@ -37,14 +125,21 @@ pub fn own_place(store: Store, own: Copies, copies: Copies) -> Place? {
   try left.all().first_where(place => copies.is_apart(place))
 }
 
+// Returns a place for a rewritten block's next copy. If room may run short, its own come first.
+fn take_own_or_free(edit store: Store, own: Copies, copies: Copies) -> Place? {
+  if copies.is_empty() { return take_first(edit store, own) }
+  if store.is_roomy() and store.take_place(copies) is some(place) { return place }
+  find_own(store, own, copies) else store.take_place(copies)
+}
+
 // Swaps the block's own places among `copies` for free ones, where there's room.
-pub fn renew(edit store: Store, own: Copies, copies: Copies) -> Copies {
+fn renew(edit store: Store, own: Copies, copies: Copies) -> Copies {
   claim result.size == copies.size
 
   var renewed = copies
   for place in copies.all() {
     if not own.all().has(place) { continue }
-    free = store.take_place(renewed.without([place]), is_anchor: false) else continue
+    free = store.take_place(renewed.without([place])) else continue
     renewed = renewed.moved(place, free)
   }
 
@@ -52,10 +147,10 @@ pub fn renew(edit store: Store, own: Copies, copies: Copies) -> Copies {
 }
 
 // Takes the next free sector, or another if that one would stand in the way of the other copies.
-fn first_place(edit store: Store, own: Copies) -> Place? {
-  next = try store.take_place(Copies(), is_anchor: false)
+fn take_first(edit store: Store, own: Copies) -> Place? {
+  next = try store.take_place(Copies())
   for others in blocked_by(edit store, own, next) {
-    if store.take_place(others, is_anchor: false) is some(place) {
+    if store.take_place(others) is some(place) {
       store.give_back_now([next])
       return place
     }
@@ -73,5 +168,5 @@ fn blocked_by(edit store: Store, own: Copies, first: Place) -> List<Copies> {
     return [own.without([on_surface]), own.without([on_track])]
   }
 
-  if store.last_room_beside(first) is some(place) { [Copies.of(place)] } else { [] }
+  if store.find_last_room_beside(first) is some(place) { [Copies.of(place)] } else { [] }
 }

@@ -256,7 +256,9 @@ fn first_places(edit tree: Tree, files: [Size]) -> List<Place?> {
   var ranked = List.filled_by(files.size, id => id), places = List<Place?>.filled(files.size, none)
   ranked.sort_by_int(id => -files[id])
   for id in ranked {
-    if not tree.nodes[id].is_lost { places[id] = next_place(edit tree, id, Copies()) }
+    if not tree.nodes[id].is_lost {
+      places[id] = placement.take_for_plan(edit tree, id, Copies())
+    }
   }
 
   places
@@ -266,21 +268,7 @@ fn extra_place(edit tree: Tree, share: Share) -> Place? {
   claim identical(tree.nodes, old tree.nodes) and tree.store.anchor == old tree.store.anchor
   claim tree.store.credit() == (old tree).store.credit()
 
-  if next_place(edit tree, share.block, share.copies) is some(place) { return place }
+  if placement.take_for_plan(edit tree, share.block, share.copies) is some(place) { return place }
   if share.block == anchor_node or not share.outranks_one_file() { return none }
   tree.store.take_over(share.copies)
-}
-
-// A block of chunks never changes, so it keeps the copies that it has. Any other block changes if a
-// child's copies do, which isn't known yet, so it's given a new first place in case it needs one.
-fn next_place(edit tree: Tree, id: Int, copies: Copies) -> Place? {
-  if id == anchor_node { return tree.store.take_place(copies, is_anchor: true) }
-
-  own = tree.nodes[id].working
-  if tree.nodes[id].link.kind is not :chunks {
-    return placement.next_place(edit tree.store, own, copies)
-  }
-
-  kept = tree.store.not_reused(own)
-  kept.all().get(copies.size) else tree.store.take_place(copies, is_anchor: false)
 }

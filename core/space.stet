@@ -205,7 +205,7 @@ pub fn Space.take_twin(edit self, disk: Disk, copies: Copies) -> Place? {
 }
 
 // Returns a free sector of another surface, if all of those are on the same track as `place`.
-pub fn Space.last_room_beside(edit self, disk: Disk, place: Place) -> Place? {
+pub fn Space.find_last_room_beside(edit self, disk: Disk, place: Place) -> Place? {
   if @find_apart(disk, Copies.of(place)) is not none { return none }
   for surface in 0..@geometry.surfaces {
     if surface == place.surface { continue }

@@ -33,11 +33,11 @@ pub fn plan(edit tree: Tree) -> Halves fails Problem {
   path = path_to(tree.nodes, last)
   var bids = bids_along(tree.nodes, path, is_top)
   for at, edit bid in bids {
-    bid.copies.add(next_place(edit tree, path.get(at), Copies()) else fail Problem.full)
+    bid.copies.add(place_for_bid(edit tree, path.get(at), Copies()) else fail Problem.full)
   }
 
   limit = tree.store.allowance().left() + path.sum(id => tree.nodes[id].extras_paid())
-  settle_bids(edit bids, limit, (at, copies) => next_place(edit tree, path.get(at), copies))
+  settle_bids(edit bids, limit, (at, copies) => place_for_bid(edit tree, path.get(at), copies))
   for at, id in path { tree.cut_down(id, bids[at].copies) }
   Halves {
     earlier: if is_top { bids[path.size].copies } else { none },
@@ -88,13 +88,13 @@ fn bids_along(nodes: [Node], path: [Int], is_top: Bool) -> List<Bid> {
   bids
 }
 
-// If a block under it has split in the same change, a node already has places.
-fn next_place(edit tree: Tree, node: Int?, copies: Copies) -> Place? {
-  id = node else return tree.store.take_place(copies, is_anchor: false)
+// `node` is none for a new half. If a block under a node has split in the same change, the node
+// already has places.
+fn place_for_bid(edit tree: Tree, node: Int?, copies: Copies) -> Place? {
+  id = node else return tree.store.take_place(copies)
   if tree.nodes[id].planned is some(planned) and planned.all().get(copies.size) is some(kept) {
     return kept
   }
 
-  if id == anchor_node { return tree.store.take_place(copies, is_anchor: true) }
-  placement.next_place(edit tree.store, tree.nodes[id].working, copies)
+  placement.take_for_plan(edit tree, id, copies)
 }

@@ -12,7 +12,7 @@ import ./disk { Disk }
 import ./geometry { Geometry, Place, sector_size }
 import ./problem { Problem }
 import ./replicas { are_good, differs_only_at, is_good, is_mended }
-import ./space { Space, anchor_places }
+import ./space { Space, Zone, anchor_places }
 
 // What a volume has done since it was formatted or mounted. The anchor isn't among the blocks.
 pub data Activity {
@@ -176,16 +176,8 @@ pub fn Store.read_anchor(edit self) -> Copies fails Problem {
   @mend(anchor.copies, anchor.to_sector(@geometry()))
 }
 
-// Takes a sector for one more copy of a block, without charging it to the allowance.
-pub fn Store.take_place(edit self, copies: Copies, is_anchor: Bool) -> Place? {
-  if is_anchor {
-    // It's chosen so as to leave room for as many more as there can be.
-    all = @space.find_for_anchor(@disk, copies, @geometry().most_copies(), @anchor.copies)
-    place = try all.all().get(copies.size)
-    @take_for_anchor(place)
-    return place
-  }
-
+// Takes a free sector for one more copy of a block, or for a sector of data's first.
+pub fn Store.take_place(edit self, copies: Copies) -> Place? {
   place = try if copies.is_empty() {
     @space.take_next(@disk, @accounts.reserve(@geometry()))
   } else {
@@ -196,62 +188,59 @@ pub fn Store.take_place(edit self, copies: Copies, is_anchor: Bool) -> Place? {
   place
 }
 
-pub fn Store.last_room_beside(edit self, place: Place) -> Place? {
-  @space.last_room_beside(@disk, place)
+pub fn Store.find_last_room_beside(edit self, place: Place) -> Place? {
+  @space.find_last_room_beside(@disk, place)
 }
 
-// Adds places to `kept` until there are `wanted`, or the allowance or the disk has room for no
-// more, and charges all of the extra ones to the allowance.
-pub fn Store.take_places(
-  edit self,
-  kept: Copies,
-  wanted: CopyCount,
-  is_anchor: Bool = false,
-) -> Copies fails Problem {
-  claim @credit() == (old self).credit() + if succeeds { result.extras() } else { 0 }
-  claim if succeeds {
-    kept.all().is_prefix_of(result.all()) and 1 <= result.size <= max(max(kept.size, wanted), 1)
+// Adds free sectors to `kept` until there are `wanted`, or the disk has room for no more.
+pub fn Store.take_places(edit self, kept: Copies, wanted: CopyCount) -> Copies fails Problem {
+  claim identical(@disk, old @disk) and @credit() == (old self).credit()
+  claim if succeeds { result.is_grown_from(kept, wanted) }
+
+  var copies = kept
+  if copies.is_empty() { copies.add(@take_place(copies) else fail Problem.full) }
+  while copies.size < wanted {
+    decreases wanted - copies.size
+
+    copies.add(@take_place(copies) else break)
   }
 
-  copies = @find_places(kept, min(wanted, @allowance().left() + 1), is_anchor)
+  copies
+}
+
+// Takes up to `wanted` places for a new block, as far as the allowance can pay, and charges it.
+pub fn Store.take_paid_places(edit self, wanted: CopyCount) -> Copies fails Problem {
+  claim @credit() == (old self).credit() + if succeeds { result.extras() } else { 0 }
+  claim if succeeds { result.is_grown_from(Copies(), wanted) }
+
+  copies = @take_places(Copies(), min(wanted, @allowance().left() + 1))
   @spend(copies.extras())
   copies
 }
 
-// The same, but the allowance is neither a limit nor charged.
-pub fn Store.find_places(
-  edit self,
-  kept: Copies,
-  wanted: CopyCount,
-  is_anchor: Bool = false,
-) -> Copies fails Problem {
+// Takes a place for one more copy of the next anchor, which leaves room for as many more as there
+// can be.
+pub fn Store.take_anchor_place(edit self, copies: Copies) -> Place? {
+  all = @space.find_for_anchor(@disk, copies, @geometry().most_copies(), @anchor.copies)
+  place = try all.all().get(copies.size)
+  @take_for_anchor(place)
+  place
+}
+
+// Adds places for the next anchor to `kept` until there are `wanted`, or there's room for no more.
+pub fn Store.take_anchor_places(edit self, kept: Copies, wanted: CopyCount) -> Copies
+    fails Problem {
   claim identical(@disk, old @disk) and @credit() == (old self).credit()
-  claim if succeeds {
-    kept.all().is_prefix_of(result.all()) and 1 <= result.size <= max(max(kept.size, wanted), 1)
-  }
+  claim if succeeds { result.is_grown_from(kept, wanted) }
 
   var copies = kept
-  if is_anchor {
-    found = @space.find_for_anchor(@disk, kept, max(wanted, 1), @anchor.copies)
-    while copies.size < max(wanted, 1) and found.all().get(copies.size) is some(place) {
-      @take_for_anchor(place)
-      copies.add(place)
-    }
-
-    if copies.is_empty() { fail Problem.full }
-    return copies
+  found = @space.find_for_anchor(@disk, kept, max(wanted, 1), @anchor.copies)
+  while copies.size < max(wanted, 1) and found.all().get(copies.size) is some(place) {
+    @take_for_anchor(place)
+    copies.add(place)
   }
 
-  if copies.is_empty() {
-    copies.add(@take_place(copies, is_anchor) else fail Problem.full)
-  }
-
-  while copies.size < wanted {
-    decreases wanted - copies.size
-
-    copies.add(@take_place(copies, is_anchor) else break)
-  }
-
+  if copies.is_empty() { fail Problem.full }
   copies
 }
 
@@ -270,7 +259,7 @@ pub fn Store.take_seconds(edit self, singles: [Place]) -> List<Place>? {
 }
 
 fn Store.take_second(edit self, first: Place) -> Place? {
-  if @space.zone_of(first) is :anchor { return @take_place(Copies.of(first), is_anchor: true) }
+  if @space.zone_of(first) is :anchor { return @take_anchor_place(Copies.of(first)) }
   place = @space.take_twin(@disk, Copies.of(first)) else return @take_over(Copies.of(first))
   @change.taken.push(place)
   place
@@ -387,7 +376,7 @@ fn Store.release_unkept(edit self, copies: Copies, kept: Copies) {
 pub fn Store.write_chunk(edit self, contents: [u8]) -> Chunk fails Problem {
   require contents.size <= sector_size
 
-  place = @take_place(Copies(), is_anchor: false) else fail Problem.full
+  place = @take_place(Copies()) else fail Problem.full
   var sector = [u8(0); sector_size]
   sector[..contents.size].copy_from(contents)
   @write(place, sector)
@@ -664,7 +653,8 @@ fn Store.take_next_anchor(edit self) -> Copies fails Problem {
 
   @change.taken.extend(beside.all())
   @refund(had.extras())
-  copies = @take_places(beside, had.size, is_anchor: true)
+  copies = @take_anchor_places(beside, had.size)
+  @spend(copies.extras())
   if copies.without(had.all()).size < working.size { fail Problem.full }
   @note_replaced(copies.size - working.size)
   copies
@@ -688,7 +678,7 @@ pub fn Store.restart_accounts(edit self) fails Problem {
   @space.free_all()
   @accounts = Accounts { allowance: Allowance(@anchor.allowance) }
   copies = @anchor.copies
-  @occupy_copies(copies, is_anchor: true)
+  @occupy_copies(copies, [:anchor])
   @accounts.extras = copies.extras()
   @committed = @accounts
 }
@@ -699,7 +689,7 @@ pub fn Store.occupy_block(edit self, link: Link) fails Problem {
   claim if succeeds { @extras() == (old self).extras() + link.copies.extras() }
 
   if link.copies.is_empty() { return }
-  @occupy_copies(link.copies, is_anchor: false)
+  @occupy_copies(link.copies, [:main, :spare])
   @accounts.add_block(link.kind, link.copies)
   @committed = @accounts
 }
@@ -708,7 +698,7 @@ pub fn Store.occupy_chunk(edit self, chunk: Chunk) fails Problem {
   proved require @credit() == 0
   claim @credit() == 0 and @extras() == (old self).extras()
 
-  @occupy_copies(chunk.copies, is_anchor: false)
+  @occupy_copies(chunk.copies, [:main, :spare])
   @accounts.sectors += 1
   @accounts.twins += chunk.copies.extras()
   @committed = @accounts
@@ -725,15 +715,15 @@ pub fn Store.count_working(self, places: [Place]) -> Size {
   places.count(place => @disk.read(place) is not none)
 }
 
-fn Store.occupy_copies(edit self, copies: Copies, is_anchor: Bool) fails Problem {
+// Fails unless the allowance can pay for the copies, and each is a free sector in one of `zones`.
+fn Store.occupy_copies(edit self, copies: Copies, zones: [Zone]) fails Problem {
   if copies.extras() > @allowance().left() { fail Problem.corrupt }
-  for place in copies.all() { @occupy(place, is_anchor) }
-  @spend(copies.extras())
-}
+  for place in copies.all() {
+    is_allowed = @geometry().has(place) and zones.has(@space.zone_of(place))
+    if not (is_allowed and @space.occupy(place)) { fail Problem.corrupt }
+  }
 
-fn Store.occupy(edit self, place: Place, is_anchor: Bool) fails Problem {
-  is_allowed = @geometry().has(place) and (@space.zone_of(place) is :anchor) == is_anchor
-  if not (is_allowed and @space.occupy(place)) { fail Problem.corrupt }
+  @spend(copies.extras())
 }
 
 // Every sector that stays in use is file data, a block's first copy, the anchor's first copy or one

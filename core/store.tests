@@ -12,21 +12,21 @@ fn new_store(allowance: Size) -> Store {
 }
 
 fn Store.commit_empty_folder(edit self) -> Link {
-  root = @write_block(:names, 0, Block(shape), @take_places(Copies(), 3))
-  _ = @commit(root, @take_places(Copies(), 1, is_anchor: true))
+  root = @write_block(:names, 0, Block(shape), @take_paid_places(3))
+  _ = @commit(root, @take_anchor_places(Copies(), 1))
   root
 }
 
 test "blocks get the copies that they want until the allowance runs out" {
   var store = new_store(5)
-  expect List.filled_by(3, _ => Int(store.take_places(Copies(), 4).size)) == [4, 3, 1]
+  expect List.filled_by(3, _ => Int(store.take_paid_places(4).size)) == [4, 3, 1]
   expect store.allowance().spent == 5
 }
 
 test "rolling back returns the space and the allowance" {
   var store = new_store(5)
   room = store.room()
-  _ = store.write_block(:names, 0, Block(shape), store.take_places(Copies(), 3))
+  _ = store.write_block(:names, 0, Block(shape), store.take_paid_places(3))
   store.roll_back()
   expect store.room() == room and store.allowance().spent == 0
 }

@@ -11,13 +11,13 @@ const shape = Geometry { surfaces: 2, tracks: 8, slots: 8 }
 fn Store.forge(edit self, kind: Kind, amount: Size, entries: [(Str, Link)]) -> Link {
   var block = Block(shape)
   for (key, link) in entries { block.insert(key, link) }
-  @write_block(kind, amount, block, @take_places(Copies(), 1))
+  @write_block(kind, amount, block, @take_paid_places(1))
 }
 
 fn Store.forge_file(edit self, size: Size, place: Place) -> Link {
   var block = Block(shape)
   block.push_chunk(:chunks, Chunk { copies: Copies.of(place), checksum: 0 })
-  @write_block(:chunks, size, block, @take_places(Copies(), 1))
+  @write_block(:chunks, size, block, @take_paid_places(1))
 }
 
 type Forgery =
@@ -68,7 +68,7 @@ test "blocks that have good checksums but make no sense are refused" {
     }
   }
 
-  _ = store.commit(root, store.take_places(Copies(), 1, is_anchor: true))
+  _ = store.commit(root, store.take_anchor_places(Copies(), 1))
   var forged = Tree(store)
   if forgery is :honest {
     expect forged.run((edit open) => open_all(edit open)) succeeds
@@ -86,8 +86,8 @@ test "a volume that has more extra copies than its allowance is refused" {
   }
 
   var store = Store(Disk(shape), blank)
-  root = store.write_block(:names, 0, Block(shape), store.take_places(Copies(), 2))
-  _ = store.commit(root, store.take_places(Copies(), 1, is_anchor: true))
+  root = store.write_block(:names, 0, Block(shape), store.take_paid_places(2))
+  _ = store.commit(root, store.take_anchor_places(Copies(), 1))
 
   var forged = Tree(Store(store.disk, Anchor { ..store.anchor, allowance: 0 }))
   expect forged.run((edit open) => open_all(edit open)) fails :corrupt
@@ -102,11 +102,11 @@ test "a survey that gives up writes nothing over the blocks that it hasn't reach
   }
 
   var store = Store(Disk(shape), blank), top = Block(shape)
-  top.insert("a", store.write_block(:names, 0, Block(shape), store.take_places(Copies(), 1)))
+  top.insert("a", store.write_block(:names, 0, Block(shape), store.take_paid_places(1)))
 
   // The top folder's count is wrong, and one of its copies needs a new place.
-  root = store.write_block(:names, 9, top, store.take_places(Copies(), 2))
-  _ = store.commit(root, store.take_places(Copies(), 1, is_anchor: true))
+  root = store.write_block(:names, 9, top, store.take_paid_places(2))
+  _ = store.commit(root, store.take_anchor_places(Copies(), 1))
   store.disk.damage(:dead_sector(root.copies.all()[0]))
 
   var forged = Tree(store)

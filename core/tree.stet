@@ -34,6 +34,10 @@ pub data Node {
 // How many copies a block should have once it's committed.
 pub spec fn Node.copies_due(self) -> Int { (@planned else @link.copies).size }
 
+pub spec fn Node.is_as_planned(self, copies: Copies) -> Bool {
+  @planned is none or copies.size == @copies_due()
+}
+
 // The block's extra copies that the allowance has been charged for.
 pub fn Node.extras_paid(self) -> Size {
   if @planned is some(planned) { planned.extras() } else { @link.copies.extras() }
@@ -46,10 +50,6 @@ pub fn Node.chunk_count(self) -> Size {
 
 pub fn Node.chunk(self, index: Int) -> Chunk {
   @block.checked_chunk(@link.kind, index) else panic("mounting checks every chunk")
-}
-
-spec fn Node.is_as_planned(self, copies: Copies) -> Bool {
-  @planned is none or copies.size == @copies_due()
 }
 
 pub fn Node.needs_writing(self) -> Bool {
@@ -240,17 +240,19 @@ pub fn Tree.cut_down(edit self, id: Int, copies: Copies) {
   claim if (old self).is_paid_up() { @is_paid_up() }
 
   edit node = @nodes[id]
-  release_plan(edit @store, node, copies)
+  placement.give_back_plan(edit @store, node, copies)
   @store.refund(node.extras_paid() - copies.extras())
   node.planned = copies
 }
 
-// Takes new places for a block that's sure to be written, before something less important takes
-// the room. Beside those that it has `kept`, it gets as many as it had, if there's room.
-pub fn Tree.hold_places(edit self, id: Int, kept: Copies = Copies()) fails Problem {
+// Takes new places for a block that's sure to be rewritten, before something less important takes
+// the room. It gets as many as it had, if there's room.
+pub fn Tree.hold_places(edit self, id: Int) fails Problem {
   claim if (old self).is_paid_up() { @is_paid_up() }
 
-  @cut_down(id, @find_places(@nodes[id], kept))
+  copies = placement.take_for_rewriting(edit @store, @nodes[id])
+  @check_repair(@nodes[id], copies)
+  @cut_down(id, copies)
 }
 
 pub fn Tree.is_folder_top(self, node: Node) -> Bool { @nodes[node.parent].link.kind is :names }
@@ -346,12 +348,10 @@ fn Tree.write_node(edit self, take node: Node, halves: Halves) fails Problem {
   }
 
   if not node.needs_writing() {
-    release_plan(edit @store, node, Copies())
+    placement.give_back_plan(edit @store, node, Copies())
     if @nodes.is_empty() { @store.end_without_commit() }
   } else if @nodes.is_empty() {
-    copies = @choose_copies(node, Copies(), is_anchor: true)
-    held_back = @store.commit(node.block.link(first_entry), copies, is_rebalancing: @is_rebalancing)
-    @store.write_after_commit(held_back)
+    @write_anchor(node)
   } else if node.is_edited {
     @write_edited(node, halves)
   } else if node.is_lost {
@@ -361,67 +361,26 @@ fn Tree.write_node(edit self, take node: Node, halves: Halves) fails Problem {
   }
 }
 
-// Returns where a node's copies go, starting from those that it can keep. Without a plan it gets as
-// many as it had, if there's room.
-fn Tree.choose_copies(edit self, node: Node, kept: Copies, is_anchor: Bool = false) -> Copies
-    fails Problem {
-  claim if node.planned is some(planned) { succeeds and result.size == planned.size }
-
-  // Otherwise it gives up no copy that it could keep, and gains none that it didn't have.
-  claim if succeeds and node.planned is none {
-    kept.all().is_prefix_of(result.all())
-      and 1 <= result.size <= max(max(kept.size, node.link.copies.size), 1)
-  }
-
-  copies = if node.planned is some(planned) {
-    chosen = if kept.size >= planned.size { kept.first(planned.size) } else { planned }
-    release_plan(edit @store, node, chosen)
-
-    // Own places that the plan kept for want of room are only a last resort for a block that moves.
-    is_moving = node.is_edited
-      or (chosen.all().first() != node.working.all().first() and not @store.is_roomy())
-    if is_moving and not is_anchor {
-      placement.renew(edit @store, node.working, chosen)
-    } else {
-      chosen
-    }
-  } else {
-    @store.refund(node.link.copies.extras())
-    found = @find_places(node, kept, is_anchor)
-    @store.spend(found.extras())
-    found
-  }
-
-  replaced = min(copies.size, node.link.copies.size) - @store.count_working(node.link.copies.all())
-  if not node.is_lost { @store.note_replaced(max(replaced, 0)) }
-  copies
-}
-
-// Releases the places that were taken for a node's plan, but for those that are `kept`.
-fn release_plan(edit store: Store, node: Node, kept: Copies) {
-  planned = node.planned else return
-  for place in planned.all() {
-    if not kept.all().has(place) and not node.working.all().has(place) {
-      store.give_back_later(place)
-    }
-  }
-}
-
-// Takes places for as many copies as a node had, if there's room, beside those that it has `kept`.
-fn Tree.find_places(edit self, node: Node, kept: Copies, is_anchor: Bool = false) -> Copies
-    fails Problem {
-  found = if is_anchor or not kept.is_empty() {
-    @store.find_places(kept, node.link.copies.size, is_anchor)
-  } else {
-    placement.for_rewriting(edit @store, node.working, node.link.copies.size)
-  }
-
-  // A copy that's written over counts as a cost too, since a power cut could leave it garbled.
-  if @spares_copies and kept.size + found.without(node.working.all()).size < node.working.size {
+// Fails if a call that only makes repairs would leave a block that it rewrites fewer working
+// copies. A copy that's written over counts as lost too, since a power cut could leave it garbled.
+fn Tree.check_repair(self, node: Node, copies: Copies) fails Problem {
+  if @spares_copies and copies.without(node.working.all()).size < node.working.size {
     fail Problem.full
   }
+}
 
-  found
+// Counts the dead copies that a block's new places make up for.
+fn Tree.note_replaced(edit self, node: Node, copies: Copies) {
+  replaced = min(copies.size, node.link.copies.size) - @store.count_working(node.link.copies.all())
+  if not node.is_lost { @store.note_replaced(max(replaced, 0)) }
+}
+
+fn Tree.write_anchor(edit self, node: Node) fails Problem {
+  copies = placement.choose_for_anchor(edit @store, node)
+  @check_repair(node, copies)
+  @note_replaced(node, copies)
+  held_back = @store.commit(node.block.link(first_entry), copies, is_rebalancing: @is_rebalancing)
+  @store.write_after_commit(held_back)
 }
 
 // Takes a lost block's copies out of its link, so that its ancestors stop counting its files.
@@ -434,7 +393,8 @@ fn Tree.write_off(edit self, node: Node) {
 
 // Changes where an unedited block's copies are.
 fn Tree.recopy(edit self, node: Node) fails Problem {
-  copies = @choose_copies(node, node.working)
+  copies = placement.choose_for_unedited(edit @store, node)
+  @note_replaced(node, copies)
   @store.recopy_block(node.link.copies, node.working, copies)
   @relink(node.parent, @entry_of(node), Link { ..node.link, copies })
 }
@@ -455,7 +415,9 @@ fn Tree.write_edited(edit self, take node: Node, halves: Halves) fails Problem {
   }
 
   kind = if node.block.is_empty() { :names } else { node.link.kind }
-  copies = @choose_copies(node, Copies())
+  copies = placement.choose_for_edited(edit @store, node)
+  @check_repair(node, copies)
+  @note_replaced(node, copies)
   for place in copies.all() {
     if node.working.all().has(place) { @store.reuse(place) }
   }
@@ -488,7 +450,7 @@ fn Tree.write_edited(edit self, take node: Node, halves: Halves) fails Problem {
 
 // Returns where the copies of a new half go, and charges them to the allowance.
 fn Tree.place_half(edit self, planned: Copies?, wanted: CopyCount) -> Copies fails Problem {
-  copies = planned else return @store.take_places(Copies(), wanted)
+  copies = planned else return @store.take_paid_places(wanted)
   @store.spend(copies.extras())
   copies
 }

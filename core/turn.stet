@@ -129,7 +129,7 @@ fn own_second(tree: Tree, id: Int, first: Place, is_unchanged: Bool) -> Place? {
   node = tree.nodes[id]
   stays = is_unchanged and node.link.kind.has_chunks and node.working.size >= 2
   if id == anchor_node or (tree.store.is_roomy() and not stays) { return none }
-  placement.own_place(tree.store, node.working, Copies.of(first))
+  placement.find_own(tree.store, node.working, Copies.of(first))
 }
 
 fn unshared_above(tree: Tree, files: [Size], top: Int) -> List<Int> {

@@ -65,7 +65,9 @@ fn hold_blocks_places(edit tree: Tree) fails Problem {
     if will_change[id] {
       tree.hold_places(id)
     } else if tree.nodes[id].needs_writing() and not tree.nodes[id].is_lost {
-      tree.hold_places(id, kept: tree.nodes[id].working)
+      // It isn't rewritten, so only its dead copies need places.
+      (working, had) = (tree.nodes[id].working, tree.nodes[id].link.copies.size)
+      tree.cut_down(id, tree.store.take_places(working, had))
     }
   }
 }

@@ -4,7 +4,6 @@ import random
 import wornfs { Disk, Geometry, Place, Problem, Scratch, Volume }
 import /core/space { anchor_places }
 import ./helpers/calls { Call, try_call }
-import ./helpers/crowded { record }
 import ./helpers/drawn_files {
   Files, any_call, battered, drawn_volume, expect_rules_kept, files_after, files_on, readable, wear,
 }
