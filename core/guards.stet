@@ -112,7 +112,7 @@ fn give_second_copy(edit store: Store, edit index: Index, edit places: [Copies])
 
   singles = index.chunks.map(chunk => chunk.copies.all()[0])
     + places.filter(copies => copies.size == 1).map(copies => copies.all()[0])
-  seconds = store.take_seconds(singles) else return
+  seconds = store.take_twins(singles) else return
   for n, edit chunk in index.chunks { chunk = store.add_twin(chunk, seconds[n]) }
 
   var next = index.chunks.size

@@ -20,22 +20,20 @@ import ./tree { Node, Tree, anchor_node }
 pub fn take_for_plan(edit tree: Tree, id: Int, copies: Copies) -> Place? {
   if id == anchor_node { return tree.store.take_anchor_place(copies) }
 
-  own = tree.nodes[id].working
+  own = tree.nodes[id].own()
   if tree.nodes[id].link.kind is not :chunks {
     return take_own_or_free(edit tree.store, own, copies)
   }
 
-  kept = tree.store.not_reused(own)
-  kept.all().get(copies.size) else tree.store.take_place(copies)
+  own.all().get(copies.size) else tree.store.take_place(copies)
 }
 
 // Gives back the places that were taken for a node's plan, but for those that are `kept`.
 pub fn give_back_plan(edit store: Store, node: Node, kept: Copies) {
   planned = node.planned else return
+  own = node.own()
   for place in planned.all() {
-    if not kept.all().has(place) and not node.working.all().has(place) {
-      store.give_back_later(place)
-    }
+    if not kept.all().has(place) and not own.all().has(place) { store.give_back_later(place) }
   }
 }
 
@@ -61,7 +59,7 @@ pub fn choose_for_edited(edit store: Store, node: Node) -> Copies fails Problem 
     result.is_grown_from(Copies(), node.link.copies.size)
   }
 
-  if node.planned is some(planned) { return renew(edit store, node.working, planned) }
+  if node.planned is some(planned) { return renew(edit store, node.own(), planned) }
   store.refund(node.link.copies.extras())
   copies = take_for_rewriting(edit store, node)
   store.spend(copies.extras())
@@ -72,10 +70,10 @@ pub fn choose_for_edited(edit store: Store, node: Node) -> Copies fails Problem 
 pub fn choose_for_unedited(edit store: Store, node: Node) -> Copies fails Problem {
   claim if node.planned is some(planned) { succeeds and result.size == planned.size }
   claim if succeeds and node.planned is none {
-    result.is_grown_from(node.working, node.link.copies.size)
+    result.is_grown_from(node.own(), node.link.copies.size)
   }
 
-  own = node.working
+  own = node.own()
   planned = node.planned else {
     store.refund(node.link.copies.extras())
     copies = store.take_places(own, node.link.copies.size)
@@ -103,7 +101,7 @@ pub fn choose_for_unedited(edit store: Store, node: Node) -> Copies fails Proble
 pub fn take_for_rewriting(edit store: Store, node: Node) -> Copies fails Problem {
   claim if succeeds { 1 <= result.size <= max(node.link.copies.size, 1) }
 
-  (own, wanted) = (node.working, node.link.copies.size)
+  (own, wanted) = (node.own(), node.link.copies.size)
   free = store.take_places(Copies(), wanted)
   if free.size >= wanted { return free }
   store.give_back_now(free.all())
@@ -118,11 +116,9 @@ pub fn take_for_rewriting(edit store: Store, node: Node) -> Copies fails Problem
 
 // Returns one of a block's `own` places that's apart from `copies`.
 pub fn find_own(store: Store, own: Copies, copies: Copies) -> Place? {
-  left = store.not_reused(own)
-
   // The last of them pays back the sector that the first copy took, which the next change may need.
-  if copies.size >= left.size and not store.has_room_to_rewrite() { return none }
-  try left.all().first_where(place => copies.is_apart(place))
+  if copies.size >= own.size and not store.has_room_to_rewrite() { return none }
+  try own.all().first_where(place => copies.is_apart(place))
 }
 
 // Returns a place for a rewritten block's next copy. If room may run short, its own come first.

@@ -8,13 +8,13 @@ import ./allowance {
 }
 import ./copies { Copies }
 import ./geometry { Place }
-import ./lesser
+import ./lenders { Lenders }
 import ./placement
 import ./problem { Problem }
 import ./standing { are_links_balanced, standing }
 import ./survey
 import ./tree { Node, Tree, anchor_node }
-import ./turn { Grants }
+import ./turn { Grants, Guarded }
 import ./twins
 
 pub fn rebalance(edit tree: Tree) fails Problem {
@@ -29,7 +29,6 @@ pub fn rebalance(edit tree: Tree) fails Problem {
   last = if is_repeat { some(standing(tree)) } else { none }
 
   grants = plan(edit tree, files)
-  for edit node in tree.nodes { node.working = tree.store.not_reused(node.working) }
   for (sector, place) in grants.sectors { twins.add(edit tree, sector, place) }
 
   // An older version's anchor doesn't tell of changes, so its volume may not even be balanced.
@@ -119,7 +118,6 @@ fn plan(edit tree: Tree, files: [Size]) -> Grants fails Problem {
   }
 
   firsts = first_places(edit tree, files)
-  lesser.offer_index_copies(edit tree.store, tree.nodes)
   var shares = List<Share>()
   for id in 0..files.size {
     invariant are_shares_of(shares, tree.nodes, files, id)
@@ -130,7 +128,9 @@ fn plan(edit tree: Tree, files: [Size]) -> Grants fails Problem {
     shares.push(Share { block: id, files: files[id], copies })
   }
 
-  grants = share_up_to_guarded(edit tree, edit shares, files, firsts)
+  queued = turn.queue(tree, files)
+  var lenders = Lenders(tree, files, queued)
+  grants = share_up_to_guarded(edit tree, edit lenders, edit shares, files, firsts, queued)
   tree.store.refund(tree.store.allowance().spent - tree.store.twins())
   limit = tree.store.allowance().limit - grants.twins
   spec unsorted = shares
@@ -138,10 +138,7 @@ fn plan(edit tree: Tree, files: [Size]) -> Grants fails Problem {
     tree.store.credit() == -tree.nodes.sum(node => node.link.copies.extras())
   }
 
-  var blocks = lesser.blocks(tree, files)
-  spent = share_out(edit shares, limit, share => {
-    extra_place(edit tree, share) else lesser.take_from_block(edit tree.store, edit blocks, share)
-  })
+  spent = share_out(edit shares, limit, share => extra_place(edit tree, edit lenders, share))
 
   proof sorting_keeps_shares(unsorted, shares, tree.nodes, files)
   tree.store.spend(spent)
@@ -157,9 +154,11 @@ fn plan(edit tree: Tree, files: [Size]) -> Grants fails Problem {
 // If there are guarded files, gives out the copies that come before them, and then their own.
 fn share_up_to_guarded(
   edit tree: Tree,
+  edit lenders: Lenders,
   edit shares: List<Share>,
   files: [Size],
   firsts: [Place?],
+  queued: [Guarded],
 ) -> Grants fails Problem {
   proved require are_balanced(shares) and are_shares_of(shares, tree.nodes, files, files.size)
   claim are_balanced(shares) and are_shares_of(shares, tree.nodes, files, files.size)
@@ -167,28 +166,23 @@ fn share_up_to_guarded(
   claim if (old tree).is_surveyed() { tree.is_surveyed() }
 
   // If nothing is guarded, the blocks have the whole allowance, and all start level.
-  claim if (old tree).nodes.all(node => not node.link.kind.is_guarded) {
-    succeeds and result.twins == 0 and shares == old shares
-  }
+  claim if queued.is_empty() { succeeds and result.twins == 0 and shares == old shares }
 
-  queued = turn.queue(tree, files)
   if queued.is_empty() { return Grants {} }
 
   limit = tree.store.allowance().limit
-  var sectors = turn.expendable(tree, queued), blocks = lesser.blocks(tree, files)
   spent = share_out(edit shares, limit, share => {
     invariant if (old tree).is_paid_up() { tree.is_paid_up() }
 
-    if not share.outranks_one_file() { return none }
-    if extra_place(edit tree, share) is some(place) { return place }
-    if lesser.take_from_data(edit tree, edit sectors, share) is some(place) { return place }
-    lesser.take_from_block(edit tree.store, edit blocks, share)
+    if share.outranks_one_file() { extra_place(edit tree, edit lenders, share) } else { none }
   })
 
   // A file's index can't have a second copy while a more important block goes without.
   has_turn = are_shared_blocks_copied(shares)
-  grants = turn.take_turns(edit tree, queued, firsts, if has_turn { limit - spent } else { 0 })
+  left = if has_turn { limit - spent } else { 0 }
+  grants = turn.take_turns(edit tree, edit lenders, queued, firsts, left)
   if has_turn { give_seconds(edit shares, grants.blocks) }
+  lenders.end_turns(tree, files)
   grants
 }
 
@@ -264,11 +258,9 @@ fn first_places(edit tree: Tree, files: [Size]) -> List<Place?> {
   places
 }
 
-fn extra_place(edit tree: Tree, share: Share) -> Place? {
-  claim identical(tree.nodes, old tree.nodes) and tree.store.anchor == old tree.store.anchor
-  claim tree.store.credit() == (old tree).store.credit()
-
-  if placement.take_for_plan(edit tree, share.block, share.copies) is some(place) { return place }
-  if share.block == anchor_node or not share.outranks_one_file() { return none }
-  tree.store.take_over(share.copies)
+// A block's next copy goes in a place of its own or a free one, and failing that in one that's
+// lent.
+fn extra_place(edit tree: Tree, edit lenders: Lenders, share: Share) -> Place? {
+  placement.take_for_plan(edit tree, share.block, share.copies)
+    else lenders.lend_to_block(edit tree, share)
 }

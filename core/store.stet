@@ -42,8 +42,6 @@ type Change {
   released: List<Place> = [],
   // The sectors that it both releases and uses again, and what they'll hold once it's committed.
   reused: HeldBack = Map(),
-  // Each surface's extra copies whose sectors it may take over, the most expendable last.
-  offered: Map<u8, List<Place>> = Map(),
   // The dead copies that it has replaced, which only count as repaired once it's committed.
   replaced: Size = 0,
 }
@@ -92,6 +90,8 @@ pub fn Store.new(take disk: Disk, anchor: Anchor) -> Store {
 }
 
 pub fn Store.geometry(self) -> Geometry { @disk.geometry }
+
+pub fn Store.zone_of(self, place: Place) -> Zone { @space.zone_of(place) }
 
 pub fn Store.allowance(self) -> Allowance { @accounts.allowance }
 
@@ -244,25 +244,24 @@ pub fn Store.take_anchor_places(edit self, kept: Copies, wanted: CopyCount) -> C
   copies
 }
 
-// Takes a place for a second copy of each of `singles`, without charging the allowance. If there's
-// no room for one of them, it takes none.
-pub fn Store.take_seconds(edit self, singles: [Place]) -> List<Place>? {
+// Takes a free sector for a guarded file's second copy of what's at `first`.
+pub fn Store.take_twin(edit self, first: Place) -> Place? {
+  place = try @space.take_twin(@disk, Copies.of(first))
+  @change.taken.push(place)
+  place
+}
+
+// Takes one for each of `firsts`, or none at all if there's no room for one of them.
+pub fn Store.take_twins(edit self, firsts: [Place]) -> List<Place>? {
   var seconds = List<Place>()
-  for first in singles {
-    seconds.push(@take_second(first) else {
+  for first in firsts {
+    seconds.push(@take_twin(first) else {
       @give_back_now(seconds)
       return none
     })
   }
 
   seconds
-}
-
-fn Store.take_second(edit self, first: Place) -> Place? {
-  if @space.zone_of(first) is :anchor { return @take_anchor_place(Copies.of(first)) }
-  place = @space.take_twin(@disk, Copies.of(first)) else return @take_over(Copies.of(first))
-  @change.taken.push(place)
-  place
 }
 
 // Takes a place, unless the present anchor has it.
@@ -274,9 +273,8 @@ fn Store.take_for_anchor(edit self, place: Place) {
 // change can take them again.
 pub fn Store.give_back_now(edit self, places: [Place]) {
   for place in reverse places {
-    if @change.reused.swap_remove(place) is not none {
-      @offer(place)
-    } else if @change.taken.find_last_where(taken => taken == place) is some(at) {
+    if @change.reused.swap_remove(place) is not none { continue }
+    if @change.taken.find_last_where(taken => taken == place) is some(at) {
       @space.release(@disk, @change.taken.remove(at))
     }
   }
@@ -291,29 +289,6 @@ pub fn Store.give_back_later(edit self, place: Place) {
 // Keeps a working sector that the change releases. What's written to it waits for the commit.
 pub fn Store.reuse(edit self, place: Place) {
   @change.reused[place] = copy @disk.read(place) else panic("only a working sector is reused")
-}
-
-// Offers an extra copy's sector to what has no other room. Its block has to check `not_reused`.
-pub fn Store.offer(edit self, place: Place) {
-  @change.offered.get_or_insert(place.surface, []).push(place)
-}
-
-// Reuses a sector that was offered, and is apart from `copies`.
-pub fn Store.take_over(edit self, copies: Copies) -> Place? {
-  for surface in @change.offered.keys() {
-    if copies.has_surface(surface) { continue }
-    at = @change.offered[surface].find_last_where(place => copies.is_apart(place)) else continue
-    place = @change.offered[surface].remove(at)
-    @reuse(place)
-    return place
-  }
-
-  none
-}
-
-pub fn Store.not_reused(self, copies: Copies) -> Copies {
-  if @change.reused.is_empty() { return copies }
-  copies.without(copies.all().filter(place => @change.reused.has(place)))
 }
 
 // What a sector will hold once the change is committed and all written, unless it's dead.

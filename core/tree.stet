@@ -2,6 +2,7 @@
 // written from the bottom up, each once, and committed together.
 import ./block { Block, Chunk, Link, first_entry }
 import ./copies { Copies, CopyCount }
+import ./geometry { Place }
 import ./placement
 import ./problem { Problem }
 import ./replicas { is_good }
@@ -17,8 +18,9 @@ pub data Node {
   parent: Int,
   key: List<u8>,
   link: Link,
-  // The copies that aren't dead, and that a rebalancing hasn't given to another block.
+  // The copies that aren't dead, and those of them whose sectors a rebalancing has lent out.
   working: Copies,
+  lent: List<Place> = [],
   block: Block,
   // A lost block has no good copy, and is opened as an empty one. The anchor is also in memory, so
   // it's never lost.
@@ -52,9 +54,17 @@ pub fn Node.chunk(self, index: Int) -> Chunk {
   @block.checked_chunk(@link.kind, index) else panic("mounting checks every chunk")
 }
 
+// The places that the block may stay in.
+pub fn Node.own(self) -> Copies {
+  if @lent.is_empty() { @working } else { @working.without(@lent) }
+}
+
 pub fn Node.needs_writing(self) -> Bool {
   had = @link.copies.size
-  @is_edited or @working.size != had or (@planned is some(planned) and planned.size != had)
+  @is_edited
+    or @working.size != had
+    or not @lent.is_empty()
+    or (@planned is some(planned) and planned.size != had)
 }
 
 pub type Tree {
@@ -255,6 +265,16 @@ pub fn Tree.hold_places(edit self, id: Int) fails Problem {
   @cut_down(id, copies)
 }
 
+// Lets something else have the sector of one of a block's extra copies.
+pub fn Tree.lend(edit self, id: Int, place: Place) {
+  @nodes[id].lent.push(place)
+  @store.reuse(place)
+}
+
+pub fn Tree.take_back(edit self, id: Int, place: Place) {
+  @nodes[id].lent.retain(lent => lent != place)
+}
+
 pub fn Tree.is_folder_top(self, node: Node) -> Bool { @nodes[node.parent].link.kind is :names }
 
 // The path of the file or folder that a node is a part of.
@@ -395,7 +415,7 @@ fn Tree.write_off(edit self, node: Node) {
 fn Tree.recopy(edit self, node: Node) fails Problem {
   copies = placement.choose_for_unedited(edit @store, node)
   @note_replaced(node, copies)
-  @store.recopy_block(node.link.copies, node.working, copies)
+  @store.recopy_block(node.link.copies, node.own(), copies)
   @relink(node.parent, @entry_of(node), Link { ..node.link, copies })
 }
 
@@ -418,8 +438,9 @@ fn Tree.write_edited(edit self, take node: Node, halves: Halves) fails Problem {
   copies = placement.choose_for_edited(edit @store, node)
   @check_repair(node, copies)
   @note_replaced(node, copies)
+  own = node.own()
   for place in copies.all() {
-    if node.working.all().has(place) { @store.reuse(place) }
+    if own.all().has(place) { @store.reuse(place) }
   }
 
   if node.block.fits() {

@@ -1,6 +1,7 @@
 // The guarded files' turn in a rebalancing, which decides afresh which of them have a second copy.
 import ./copies { Copies }
 import ./geometry { Place }
+import ./lenders { Lenders, Loan }
 import ./placement
 import ./problem { Problem }
 import ./tree { Tree, anchor_node }
@@ -41,15 +42,15 @@ pub fn queue(tree: Tree, files: [Size]) -> List<Guarded> {
   queued
 }
 
-// Returns the sectors whose twins may have to give way to a block, the first to do so last.
-pub fn expendable(tree: Tree, queued: [Guarded]) -> List<Sector> {
-  if tree.store.is_roomy() { [] } else { queued.flat_map(file => sectors_of(tree, file)) }
-}
-
 // Finds places for each file's whole second copy, if it costs no more than is `left`, and otherwise
 // takes its twins away. `firsts` is where each block's first copy is to go, unless it's lost.
-pub fn take_turns(edit tree: Tree, queued: [Guarded], firsts: [Place?], left: Size) -> Grants
-    fails Problem {
+pub fn take_turns(
+  edit tree: Tree,
+  edit lenders: Lenders,
+  queued: [Guarded],
+  firsts: [Place?],
+  left: Size,
+) -> Grants fails Problem {
   claim if (old tree).is_paid_up() { tree.is_paid_up() }
 
   var grants = Grants {}
@@ -57,7 +58,7 @@ pub fn take_turns(edit tree: Tree, queued: [Guarded], firsts: [Place?], left: Si
     sectors = sectors_of(tree, file)
     cost = file.blocks.size + sectors.size
     is_granted = grants.blocks.size + grants.twins + cost <= left
-      and grant(edit tree, edit grants, file, sectors, firsts)
+      and grant(edit tree, edit lenders, edit grants, file, sectors, firsts)
     if not is_granted {
       for sector in sectors { drop_twin(edit tree, edit grants, sector) }
     }
@@ -69,6 +70,7 @@ pub fn take_turns(edit tree: Tree, queued: [Guarded], firsts: [Place?], left: Si
 // Returns false, and grants nothing, if some of the file is lost or there's no room.
 fn grant(
   edit tree: Tree,
+  edit lenders: Lenders,
   edit grants: Grants,
   file: Guarded,
   sectors: [Sector],
@@ -106,13 +108,37 @@ fn grant(
     singles.push(tree.nodes[sector.node].chunk(sector.index).copies.all()[0])
   }
 
-  seconds = tree.store.take_seconds(singles) else return false
+  seconds = take_seconds(edit tree, edit lenders, singles) else return false
   for (id, place) in kept { grants.blocks[id] = place }
   for n, id in moved { grants.blocks[id] = seconds[n] }
   for n, sector in lacking { grants.sectors.push((sector, seconds[moved.size + n])) }
   grants.twins += sectors.size
   tree.store.note_replaced(dead)
   true
+}
+
+// Takes or borrows a place for a second copy of what's at each of `singles`. If there's no room for
+// one of them, it keeps none.
+fn take_seconds(edit tree: Tree, edit lenders: Lenders, singles: [Place]) -> List<Place>? {
+  claim if (old tree).is_paid_up() { tree.is_paid_up() }
+
+  var seconds = List<Place>(), loans = List<Loan>()
+  for first in singles {
+    if tree.store.zone_of(first) is :anchor {
+      seconds.push(tree.store.take_anchor_place(Copies.of(first)) else break)
+    } else if tree.store.take_twin(first) is some(place) {
+      seconds.push(place)
+    } else {
+      loan = lenders.lend_index_copy(edit tree, Copies.of(first)) else break
+      loans.push(loan)
+      seconds.push(loan.place)
+    }
+  }
+
+  if seconds.size == singles.size { return seconds }
+  tree.store.give_back_now(seconds)
+  lenders.take_back(edit tree, loans)
+  none
 }
 
 fn drop_twin(edit tree: Tree, edit grants: Grants, sector: Sector) {
@@ -129,7 +155,7 @@ fn own_second(tree: Tree, id: Int, first: Place, is_unchanged: Bool) -> Place? {
   node = tree.nodes[id]
   stays = is_unchanged and node.link.kind.has_chunks and node.working.size >= 2
   if id == anchor_node or (tree.store.is_roomy() and not stays) { return none }
-  placement.find_own(tree.store, node.working, Copies.of(first))
+  placement.find_own(tree.store, node.own(), Copies.of(first))
 }
 
 fn unshared_above(tree: Tree, files: [Size], top: Int) -> List<Int> {
@@ -142,7 +168,7 @@ fn unshared_above(tree: Tree, files: [Size], top: Int) -> List<Int> {
   blocks
 }
 
-fn sectors_of(tree: Tree, file: Guarded) -> List<Sector> {
+pub fn sectors_of(tree: Tree, file: Guarded) -> List<Sector> {
   var sectors = List<Sector>()
   for node in file.blocks {
     for index in 0..tree.nodes[node].chunk_count() { sectors.push(Sector { node, index }) }

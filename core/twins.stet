@@ -27,9 +27,8 @@ pub fn replace_dead(edit tree: Tree) fails Problem {
 
   hold_blocks_places(edit tree)
   for sector in sectors {
-    copies = tree.nodes[sector.node].chunk(sector.index).copies
-    seconds = tree.store.take_seconds(copies.all()) else continue
-    add(edit tree, sector, seconds[0])
+    first = tree.nodes[sector.node].chunk(sector.index).copies.all()[0]
+    add(edit tree, sector, tree.store.take_twin(first) else continue)
     tree.store.note_replaced(1)
   }
 }
