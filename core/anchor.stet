@@ -4,7 +4,7 @@
 //   top folder
 //
 // The amount in its link to itself is 1 if the volume has changed since it was last rebalanced.
-// Older versions always wrote 0.
+// Older versions always wrote 0. repeats.stet explains what that's for.
 import ./block { Link, checksum_of, decode_link, encode_link, link_size, spells_link }
 import ./copies { Copies }
 import ./disk { Disk }

@@ -70,7 +70,7 @@ pub fn make_root(edit tree: Tree) fails Problem {
 pub fn list(edit tree: Tree, names: [Str]) -> List<Entry> fails Problem {
   claim if (old tree).is_paid_up() { tree.is_paid_up() }
 
-  tree.spare_copies()
+  tree.mark_repairs_only()
   top = open_folder(edit tree, locate(edit tree, names))
   var entries = List<Entry>(), unvisited: List<Int> = [top]
   while unvisited.pop() is some(node) {
@@ -88,7 +88,7 @@ pub fn list(edit tree: Tree, names: [Str]) -> List<Entry> fails Problem {
 pub fn describe(edit tree: Tree, names: [Str]) -> Entry fails Problem {
   claim if (old tree).is_paid_up() { tree.is_paid_up() }
 
-  tree.spare_copies()
+  tree.mark_repairs_only()
   spot = locate(edit tree, names)
   entry_at(tree.nodes[spot.node].block, spot.at else fail Problem.missing)
 }
@@ -155,7 +155,7 @@ pub fn read_file(edit tree: Tree, names: [Str], offset: Size, size: Size) -> Lis
     fails Problem {
   claim if (old tree).is_paid_up() { tree.is_paid_up() }
 
-  tree.spare_copies()
+  tree.mark_repairs_only()
   (parent, at) = locate_file(edit tree, names)
   end = tree.nodes[parent].block.link(at).amount
   files.read(edit tree, tree.open_new(parent, at), min(offset, end), min(offset + size, end))
@@ -166,7 +166,7 @@ pub fn set_guarded(edit tree: Tree, names: [Str], is_guarded: Bool) fails Proble
 
   (parent, at) = locate_file(edit tree, names)
   if tree.nodes[parent].block.link(at).kind.is_guarded == is_guarded {
-    tree.spare_copies()
+    tree.mark_repairs_only()
   } else {
     tree.relink(parent, at, guards.reindex(edit tree, parent, at, is_guarded))
   }

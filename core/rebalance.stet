@@ -11,7 +11,7 @@ import ./geometry { Place }
 import ./lenders { Lenders }
 import ./placement
 import ./problem { Problem }
-import ./standing { are_links_balanced, standing }
+import ./repeats
 import ./survey
 import ./tree { Node, Tree, anchor_node }
 import ./turn { Grants, Guarded }
@@ -25,17 +25,12 @@ pub fn rebalance(edit tree: Tree) fails Problem {
 
   survey.open_all(edit tree)
   files = importance(tree.nodes)
-  is_repeat = not tree.store.anchor.is_changed and not tree.nodes.any(node => node.needs_writing())
-  last = if is_repeat { some(standing(tree)) } else { none }
+  last = repeats.standing_if_repeat(tree)
 
   grants = plan(edit tree, files)
   for (sector, place) in grants.sectors { twins.add(edit tree, sector, place) }
 
-  // An older version's anchor doesn't tell of changes, so its volume may not even be balanced.
-  if last is some(before)
-      and not grants.has_found_damage
-      and standing(tree).is_worse_than(before)
-      and are_links_balanced(tree.nodes, files) {
+  if last is some(before) and repeats.is_setback(tree, before, files) {
     tree.abandon()
   } else {
     tree.mark_rebalanced()

@@ -38,7 +38,7 @@ pub fn find_exposed(edit tree: Tree) -> List<Text> fails Problem {
   claim tree.is_paid_up()
 
   // A repair that cost a copy would make the answer wrong.
-  tree.spare_copies()
+  tree.mark_repairs_only()
   survey.open_all(edit tree)
 
   // A block is weak if it, or one above it, has fewer than two good copies.

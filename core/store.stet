@@ -462,7 +462,7 @@ pub fn Store.commit(
   root: Link,
   copies: Copies,
   new_allowance: Size? = none,
-  is_rebalancing: Bool = false,
+  is_changed: Bool = true,
 ) -> HeldBack fails Problem {
   require @allowance().spent <= (new_allowance else @anchor.allowance)
 
@@ -498,13 +498,7 @@ pub fn Store.commit(
   @check_accounts(anchor: copies)
 
   allowance = new_allowance else @anchor.allowance
-  anchor = Anchor {
-    generation: @anchor.generation + 1,
-    allowance,
-    copies,
-    root,
-    is_changed: not is_rebalancing,
-  }
+  anchor = Anchor { generation: @anchor.generation + 1, allowance, copies, root, is_changed }
 
   sector = anchor.to_sector(@geometry())
   @write_copies(copies, sector)

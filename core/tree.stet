@@ -67,15 +67,20 @@ pub fn Node.needs_writing(self) -> Bool {
     or (@planned is some(planned) and planned.size != had)
 }
 
+// What a call's commit is for.
+type Purpose =
+  | change
+  // The call has nothing else to write, and gives its repairs up if they'd cost a working copy.
+  | repairs_only
+  // The new anchor says that nothing has changed since, which repeats.stet relies on.
+  | rebalancing
+
 pub type Tree {
   pub store: Store,
   pub nodes: List<Node> = [],
   // The data that the call found with one good copy and one dead one.
   pub half_dead: List<Sector> = [],
-  // The call has nothing to write but its repairs, and gives those up if they'd cost a working
-  // copy.
-  spares_copies: Bool = false,
-  is_rebalancing: Bool = false,
+  purpose: Purpose = :change,
 }
 
 // The allowance has been charged for just the extra copies that there will be once the nodes' plans
@@ -110,10 +115,9 @@ pub fn Tree.run<R: Owned>(edit self, work: fn(edit Tree) -> R fails Problem) -> 
 
   @open_anchor()
   @half_dead.clear()
-  @spares_copies = false
-  @is_rebalancing = false
+  @purpose = :change
   outcome = work(edit self) catch problem {
-    @spare_copies()
+    @mark_repairs_only()
 
     // A survey that gave up doesn't know which sectors are in use, so a new copy could land on one.
     if problem is :corrupt or @has_edits() { @store.roll_back() } else { @commit_repairs() }
@@ -125,13 +129,13 @@ pub fn Tree.run<R: Owned>(edit self, work: fn(edit Tree) -> R fails Problem) -> 
 }
 
 // Says that the call will edit nothing, and that its repairs aren't worth a working copy.
-pub fn Tree.spare_copies(edit self) { @spares_copies = true }
+pub fn Tree.mark_repairs_only(edit self) { @purpose = :repairs_only }
 
 // Has the anchor say that nothing has changed since a rebalancing, even if this one moves no copy.
 pub fn Tree.mark_rebalanced(edit self) {
   claim if (old self).is_paid_up() { @is_paid_up() }
 
-  @is_rebalancing = true
+  @purpose = :rebalancing
   if @store.anchor.is_changed { @nodes[anchor_node].is_edited = true }
 }
 
@@ -384,7 +388,7 @@ fn Tree.write_node(edit self, take node: Node, halves: Halves) fails Problem {
 // Fails if a call that only makes repairs would leave a block that it rewrites fewer working
 // copies. A copy that's written over counts as lost too, since a power cut could leave it garbled.
 fn Tree.check_repair(self, node: Node, copies: Copies) fails Problem {
-  if @spares_copies and copies.without(node.working.all()).size < node.working.size {
+  if @purpose is :repairs_only and copies.without(node.working.all()).size < node.working.size {
     fail Problem.full
   }
 }
@@ -399,7 +403,8 @@ fn Tree.write_anchor(edit self, node: Node) fails Problem {
   copies = placement.choose_for_anchor(edit @store, node)
   @check_repair(node, copies)
   @note_replaced(node, copies)
-  held_back = @store.commit(node.block.link(first_entry), copies, is_rebalancing: @is_rebalancing)
+  is_changed = @purpose is not :rebalancing
+  held_back = @store.commit(node.block.link(first_entry), copies, is_changed: is_changed)
   @store.write_after_commit(held_back)
 }
 

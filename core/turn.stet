@@ -17,8 +17,6 @@ pub data Grants {
   sectors: List<(Sector, Place)> = [],
   // How many twins there will be, with those that are kept.
   twins: Size = 0,
-  // Whether a sector with two copies turned out to have fewer good ones.
-  has_found_damage: Bool = false,
 }
 
 // Returns the guarded files in the order of their turns. `files` is each open block's importance.
@@ -60,7 +58,7 @@ pub fn take_turns(
     is_granted = grants.blocks.size + grants.twins + cost <= left
       and grant(edit tree, edit lenders, edit grants, file, sectors, firsts)
     if not is_granted {
-      for sector in sectors { drop_twin(edit tree, edit grants, sector) }
+      for sector in sectors { twins.drop(edit tree, sector) }
     }
   }
 
@@ -89,7 +87,7 @@ fn grant(
     if good == 2 { continue }
 
     dead += chunk.copies.extras()
-    drop_twin(edit tree, edit grants, sector)
+    twins.drop(edit tree, sector)
     lacking.push(sector)
   }
 
@@ -139,14 +137,6 @@ fn take_seconds(edit tree: Tree, edit lenders: Lenders, singles: [Place]) -> Lis
   tree.store.give_back_now(seconds)
   lenders.take_back(edit tree, loans)
   none
-}
-
-fn drop_twin(edit tree: Tree, edit grants: Grants, sector: Sector) {
-  claim if (old tree).is_paid_up() { tree.is_paid_up() }
-
-  chunk = tree.nodes[sector.node].chunk(sector.index)
-  if chunk.copies.size == 2 and tree.store.count_good(chunk) < 2 { grants.has_found_damage = true }
-  twins.drop(edit tree, sector)
 }
 
 // Returns one of a block's own places to stand in its plan beside `first`, if room may run short.
