@@ -2,12 +2,20 @@
 //
 // Every copy's sector is taken before anything is written, in order of its worth. So what's planned
 // is exactly what's committed, and if the disk runs short, it's the least useful copies that go
-// without.
+// without. That order is:
+// 1. each block's first copy;
+// 2. the extra copies that would save more files than the second of a block with one file;
+// 3. the guarded files' second copies, in turn.stet;
+// 4. the blocks' other extra copies.
+// If nothing is guarded, the second and the last are one step. A copy that finds no sector may
+// borrow one, in lenders.stet, and a plan that's worse than the last may be dropped, in
+// repeats.stet.
 import ./allowance {
   Share, are_balanced, are_shared_blocks_copied, give_seconds, ranking, share_out,
 }
 import ./copies { Copies }
 import ./geometry { Place }
+import ./importance { counts_files, importance }
 import ./lenders { Lenders }
 import ./placement
 import ./problem { Problem }
@@ -35,51 +43,6 @@ pub fn rebalance(edit tree: Tree) fails Problem {
   } else {
     tree.mark_rebalanced()
   }
-}
-
-// `files` says how many files are reached through each block. That's none for a lost block, one for
-// a part of a file, and for a part of a folder, the total of the blocks that it links to. Children
-// before the node `from` aren't counted yet.
-spec fn counts_files(nodes: [Node], files: [Size], from: Int) -> Bool {
-  files.size == nodes.size and every id, node in nodes {
-    files[id]
-      == if node.is_lost {
-        0
-      } else if node.link.kind.is_folder {
-        total_under(nodes, files, id, max(from, id + 1))
-      } else {
-        1
-      }
-  }
-}
-
-// The files of those children of `parent` that are at `from` or later.
-spec fn total_under(nodes: [Node], files: [Size], parent: Int, from: Int) -> Int {
-  decreases nodes.size - from
-
-  if not 0 <= from < min(nodes.size, files.size) { return 0 }
-  total_under(nodes, files, parent, from + 1)
-    + if nodes[from].parent == parent { files[from] } else { 0 }
-}
-
-// The links' own counts won't do, since they include what's under blocks that were just found lost.
-fn importance(nodes: [Node]) -> List<Size> {
-  claim counts_files(nodes, result, from: 0)
-
-  var files: List<Size> =
-    nodes.map(node => if node.is_lost or node.link.kind.is_folder { 0 } else { 1 })
-  for id in reverse 1..nodes.size {
-    invariant counts_files(nodes, files, from: id)
-
-    parent = nodes[id].parent
-    if parent >= id or nodes[parent].is_lost {
-      panic("a block is opened from a parent that was read")
-    }
-
-    if nodes[parent].link.kind.is_folder { files[parent] += files[id] }
-  }
-
-  files
 }
 
 // Sets every open block's `planned`, and returns what the guarded files are granted. Those that are
@@ -112,6 +75,7 @@ fn plan(edit tree: Tree, files: [Size]) -> Grants fails Problem {
     }
   }
 
+  // Each block gets its first copy.
   firsts = first_places(edit tree, files)
   var shares = List<Share>()
   for id in 0..files.size {
@@ -123,9 +87,12 @@ fn plan(edit tree: Tree, files: [Size]) -> Grants fails Problem {
     shares.push(Share { block: id, files: files[id], copies })
   }
 
+  // Then come the guarded files, and the copies that outrank them.
   queued = turn.queue(tree, files)
   var lenders = Lenders(tree, files, queued)
   grants = share_up_to_guarded(edit tree, edit lenders, edit shares, files, firsts, queued)
+
+  // The blocks share what's left.
   tree.store.refund(tree.store.allowance().spent - tree.store.twins())
   limit = tree.store.allowance().limit - grants.twins
   spec unsorted = shares
@@ -144,6 +111,25 @@ fn plan(edit tree: Tree, files: [Size]) -> Grants fails Problem {
   prove tree.nodes.sum(node => node.link.copies.extras())
     == unplanned.sum(node => node.link.copies.extras())
   grants
+}
+
+// Returns a place for the first copy of each block that isn't lost, if there's room. On a full disk
+// the surfaces take turns, so going by importance spreads the blocks that will get extra copies
+// over them all. If those shared a surface, the other surfaces might not have room for the copies.
+fn first_places(edit tree: Tree, files: [Size]) -> List<Place?> {
+  claim identical(tree.nodes, old tree.nodes)
+  claim if (old tree).is_paid_up() { tree.is_paid_up() }
+  claim if (old tree).is_surveyed() { tree.is_surveyed() }
+
+  var ranked = List.filled_by(files.size, id => id), places = List<Place?>.filled(files.size, none)
+  ranked.sort_by_int(id => -files[id])
+  for id in ranked {
+    if not tree.nodes[id].is_lost {
+      places[id] = placement.take_for_plan(edit tree, id, Copies())
+    }
+  }
+
+  places
 }
 
 // If there are guarded files, gives out the copies that come before them, and then their own.
@@ -181,6 +167,35 @@ fn share_up_to_guarded(
   grants
 }
 
+// A block's next copy goes in a place of its own or a free one, and failing that in one that's
+// lent.
+fn extra_place(edit tree: Tree, edit lenders: Lenders, share: Share) -> Place? {
+  placement.take_for_plan(edit tree, share.block, share.copies)
+    else lenders.lend_to_block(edit tree, share)
+}
+
+// Gives each node its share's copies, or none if it has no share.
+fn assign(edit nodes: [Node], shares: [Share]) {
+  proved require are_distinct(shares)
+  claim nodes.sum(node => node.extras_paid()) == shares.sum(share => share.copies.extras())
+  claim every id, node in nodes {
+    node.planned is not none
+      and node.link == (old nodes)[id].link
+      and node.is_lost == (old nodes)[id].is_lost
+  }
+
+  claim every share in shares {
+    nodes.get(share.block) is some(node) and node.planned == share.copies
+  }
+
+  claim every id, node in nodes {
+    node.copies_due() == 0 or any share in shares { share.block == id }
+  }
+
+  for edit node in nodes { node.planned = Copies() }
+  for share in shares { nodes[share.block].planned = share.copies }
+}
+
 // Each block before `end` that isn't lost has one share, with its count, and there are no others.
 spec fn are_shares_of(shares: [Share], nodes: [Node], files: [Size], end: Int) -> Bool {
   end <= nodes.size
@@ -210,52 +225,4 @@ proof fn sorting_keeps_shares(was: [Share], now: [Share], nodes: [Node], files: 
   prove every i in 0..was.size {
     any share in now { ranking(share) == was.map(ranking)[i] }
   }
-}
-
-// Gives each node its share's copies, or none if it has no share.
-fn assign(edit nodes: [Node], shares: [Share]) {
-  proved require are_distinct(shares)
-  claim nodes.sum(node => node.extras_paid()) == shares.sum(share => share.copies.extras())
-  claim every id, node in nodes {
-    node.planned is not none
-      and node.link == (old nodes)[id].link
-      and node.is_lost == (old nodes)[id].is_lost
-  }
-
-  claim every share in shares {
-    nodes.get(share.block) is some(node) and node.planned == share.copies
-  }
-
-  claim every id, node in nodes {
-    node.copies_due() == 0 or any share in shares { share.block == id }
-  }
-
-  for edit node in nodes { node.planned = Copies() }
-  for share in shares { nodes[share.block].planned = share.copies }
-}
-
-// Returns a place for the first copy of each block that isn't lost, if there's room. On a full disk
-// the surfaces take turns, so going by importance spreads the blocks that will get extra copies
-// over them all. If those shared a surface, the other surfaces might not have room for the copies.
-fn first_places(edit tree: Tree, files: [Size]) -> List<Place?> {
-  claim identical(tree.nodes, old tree.nodes)
-  claim if (old tree).is_paid_up() { tree.is_paid_up() }
-  claim if (old tree).is_surveyed() { tree.is_surveyed() }
-
-  var ranked = List.filled_by(files.size, id => id), places = List<Place?>.filled(files.size, none)
-  ranked.sort_by_int(id => -files[id])
-  for id in ranked {
-    if not tree.nodes[id].is_lost {
-      places[id] = placement.take_for_plan(edit tree, id, Copies())
-    }
-  }
-
-  places
-}
-
-// A block's next copy goes in a place of its own or a free one, and failing that in one that's
-// lent.
-fn extra_place(edit tree: Tree, edit lenders: Lenders, share: Share) -> Place? {
-  placement.take_for_plan(edit tree, share.block, share.copies)
-    else lenders.lend_to_block(edit tree, share)
 }
