@@ -1,16 +1,19 @@
-// A file's data, and the blocks that index it. guards.stet writes the index of a guarded file.
+// A file's data, and the blocks that index it. reindex.stet writes an index where guarding is
+// involved.
 import ./block { Block, Kind, Link, ranges_per_block }
 import ./copies { Copies, CopyCount }
 import ./geometry { Geometry, sector_size }
 import ./problem { Problem }
+import ./ranges
 import ./store { Store }
 import ./tree { Tree }
 import ./twins { Sector }
 
 const bytes_per_block = Kind.chunks.bytes_per_block()
 
-// Writes a file's data and its index, and returns the link to it. Only the top block of the index
-// gets `top_copies`, and only that block may use the reserve, which the folders above it will need.
+// Writes an unguarded file's data and its index, and returns the link to it. Only the top block of
+// the index gets `top_copies`, and only that block may use the reserve, which the folders above it
+// will need.
 pub fn write(edit store: Store, contents: [u8], top_copies: CopyCount) -> Link fails Problem {
   claim store.credit() == (old store).credit()
 
@@ -18,15 +21,10 @@ pub fn write(edit store: Store, contents: [u8], top_copies: CopyCount) -> Link f
 
   var links = List<Link>()
   for part in contents.chunks(bytes_per_block) { links.push(write_chunks(edit store, part, 1)) }
-
-  fan_out = ranges_per_block(store.geometry())
-  while links.size > fan_out {
-    var parents = List<Link>()
-    for group in links.chunks(fan_out) { parents.push(write_ranges(edit store, group, 1)) }
-    links = parents
-  }
-
-  write_ranges(edit store, links, top_copies)
+  ranges.write(edit store, :chunk_ranges, links, (edit writing, is_top) => {
+    writing.check_room()
+    writing.take_paid_places(if is_top { top_copies } else { 1 })
+  })
 }
 
 // Returns the bytes of an open file from `from` up to `to`, opening only the blocks that hold them.
@@ -82,12 +80,6 @@ pub fn release(edit tree: Tree, parent: Int, at: Int) fails Problem {
   tree.discard_from(top)
 }
 
-pub fn block_of_ranges(geometry: Geometry, links: [Link]) -> Block {
-  var block = Block(geometry)
-  for index, link in links { block.insert([u8(index)], link) }
-  block
-}
-
 fn write_chunks(edit store: Store, contents: [u8], copies: CopyCount) -> Link fails Problem {
   var block = Block(store.geometry())
   for part in contents.chunks(sector_size) {
@@ -96,13 +88,6 @@ fn write_chunks(edit store: Store, contents: [u8], copies: CopyCount) -> Link fa
   }
 
   store.write_block(:chunks, contents.size, block, store.take_paid_places(copies))
-}
-
-fn write_ranges(edit store: Store, links: [Link], copies: CopyCount) -> Link fails Problem {
-  store.check_room()
-  block = block_of_ranges(store.geometry(), links)
-  size = links.sum(link => link.amount)
-  store.write_block(:chunk_ranges, size, block, store.take_paid_places(copies))
 }
 
 fn read_chunks(edit tree: Tree, node: Int, from: Int, to: Int, edit out: List<u8>) fails Problem {

@@ -2,8 +2,8 @@
 import ./block { Block, Link, first_entry, max_name_size }
 import ./files
 import ./geometry { sector_size }
-import ./guards
 import ./problem { Problem }
+import ./reindex
 import ./tree { Tree, anchor_node }
 
 pub data Entry {
@@ -142,7 +142,7 @@ pub fn write_file(edit tree: Tree, names: [Str], contents: [u8]) fails Problem {
 
   top_copies = replaced?.copies.size else 1
   link = if replaced is some(was) and was.kind.is_guarded {
-    guards.write(edit tree, contents, top_copies)
+    reindex.write_guarded(edit tree, contents, top_copies)
   } else {
     files.write(edit tree.store, contents, top_copies)
   }
@@ -168,7 +168,7 @@ pub fn set_guarded(edit tree: Tree, names: [Str], is_guarded: Bool) fails Proble
   if tree.nodes[parent].block.link(at).kind.is_guarded == is_guarded {
     tree.mark_repairs_only()
   } else {
-    tree.relink(parent, at, guards.reindex(edit tree, parent, at, is_guarded))
+    tree.relink(parent, at, reindex.set_guarded(edit tree, parent, at, is_guarded))
   }
 }
 

@@ -1,12 +1,12 @@
-// Guarding a file, unguarding it and replacing a guarded one, each of which writes a new index.
+// Gives a file a whole new index, when it's guarded or unguarded, or a guarded one is replaced.
 //
 // Unlike in files.stet, the whole index is laid out, and its places are taken, before any of it is
 // written. That's how a second copy is given whole or not at all.
 import ./block { Block, Chunk, Kind, Link, ranges_per_block }
 import ./copies { Copies, CopyCount }
-import ./files { block_of_ranges }
 import ./geometry { Geometry, sector_size }
 import ./problem { Problem }
+import ./ranges
 import ./store { Store }
 import ./tree { Tree }
 
@@ -22,7 +22,7 @@ data Index {
 
 // Writes the new contents of a guarded file, and returns the link to it. Only the blocks above the
 // file may be open.
-pub fn write(edit tree: Tree, contents: [u8], top_copies: CopyCount) -> Link fails Problem {
+pub fn write_guarded(edit tree: Tree, contents: [u8], top_copies: CopyCount) -> Link fails Problem {
   claim if (old tree).is_paid_up() { tree.is_paid_up() }
 
   var index = Index { stretches: [Stretch { bytes: contents.size }], copy_counts: [top_copies] }
@@ -36,7 +36,7 @@ pub fn write(edit tree: Tree, contents: [u8], top_copies: CopyCount) -> Link fai
 
 // Replaces the index of the file under an entry, and returns the link to the new one. The data
 // stays where it is. Only the blocks above the file may be open.
-pub fn reindex(edit tree: Tree, parent: Int, at: Int, is_guarded: Bool) -> Link fails Problem {
+pub fn set_guarded(edit tree: Tree, parent: Int, at: Int, is_guarded: Bool) -> Link fails Problem {
   claim if (old tree).is_paid_up() { tree.is_paid_up() }
 
   var index = release_index(edit tree, parent, at)
@@ -85,7 +85,7 @@ fn write_index(edit tree: Tree, take index: Index, is_guarded: Bool) -> Link fai
   claim if (old tree).is_paid_up() { tree.is_paid_up() }
 
   leaves = cut_to_blocks(index.stretches, Kind.of_chunks(is_guarded))
-  blocks = count_blocks(tree.store.geometry(), leaves)
+  blocks = leaves.count(leaf => not leaf.is_lost) + ranges.count(tree.store.geometry(), leaves.size)
 
   // The reserve has room to replace a guarded file's index, so unguarding may use it.
   if is_guarded { tree.store.check_room(more: max(blocks - 1, 0)) }
@@ -139,16 +139,6 @@ fn cut_to_blocks(stretches: [Stretch], kind: Kind) -> List<Stretch> {
   leaves
 }
 
-fn count_blocks(geometry: Geometry, leaves: [Stretch]) -> Size {
-  var blocks = leaves.count(leaf => not leaf.is_lost), level = leaves.size
-  while level > 1 {
-    level = level.ceil_div(ranges_per_block(geometry))
-    blocks += level
-  }
-
-  blocks
-}
-
 // Writes an index from the bottom up, so the top block gets the first of `places`.
 fn write_blocks(
   edit store: Store,
@@ -170,33 +160,19 @@ fn write_blocks(
     var block = Block(store.geometry())
     end = start + leaf.bytes.ceil_div(sector_size)
     for chunk in chunks[start..end] { block.push_chunk(kind, chunk) }
-    links.push(write_next(edit store, kind, leaf.bytes, block, edit places))
+    copies = pay_for_last(edit store, edit places)
+    links.push(store.write_block(kind, leaf.bytes, block, copies))
     start = end
   }
 
-  while links.size > 1 {
-    var parents = List<Link>()
-    for group in links.chunks(ranges_per_block(store.geometry())) {
-      block = block_of_ranges(store.geometry(), group)
-      bytes = group.sum(link => link.amount)
-      parents.push(write_next(edit store, Kind.of_ranges(is_guarded), bytes, block, edit places))
-    }
-
-    links = parents
-  }
-
-  links[0]
+  ranges.write(edit store, Kind.of_ranges(is_guarded), links, (edit writing, _) => {
+    pay_for_last(edit writing, edit places)
+  })
 }
 
-// Writes a block to the last of `places`, and charges its extra copies to the allowance.
-fn write_next(
-  edit store: Store,
-  kind: Kind,
-  bytes: Size,
-  block: Block,
-  edit places: List<Copies>,
-) -> Link fails Problem {
+// Removes the last block's places, and charges its extra copies to the allowance.
+fn pay_for_last(edit store: Store, edit places: List<Copies>) -> Copies {
   copies = places.pop() else panic("the blocks were counted")
   store.spend(copies.extras())
-  store.write_block(kind, bytes, block, copies)
+  copies
 }
