@@ -4,6 +4,7 @@
 // sectors that it released given out again. If there's no room for an extra copy, the change may
 // reuse one of those sectors, and writes it after the anchor. A power cut then leaves that copy
 // garbled, and it's mended like any other.
+import ./accounts { Accounts, spare_sectors }
 import ./allowance { Allowance }
 import ./anchor { Anchor, has_good_copy, read_anchor }
 import ./block { Block, Chunk, Kind, Link, checksum_of, first_entry }
@@ -14,6 +15,8 @@ import ./problem { Problem }
 import ./replicas { are_good, differs_only_at, is_good, is_mended }
 import ./space { Space, Zone, anchor_places }
 
+part store/places, store/anchor_places, store/recount
+
 // What a volume has done since it was formatted or mounted. The anchor isn't among the blocks.
 pub data Activity {
   blocks_read: Size = 0,
@@ -22,18 +25,6 @@ pub data Activity {
   blocks_recounted: Size = 0,
   // Damaged copies that were written again, in place or somewhere else.
   copies_repaired: Size = 0,
-}
-
-type Accounts {
-  allowance: Allowance,
-  // File data and first copies.
-  sectors: Size = 0,
-  // The other copies that have been written, and not released, of blocks and of data.
-  extras: Size = 0,
-  twins: Size = 0,
-  // Blocks that may have to be written again when something under them changes. That's all but the
-  // blocks of chunks of files that aren't guarded.
-  parents: Size = 0,
 }
 
 // What the change in progress has done so far.
@@ -113,18 +104,6 @@ pub fn Store.has_room_to_rewrite(self) -> Bool {
   @space.free + @change.taken.size >= @committed.reserve(@geometry()) - @committed.allowance.left()
 }
 
-// The sectors that are kept for the unspent allowance, and so that every parent and every extra
-// copy can be replaced in one change. That's why a full volume can still unguard, remove
-// and rebalance.
-fn Accounts.reserve(self, geometry: Geometry) -> Size {
-  @parents + @allowance.left() + @allowance.limit + slack(geometry)
-}
-
-fn spare_sectors(geometry: Geometry, allowance: Size) -> Size { 2 * allowance + slack(geometry) }
-
-// Free sectors are no use to a block if they're on the surfaces or tracks of its other copies.
-fn slack(geometry: Geometry) -> Size { 2 * geometry.surfaces * geometry.most_copies() }
-
 // Reads a block and mends its garbled copies. Returns none if it has no good copy.
 pub fn Store.read_block(edit self, link: Link) -> Reading? fails Problem {
   spec was = old @disk
@@ -174,121 +153,6 @@ pub fn Store.read_anchor(edit self) -> Copies fails Problem {
   if not @disk.has_power() { fail Problem.power_cut }
   anchor = @anchor
   @mend(anchor.copies, anchor.to_sector(@geometry()))
-}
-
-// Takes a free sector for one more copy of a block, or for a sector of data's first.
-pub fn Store.take_place(edit self, copies: Copies) -> Place? {
-  place = try if copies.is_empty() {
-    @space.take_next(@disk, @accounts.reserve(@geometry()))
-  } else {
-    @space.take_apart(@disk, copies)
-  }
-
-  @change.taken.push(place)
-  place
-}
-
-pub fn Store.find_last_room_beside(edit self, place: Place) -> Place? {
-  @space.find_last_room_beside(@disk, place)
-}
-
-// Adds free sectors to `kept` until there are `wanted`, or the disk has room for no more.
-pub fn Store.take_places(edit self, kept: Copies, wanted: CopyCount) -> Copies fails Problem {
-  claim identical(@disk, old @disk) and @credit() == (old self).credit()
-  claim if succeeds { result.is_grown_from(kept, wanted) }
-
-  var copies = kept
-  if copies.is_empty() { copies.add(@take_place(copies) else fail Problem.full) }
-  while copies.size < wanted {
-    decreases wanted - copies.size
-
-    copies.add(@take_place(copies) else break)
-  }
-
-  copies
-}
-
-// Takes up to `wanted` places for a new block, as far as the allowance can pay, and charges it.
-pub fn Store.take_paid_places(edit self, wanted: CopyCount) -> Copies fails Problem {
-  claim @credit() == (old self).credit() + if succeeds { result.extras() } else { 0 }
-  claim if succeeds { result.is_grown_from(Copies(), wanted) }
-
-  copies = @take_places(Copies(), min(wanted, @allowance().left() + 1))
-  @spend(copies.extras())
-  copies
-}
-
-// Takes a place for one more copy of the next anchor, which leaves room for as many more as there
-// can be.
-pub fn Store.take_anchor_place(edit self, copies: Copies) -> Place? {
-  all = @space.find_for_anchor(@disk, copies, @geometry().most_copies(), @anchor.copies)
-  place = try all.all().get(copies.size)
-  @take_for_anchor(place)
-  place
-}
-
-// Adds places for the next anchor to `kept` until there are `wanted`, or there's room for no more.
-pub fn Store.take_anchor_places(edit self, kept: Copies, wanted: CopyCount) -> Copies
-    fails Problem {
-  claim identical(@disk, old @disk) and @credit() == (old self).credit()
-  claim if succeeds { result.is_grown_from(kept, wanted) }
-
-  var copies = kept
-  found = @space.find_for_anchor(@disk, kept, max(wanted, 1), @anchor.copies)
-  while copies.size < max(wanted, 1) and found.all().get(copies.size) is some(place) {
-    @take_for_anchor(place)
-    copies.add(place)
-  }
-
-  if copies.is_empty() { fail Problem.full }
-  copies
-}
-
-// Takes a free sector for a guarded file's second copy of what's at `first`.
-pub fn Store.take_twin(edit self, first: Place) -> Place? {
-  place = try @space.take_twin(@disk, Copies.of(first))
-  @change.taken.push(place)
-  place
-}
-
-// Takes one for each of `firsts`, or none at all if there's no room for one of them.
-pub fn Store.take_twins(edit self, firsts: [Place]) -> List<Place>? {
-  var seconds = List<Place>()
-  for first in firsts {
-    seconds.push(@take_twin(first) else {
-      @give_back_now(seconds)
-      return none
-    })
-  }
-
-  seconds
-}
-
-// Takes a place, unless the present anchor has it.
-fn Store.take_for_anchor(edit self, place: Place) {
-  if @space.occupy(place) { @change.taken.push(place) }
-}
-
-// Gives back places that were just taken or reused, and that nothing has been written to. The same
-// change can take them again.
-pub fn Store.give_back_now(edit self, places: [Place]) {
-  for place in reverse places {
-    if @change.reused.swap_remove(place) is not none { continue }
-    if @change.taken.find_last_where(taken => taken == place) is some(at) {
-      @space.release(@disk, @change.taken.remove(at))
-    }
-  }
-}
-
-// The same for a place that was taken long ago, such as for a plan that turned out not to need it.
-// That saves a search of all that the change has taken, but it's only free once the change ends.
-pub fn Store.give_back_later(edit self, place: Place) {
-  if @change.reused.swap_remove(place) is none { @change.released.push(place) }
-}
-
-// Keeps a working sector that the change releases. What's written to it waits for the commit.
-pub fn Store.reuse(edit self, place: Place) {
-  @change.reused[place] = copy @disk.read(place) else panic("only a working sector is reused")
 }
 
 // What a sector will hold once the change is committed and all written, unless it's dead.
@@ -608,27 +472,6 @@ pub fn Store.set_allowance(edit self, allowance: Size) fails Problem {
   @space.resize_spare(spare_sectors(@geometry(), allowance))
 }
 
-// Takes places for an anchor with no fewer working copies than this one, and no more than it lists.
-// Each goes beside one that works, since a free choice could use up a worn surface's only track.
-fn Store.take_next_anchor(edit self) -> Copies fails Problem {
-  claim differs_only_at(old @disk, @disk, @anchor.copies)
-
-  had = @anchor.copies
-  working = @read_anchor()
-  var beside = Copies()
-  for place in working.all() {
-    beside.add(@space.take_anchor_beside(@disk, place, beside) else continue)
-  }
-
-  @change.taken.extend(beside.all())
-  @refund(had.extras())
-  copies = @take_anchor_places(beside, had.size)
-  @spend(copies.extras())
-  if copies.without(had.all()).size < working.size { fail Problem.full }
-  @note_replaced(copies.size - working.size)
-  copies
-}
-
 // Erases the anchors of an earlier volume, or of a commit that the power cut short.
 pub fn Store.erase_other_anchors(edit self) fails Problem {
   for place in anchor_places(@geometry()) {
@@ -636,41 +479,6 @@ pub fn Store.erase_other_anchors(edit self) fails Problem {
       @erase(place)
     }
   }
-}
-
-// Forgets what's in use, so that a survey can occupy what it finds.
-pub fn Store.restart_accounts(edit self) fails Problem {
-  require not @has_pending_change()
-  claim @credit() == 0
-  claim if succeeds { @extras() == @anchor.copies.extras() }
-
-  @space.free_all()
-  @accounts = Accounts { allowance: Allowance(@anchor.allowance) }
-  copies = @anchor.copies
-  @occupy_copies(copies, [:anchor])
-  @accounts.extras = copies.extras()
-  @committed = @accounts
-}
-
-pub fn Store.occupy_block(edit self, link: Link) fails Problem {
-  proved require @credit() == 0
-  claim @credit() == 0
-  claim if succeeds { @extras() == (old self).extras() + link.copies.extras() }
-
-  if link.copies.is_empty() { return }
-  @occupy_copies(link.copies, [:main, :spare])
-  @accounts.add_block(link.kind, link.copies)
-  @committed = @accounts
-}
-
-pub fn Store.occupy_chunk(edit self, chunk: Chunk) fails Problem {
-  proved require @credit() == 0
-  claim @credit() == 0 and @extras() == (old self).extras()
-
-  @occupy_copies(chunk.copies, [:main, :spare])
-  @accounts.sectors += 1
-  @accounts.twins += chunk.copies.extras()
-  @committed = @accounts
 }
 
 // The room that the change in progress leaves. A copy that the anchor gives up to a split moves out
@@ -684,17 +492,6 @@ pub fn Store.count_working(self, places: [Place]) -> Size {
   places.count(place => @disk.read(place) is not none)
 }
 
-// Fails unless the allowance can pay for the copies, and each is a free sector in one of `zones`.
-fn Store.occupy_copies(edit self, copies: Copies, zones: [Zone]) fails Problem {
-  if copies.extras() > @allowance().left() { fail Problem.corrupt }
-  for place in copies.all() {
-    is_allowed = @geometry().has(place) and zones.has(@space.zone_of(place))
-    if not (is_allowed and @space.occupy(place)) { fail Problem.corrupt }
-  }
-
-  @spend(copies.extras())
-}
-
 // Every sector that stays in use is file data, a block's first copy, the anchor's first copy or one
 // of the extra copies that are counted. A volume has no anchor until its first commit.
 fn Store.check_accounts(self, anchor: Copies) {
@@ -702,18 +499,6 @@ fn Store.check_accounts(self, anchor: Copies) {
   if @space.in_use() - @change.released.size + @change.reused.size != counted {
     panic("the accounts don't match the sectors in use")
   }
-}
-
-fn Accounts.add_block(edit self, kind: Kind, copies: Copies) {
-  @sectors += 1
-  @extras += copies.extras()
-  if kind is not :chunks { @parents += 1 }
-}
-
-fn Accounts.remove_block(edit self, kind: Kind, copies: Copies) {
-  @sectors -= 1
-  @extras -= copies.extras()
-  if kind is not :chunks { @parents -= 1 }
 }
 
 fn Store.mend(edit self, copies: Copies, good: [u8]) -> Copies fails Problem {
