@@ -15,7 +15,7 @@ import ./problem { Problem }
 import ./replicas { are_good, differs_only_at, is_good, is_mended }
 import ./space { Space, Zone, anchor_places }
 
-part store/places, store/anchor_places, store/recount
+part store/places, store/anchor_places, store/blocks, store/chunks, store/recount
 
 // What a volume has done since it was formatted or mounted. The anchor isn't among the blocks.
 pub data Activity {
@@ -39,9 +39,6 @@ type Change {
 
 // The bytes for sectors that can't be written until after a commit.
 pub type HeldBack = Map<Place, List<u8>>
-
-// `working` is the copies that aren't on dead sectors, which are all good once they've been read.
-pub data Reading { block: Block, working: Copies }
 
 pub type Store {
   pub disk: Disk,
@@ -104,57 +101,6 @@ pub fn Store.has_room_to_rewrite(self) -> Bool {
   @space.free + @change.taken.size >= @committed.reserve(@geometry()) - @committed.allowance.left()
 }
 
-// Reads a block and mends its garbled copies. Returns none if it has no good copy.
-pub fn Store.read_block(edit self, link: Link) -> Reading? fails Problem {
-  spec was = old @disk
-  spec places = link.copies.all()
-
-  // A block is only taken for lost if none of its copies is good.
-  claim (succeeds and result is none)
-    == not any place in places { is_good(was, place, link.checksum) }
-
-  // It only fails if the power does, or if a good copy isn't a block, as on a forged disk.
-  claim if fails and was.has_steady_power() {
-    any place in places {
-      is_good(was, place, link.checksum)
-        and was.sector(place) is some(bytes)
-        and not first_entry <= bytes.load_le16(0) <= sector_size
-    }
-  }
-
-  // It returns a good copy's block, and every copy that isn't dead then has the same bytes.
-  claim if succeeds and result is some(reading) {
-    any place in places {
-      is_good(was, place, link.checksum)
-        and was.sector(place) is some(bytes)
-        and Block.from_sector(was.geometry, bytes) == reading.block
-        and is_mended(was, @disk, link.copies, reading.working, bytes)
-    }
-  }
-
-  claim differs_only_at(was, @disk, link.copies)
-
-  @activity.blocks_read += 1
-  var sector = [u8(0); sector_size]
-  sector.copy_from(try replicas.read_any(@disk, link.copies.all(), link.checksum))
-  working = @mend(link.copies, sector)
-  block = Block.from_sector(@geometry(), sector) else fail Problem.corrupt
-  Reading { block, working }
-}
-
-// Mends the anchor's garbled copies from memory, and returns those that work.
-pub fn Store.read_anchor(edit self) -> Copies fails Problem {
-  claim if (old @disk).has_steady_power() { succeeds }
-  claim if succeeds {
-    result.all() == @anchor.copies.all().filter(place => (old @disk).sector(place) is not none)
-      and every place in result.all() { has_good_copy(@disk, place, @anchor) }
-  }
-
-  if not @disk.has_power() { fail Problem.power_cut }
-  anchor = @anchor
-  @mend(anchor.copies, anchor.to_sector(@geometry()))
-}
-
 // What a sector will hold once the change is committed and all written, unless it's dead.
 pub spec fn Store.will_be_good(self, place: Place, checksum: u32) -> Bool {
   if @change.reused.get(place) is some(sector) { return checksum_of(sector) == checksum }
@@ -164,153 +110,6 @@ pub spec fn Store.will_be_good(self, place: Place, checksum: u32) -> Bool {
 pub fn Store.spend(edit self, copies: Size) { @accounts.allowance.spend(copies) }
 
 pub fn Store.refund(edit self, copies: Size) { @accounts.allowance.refund(copies) }
-
-// Writes a new block to places that were taken for it.
-pub fn Store.write_block(edit self, kind: Kind, amount: Size, block: Block, copies: Copies) -> Link
-    fails Problem {
-  // Every place that the link lists gets a good copy, unless it's dead, and no other is written.
-  claim if succeeds {
-    result.copies == copies
-      and every place in copies.all() { @will_be_good(place, result.checksum) }
-  }
-
-  claim differs_only_at(old @disk, @disk, copies)
-  claim @credit() == (old self).credit() - copies.extras()
-
-  sector = block.to_sector()
-  @accounts.add_block(kind, copies)
-  for place in copies.all() { @write_or_keep(place, sector) }
-  @activity.blocks_written += 1
-  Link { kind, amount, checksum: checksum_of(sector), copies }
-}
-
-// Copies an unchanged block from `working` to those of `copies` that don't have it yet, and
-// releases the others that it `had`.
-pub fn Store.recopy_block(edit self, had: Copies, working: Copies, copies: Copies) fails Problem {
-  @release_unkept(had, copies)
-  @accounts.extras += copies.extras() - had.extras()
-  for place in copies.all() {
-    if working.all().has(place) { continue }
-    var sector = [u8(0); sector_size]
-    sector.copy_from(@disk.read(working.all()[0]) else panic("the copy was just read"))
-    @write_or_keep(place, sector)
-  }
-}
-
-// Releases a block's sectors. Its extra copies are refunded separately.
-pub fn Store.release_block(edit self, link: Link) {
-  if link.copies.is_empty() { return }
-  @change.released.extend(link.copies.all())
-  @accounts.remove_block(link.kind, link.copies)
-}
-
-// Releases the places of `copies` that aren't in `kept`.
-fn Store.release_unkept(edit self, copies: Copies, kept: Copies) {
-  for place in copies.all() {
-    if not kept.all().has(place) { @change.released.push(place) }
-  }
-}
-
-// Writes up to a sector of file data.
-pub fn Store.write_chunk(edit self, contents: [u8]) -> Chunk fails Problem {
-  require contents.size <= sector_size
-
-  place = @take_place(Copies()) else fail Problem.full
-  var sector = [u8(0); sector_size]
-  sector[..contents.size].copy_from(contents)
-  @write(place, sector)
-  @accounts.sectors += 1
-  Chunk { copies: Copies.of(place), checksum: checksum_of(sector) }
-}
-
-// Returns a sector of file data, or none if it has no good copy.
-pub fn Store.read_chunk(self, chunk: Chunk) -> [u8]? {
-  claim (result is not none) == is_readable(@disk, chunk)
-
-  replicas.read_any(@disk, chunk.copies.all(), chunk.checksum)
-}
-
-pub fn Store.count_good(self, chunk: Chunk) -> Size {
-  chunk.copies.all().count(place => replicas.read_any(@disk, [place], chunk.checksum) is not none)
-}
-
-spec fn is_readable(disk: Disk, chunk: Chunk) -> Bool {
-  any place in chunk.copies.all() { is_good(disk, place, chunk.checksum) }
-}
-
-// Mends a sector of data's garbled copy from its good one, and returns how many are then good.
-pub fn Store.mend_chunk(edit self, chunk: Chunk) -> Size fails Problem {
-  // One good copy is enough: every other that isn't dead is then good too, and nothing else
-  // changes.
-  claim if succeeds { (result > 0) == is_readable(old @disk, chunk) }
-  claim if succeeds and result > 0 {
-    are_good(@disk, chunk.copies, chunk.checksum)
-      and result == chunk.copies.all().count(place => (old @disk).sector(place) is not none)
-  }
-
-  claim differs_only_at(old @disk, @disk, chunk.copies)
-
-  good = @read_chunk(chunk) else return 0
-  if chunk.copies.size == 1 { return 1 }
-
-  var sector = [u8(0); sector_size]
-  sector.copy_from(good)
-  prove checksum_of(sector) == chunk.checksum
-  working = @mend(chunk.copies, sector)
-  prove every place in working.all() { is_good(@disk, place, chunk.checksum) }
-  working.size
-}
-
-// Gives a sector of data a twin, at a place that was taken for it, and charges the allowance.
-pub fn Store.add_twin(edit self, chunk: Chunk, place: Place) -> Chunk fails Problem {
-  require chunk.copies.size == 1
-  claim @credit() == (old self).credit()
-
-  // The twin will be good, unless its sector is dead, and no other sector is written.
-  claim if succeeds {
-    result.copies.all() == chunk.copies.all() + [place]
-      and result.checksum == chunk.checksum
-      and @will_be_good(place, chunk.checksum)
-  }
-
-  claim every other: Place {
-    other == place or @disk.sector(other) == (old @disk).sector(other)
-  }
-
-  var sector = [u8(0); sector_size], copies = chunk.copies
-  sector.copy_from(@read_chunk(chunk) else panic("only a good copy is given a twin"))
-  copies.add(place)
-  @write_or_keep(place, sector)
-  @spend(1)
-  @accounts.twins += 1
-  Chunk { ..chunk, copies }
-}
-
-// Releases and refunds one of a sector's copies, if it has two.
-pub fn Store.drop_twin(edit self, chunk: Chunk) -> Chunk {
-  claim @credit() == (old self).credit()
-  claim result.copies.size == 1 and @twins() == (old self).twins() - chunk.copies.extras()
-
-  // Whatever could be read before still can.
-  claim identical(@disk, old @disk) and result.checksum == chunk.checksum
-  claim is_readable(@disk, result) == is_readable(@disk, chunk)
-
-  [first, twin] = chunk.copies.all() else return chunk
-  is_first_good = replicas.read_any(@disk, [first], chunk.checksum) is not none
-  (kept, dropped) = if is_first_good { (first, twin) } else { (twin, first) }
-  @change.released.push(dropped)
-  @refund(1)
-  @accounts.twins -= 1
-  Chunk { ..chunk, copies: Copies.of(kept) }
-}
-
-// Releases a sector of data, and refunds its twin.
-pub fn Store.release_chunk(edit self, chunk: Chunk) {
-  @change.released.extend(chunk.copies.all())
-  @refund(chunk.copies.extras())
-  @accounts.sectors -= 1
-  @accounts.twins -= chunk.copies.extras()
-}
 
 pub fn Store.note_replaced(edit self, copies: Size) { @change.replaced += copies }
 
