@@ -1,4 +1,5 @@
-// Reads and writes replicated blocks, and keeps the accounts of space and of the allowance.
+// A disk, with its accounts and the change that's in progress on it. The files in store/ have the
+// calls that make a change and end it.
 //
 // A change writes new blocks to free sectors and then a new anchor, and only after that are the
 // sectors that it released given out again. If there's no room for an extra copy, the change may
@@ -15,7 +16,8 @@ import ./problem { Problem }
 import ./replicas { are_good, differs_only_at, is_good, is_mended }
 import ./space { Space, Zone, anchor_places }
 
-part store/places, store/anchor_places, store/blocks, store/chunks, store/recount
+part store/places, store/anchor_places, store/blocks, store/chunks
+part store/commit, store/set_allowance, store/recount
 
 // What a volume has done since it was formatted or mounted. The anchor isn't among the blocks.
 pub data Activity {
@@ -117,210 +119,14 @@ pub fn Store.has_pending_change(self) -> Bool {
   @change.taken.size > 0 or @change.released.size > 0
 }
 
-// Makes the change permanent, by writing an anchor to places that were taken for it. The first of
-// those writes is the moment at which the change happens, and at which any `new_allowance` applies.
-// So the later ones may be over the old anchor. What it returns is for `write_after_commit`.
-pub fn Store.commit(
-  edit self,
-  root: Link,
-  copies: Copies,
-  new_allowance: Size? = none,
-  is_changed: Bool = true,
-) -> HeldBack fails Problem {
-  require @allowance().spent <= (new_allowance else @anchor.allowance)
-
-  // No change is committed with an extra copy that wasn't paid for.
-  proved require @credit() == copies.extras() - @anchor.copies.extras()
-  claim if succeeds { @credit() == 0 }
-
-  claim @anchor.allowance
-    == if succeeds and new_allowance is some(limit) { limit } else { old @anchor.allowance }
-
-  claim if succeeds {
-    @anchor.root == root
-      and @anchor.copies == copies
-      and @anchor.generation > old @anchor.generation
-  }
-
-  claim if succeeds {
-    every place in copies.all() {
-      if @disk.sector(place) is not none and not (old @anchor).copies.all().has(place) {
-        has_good_copy(@disk, place, @anchor)
-      }
-    }
-  }
-
-  claim if succeeds { identical(result, old @change.reused) }
-
-  has_grown = @accounts.sectors + @accounts.parents > @committed.sectors + @committed.parents
-  if has_grown and @room_after(anchor: copies) < 0 { fail Problem.full }
-
-  previous = @anchor.copies
-  @release_unkept(previous, copies)
-  @accounts.extras += copies.extras() - previous.extras()
-  @check_accounts(anchor: copies)
-
-  allowance = new_allowance else @anchor.allowance
-  anchor = Anchor { generation: @anchor.generation + 1, allowance, copies, root, is_changed }
-
-  sector = anchor.to_sector(@geometry())
-  @write_copies(copies, sector)
-
-  // An old anchor leads to sectors that are about to be reused, so it must never be found.
-  @erase_unkept(previous, copies)
-  @anchor = anchor
-  @accounts.allowance.set_limit(allowance)
-  @keep_change()
-}
-
-// Writes the sectors that the change reused, which the old anchor still needed until the commit.
-pub fn Store.write_after_commit(edit self, held_back: HeldBack) fails Problem {
-  claim if succeeds {
-    every place, sector in held_back {
-      @disk.sector(place) is none or @disk.sector(place) == sector[..]
-    }
-  }
-
-  claim every place: Place {
-    held_back.has(place) or @disk.sector(place) == (old @disk).sector(place)
-  }
-
-  for place, sector in held_back { @write(place, sector) }
-}
-
-// Ends a change that turned out to have nothing to write.
-pub fn Store.end_without_commit(edit self) {
-  proved require @credit() == 0
-
-  @check_accounts(anchor: @anchor.copies)
-  _ = @keep_change()
-}
-
-// Ends a change by undoing it.
-pub fn Store.roll_back(edit self) {
-  for place in @change.taken { @space.release(@disk, place) }
-  @accounts = @committed
-  @change = Change {}
-}
-
-// Ends a change by keeping its accounts, and frees the sectors that it released.
-fn Store.keep_change(edit self) -> HeldBack {
-  proved require @credit() == 0
-
-  Change { released, reused, replaced, .. } = replace(edit @change, Change {})
-  for place in released {
-    if not reused.has(place) { @space.release(@disk, place) }
-  }
-
-  @committed = @accounts
-  @activity.copies_repaired += replaced
-  reused
-}
-
-// Commits a new allowance, as a change of its own. Only the anchor is read and written.
-pub fn Store.set_allowance(edit self, allowance: Size) fails Problem {
-  proved require @credit() == 0
-  claim @credit() == 0
-  claim @anchor.allowance == if succeeds { allowance } else { old @anchor.allowance }
-
-  // With the power on, the same allowance succeeds and one that's too low is refused, and neither
-  // changes anything.
-  claim if (old @disk).has_power() and allowance == old @anchor.allowance {
-    succeeds and identical(self, old self)
-  }
-
-  claim if (old @disk).has_power() and allowance < (old self).allowance().spent {
-    fails Problem.allowance_in_use and identical(self, old self)
-  }
-
-  // The allowance is on the disk, in each new place of the anchor that isn't dead.
-  claim if succeeds {
-    every place in @anchor.copies.all() {
-      if @disk.sector(place) is not none and not (old @anchor).copies.all().has(place) {
-        has_good_copy(@disk, place, @anchor)
-      }
-    }
-  }
-
-  // The new anchor leads to the same top folder, and no sector is written but the two anchors'.
-  claim if succeeds { @anchor.root == old @anchor.root }
-  claim if succeeds {
-    every place: Place {
-      @anchor.copies.all().has(place)
-        or (old @anchor).copies.all().has(place)
-        or @disk.sector(place) == (old @disk).sector(place)
-    }
-  }
-
-  // After a power cut, the disk may have another allowance than the one in memory.
-  if not @disk.has_power() { fail Problem.power_cut }
-  if allowance == @anchor.allowance { return }
-  if allowance < @allowance().spent { fail Problem.allowance_in_use }
-
-  added = allowance - @anchor.allowance
-  if added > 0 and not @space.has_working(@disk, @accounts.reserve(@geometry()) + 2 * added) {
-    fail Problem.full
-  }
-
-  root = @anchor.root
-  _ = @commit(root, @take_next_anchor(), allowance) catch problem {
-    @roll_back()
-    fail problem
-  }
-
-  @space.resize_spare(spare_sectors(@geometry(), allowance))
-}
-
-// Erases the anchors of an earlier volume, or of a commit that the power cut short.
-pub fn Store.erase_other_anchors(edit self) fails Problem {
-  for place in anchor_places(@geometry()) {
-    if read_anchor(@disk, place) is not none and not @anchor.copies.all().has(place) {
-      @erase(place)
-    }
-  }
-}
-
-// The room that the change in progress leaves. A copy that the anchor gives up to a split moves out
-// of the anchor's zone, and the slack covers that, so that it's no reason to refuse the change.
-fn Store.room_after(self, anchor: Copies) -> Int {
-  given_up = max(@count_working(@anchor.copies.all()) - anchor.size, 0)
-  @room() + @count_working(@change.released) - @change.reused.size + given_up
-}
-
 pub fn Store.count_working(self, places: [Place]) -> Size {
   places.count(place => @disk.read(place) is not none)
-}
-
-// Every sector that stays in use is file data, a block's first copy, the anchor's first copy or one
-// of the extra copies that are counted. A volume has no anchor until its first commit.
-fn Store.check_accounts(self, anchor: Copies) {
-  counted = @accounts.sectors + min(anchor.size, 1) + @accounts.extras + @accounts.twins
-  if @space.in_use() - @change.released.size + @change.reused.size != counted {
-    panic("the accounts don't match the sectors in use")
-  }
 }
 
 fn Store.mend(edit self, copies: Copies, good: [u8]) -> Copies fails Problem {
   mended = replicas.mend(edit @disk, copies, good) catch _ { fail Problem.power_cut }
   @activity.copies_repaired += mended.rewritten
   mended.working
-}
-
-fn Store.write_copies(edit self, copies: Copies, sector: [u8]) fails Problem {
-  claim differs_only_at(old @disk, @disk, copies)
-  claim if succeeds {
-    every place in copies.all() { @disk.sector(place) is none or @disk.sector(place) == sector }
-  }
-
-  for place in copies.all() { @write(place, sector) }
-}
-
-fn Store.erase_unkept(edit self, copies: Copies, kept: Copies) fails Problem {
-  claim differs_only_at(old @disk, @disk, copies)
-
-  for place in copies.all() {
-    if not kept.all().has(place) { @erase(place) }
-  }
 }
 
 // Writes a sector, or if it's reused, keeps the bytes for after the commit.
@@ -330,8 +136,4 @@ fn Store.write_or_keep(edit self, place: Place, sector: [u8]) fails Problem {
 
 fn Store.write(edit self, place: Place, sector: [u8]) fails Problem {
   @disk.write(place, sector) catch _ { fail Problem.power_cut }
-}
-
-fn Store.erase(edit self, place: Place) fails Problem {
-  @disk.erase(place) catch _ { fail Problem.power_cut }
 }
