@@ -39,6 +39,14 @@ type Change {
   replaced: Size = 0,
 }
 
+// Unlike a new Change, this keeps the lists' memory for the next call.
+fn Change.clear(edit self) {
+  @taken.clear()
+  @released.clear()
+  @reused.clear()
+  @replaced = 0
+}
+
 // The bytes for sectors that can't be written until after a commit.
 pub type HeldBack = Map<Place, List<u8>>
 

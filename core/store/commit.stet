@@ -85,7 +85,7 @@ pub fn Store.end_without_commit(edit self) {
 pub fn Store.roll_back(edit self) {
   for place in @change.taken { @space.release(@disk, place) }
   @accounts = @committed
-  @change = Change {}
+  @change.clear()
 }
 
 // Erases the anchors of an earlier volume, or of a commit that the power cut short.
@@ -101,14 +101,15 @@ pub fn Store.erase_other_anchors(edit self) fails Problem {
 fn Store.keep_change(edit self) -> HeldBack {
   proved require @credit() == 0
 
-  Change { released, reused, replaced, .. } = replace(edit @change, Change {})
-  for place in released {
-    if not reused.has(place) { @space.release(@disk, place) }
+  held_back = replace(edit @change.reused, Map())
+  for place in @change.released {
+    if not held_back.has(place) { @space.release(@disk, place) }
   }
 
   @committed = @accounts
-  @activity.copies_repaired += replaced
-  reused
+  @activity.copies_repaired += @change.replaced
+  @change.clear()
+  held_back
 }
 
 // The room that the change in progress leaves. A copy that the anchor gives up to a split moves out
