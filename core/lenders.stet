@@ -45,6 +45,7 @@ pub fn Lenders.end_turns(edit self, tree: Tree, files: [Size]) {
 
 // Lends a sector for a block's next copy. This is the order in which the lenders are tried.
 pub fn Lenders.lend_to_block(edit self, edit tree: Tree, share: Share) -> Place? {
+  claim tree.has_same_plans(old tree)
   claim if (old tree).is_paid_up() { tree.is_paid_up() }
 
   // The anchor can't use other blocks' sectors.
@@ -58,6 +59,8 @@ pub fn Lenders.lend_to_block(edit self, edit tree: Tree, share: Share) -> Place?
 
 // Lends a sector that's apart from `copies`. This is the only kind that a guarded file can borrow.
 pub fn Lenders.lend_index_copy(edit self, edit tree: Tree, copies: Copies) -> Loan? {
+  claim tree.has_same_plans(old tree) and tree.store.allowance() == (old tree).store.allowance()
+
   for surface in @index_copies.keys() {
     if copies.has_surface(surface) { continue }
     at = @index_copies[surface].find_last_where(loan => copies.is_apart(loan.place)) else continue
@@ -96,6 +99,8 @@ fn Lenders.lend_twin(edit self, edit tree: Tree, copies: Copies) -> Place? {
 
 // A block only lends while its own turn is still to come, and keeps a copy for itself.
 fn Lenders.lend_holders_copy(edit self, edit tree: Tree, share: Share) -> Place? {
+  claim tree.has_same_plans(old tree) and tree.store.allowance() == (old tree).store.allowance()
+
   while @holders.last() is some(last) and last.comes_after(share) {
     own = tree.nodes[last.block].own()
     if own.size > 1 and own.all().last_where(place => share.copies.is_apart(place)) is some(place) {

@@ -18,6 +18,9 @@ import ./tree { Node, Tree, anchor_node }
 // A block of chunks never changes, so it keeps the copies that it has. Any other block changes if a
 // child's copies do, which isn't known yet, so it's planned as if it will be rewritten.
 pub fn take_for_plan(edit tree: Tree, id: Int, copies: Copies) -> Place? {
+  claim identical(tree.nodes, old tree.nodes) and tree.store.anchor == old tree.store.anchor
+  claim tree.store.credit() == (old tree).store.credit()
+
   if id == anchor_node { return tree.store.take_anchor_place(copies) }
 
   own = tree.nodes[id].own()

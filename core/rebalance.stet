@@ -100,16 +100,23 @@ fn plan(edit tree: Tree, files: [Size]) -> Grants fails Problem {
     tree.store.credit() == -tree.nodes.sum(node => node.link.copies.extras())
   }
 
-  spent = share_out(edit shares, limit, share => extra_place(edit tree, edit lenders, share))
+  spec before = tree
+  spent = share_out(edit shares, limit, share => {
+    invariant tree.has_same_plans(before)
 
+    extra_place(edit tree, edit lenders, share)
+  })
+
+  prove tree.nodes.sum(node => node.link.copies.extras())
+    == before.nodes.sum(node => node.link.copies.extras())
   proof sorting_keeps_shares(unsorted, shares, tree.nodes, files)
   tree.store.spend(spent)
-  spec unplanned = tree.nodes
+  spec listed = before.nodes.sum(node => node.link.copies.extras())
+  prove tree.store.credit() == before.store.credit() + spent
+  prove tree.nodes.sum(node => node.link.copies.extras()) == listed
+  prove shares.sum(share => share.copies.extras()) == spent
   assign(edit tree.nodes, shares)
-  prove tree.nodes.sum(node => node.extras_paid() - node.link.copies.extras())
-    == spent - tree.nodes.sum(node => node.link.copies.extras())
-  prove tree.nodes.sum(node => node.link.copies.extras())
-    == unplanned.sum(node => node.link.copies.extras())
+  prove tree.nodes.sum(node => node.extras_paid() - node.link.copies.extras()) == spent - listed
   grants
 }
 
@@ -142,12 +149,15 @@ fn share_up_to_guarded(
   queued: [Guarded],
 ) -> Grants fails Problem {
   proved require are_balanced(shares) and are_shares_of(shares, tree.nodes, files, files.size)
+  proved require queued.is_empty() or tree.nodes.any(node => node.link.kind.is_guarded)
   claim are_balanced(shares) and are_shares_of(shares, tree.nodes, files, files.size)
   claim if (old tree).is_paid_up() { tree.is_paid_up() }
   claim if (old tree).is_surveyed() { tree.is_surveyed() }
 
   // If nothing is guarded, the blocks have the whole allowance, and all start level.
-  claim if queued.is_empty() { succeeds and result.twins == 0 and shares == old shares }
+  claim if (old tree).nodes.all(node => not node.link.kind.is_guarded) {
+    succeeds and result.twins == 0 and shares == old shares
+  }
 
   if queued.is_empty() { return Grants {} }
 
@@ -170,6 +180,8 @@ fn share_up_to_guarded(
 // A block's next copy goes in a place of its own or a free one, and failing that in one that's
 // lent.
 fn extra_place(edit tree: Tree, edit lenders: Lenders, share: Share) -> Place? {
+  claim tree.has_same_plans(old tree)
+
   placement.take_for_plan(edit tree, share.block, share.copies)
     else lenders.lend_to_block(edit tree, share)
 }
@@ -178,6 +190,9 @@ fn extra_place(edit tree: Tree, edit lenders: Lenders, share: Share) -> Place? {
 fn assign(edit nodes: [Node], shares: [Share]) {
   proved require are_distinct(shares)
   claim nodes.sum(node => node.extras_paid()) == shares.sum(share => share.copies.extras())
+  claim nodes.sum(node => node.extras_paid() - node.link.copies.extras())
+    == shares.sum(share => share.copies.extras())
+      - (old nodes).sum(node => node.link.copies.extras())
   claim every id, node in nodes {
     node.planned is not none
       and node.link == (old nodes)[id].link

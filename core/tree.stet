@@ -97,6 +97,19 @@ pub spec fn Tree.is_surveyed(self) -> Bool {
   @store.extras() == @nodes.sum(node => node.link.copies.extras())
 }
 
+// The accounts balance as they did, and the same blocks are open, with the same links and plans.
+pub spec fn Tree.has_same_plans(self, was: Tree) -> Bool {
+  @store.credit() == was.store.credit()
+    and @store.extras() == was.store.extras()
+    and @store.anchor == was.store.anchor
+    and @nodes.size == was.nodes.size
+    and every id, node in @nodes {
+      node.link == was.nodes[id].link
+        and node.is_lost == was.nodes[id].is_lost
+        and node.planned == was.nodes[id].planned
+    }
+}
+
 // The same as `is_paid_up`, but that this many more copies have been paid for.
 spec fn Tree.has_credit(self, credit: Int) -> Bool {
   @store.credit() == credit + @nodes.sum(node => node.extras_paid() - node.link.copies.extras())
@@ -400,6 +413,9 @@ fn Tree.note_replaced(edit self, node: Node, copies: Copies) {
 }
 
 fn Tree.write_anchor(edit self, node: Node) fails Problem {
+  proved require @store.credit() == node.extras_paid() - @store.anchor.copies.extras()
+  proved require node.link.copies.size == @store.anchor.copies.size
+
   copies = placement.choose_for_anchor(edit @store, node)
   @check_repair(node, copies)
   @note_replaced(node, copies)

@@ -55,7 +55,8 @@ pub fn Store.commit(
   @erase_unkept(previous, copies)
   @anchor = anchor
   @accounts.allowance.set_limit(allowance)
-  @keep_change()
+  @committed = @accounts
+  @free_released()
 }
 
 // Writes the sectors that the change reused, which the old anchor still needed until the commit.
@@ -78,7 +79,8 @@ pub fn Store.end_without_commit(edit self) {
   proved require @credit() == 0
 
   @check_accounts(anchor: @anchor.copies)
-  _ = @keep_change()
+  @committed = @accounts
+  _ = @free_released()
 }
 
 // Ends a change by undoing it.
@@ -97,16 +99,14 @@ pub fn Store.erase_other_anchors(edit self) fails Problem {
   }
 }
 
-// Ends a change by keeping its accounts, and frees the sectors that it released.
-fn Store.keep_change(edit self) -> HeldBack {
-  proved require @credit() == 0
-
+// Frees the sectors that a change released, once it's kept, and returns the writes that it held
+// back.
+fn Store.free_released(edit self) -> HeldBack {
   held_back = replace(edit @change.reused, Map())
   for place in @change.released {
     if not held_back.has(place) { @space.release(@disk, place) }
   }
 
-  @committed = @accounts
   @activity.copies_repaired += @change.replaced
   @change.clear()
   held_back
