@@ -90,14 +90,12 @@ pub fn choose_for_unedited(edit store: Store, node: Node) -> Copies fails Proble
     return kept
   }
 
-  // The plan only adds to the block's own places, or else it was made for a rewrite, and moves
-  // them.
-  is_added_to = planned.all().first() == own.all().first()
-  if is_added_to or store.is_roomy() { return planned }
+  // The block gains copies. A plan that starts with its own first place only adds to what it has.
+  if planned.all().first() == own.all().first() { return planned }
 
-  // Room is short, so the plan tried the block's own places first. They're only a last resort for a
-  // block that moves.
-  renew(edit store, own, planned)
+  // Any other plan moves it. If room was short, the plan tried the block's own places first, but
+  // they're only a last resort for a block that moves.
+  if store.is_roomy() { planned } else { renew(edit store, own, planned) }
 }
 
 // Returns as many places as a block had, if there's room, and all free ones if possible.

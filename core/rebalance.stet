@@ -96,25 +96,22 @@ fn plan(edit tree: Tree, files: [Size]) -> Grants fails Problem {
   tree.store.refund(tree.store.allowance().spent - tree.store.twins())
   limit = tree.store.allowance().limit - grants.twins
   spec unsorted = shares
-  prove if (old tree).is_paid_up() and (old tree).is_surveyed() {
-    tree.store.credit() == -tree.nodes.sum(node => node.link.copies.extras())
-  }
-
   spec before = tree
+  spec listed = tree.nodes.sum(node => node.link.copies.extras())
+  prove if (old tree).is_paid_up() and (old tree).is_surveyed() { tree.store.credit() == -listed }
+
   spent = share_out(edit shares, limit, share => {
     invariant tree.has_same_plans(before)
 
     extra_place(edit tree, edit lenders, share)
   })
 
-  prove tree.nodes.sum(node => node.link.copies.extras())
-    == before.nodes.sum(node => node.link.copies.extras())
   proof sorting_keeps_shares(unsorted, shares, tree.nodes, files)
-  tree.store.spend(spent)
-  spec listed = before.nodes.sum(node => node.link.copies.extras())
-  prove tree.store.credit() == before.store.credit() + spent
   prove tree.nodes.sum(node => node.link.copies.extras()) == listed
   prove shares.sum(share => share.copies.extras()) == spent
+
+  tree.store.spend(spent)
+  prove tree.store.credit() == before.store.credit() + spent
   assign(edit tree.nodes, shares)
   prove tree.nodes.sum(node => node.extras_paid() - node.link.copies.extras()) == spent - listed
   grants

@@ -26,7 +26,7 @@ fn next_block(blocks: [BlockInfo], copies: [Int]) -> Int? {
   try open.min_by(n => (-blocks[n].files * 16.pow(3 - copies[n]), copies[n], n))
 }
 
-// Shares an allowance out one copy at a time, as the owner described it.
+// Shares an allowance out one copy at a time, as README.md and NOTES.md describe it.
 fn plain_outcome(blocks: [BlockInfo], guarded: [File], allowance: Size) -> Outcome {
   var outcome = Outcome { copies: List.filled(blocks.size, 1) }, left = allowance, is_waiting = true
   while left > 0 and next_block(blocks, outcome.copies) is some(next) {

@@ -85,8 +85,8 @@ pub fn expect_rules_kept(volume: Volume, files: Files) {
 
 // Damages one copy of something that has another good one.
 pub fn wear(edit volume: Volume, edit rng: random.Rng) {
-  spare = stored_on(volume.disk()).filter(item => item.good.size > 1)
-  good = (rng.choice(spare) else return).good
+  copied = stored_on(volume.disk()).filter(item => item.good.size > 1)
+  good = (rng.choice(copied) else return).good
   place = good[rng.below(good.size)]
   volume.damage(if rng.below(2) == 0 { :dead_sector(place) } else { :garbled_sector(place) })
 }
