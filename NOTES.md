@@ -60,7 +60,7 @@ README.md explains the words that are used here.
 - Asking for the same allowance reads and writes nothing, but still fails after `:power_cut`.
 
 ### Guarded files
-- The mark survives moves, replacement and mounting.
+- The mark survives moves, replacement and mounting, and a move keeps the file's copies.
 - A second copy is one more copy of each sector of the file's data, and a second of each of its index blocks that has only one. It's given whole or not at all. Data never gets a third copy, isn't a block for rule 3 or in `blocks`, and gives no copies to a split.
 - Guarding a file, or replacing a guarded one, gives it its second copy at once if it can, counting what the old contents give back. The blocks above the file have the first call on the room. Repeating `guard` changes nothing, even if the second copy could now be paid for.
 - In a rebalancing, files of the same size have their turns in order of their paths' bytes, and a second copy includes the blocks above the file that no other file depends on. A file that can't be paid for, or has no room, is passed over.
